@@ -1,5 +1,5 @@
 import json { Json }
-import ./calendar { Hour, Instant, last_hour }
+import ./calendar { Hour, Instant, Partner, last_hour }
 import ./town { Position, Stop }
 
 // One partner's line: where they are at each hour, in the calendar's order.
@@ -57,4 +57,11 @@ pub fn Route.traced(self, from: (Hour, Stop), to: (Hour, Stop)) -> Route {
   }
 
   route.pulled(to.0, to.1)
+}
+
+pub data Lines { ada: Route, otto: Route }
+pub Lines is Json
+
+pub fn Lines.of(self, who: Partner) -> read Route {
+  if who == :ada { @ada } else { @otto }
 }

@@ -1,0 +1,138 @@
+import ./calendar { Instant, Partner }
+import ./gifts { Gift, Keepsake, allows }
+import ./route { Lines }
+
+// A partner's intention to give one keepsake to the other. It only happens if they have it.
+pub data Handover { giver: Partner, instant: Instant }
+
+pub type Source = found | received
+pub type Ending = handed_over | delivered | kept
+
+// One partner's turn at carrying a keepsake. Nobody can part with it before they got it, in their
+// own direction of time.
+pub data Leg {
+  keepsake: Keepsake,
+  holder: Partner,
+  from: Instant,
+  to: Instant,
+  source: Source,
+  ending: Ending,
+} where holder.lived(from) <= holder.lived(to)
+
+pub fn Leg.length(self) -> Size { (@to - @from).abs() }
+
+pub fn Leg.includes(self, instant: Instant) -> Bool {
+  min(@from, @to) <= instant <= max(@from, @to)
+}
+
+pub fn Leg.ends_with(self, handover: Handover) -> Bool {
+  @ending == :handed_over and @holder == handover.giver and @to == handover.instant
+}
+
+// The life of a keepsake from its origin on, and the handovers that had no part in it.
+pub data Journey { legs: List<Leg>, unused: List<Handover> }
+
+pub fn Journey.age(self) -> Int { @legs.sum(leg => leg.length()) }
+
+pub fn Journey.is_delivered(self) -> Bool { @legs.last()?.ending == :delivered }
+
+// The position in `handovers` of the first that `holder` comes to, living on from `from`.
+pub fn next_handover(handovers: [Handover], holder: Partner, from: Instant) -> Size? {
+  claim if result is some(found) {
+    found < handovers.size and is_ahead(handovers[found], holder, from)
+  }
+
+  claim every other in handovers {
+    if is_ahead(other, holder, from) {
+      result is some(found)
+        and holder.lived(handovers[found].instant) <= holder.lived(other.instant)
+    }
+  }
+
+  var nearest: Size? = none
+  for index, handover in handovers {
+    if not is_ahead(handover, holder, from) { continue }
+    if nearest is some(best) and not is_ahead(handovers[best], holder, handover.instant) {
+      continue
+    }
+
+    nearest = index
+  }
+
+  nearest
+}
+
+fn is_ahead(handover: Handover, holder: Partner, from: Instant) -> Bool {
+  handover.giver == holder and holder.lived(from) <= holder.lived(handover.instant)
+}
+
+// Follows a gift from hand to hand, until it's delivered or someone's week ends.
+pub fn follow(gift: Gift, lines: Lines, handovers: [Handover]) -> Journey {
+  // It exists if, and only if, its finder went to get it, and that's where its journey starts.
+  claim result.legs.is_empty() == not (gift.origin is some(origin) and origin.is_reached(lines))
+  claim if result.legs.first() is some(first) {
+    gift.origin is some(origin) and first.holder == origin.who and first.from == 2 * origin.hour
+  }
+
+  // From there, it only ever moves by being handed to the other partner.
+  claim every i in 1..result.legs.size { hands_on(result.legs[i - 1], result.legs[i]) }
+  claim if result.legs.last() is some(last) { last.ending != :handed_over }
+
+  // No handover is made up, made twice or forgotten.
+  claim every handover: Handover {
+    result.legs.count(leg => leg.ends_with(handover)) + result.unused.count(it => it == handover)
+      == handovers.count(it => it == handover)
+  }
+
+  // A delivery takes the right person, at the right place and hour, with a gift of the right age.
+  claim if result.legs.last() is some(last) and last.ending == :delivered {
+    last.holder == gift.occasion.who
+      and last.to == 2 * gift.occasion.hour
+      and gift.occasion.is_reached(lines)
+      and allows(gift.age_limit, result.age())
+  }
+
+  var legs = List<Leg>(), unused: List<Handover> = handovers
+  origin = gift.origin else return Journey { legs, unused }
+  if not origin.is_reached(lines) { return Journey { legs, unused } }
+
+  var holder = origin.who, from = origin.instant()
+  loop {
+    next = next_handover(unused, holder, from)
+    source: Source = if legs.is_empty() { :found } else { :received }
+    to = if next is some(index) { unused[index].instant } else { holder.final_instant() }
+    leg = Leg { keepsake: gift.keepsake, holder, from, to, source, ending: :kept }
+    if can_deliver(gift, lines, leg, legs.sum(it => it.length())) {
+      legs.push(Leg { ..leg, to: gift.occasion.instant(), ending: :delivered })
+      return Journey { legs, unused }
+    }
+
+    index = next else {
+      legs.push(leg)
+      return Journey { legs, unused }
+    }
+
+    _ = unused.remove(index)
+    legs.push(Leg { ..leg, ending: :handed_over })
+    holder = holder.other()
+    from = to
+  }
+}
+
+// Whether a leg passes through the gift's occasion, whatever the gift's age is by then.
+pub fn Leg.attends(self, gift: Gift, lines: Lines) -> Bool {
+  occasion = gift.occasion
+  @holder == occasion.who and @includes(occasion.instant()) and occasion.is_reached(lines)
+}
+
+fn can_deliver(gift: Gift, lines: Lines, leg: Leg, age_at_start: Int) -> Bool {
+  age = age_at_start + (gift.occasion.instant() - leg.from).abs()
+  leg.attends(gift, lines) and allows(gift.age_limit, age)
+}
+
+spec fn hands_on(earlier: Leg, later: Leg) -> Bool {
+  earlier.ending == :handed_over
+    and later.source == :received
+    and later.from == earlier.to
+    and later.holder != earlier.holder
+}
