@@ -84,6 +84,15 @@ pub fn follow(gift: Gift, lines: Lines, handovers: [Handover]) -> Journey {
       == handovers.count(it => it == handover)
   }
 
+  claim every leg in result.legs {
+    leg.keepsake == gift.keepsake
+      and if leg.ending == :handed_over {
+        handovers.has(Handover { giver: leg.holder, instant: leg.to })
+      }
+  }
+
+  claim every handover in result.unused { handovers.has(handover) }
+
   // A delivery takes the right person, at the right place and hour, with a gift of the right age.
   claim if result.legs.last() is some(last) and last.ending == :delivered {
     last.holder == gift.occasion.who

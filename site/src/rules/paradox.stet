@@ -36,6 +36,11 @@ pub fn find_circles(handovers: [Handover]) -> Leftovers {
       == handovers.count(it => it == handover)
   }
 
+  claim every circle in result.circles {
+    handovers.has(Handover { giver: :otto, instant: circle.first })
+      and handovers.has(Handover { giver: :ada, instant: circle.last })
+  }
+
   // No circle goes unflagged among the rest.
   claim every back in result.empty_handed {
     every forth in result.empty_handed {

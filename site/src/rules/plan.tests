@@ -1,0 +1,44 @@
+const far_apart = Plan { lines: Lines { ada: Route.staying_at(2), otto: Route.staying_at(3) } }
+
+// Otto steps over to Ada at each of these hours.
+fn visiting(hours: [Int]) -> Route {
+  var route = Route.staying_at(3)
+  for hour in hours { route = route.pulled(hour, 2) }
+  route
+}
+
+fn with_ring_given_at_first(hours: [Int]) -> Plan {
+  var plan = far_apart.redrawn(:otto, visiting(hours))
+  plan.set_giver(plan.meetings()[0], :ring, :ada)
+  plan
+}
+
+fn ring_instants(plan: Plan) -> List<Int> { plan.handovers(:ring).map(it => Int(it.instant)) }
+
+test "a handover is made in the middle of its meeting, and only of its own keepsake" {
+  plan = with_ring_given_at_first([4, 5, 6, 20])
+  expect plan.handovers(:ring) == [Handover { giver: :ada, instant: 10 }]
+  expect plan.handovers(:key).is_empty()
+}
+
+test "a promise follows a meeting that grows, or moves by up to a day" {
+  plan = with_ring_given_at_first([10])
+  expect ring_instants(plan.redrawn(:otto, visiting([10, 11, 12]))) == [22]
+  expect ring_instants(plan.redrawn(:otto, visiting([14]))) == [28]
+  expect plan.redrawn(:otto, visiting([15])).promises.is_empty()
+}
+
+test "a promise doesn't jump to a meeting that was already there" {
+  expect with_ring_given_at_first([10, 12]).redrawn(:otto, visiting([12])).promises.is_empty()
+}
+
+test "two meetings that merge keep one promise about each keepsake" {
+  var plan = with_ring_given_at_first([10, 12])
+  plan.set_giver(plan.meetings()[1], :ring, :otto)
+  expect plan.redrawn(:otto, visiting([10, 11, 12])).promises.size == 1
+}
+
+test "drawing a line just where it was changes nothing" {
+  plan = with_ring_given_at_first([4, 5, 9])
+  expect plan.redrawn(:ada, plan.lines.ada) == plan
+}

@@ -1,0 +1,46 @@
+import ./calendar { Partner }
+import ./gifts { Spot }
+import ./route { Route }
+
+// Ada stays at the library, and Otto calls there at hours 4, 12 and 24.
+fn plan_with(givers: [Partner?]) -> Plan {
+  otto = Route.staying_at(3).pulled(4, 2).pulled(12, 2).pulled(24, 2)
+  var plan = Plan { lines: Lines { ada: Route.staying_at(2), otto } }
+  for index, meeting in plan.meetings() { plan.set_giver(meeting, :ring, givers[index]) }
+  plan
+}
+
+const ring = Gift {
+  keepsake: :ring,
+  origin: Spot { who: :ada, hour: 20, place: :library },
+  occasion: Spot { who: :ada, hour: 8, place: :library },
+  purpose: "",
+}
+
+test "a gift that goes by way of its origin makes sense" {
+  story = tell([ring], [], plan_with([:otto, none, :ada]))
+  expect story.makes_sense() and not story.fates[0].is_paradox()
+}
+
+test "a circle through the occasion is a paradox, and doesn't count" {
+  story = tell([ring], [], plan_with([:otto, :ada, none]))
+  expect story.fates[0].is_paradox() and not story.makes_sense()
+}
+
+test "a circle spoils the week even if the real gift arrives" {
+  early = Gift { ..ring, origin: Spot { who: :ada, hour: 1, place: :library } }
+  story = tell([early], [], plan_with([none, :otto, :ada]))
+  expect story.fates[0].has_arrived(story.lines) and not story.makes_sense()
+}
+
+test "a gift with no origin needs a circle that takes in its occasion, and is still flagged" {
+  from_nowhere = Gift { ..ring, origin: none }
+  story = tell([from_nowhere], [], plan_with([:otto, :ada, none]))
+  expect story.makes_sense() and story.fates[0].is_paradox()
+  expect not tell([from_nowhere], [], plan_with([none, :otto, :ada])).makes_sense()
+}
+
+test "a missed errand spoils the week" {
+  errand = Errand { spot: Spot { who: :otto, hour: 0, place: :pier }, task: "" }
+  expect not tell([ring], [errand], plan_with([:otto, none, :ada])).makes_sense()
+}
