@@ -33,9 +33,19 @@ pub fn Fate.is_settled(self, lines: Lines) -> Bool {
 }
 
 // The one week that both partners live through.
-pub data Story { lines: Lines, meetings: List<Meeting>, fates: List<Fate>, errands: List<Errand> }
+pub type Story {
+  pub readonly lines: Lines,
+  pub readonly meetings: List<Meeting>,
+  pub readonly fates: List<Fate>,
+  pub readonly errands: List<Errand>,
+}
+  claim every later in 0..@meetings.size {
+    every earlier in 0..later { @meetings[earlier].last < @meetings[later].first }
+  }
 
 pub fn tell(gifts: [Gift], errands: [Errand], plan: Plan) -> Story {
+  claim result.lines == plan.lines and result.meetings == plan.meetings()
+
   Story {
     lines: plan.lines,
     meetings: plan.meetings(),
