@@ -1,16 +1,16 @@
-import ./rules/chapters { chapters }
+import ./game
 import ./views/chart { Chart }
+import ./views/toolbar { Toolbar }
 
 view Page() {
-  week = chapters[0]
-
   <div class="page">
     <header class="masthead"><h1>"Meeting You Backward"</h1></header>
     <main>
-      <hgroup class="premise"><h2>{week.title}</h2><p>{week.introduction}</p></hgroup>
+      <hgroup class="premise"><h2>{game.week.title}</h2><p>{game.week.introduction}</p></hgroup>
       <div class="desk">
         <section class="sheet" aria-label="Chart">
-          <Chart layout={:wide} story={week.story(week.start)}/>
+          <Toolbar/>
+          <Chart layout={:wide}/>
         </section>
       </div>
     </main>

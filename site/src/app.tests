@@ -1,4 +1,5 @@
 import test_tabs { css, open_tab }
+import ./helpers { chart, draw, line_of, x_of, y_of }
 
 with test_tabs
 
@@ -10,4 +11,52 @@ test "the first week opens with two lines, one meeting and two markers" {
   expect tab.attribute(css(".heart"), "transform") == "translate(235,234)"
   expect tab.attribute(css(".marker.ada.origin"), "transform") == "translate(525,134)"
   expect tab.attribute(css(".marker.otto.occasion"), "transform") == "translate(322,334)"
+}
+
+const ada_at_first = "4433 2222 2222 2222 2222 2222 2222"
+const otto_at_first = "2223 4444 4444 4444 4455 5555 5555"
+
+test "a dragged line follows at walking speed, and can be undone and redone" {
+  tab = open_tab("/")
+  expect tab.is_disabled("Undo") and tab.is_disabled("Start over")
+  draw(tab, [(22, 5), (22, 3), (22, 1)])
+  expect line_of(tab, "otto") == "2223 4444 4444 4444 4454 3212 3455"
+  expect line_of(tab, "ada") == ada_at_first
+  expect tab.attribute("Draw Otto", "aria-pressed") == "true"
+  expect tab.texts(css(".count.ada")) == ["1", "2", "3"]
+  expect tab.texts(css(".count.otto")) == ["3", "2", "1"]
+  tab.click("Undo")
+  expect line_of(tab, "otto") == otto_at_first and tab.is_disabled("Undo")
+  tab.click("Redo")
+  expect tab.count(css(".heart")) == 3
+  tab.click("Start over")
+  expect line_of(tab, "otto") == otto_at_first and tab.is_enabled("Undo")
+}
+
+test "bare paper takes the chosen pen, and a marker its own partner" {
+  tab = open_tab("/")
+  tab.click("Draw Otto")
+  draw(tab, [(26, 6)])
+  expect line_of(tab, "otto") == "2223 4444 4444 4444 4455 5555 5565"
+  draw(tab, [(13, 1)])
+  expect line_of(tab, "ada") == "4433 2222 2222 2122 2222 2222 2222"
+  expect tab.count(css(".marker.origin.done")) == 1
+}
+
+test "a click on a line or a label changes nothing" {
+  tab = open_tab("/")
+  draw(tab, [(10, 4)])
+  draw(tab, [(-3, 0)])
+  expect tab.is_disabled("Undo")
+}
+
+test "an interrupted stroke is taken back, and a second finger is ignored" {
+  tab = open_tab("/")
+  tab.finger_down(chart(), x_of(10), y_of(2))
+  tab.finger_move(chart(), x_of(10), y_of(0))
+  tab.finger_down(chart(), x_of(24), y_of(6), finger: 2)
+  tab.finger_up(finger: 2)
+  expect line_of(tab, "ada") == "4433 2222 2101 2222 2222 2222 2222"
+  tab.cancel_touch()
+  expect line_of(tab, "ada") == ada_at_first and tab.is_disabled("Undo")
 }

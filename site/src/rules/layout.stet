@@ -31,6 +31,12 @@ pub fn Layout.nearest(self, point: Point) -> (Hour, Stop) {
   (hour, ((road - @road_start) / @road_step).round().to_int_clamped(0, last_stop))
 }
 
+// Whether a point is on the grid, and not among the labels around it.
+pub fn Layout.covers(self, point: Point) -> Bool {
+  corner = @point(-3.0, -1.0)
+  point.x >= corner.x and point.y >= corner.y
+}
+
 // The points of a route from one instant to another, which may be an earlier one.
 pub fn Layout.along(
   self,

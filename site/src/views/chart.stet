@@ -1,17 +1,49 @@
-import ../rules/calendar { Partner }
-import ../rules/layout { Layout }
-import ../rules/story { Story }
+import ../game
+import ../rules/calendar { Hour, Partner, last_instant }
+import ../rules/layout { Layout, Point, pairs }
+import ../rules/town { Stop, last_stop }
 import ./grid { Grid }
 import ./marks { Glow, Heart, Line, Markers }
 
-pub view Chart(layout: Layout, story: Story) {
+pub view Chart(layout: Layout) {
+  // The pointer that's drawing. A second finger is ignored.
+  var pointer: Int? = none
+  var hovered: (Hour, Stop)? = none
+
+  fn point_of(event: PointerEvent) -> Point {
+    Point { x: event.x * layout.width / event.width, y: event.y * layout.height / event.height }
+  }
+
+  fn press(event: PointerEvent) {
+    if event.button != 0 or game.stroke is not none or not layout.covers(point_of(event)) { return }
+    @pointer = event.id
+    game.begin_stroke(layout, point_of(event))
+  }
+
+  fn move(event: PointerEvent) {
+    point = point_of(event)
+    @hovered = if layout.covers(point) and not event.touch { layout.nearest(point) } else { none }
+    if @pointer == event.id { game.move_stroke(layout, point) }
+  }
+
+  story = game.story
+
   <svg
     id="chart"
     viewBox="0 0 {layout.width} {layout.height}"
     role="img"
     aria-label="Chart of the week"
+    class={layout.name}
+    on.pointerdown={press(event)}
+    on.pointermove={move(event)}
+    on.pointerup={if @pointer == event.id { game.finish_stroke() }}
+    on.pointercancel={if @pointer == event.id { game.cancel_stroke() }}
+    on.pointerleave={@hovered = none}
   >
     <Grid layout={layout}/>
+    if game.stroke is some(stroke) {
+      <Reach layout={layout} who={stroke.who} tip={stroke.tip}/>
+    }
     for index, meeting in story.meetings key index {
       <Glow layout={layout} route={story.lines.ada} meeting={meeting}/>
     }
@@ -28,5 +60,21 @@ pub view Chart(layout: Layout, story: Story) {
       />
     }
     <Markers layout={layout} story={story}/>
+    if @hovered is some((hour, stop)) {
+      at = layout.point(F64(2 * hour), F64(2 * stop))
+      <circle class="nib {game.pen.name}" cx={at.x} cy={at.y} r="7"/>
+    }
   </svg>
+}
+
+// Shades all that's within walking distance of the pen, both before and after.
+view Reach(layout: Layout, who: Partner, tip: (Hour, Stop)) {
+  fn edge(direction: Int) -> List<Point> {
+    List.filled_by(last_instant + 1, instant => {
+      position = 2 * tip.1 + direction * (instant - 2 * tip.0).abs()
+      layout.point(F64(instant), F64(position.clamp(-1, 2 * last_stop + 1)))
+    })
+  }
+
+  <polygon class="reach {who.name}" points={pairs(edge(-1) + edge(1).reversed())}/>
 }

@@ -1,0 +1,35 @@
+// Steps that the page tests share. They work out the wide chart's coordinates by hand.
+import test_tabs { BrowserTab, css }
+
+pub fn chart() -> Text { css("#chart") }
+
+pub fn x_of(hour: Int) -> F64 { F64(148 + 29 * hour) }
+pub fn y_of(stop: Int) -> F64 { F64(84 + 50 * stop) }
+
+pub fn point(tab: BrowserTab, hour: Int, stop: Int) {
+  tab.point_at(chart(), x_of(hour), y_of(stop))
+}
+
+// Presses at the first of these hours and stops, and lets go at the last.
+pub fn draw(tab: BrowserTab, points: [(Int, Int)]) {
+  for index, (hour, stop) in points {
+    point(tab, hour, stop)
+    if index == 0 { tab.pointer_down() }
+  }
+
+  tab.pointer_up()
+}
+
+// Reads a line back from the drawing, as a digit for each hour of the calendar.
+pub fn line_of(tab: BrowserTab, who: Str) -> Text {
+  drawn = tab.attribute(css(".line.{who} .life"), "points") else panic("the line is drawn")
+  points = drawn.words()
+    .list()
+    .map(pair => pair.split(',').list().map(it => it.to_float() else panic("a number")))
+  digits = List.filled_by(28, hour => {
+    at = points.first_where(it => it[0] == x_of(hour)) else panic("the line covers every hour")
+    ((at[1] - y_of(0)) / 50.0).abs().to_fixed(0)
+  })
+
+  digits.chunks(4).map(day => day.join("")).join(" ")
+}

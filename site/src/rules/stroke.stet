@@ -1,0 +1,66 @@
+import ./calendar { Hour, Partner, last_instant }
+import ./gifts { Spot }
+import ./layout { Layout, Point }
+import ./plan { Plan }
+import ./route { Lines, Route }
+import ./town { Stop }
+
+// A press this near to a line, in the chart's units, takes hold of it.
+const grip = 19.0
+
+// One movement of the pen. It's always drawn afresh on the plan that it began with, so going back
+// over it rubs it out, and a meeting that's broken on the way doesn't lose its promises.
+pub type Stroke {
+  pub readonly who: Partner,
+  pub readonly tip: (Hour, Stop),
+  base: Plan,
+  first_hour: Hour,
+  // The points that the pen has left behind, from `first_hour` up to the tip.
+  ink: List<(Hour, Stop)> = [],
+  // Taking hold of a line doesn't move it.
+  is_resting: Bool,
+}
+
+// Starts with the owner of a marker that's pressed, or else with the line that's pressed. Anywhere
+// else, the line of `pen` jumps to the point.
+pub fn Stroke.new(base: Plan, spots: [Spot], pen: Partner, layout: Layout, point: Point) -> Stroke {
+  tip = layout.nearest(point)
+  waiting = spots.first_where(
+    spot => (spot.hour, Int(spot.place)) == tip and not spot.is_reached(base.lines)
+  )
+  held = if waiting is none { line_at(base.lines, pen, layout, point) } else { none }
+  Stroke {
+    who: waiting?.who else held else pen,
+    tip,
+    base,
+    first_hour: tip.0,
+    is_resting: held is not none,
+  }
+}
+
+fn line_at(lines: Lines, pen: Partner, layout: Layout, point: Point) -> Partner? {
+  [pen, pen.other()].first_where(who => {
+    layout.along(lines.of(who), 0, last_instant)
+      .any(it => (it.x - point.x).hypot(it.y - point.y) <= grip)
+  })
+}
+
+pub fn Stroke.move_to(edit self, tip: (Hour, Stop)) {
+  if tip == @tip { return }
+  first = @first_hour
+  @ink.push(@tip)
+  @ink.retain(((hour, _)) => first <= hour < tip.0 or tip.0 < hour <= first)
+  @tip = tip
+  @is_resting = false
+}
+
+pub fn Stroke.plan(self) -> Plan {
+  if @is_resting { return @base }
+  var route: Route = @base.lines.of(@who), from = @ink.first() else @tip
+  for point in @ink + [@tip] {
+    route = route.traced(from, point)
+    from = point
+  }
+
+  @base.redrawn(@who, route)
+}

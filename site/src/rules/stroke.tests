@@ -1,0 +1,28 @@
+const apart = Plan { lines: Lines { ada: Route.staying_at(2), otto: Route.staying_at(5) } }
+
+fn press(hour: Hour, stop: Stop, spots: [Spot] = []) -> Stroke {
+  Stroke(apart, spots, :ada, :wide, Layout.wide.point(F64(2 * hour), F64(2 * stop)))
+}
+
+test "a press on a line takes hold of it, and one on bare paper brings the pen's line" {
+  expect press(8, 5).who == :otto and press(8, 5).plan() == apart
+  expect press(8, 4).plan().lines == Lines { ..apart.lines, ada: apart.lines.ada.pulled(8, 4) }
+}
+
+test "a press on a marker sends its owner, even if the other is standing there" {
+  stroke = press(8, 2, spots: [Spot { who: :otto, hour: 8, place: :library }])
+  expect stroke.plan().lines == Lines { ..apart.lines, otto: apart.lines.otto.pulled(8, 2) }
+}
+
+test "the pen leaves a trail" {
+  var stroke = press(4, 2)
+  for tip in [(5, 1), (6, 0), (9, 0), (10, 1)] { stroke.move_to((tip.0, tip.1)) }
+  expect stroke.plan().lines.ada == Route.read("2222 2100 0012 2222 2222 2222 2222")
+}
+
+test "going back to the start rubs a stroke out" (tips: List<(Hour, Stop)>) {
+  var stroke = press(12, 2)
+  for tip in tips { stroke.move_to(tip) }
+  stroke.move_to((12, 2))
+  expect stroke.plan() == apart
+}

@@ -1,0 +1,4 @@
+#chart { display: block; width: 100%; cursor: crosshair; user-select: none; touch-action: none }
+
+.reach { fill: var(--who); opacity: 0.11 }
+.nib { fill: none; stroke: var(--who); stroke-width: 2; pointer-events: none }
