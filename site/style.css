@@ -14,12 +14,17 @@
   --ada: light-dark(#bf431d, #ff9a70);
   --otto: light-dark(#17668f, #6cc4f0);
   --love: light-dark(#c42d69, #ff7fb0);
+  --paradox: light-dark(#9a1fb8, #e59bff);
   --glow: light-dark(#f9d9df, #4d2c47);
 }
 
 /* Whatever belongs to one partner takes their color from here. */
 .ada { --who: var(--ada) }
 .otto { --who: var(--otto) }
+
+.gift-0 { --gift: light-dark(#b97d00, #ffd35c) }
+.gift-1 { --gift: light-dark(#2f8a4a, #7fdc9a) }
+.gift-2 { --gift: light-dark(#5a55c9, #b3b0ff) }
 
 svg.glyph { width: 24px; height: 24px }
 

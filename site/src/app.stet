@@ -1,5 +1,6 @@
 import ./game
 import ./views/chart { Chart }
+import ./views/handovers { MeetingCards }
 import ./views/toolbar { Toolbar }
 
 view Page() {
@@ -8,10 +9,13 @@ view Page() {
     <main>
       <hgroup class="premise"><h2>{game.week.title}</h2><p>{game.week.introduction}</p></hgroup>
       <div class="desk">
-        <section class="sheet" aria-label="Chart">
-          <Toolbar/>
-          <Chart layout={:wide}/>
-        </section>
+        <div>
+          <section class="sheet" aria-label="Chart">
+            <Toolbar/>
+            <Chart layout={:wide}/>
+          </section>
+          <MeetingCards/>
+        </div>
       </div>
     </main>
   </div>

@@ -1,5 +1,5 @@
 import test_tabs { css, open_tab }
-import ./helpers { chart, draw, line_of, x_of, y_of }
+import ./helpers { chart, draw, draw_first_week, line_of, x_of, y_of }
 
 with test_tabs
 
@@ -59,4 +59,41 @@ test "an interrupted stroke is taken back, and a second finger is ignored" {
   expect line_of(tab, "ada") == "4433 2222 2101 2222 2222 2222 2222"
   tab.cancel_touch()
   expect line_of(tab, "ada") == ada_at_first and tab.is_disabled("Undo")
+}
+
+test "a keepsake changes hands only if its giver has it" {
+  tab = open_tab("/")
+  draw_first_week(tab)
+  expect tab.texts(css(".meeting h3")) == ["Monday midnight", "Friday dusk"]
+  expect tab.texts(css(".whereabouts")) == ["at the market", "at the library"]
+  expect tab.texts(css(".counts")) == ["her 1st, his 2nd", "her 2nd, his 1st"]
+  tab.click("Ada gives the bouquet, Monday midnight")
+  tab.click("Ada gives the bouquet, Friday dusk")
+  expect tab.texts(css(".outcome"))
+    == ["Ada can't: she doesn't have it then.", "Otto takes it back in time."]
+  thread = tab.attribute(css(".thread"), "points") else panic("the thread is drawn")
+  expect thread.starts_with("525,125 ")
+    and thread.contains(" 670,175 670,193 ")
+    and thread.ends_with(" 322,343")
+  tab.click("Ada gives the bouquet, Friday dusk")
+  expect tab.count(css(".outcome")) == 1 and tab.count(css(".marker.occasion.done")) == 0
+}
+
+test "a gift that's passed in a circle is flagged, on its cards and on the chart" {
+  tab = open_tab("/")
+  draw(tab, [(18, 5), (18, 2)])
+  tab.click("Otto gives the bouquet, Monday midnight")
+  expect tab.count(css(".thread.paradox")) == 0
+  tab.click("Ada gives the bouquet, Friday dusk")
+  expect tab.count(css(".outcome", text: "Paradox: this bouquet has no origin.")) == 2
+  expect tab.count(css(".thread.paradox")) == 1
+}
+
+test "a handover survives a stroke that breaks its meeting and mends it" {
+  tab = open_tab("/")
+  draw_first_week(tab)
+  tab.click("Ada gives the bouquet, Friday dusk")
+  draw(tab, [(20, 4), (20, 6), (20, 2)])
+  expect tab.texts(css(".outcome")) == ["Otto takes it back in time."]
+  expect tab.texts(css(".whereabouts"))[1] == "at the library"
 }

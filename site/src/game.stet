@@ -2,7 +2,9 @@
 import extra/undo
 import ./rules/calendar { Partner }
 import ./rules/chapters { chapters }
+import ./rules/gifts { Keepsake }
 import ./rules/layout { Layout, Point }
+import ./rules/meetings { Meeting }
 import ./rules/plan { Plan }
 import ./rules/stroke { Stroke }
 
@@ -41,6 +43,12 @@ pub fn redo_change() {
 }
 
 pub fn start_over() { change_to(@week.start) }
+
+pub fn toggle_giver(meeting: Meeting, keepsake: Keepsake, who: Partner) {
+  var next = copy @shown_plan
+  next.set_giver(meeting, keepsake, if next.giver(meeting, keepsake) == who { none } else { who })
+  change_to(next)
+}
 
 pub fn choose_pen(who: Partner) { @pen = who }
 

@@ -33,3 +33,10 @@ pub fn line_of(tab: BrowserTab, who: Str) -> Text {
 
   digits.chunks(4).map(day => day.join("")).join(" ")
 }
+
+// Takes both lines of the first week through their markers, and makes them meet on Friday dusk.
+pub fn draw_first_week(tab: BrowserTab) {
+  draw(tab, [(13, 1)])
+  draw(tab, [(6, 5)])
+  draw(tab, [(18, 5), (18, 2)])
+}

@@ -1,6 +1,6 @@
 import ./calendar { Instant }
 import ./gifts { Errand, Gift }
-import ./journey { Journey, Leg, follow }
+import ./journey { Handover, Journey, Leg, follow }
 import ./meetings { Meeting }
 import ./paradox { Leftovers, find_circles }
 import ./plan { Plan }
@@ -15,6 +15,13 @@ pub fn fate_of(gift: Gift, plan: Plan) -> Fate {
 }
 
 pub fn Fate.is_paradox(self) -> Bool { not @leftovers.circles.is_empty() }
+
+pub type Outcome = made | paradox | empty_handed
+
+pub fn Fate.outcome(self, handover: Handover) -> Outcome {
+  if @journey.legs.any(leg => leg.ends_with(handover)) { return :made }
+  if @leftovers.circles.any(circle => circle.uses(handover)) { :paradox } else { :empty_handed }
+}
 
 pub fn Fate.circle_legs(self) -> List<Leg> {
   @leftovers.circles.flat_map(circle => circle.legs(@gift.keepsake))

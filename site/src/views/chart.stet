@@ -3,7 +3,7 @@ import ../rules/calendar { Hour, Partner, last_instant }
 import ../rules/layout { Layout, Point, pairs }
 import ../rules/town { Stop, last_stop }
 import ./grid { Grid }
-import ./marks { Glow, Heart, Line, Markers }
+import ./marks { Glow, Heart, Line, Markers, Threads }
 
 pub view Chart(layout: Layout) {
   // The pointer that's drawing. A second finger is ignored.
@@ -47,6 +47,7 @@ pub view Chart(layout: Layout) {
     for index, meeting in story.meetings key index {
       <Glow layout={layout} route={story.lines.ada} meeting={meeting}/>
     }
+    <Threads layout={layout} story={story}/>
     for who in Partner.all {
       <Line layout={layout} who={who} route={story.lines.of(who)}/>
     }

@@ -24,3 +24,14 @@ text { text-anchor: middle; font-family: var(--font-sans) }
 .shape { fill: var(--card); stroke: var(--who); stroke-width: 2; stroke-dasharray: 4 2.5; transition: fill 0.25s }
 .marker.done { color: var(--card) }
 .marker.done .shape { fill: var(--who); stroke: var(--card); stroke-dasharray: none }
+
+/* A thread's beads drift the way that its keepsake travels. */
+.thread { stroke: var(--gift); stroke-width: 4; stroke-dasharray: 0.1 6.9 }
+.thread.paradox { fill: var(--paradox); fill-opacity: 0.1; stroke: var(--paradox); stroke-width: 2; stroke-dasharray: 9 5 }
+.warning-label { fill: var(--paradox); font-size: 13px; font-weight: 700 }
+
+@media (prefers-reduced-motion: no-preference) {
+  .thread { animation: drift 1.1s linear infinite }
+}
+
+@keyframes drift { to { stroke-dashoffset: -14 } }

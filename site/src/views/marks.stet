@@ -6,6 +6,7 @@ import ../rules/layout { Layout, pairs, side }
 import ../rules/meetings { Meeting }
 import ../rules/route { Lines, Route }
 import ../rules/story { Story }
+import ../rules/threads { threads }
 import ./symbols { Glyph, keepsake_icon }
 
 // Each line is drawn this far to its own side, so that both show when they walk together.
@@ -37,6 +38,21 @@ pub view Line(layout: Layout, who: Partner, route: Route) {
       <text class="initial" y="4.5">{who.title.first_bytes(1)}</text>
     </g>
   </g>
+}
+
+pub view Threads(layout: Layout, story: Story) {
+  for index, thread in threads(story, layout) key index {
+    <polyline
+      class="thread gift-{thread.gift}"
+      class.paradox={thread.is_paradox}
+      points={pairs(thread.points)}
+    />
+    if thread.is_paradox {
+      // This is halfway along Ada's half of the loop.
+      label = thread.points[thread.points.size / 4]
+      <text class="warning-label" x={label.x} y={label.y - 30.0}>"∞ paradox"</text>
+    }
+  }
 }
 
 pub view Glow(layout: Layout, route: Route, meeting: Meeting) {

@@ -1,0 +1,42 @@
+// A keepsake is drawn as a thread that runs beside the line of whoever is carrying it.
+import ./journey { Leg }
+import ./layout { Layout, Point, side }
+import ./story { Story }
+
+// `gift` is the gift's position in its week. A paradox's thread is a closed loop.
+pub data Thread { gift: Int, is_paradox: Bool, points: List<Point> }
+
+const first_lane = 9.0
+const lane_width = 5.5
+
+pub fn threads(story: Story, layout: Layout) -> List<Thread> {
+  var drawn = List<Thread>(), lanes = List<List<Leg>>()
+  for gift, fate in story.fates {
+    circles = fate.leftovers.circles.map(circle => circle.legs(fate.gift.keepsake))
+    for index, legs in [fate.journey.legs] + circles {
+      var points = List<Point>()
+      for leg in legs {
+        aside = side(leg.holder) * (first_lane + lane_width * F64(take_lane(edit lanes, leg)))
+        points.extend(layout.along(story.lines.of(leg.holder), leg.from, leg.to, aside))
+      }
+
+      is_paradox = index > 0
+      if is_paradox { points.push(points[0]) }
+      if not points.is_empty() { drawn.push(Thread { gift, is_paradox, points }) }
+    }
+  }
+
+  drawn
+}
+
+// Puts a leg in the nearest lane where it covers no other, and returns that lane's number.
+fn take_lane(edit lanes: List<List<Leg>>, leg: Leg) -> Int {
+  lane = lanes.find_where(taken => not taken.any(other => run_together(leg, other))) else lanes.size
+  if lane == lanes.size { lanes.push([]) }
+  lanes[lane].push(leg)
+  lane
+}
+
+fn run_together(one: Leg, other: Leg) -> Bool {
+  one.holder == other.holder and (one.includes(other.from) or other.includes(one.from))
+}
