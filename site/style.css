@@ -15,6 +15,7 @@
   --otto: light-dark(#17668f, #6cc4f0);
   --love: light-dark(#c42d69, #ff7fb0);
   --paradox: light-dark(#9a1fb8, #e59bff);
+  --settled: light-dark(#e2f1d9, #22402f);
   --glow: light-dark(#f9d9df, #4d2c47);
 }
 
@@ -26,7 +27,9 @@
 .gift-1 { --gift: light-dark(#2f8a4a, #7fdc9a) }
 .gift-2 { --gift: light-dark(#5a55c9, #b3b0ff) }
 
-svg.glyph { width: 24px; height: 24px }
+/* Icons go with the text around them, except on the drawings, which scale their own. */
+svg[width="24"]:not(.glyph) { width: 1.15em; height: 1.15em }
+p, h3 { margin: 0 }
 
 .page { max-width: 88rem; margin: 0 auto; padding: 0 clamp(0.5rem, 2vw, 2rem) 3rem }
 
@@ -45,7 +48,7 @@ svg.glyph { width: 24px; height: 24px }
 .premise h2 { font-size: 1.7rem; font-weight: 600 }
 .premise p { max-width: 62rem; margin-top: 0.2rem; font: 1.08rem/1.4 var(--font-heading); color: var(--foreground) }
 
-.desk { display: grid; grid-template-columns: minmax(0, 1fr) 19.5rem; gap: 1rem; align-items: start }
+.desk { display: grid; grid-template-columns: minmax(0, 1fr) 21rem; gap: 1rem; align-items: start }
 
 .sheet {
   background: var(--card);

@@ -1,7 +1,9 @@
 import ./game
 import ./views/chart { Chart }
+import ./views/goals { Goals }
 import ./views/handovers { MeetingCards }
 import ./views/toolbar { Toolbar }
+import ./views/verdict { Verdict }
 
 view Page() {
   <div class="page">
@@ -16,6 +18,10 @@ view Page() {
           </section>
           <MeetingCards/>
         </div>
+        <aside>
+          <Goals/>
+          <Verdict/>
+        </aside>
       </div>
     </main>
   </div>

@@ -97,3 +97,34 @@ test "a handover survives a stroke that breaks its meeting and mends it" {
   expect tab.texts(css(".outcome")) == ["Otto takes it back in time."]
   expect tab.texts(css(".whereabouts"))[1] == "at the library"
 }
+
+const solved = "It all makes sense, both ways."
+
+test "the advice leads a newcomer through the first week" {
+  tab = open_tab("/")
+  advice = css(".advice")
+  expect tab.texts(css(".step"))
+    == ["Ada gets it at the chapel, Thursday noon", "Otto needs it at the station, Tuesday dusk"]
+  expect tab.texts(advice) == ["Draw Ada's line through the marker at the chapel, Thursday noon."]
+  draw(tab, [(13, 1)])
+  expect tab.texts(advice) == ["Draw Otto's line through the marker at the station, Tuesday dusk."]
+  draw(tab, [(6, 5)])
+  expect tab.texts(advice)
+    == ["Ada still has it when her week ends. Have her give it to Otto at a meeting."]
+  draw(tab, [(18, 5), (18, 2)])
+  expect not tab.is_visible(solved) and tab.count(css(".tick[aria-label=Done]")) == 1
+  tab.click("Ada gives the bouquet, Friday dusk")
+
+  // It goes forward for five steps of six hours, and back for twelve.
+  expect tab.texts(advice) == ["Delivered, 4 days 6 hours old."]
+  expect tab.is_visible(solved) and tab.count(css(".tick[aria-label=Done]")) == 2
+}
+
+test "a hint leads to a solution, which can be undone" {
+  tab = open_tab("/")
+  tab.click("Hint")
+  tab.click("Draw a solution for me")
+  expect tab.is_visible(solved)
+  tab.click("Undo")
+  expect not tab.is_visible(solved) and line_of(tab, "ada") == ada_at_first
+}

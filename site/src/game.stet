@@ -44,6 +44,8 @@ pub fn redo_change() {
 
 pub fn start_over() { change_to(@week.start) }
 
+pub fn show_solution() { change_to(@week.solution) }
+
 pub fn toggle_giver(meeting: Meeting, keepsake: Keepsake, who: Partner) {
   var next = copy @shown_plan
   next.set_giver(meeting, keepsake, if next.giver(meeting, keepsake) == who { none } else { who })

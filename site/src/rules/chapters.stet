@@ -27,7 +27,7 @@ fn flowers() -> Week {
         keepsake: :bouquet,
         origin: ada(:chapel, :thursday, :noon),
         occasion: otto(:station, :tuesday, :dusk),
-        purpose: "for his sister's train",
+        purpose: "for a homecoming",
       },
     ],
     start: sketch("4433 2222 2222 2222 2222 2222 2222", "2223 4444 4444 4444 4455 5555 5555"),

@@ -20,6 +20,6 @@ b { color: var(--who); font-weight: 600 }
 .choice { display: flex; align-items: center; gap: 0.25rem; margin-top: 0.4rem }
 .keepsake { display: flex; align-items: center; gap: 0.3rem; margin-right: auto; font-size: 0.85rem }
 .keepsake :global(svg) { color: var(--gift) }
-button { padding-inline: 0.45rem; color: var(--who); font-size: 0.78rem; background: none }
+button { border: 1px solid var(--rule); padding-inline: 0.45rem; color: var(--who); font-size: 0.78rem; background: none }
 button[aria-pressed="true"] { background: var(--who); border-color: var(--who); color: var(--card) }
 .outcome { margin-top: 0.15rem; font-size: 0.8rem; text-align: right }

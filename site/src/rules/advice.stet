@@ -1,0 +1,67 @@
+// Says how a gift is getting on, and what's in its way.
+import ./calendar { instant_name, length_name }
+import ./gifts { AgeLimit, Spot }
+import ./phrases { where_and_when }
+import ./route { Lines }
+import ./story { Fate }
+
+pub table age_rule(limit: AgeLimit) -> Text? {
+  :unlimited       => none
+  :at_most(oldest) => "At most {length_name(oldest)} old"
+  :at_least(least) => "At least {length_name(least)} old"
+}
+
+pub fn advice(fate: Fate, lines: Lines) -> Text {
+  gift = fate.gift
+  origin = gift.origin else return circle_advice(fate, lines)
+  if fate.is_settled(lines) { return "Delivered, {length_name(fate.journey.age())} old." }
+  if fate.is_paradox() {
+    return "Paradox: each got it from the other, and nobody ever {gift.keepsake.verb} that one."
+  }
+
+  last = fate.journey.legs.last() else return directions(origin)
+  if not gift.occasion.is_reached(lines) { return directions(gift.occasion) }
+  if age_complaint(fate, lines) is some(complaint) { return complaint }
+
+  (holder, other) = (last.holder, last.holder.other())
+  if holder != gift.occasion.who {
+    return "{holder.title} still has it when {holder.their} week ends. Have {holder.them} give it to {other.title} at a meeting."
+  }
+
+  way = if other == :ada { "forward" } else { "back" }
+  "By the time {holder.title} has it, {instant_name(gift.occasion.instant())} is behind {holder.them}. Only {other.title} can carry it {way}."
+}
+
+fn directions(spot: Spot) -> Text {
+  "Draw {spot.who.title}'s line through the marker {where_and_when(spot)}."
+}
+
+// Reports the nearest miss, if the gift passes through its occasion at the wrong age.
+fn age_complaint(fate: Fate, lines: Lines) -> Text? {
+  var ages = List<Int>(), age = 0
+  for leg in fate.journey.legs {
+    if leg.attends(fate.gift, lines) {
+      ages.push(age + (fate.gift.occasion.instant() - leg.from).abs())
+    }
+
+    age += leg.length()
+  }
+
+  match fate.gift.age_limit {
+    :unlimited => none
+    :at_most(_) => "It gets there {length_name(try ages.min())} old. Find it a shorter way."
+    :at_least(_) =>
+      "It gets there only {length_name(try ages.max())} old. Send it a longer way round."
+  }
+}
+
+fn circle_advice(fate: Fate, lines: Lines) -> Text {
+  occasion = fate.gift.occasion
+  if fate.has_arrived(lines) { return "A paradox, and right on time." }
+  if not fate.is_paradox() {
+    return "It needs a circle: Otto gives it at one meeting, and Ada at a later one."
+  }
+
+  if not occasion.is_reached(lines) { return directions(occasion) }
+  "The circle has to take in {instant_name(occasion.instant())}."
+}
