@@ -58,3 +58,6 @@ p, h3 { margin: 0 }
 }
 
 h2, h3 { font-family: var(--font-heading) }
+
+.telling { display: grid; gap: 0.8rem; max-width: 68rem; margin: 2rem auto 0; padding-top: 0.5rem }
+.telling h2 { margin: 0; font-size: 1.6rem; font-style: italic; font-weight: 500; text-align: center }

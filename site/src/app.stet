@@ -1,5 +1,6 @@
 import ./game
 import ./views/chart { Chart }
+import ./views/diaries { Diaries }
 import ./views/goals { Goals }
 import ./views/handovers { MeetingCards }
 import ./views/toolbar { Toolbar }
@@ -23,6 +24,10 @@ view Page() {
           <Verdict/>
         </aside>
       </div>
+      <section id="telling" class="telling">
+        <h2>"One week, told twice"</h2>
+        <Diaries/>
+      </section>
     </main>
   </div>
 }

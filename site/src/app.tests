@@ -128,3 +128,39 @@ test "a hint leads to a solution, which can be undone" {
   tab.click("Undo")
   expect not tab.is_visible(solved) and line_of(tab, "ada") == ada_at_first
 }
+
+test "the two diaries tell the same week in opposite orders" {
+  tab = open_tab("/")
+  draw_first_week(tab)
+  tab.click("Otto gives the bouquet, Monday midnight")
+  tab.click("Ada gives the bouquet, Friday dusk")
+  expect tab.texts(css(".diary.ada .when"))
+    == ["Monday dawn", "Monday midnight", "Thursday noon", "Friday dusk", "Sunday midnight"]
+  expect tab.texts(css(".diary.ada li p")) == [
+    "Began my week at the café, with all of it ahead of me.",
+    "Met Otto at the market. It was my first time, and his last. He held my hand for much too long.",
+    "Picked the bouquet at the chapel.",
+    "Met Otto at the library. It was my last time, and his first. I held on for as long as I could. I gave him the bouquet.",
+    "Ended my week at the library. Otto is just beginning, and has it all to come.",
+  ]
+  expect tab.texts(css(".diary.otto .when"))
+    == ["Sunday midnight", "Friday dusk", "Tuesday dusk", "Monday midnight", "Monday dawn"]
+  expect tab.texts(css(".diary.otto li p")) == [
+    "Began my week at the station, with all of it ahead of me.",
+    "Met Ada at the library. It was my first time, and her last. She held my hand for much too long. She gave me the bouquet.",
+    "Brought the bouquet to the station, for a homecoming.",
+    "Met Ada at the market. It was my last time, and her first. I held on for as long as I could. I meant to give her the bouquet, but I didn't have it.",
+    "Ended my week at the library. Ada is just beginning, and has it all to come.",
+  ]
+}
+
+test "the diaries can be kept as a file" {
+  tab = open_tab("/")
+  draw(tab, [(13, 1)])
+  tab.click("Keep the diaries")
+  lines = tab.downloads()[0].text().lines().map(line => "{line}")
+  expect lines[0] == "Flowers for last Tuesday" and lines.has("Otto's diary")
+  expect lines[6].starts_with(
+    "Sunday midnight: Ended my week at the library, still carrying the bouquet."
+  )
+}

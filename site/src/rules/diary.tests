@@ -43,7 +43,7 @@ test "no pocket is ever overdrawn, and all that one gives the other gets" (
       expect held >= 0
       received = theirs.filter(it => it.instant == entry.instant).flat_map(it => it.got)
       expect entry.gave.count(leg => leg.ending == :handed_over)
-        == received.count(leg => leg.source == :received)
+        == received.count(leg => leg.source != :found)
     }
   }
 }

@@ -5,7 +5,8 @@ import ./route { Lines }
 // A partner's intention to give one keepsake to the other. It only happens if they have it.
 pub data Handover { giver: Partner, instant: Instant }
 
-pub type Source = found | received
+// A keepsake that goes in a circle is received too, but comes from nowhere.
+pub type Source = found | received | nowhere
 pub type Ending = handed_over | delivered | kept
 
 // One partner's turn at carrying a keepsake. Nobody can part with it before they got it, in their

@@ -12,7 +12,7 @@ pub fn Circle.legs(self, keepsake: Keepsake) -> List<Leg> {
     holder: :ada,
     from: @first,
     to: @last,
-    source: :received,
+    source: :nowhere,
     ending: :handed_over,
   }
 
