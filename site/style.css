@@ -46,6 +46,7 @@ p, h3 { margin: 0 }
 
 .premise { margin: 0.9rem 0 }
 .premise h2 { font-size: 1.7rem; font-weight: 600 }
+.premise small { margin-right: 0.3rem; color: var(--love); font-size: 1.05rem; font-variant: small-caps; letter-spacing: 0.05em }
 .premise p { max-width: 62rem; margin-top: 0.2rem; font: 1.08rem/1.4 var(--font-heading); color: var(--foreground) }
 
 .desk { display: grid; grid-template-columns: minmax(0, 1fr) 21rem; gap: 1rem; align-items: start }

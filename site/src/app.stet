@@ -1,3 +1,4 @@
+import widgets/tooltips
 import ./game
 import ./views/chart { Chart }
 import ./views/diaries { Diaries }
@@ -5,12 +6,16 @@ import ./views/goals { Goals }
 import ./views/handovers { MeetingCards }
 import ./views/toolbar { Toolbar }
 import ./views/verdict { Verdict }
+import ./views/weeks { WeekPicker }
 
 view Page() {
   <div class="page">
-    <header class="masthead"><h1>"Meeting You Backward"</h1></header>
+    <header class="masthead"><h1>"Meeting You Backward"</h1><WeekPicker/></header>
     <main>
-      <hgroup class="premise"><h2>{game.week.title}</h2><p>{game.week.introduction}</p></hgroup>
+      <hgroup class="premise">
+        <h2><small>"Week {game.number}"</small> " {game.week.title}"</h2>
+        <p>{game.week.introduction}</p>
+      </hgroup>
       <div class="desk">
         <div>
           <section class="sheet" aria-label="Chart">
@@ -21,7 +26,7 @@ view Page() {
         </div>
         <aside>
           <Goals/>
-          <Verdict/>
+          <Verdict key={game.number}/>
         </aside>
       </div>
       <section id="telling" class="telling">
@@ -29,5 +34,6 @@ view Page() {
         <Diaries/>
       </section>
     </main>
+    <tooltips.Tooltips/>
   </div>
 }

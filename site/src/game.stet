@@ -1,4 +1,6 @@
 // The week that's being played, and the player's plan for it.
+import json { Json }
+import storage
 import extra/undo
 import ./rules/calendar { Partner }
 import ./rules/chapters { chapters }
@@ -8,12 +10,25 @@ import ./rules/meetings { Meeting }
 import ./rules/plan { Plan }
 import ./rules/stroke { Stroke }
 
+pub type WeekNumber = Int where 1 <= it <= 7
+
+data Progress { last_opened: WeekNumber = 1, plans: Map<Int, Plan> = Map() }
+Progress is Json
+
+live progress = storage.slot("progress", Progress {}, on.outside_change: forget_edits())
+
+// Each tab has its own open week, though they share the plans.
+pub var number: WeekNumber = @progress.value.last_opened
 pub var pen = Partner.ada
 pub var stroke: Stroke? = none
 var history = undo.History<Plan>.new()
-var plan = chapters[0].start
 
-pub live week = chapters[0]
+pub live week = chapters[@number - 1]
+live plan = @progress.value.plans.get(@number) else @week.start
+
+pub live solved_chapters = List.filled_by(chapters.size, index => {
+  @progress.value.plans.get(index + 1) is some(plan) and chapters[index].story(plan).makes_sense()
+})
 
 // The plan as it would be if the pen were lifted now.
 pub live shown_plan = if @stroke is some(stroke) { stroke.plan() } else { @plan }
@@ -24,7 +39,21 @@ pub live can_redo = @history.can_redo()
 // Every change to the plan ends here. It drops any stroke, which began from the plan before.
 fn keep(next: Plan) {
   @stroke = none
-  @plan = next
+  opened = @number
+  @progress.change(it => it.plans[opened] = next)
+}
+
+// For when the plan is replaced from elsewhere, where going back would overwrite other work.
+fn forget_edits() {
+  @stroke = none
+  @history.clear()
+}
+
+pub fn open_week(wanted: WeekNumber) {
+  if wanted == @number { return }
+  forget_edits()
+  @number = wanted
+  @progress.change(it => it.last_opened = wanted)
 }
 
 fn change_to(next: Plan) {

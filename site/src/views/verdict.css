@@ -10,3 +10,5 @@ h3 :global(svg) { display: block; margin: 0 auto 0.2rem; color: var(--love); fil
 }
 
 @keyframes beat { 30% { scale: 1.35 } }
+
+.verdict button { margin: 0.6rem 0.15rem 0 }

@@ -10,6 +10,11 @@ pub view Verdict() {
       <div class="verdict sheet">
         <h3><Icon name={icons.heart}/>"It all makes sense, both ways."</h3>
         <p>"Every gift got to its occasion."</p>
+        if game.WeekNumber.of(game.number + 1) is some(next) {
+          <button class="primary" on.click={game.open_week(next)}>
+            "Next week"<Icon name={icons.arrow_right}/>
+          </button>
+        }
       </div>
     }
   </div>

@@ -1,0 +1,67 @@
+import test_tabs { css, open_blank_tab, open_tab }
+import ./helpers { draw, line_of }
+
+with test_tabs
+
+test "each week keeps its own plan, through a reload" {
+  tab = open_tab("/")
+  tab.click("Hint")
+  tab.click("Draw a solution for me")
+  tab.click("Next week")
+  expect tab.texts(css(".premise h2")) == ["Week 2 Saturday's newspaper"]
+  expect tab.is_disabled("Undo") and tab.is_visible("Hint")
+  draw(tab, [(8, 0)])
+  tab.reload()
+  expect line_of(tab, "ada") == "2222 2111 0111 1111 2222 2222 2222"
+  expect tab.texts(css("li.errand.done"))
+    == ["Ada has to put out the lamp at the lighthouse, Wednesday dawn"]
+  expect tab.texts(css("nav .solved")) == ["1"]
+  tab.click("Week 1, solved")
+  expect tab.is_visible("It all makes sense, both ways.")
+}
+
+test "every written week can be played through" {
+  tab = open_tab("/")
+  for number in 1..=7 {
+    tab.click("Week {number}")
+    tab.click("Hint")
+    tab.click("Draw a solution for me")
+  }
+
+  expect tab.count(css("nav .solved")) == 7
+  expect tab.texts(css(".advice")) == ["A paradox, and right on time.", "Delivered, 9 days old."]
+}
+
+test "Undo can't overwrite what another tab has drawn" {
+  first = open_tab("/")
+  second = open_tab("/")
+  draw(first, [(13, 1)])
+  draw(second, [(6, 5)])
+  expect first.count(css(".marker.origin.done")) == 1 and first.is_disabled("Undo")
+  expect line_of(first, "otto") == "2223 4454 4444 4444 4455 5555 5555"
+  second.click("Week 2")
+  expect first.texts(css(".premise h2")) == ["Week 1 Flowers for last Tuesday"]
+}
+
+test "a saved line is loaded only if it can be walked" {
+  (last_stop, expected) =
+    each((1, "0000 0000 0000 0000 0000 0000 0001"), (6, "4433 2222 2222 2222 2222 2222 2222"))
+  route = `{"stops":[` + "0,".repeat(27) + "{last_stop}]}"
+  tab = open_blank_tab()
+  tab.store(
+    :local,
+    "progress",
+    `{"plans":[[1,{"lines":{"ada":` + route + `,"otto":` + route + "}}]]}",
+  )
+  tab.visit("/")
+  expect line_of(tab, "ada") == expected
+}
+
+test "the game goes on when nothing can be saved" {
+  tab = open_tab("/")
+  tab.set_storage_full(true)
+  draw(tab, [(13, 1)])
+  draw(tab, [(6, 5)])
+  expect tab.count(css(".marker.origin.done")) == 1
+  expect line_of(tab, "otto") == "2223 4454 4444 4444 4455 5555 5555"
+}

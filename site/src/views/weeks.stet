@@ -1,0 +1,23 @@
+import icons { Icon }
+import ../game
+import ../rules/chapters { chapters }
+
+pub view WeekPicker() {
+  <nav aria-label="Weeks">
+    for index, chapter in chapters key index {
+      number = index + 1
+      is_solved = game.solved_chapters[index]
+      <button
+        class="plain"
+        class.solved={is_solved}
+        aria-label="Week {number}{if is_solved { ", solved" } else { "" }}"
+        aria-current={game.number == number}
+        data-tip={chapter.title}
+        on.click={game.open_week(number)}
+      >
+        if is_solved { <Icon name={icons.heart}/> }
+        <span>"{number}"</span>
+      </button>
+    }
+  </nav>
+}
