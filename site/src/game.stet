@@ -4,13 +4,12 @@ import storage
 import extra/undo
 import ./rules/calendar { Partner }
 import ./rules/chapters { chapters }
+import ./rules/endless { WeekNumber, week_numbered }
 import ./rules/gifts { Keepsake }
 import ./rules/layout { Layout, Point }
 import ./rules/meetings { Meeting }
 import ./rules/plan { Plan }
 import ./rules/stroke { Stroke }
-
-pub type WeekNumber = Int where 1 <= it <= 7
 
 data Progress { last_opened: WeekNumber = 1, plans: Map<Int, Plan> = Map() }
 Progress is Json
@@ -23,8 +22,15 @@ pub var pen = Partner.ada
 pub var stroke: Stroke? = none
 var history = undo.History<Plan>.new()
 
-pub live week = chapters[@number - 1]
+pub live week = week_numbered(@number)
 live plan = @progress.value.plans.get(@number) else @week.start
+
+// The made-up week to go on with: the furthest that has been drawn on, or else the first.
+pub live latest_endless: WeekNumber = @progress.value.plans.keys()
+    .filter_map(key => WeekNumber.of(key))
+    .filter(key => key > chapters.size)
+    .max()
+  else chapters.size + 1
 
 pub live solved_chapters = List.filled_by(chapters.size, index => {
   @progress.value.plans.get(index + 1) is some(plan) and chapters[index].story(plan).makes_sense()

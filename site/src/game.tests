@@ -65,3 +65,16 @@ test "the game goes on when nothing can be saved" {
   expect tab.count(css(".marker.origin.done")) == 1
   expect line_of(tab, "otto") == "2223 4454 4444 4444 4455 5555 5555"
 }
+
+test "the endless weeks go on from the furthest that was played" {
+  tab = open_tab("/")
+  tab.click("Endless weeks")
+  expect tab.texts(css(".premise small")) == ["Week 8"]
+  tab.click("Hint")
+  tab.click("Draw a solution for me")
+  tab.click("Next week")
+  draw(tab, [(0, 0)])
+  tab.click("Week 2")
+  tab.click("Endless weeks")
+  expect tab.texts(css(".premise small")) == ["Week 9"]
+}

@@ -1,5 +1,6 @@
 import icons { Icon }
 import ../game
+import ../rules/endless { WeekNumber }
 
 // Celebrates a week that works out, and until then offers help.
 pub view Verdict() {
@@ -10,7 +11,7 @@ pub view Verdict() {
       <div class="verdict sheet">
         <h3><Icon name={icons.heart}/>"It all makes sense, both ways."</h3>
         <p>"Every gift got to its occasion."</p>
-        if game.WeekNumber.of(game.number + 1) is some(next) {
+        if WeekNumber.of(game.number + 1) is some(next) {
           <button class="primary" on.click={game.open_week(next)}>
             "Next week"<Icon name={icons.arrow_right}/>
           </button>

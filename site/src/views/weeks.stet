@@ -19,5 +19,14 @@ pub view WeekPicker() {
         <span>"{number}"</span>
       </button>
     }
+    <button
+      class="plain"
+      aria-label="Endless weeks"
+      aria-current={game.number > chapters.size}
+      data-tip="Endless weeks"
+      on.click={if game.number <= chapters.size { game.open_week(game.latest_endless) }}
+    >
+      <Icon name={icons.infinity}/>
+    </button>
   </nav>
 }
