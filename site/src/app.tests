@@ -138,18 +138,18 @@ test "the two diaries tell the same week in opposite orders" {
     == ["Monday dawn", "Monday midnight", "Thursday noon", "Friday dusk", "Sunday midnight"]
   expect tab.texts(css(".diary.ada li p")) == [
     "Began my week at the café, with all of it ahead of me.",
-    "Met Otto at the market. It was my first time, and his last. He held my hand for much too long.",
+    "Met Otto at the market. For me it was our first meeting, and for him our last. He held my hand for much too long.",
     "Picked the bouquet at the chapel.",
-    "Met Otto at the library. It was my last time, and his first. I held on for as long as I could. I gave him the bouquet.",
+    "Met Otto at the library. For me it was our last meeting, and for him our first. I held on for as long as I could. I gave him the bouquet.",
     "Ended my week at the library. Otto is just beginning, and has it all to come.",
   ]
   expect tab.texts(css(".diary.otto .when"))
     == ["Sunday midnight", "Friday dusk", "Tuesday dusk", "Monday midnight", "Monday dawn"]
   expect tab.texts(css(".diary.otto li p")) == [
     "Began my week at the station, with all of it ahead of me.",
-    "Met Ada at the library. It was my first time, and her last. She held my hand for much too long. She gave me the bouquet.",
+    "Met Ada at the library. For me it was our first meeting, and for her our last. She held my hand for much too long. She gave me the bouquet.",
     "Brought the bouquet to the station, for a homecoming.",
-    "Met Ada at the market. It was my last time, and her first. I held on for as long as I could. I meant to give her the bouquet, but I didn't have it.",
+    "Met Ada at the market. For me it was our last meeting, and for her our first. I held on for as long as I could. I meant to give her the bouquet, but I didn't have it.",
     "Ended my week at the library. Ada is just beginning, and has it all to come.",
   ]
 }

@@ -141,7 +141,7 @@ fn cheese() -> Week {
 fn three_gifts() -> Week {
   Week {
     title: "A busy week",
-    introduction: "There's a key to return, a letter to deliver and a fish to cook, and every one of them is wanted before it turns up. At least, that's how it looks to the one who finds it.",
+    introduction: "There's a key to return, a letter to deliver and a fish to cook, and none of them turns up in the right hands at the right time. The fish won't keep, either.",
     hint: "It takes three meetings: on Monday, late on Thursday, and on Sunday. The fish has to ride forward with Ada, but not all the way from Monday.",
     gifts: [
       Gift {

@@ -110,7 +110,7 @@ fn about_meeting(story: Story, who: Partner, meeting: Meeting) -> Text {
 
   (early, late) = incidents[(min(mine, theirs) - 1) % incidents.size]
   incident = if mine < theirs { early.replace("THEY", capitalized(other.they)) } else { late }
-  "{met} It was my {rank(mine, count)} time, and {other.their} {rank(theirs, count)}. {incident}"
+  "{met} For me it was our {rank(mine, count)} meeting, and for {other.them} our {rank(theirs, count)}. {incident}"
 }
 
 fn rank(number: Int, count: Int) -> Text {

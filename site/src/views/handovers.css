@@ -10,11 +10,11 @@ ol {
 .never { margin-top: 0.7rem; padding: 1.5rem; border: 1px dashed var(--rule); border-radius: var(--radius); text-align: center; color: var(--muted-foreground) }
 
 .meeting { margin: 0; padding: 0.6rem 0.75rem }
-header { display: flex; align-items: baseline; justify-content: space-between; gap: 0.4rem }
-h3 { font-size: 1.02rem }
+header { display: flex; flex-wrap: wrap; align-items: baseline; justify-content: space-between; gap: 0 0.3rem }
+h3 { font-size: 1rem; white-space: nowrap }
 h3 :global(svg) { margin-right: 0.3rem; color: var(--love); fill: var(--love); font-size: 0.8em }
 b { color: var(--who); font-weight: 600 }
-.counts { white-space: nowrap }
+.counts { font-size: 0.72rem; white-space: nowrap }
 .whereabouts { font: italic 0.92rem var(--font-heading); color: var(--muted-foreground) }
 
 .choice { display: flex; align-items: center; gap: 0.25rem; margin-top: 0.4rem }
@@ -23,3 +23,4 @@ b { color: var(--who); font-weight: 600 }
 button { border: 1px solid var(--rule); padding-inline: 0.45rem; color: var(--who); font-size: 0.78rem; background: none }
 button[aria-pressed="true"] { background: var(--who); border-color: var(--who); color: var(--card) }
 .outcome { margin-top: 0.15rem; font-size: 0.8rem; text-align: right }
+.paradox { color: var(--paradox) }

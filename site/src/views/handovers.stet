@@ -65,7 +65,7 @@ view Choice(meeting: Meeting, fate: Fate, gift: Int) {
       :made => <p class="outcome success">
         "{who.other().title} takes it {if who == :ada { "back" } else { "forward" }} in time."
       </p>
-      :paradox => <p class="outcome danger">"Paradox: this {keepsake.name} has no origin."</p>
+      :paradox => <p class="outcome paradox">"Paradox: this {keepsake.name} has no origin."</p>
       :empty_handed => <p class="outcome warning">
         "{who.title} can't: {who.they} doesn't have it then."
       </p>

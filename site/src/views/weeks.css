@@ -1,6 +1,7 @@
 nav { display: flex; align-items: center; gap: 0.2rem }
 
 button {
+  position: relative;
   display: grid;
   place-items: center;
   width: 2.25rem;
@@ -11,7 +12,7 @@ button {
   font: 600 1rem var(--font-heading);
 }
 
-button > :global(*) { grid-area: 1 / 1 }
+button > :global(*) { position: absolute; margin: 0 }
 button:hover { border-color: var(--rule) }
 button[aria-current="true"] { border-color: var(--foreground); background: var(--card) }
 .solved { color: var(--card); font-size: 0.8rem }
