@@ -1,16 +1,32 @@
+import icons { Icon }
+import widgets/shortcuts
 import widgets/tooltips
+import ./commands
 import ./game
 import ./views/chart { Chart }
 import ./views/diaries { Diaries }
 import ./views/goals { Goals }
 import ./views/handovers { MeetingCards }
+import ./views/help { Help }
 import ./views/toolbar { Toolbar }
 import ./views/verdict { Verdict }
 import ./views/weeks { WeekPicker }
 
 view Page() {
-  <div class="page">
-    <header class="masthead"><h1>"Meeting You Backward"</h1><WeekPicker/></header>
+  var listener = shortcuts.Listener()
+
+  <div
+    class="page"
+    on.keydown={if @listener.press(event, commands.commands) is some(order) { commands.run(order) }}
+  >
+    <header class="masthead">
+      <h1>"Meeting You Backward"</h1>
+      <WeekPicker/>
+      <button class="ghost small" aria-label="How to play" on.click={commands.run(:help)}>
+        <Icon name={icons.circle_question_mark}/>
+        <span class="wide-only">"How to play"</span>
+      </button>
+    </header>
     <main>
       <hgroup class="premise">
         <h2><small>"Week {game.number}"</small> " {game.week.title}"</h2>
@@ -34,6 +50,7 @@ view Page() {
         <Diaries/>
       </section>
     </main>
+    if commands.shows_help { <Help/> }
     <tooltips.Tooltips/>
   </div>
 }

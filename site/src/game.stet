@@ -2,7 +2,7 @@
 import json { Json }
 import storage
 import extra/undo
-import ./rules/calendar { Partner }
+import ./rules/calendar { Hour, Partner }
 import ./rules/chapters { chapters }
 import ./rules/endless { WeekNumber, week_numbered }
 import ./rules/gifts { Keepsake }
@@ -10,6 +10,7 @@ import ./rules/layout { Layout, Point }
 import ./rules/meetings { Meeting }
 import ./rules/plan { Plan }
 import ./rules/stroke { Stroke }
+import ./rules/town { Stop }
 
 data Progress { last_opened: WeekNumber = 1, plans: Map<Int, Plan> = Map() }
 Progress is Json
@@ -88,6 +89,10 @@ pub fn toggle_giver(meeting: Meeting, keepsake: Keepsake, who: Partner) {
 }
 
 pub fn choose_pen(who: Partner) { @pen = who }
+
+pub fn pull_line(hour: Hour, stop: Stop) {
+  change_to(@plan.redrawn(@pen, @plan.lines.of(@pen).pulled(hour, stop)))
+}
 
 pub fn begin_stroke(layout: Layout, point: Point) {
   begun = Stroke(@plan, @week.spots(), @pen, layout, point)

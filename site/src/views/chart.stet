@@ -1,7 +1,7 @@
 import ../game
-import ../rules/calendar { Hour, Partner, last_instant }
+import ../rules/calendar { Hour, Partner, instant_name, last_instant }
 import ../rules/layout { Layout, Point, pairs }
-import ../rules/town { Stop, last_stop }
+import ../rules/town { Stop, last_stop, place_at }
 import ./grid { Grid }
 import ./marks { Glow, Heart, Line, Markers, Threads }
 
@@ -9,6 +9,10 @@ pub view Chart(layout: Layout) {
   // The pointer that's drawing. A second finger is ignored.
   var pointer: Int? = none
   var hovered: (Hour, Stop)? = none
+
+  // The hour that the arrow keys are working on.
+  var cursor: Hour = 0
+  live cursor_stop = game.story.lines.of(game.pen).stops[@cursor]
 
   fn point_of(event: PointerEvent) -> Point {
     Point { x: event.x * layout.width / event.width, y: event.y * layout.height / event.height }
@@ -26,14 +30,26 @@ pub view Chart(layout: Layout) {
     if @pointer == event.id { game.move_stroke(layout, point) }
   }
 
+  fn steer(event: KeyEvent) {
+    (right, down) = arrow(event.key) else return
+    event.prevent_default()
+    (later, further) = if layout == :wide { (right, down) } else { (down, right) }
+    @cursor = Hour.of(@cursor + later) else return
+    if further != 0 {
+      game.pull_line(@cursor, Stop.of(@cursor_stop + further) else return)
+    }
+  }
+
   story = game.story
 
   <svg
     id="chart"
     viewBox="0 0 {layout.width} {layout.height}"
-    role="img"
+    role="application"
+    tabindex="0"
     aria-label="Chart of the week"
     class={layout.name}
+    on.keydown={steer(event)}
     on.pointerdown={press(event)}
     on.pointermove={move(event)}
     on.pointerup={if @pointer == event.id { game.finish_stroke() }}
@@ -61,11 +77,32 @@ pub view Chart(layout: Layout) {
       />
     }
     <Markers layout={layout} story={story}/>
-    if @hovered is some((hour, stop)) {
-      at = layout.point(F64(2 * hour), F64(2 * stop))
-      <circle class="nib {game.pen.name}" cx={at.x} cy={at.y} r="7"/>
-    }
+    <g class="hovered">
+      if @hovered is some(tip) { <Nib layout={layout} tip={tip}/> }
+    </g>
+    <g class="cursor"><Nib layout={layout} tip={(@cursor, @cursor_stop)}/></g>
   </svg>
+  <p id="cursor-reading" class="sr-only" aria-live="polite">
+    "{game.pen.title} is at {place_at(@cursor_stop).mention} on {instant_name(2 * @cursor)}."
+  </p>
+}
+
+table arrow(key: Str) -> (Int, Int)? {
+  "ArrowLeft"  => (-1, 0)
+  "ArrowRight" => (1, 0)
+  "ArrowUp"    => (0, -1)
+  "ArrowDown"  => (0, 1)
+  else         => none
+}
+
+// Rings a point, and names it in the chart's corner if there's room.
+view Nib(layout: Layout, tip: (Hour, Stop)) {
+  at = layout.point(F64(2 * tip.0), F64(2 * tip.1))
+
+  <circle class="nib {game.pen.name}" cx={at.x} cy={at.y} r="8"/>
+  if layout == :wide {
+    <text class="reading" x="10" y="51">{instant_name(2 * tip.0)}</text>
+  }
 }
 
 // Shades all that's within walking distance of the pen, both before and after.
