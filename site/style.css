@@ -49,7 +49,10 @@ p, h3 { margin: 0 }
 .premise small { margin-right: 0.3rem; color: var(--love); font-size: 1.05rem; font-variant: small-caps; letter-spacing: 0.05em }
 .premise p { max-width: 62rem; margin-top: 0.2rem; font: 1.08rem/1.4 var(--font-heading); color: var(--foreground) }
 
-.desk { display: grid; grid-template-columns: minmax(0, 1fr) 21rem; gap: 1rem; align-items: start }
+.desk { display: grid; grid-template: "chart goals" auto "meetings goals" 1fr / minmax(0, 1fr) 21rem; column-gap: 1rem }
+.desk-goals { grid-area: goals }
+.desk-chart { grid-area: chart }
+.desk-meetings { grid-area: meetings }
 
 .sheet {
   background: var(--card);
@@ -62,3 +65,16 @@ h2, h3 { font-family: var(--font-heading) }
 
 .telling { display: grid; gap: 0.8rem; max-width: 68rem; margin: 2rem auto 0; padding-top: 0.5rem }
 .telling h2 { margin: 0; font-size: 1.6rem; font-style: italic; font-weight: 500; text-align: center }
+
+@media (width < 68rem) {
+  /* Nothing that grows goes above the chart, or the chart would move under the pen. */
+  .desk { grid-template: "chart" "meetings" "goals" / minmax(0, 1fr) }
+  .desk-goals { margin-top: 0.7rem }
+}
+
+@media (width < 44rem) {
+  .masthead { gap: 0.2rem }
+  .masthead nav { order: 1; width: 100%; justify-content: space-between }
+  .premise h2 { font-size: 1.35rem }
+  .premise p { font-size: 1rem }
+}

@@ -3,13 +3,14 @@ import widgets/shortcuts
 import widgets/tooltips
 import ./commands
 import ./game
+import ./screen
 import ./views/chart { Chart }
 import ./views/diaries { Diaries }
 import ./views/goals { Goals }
 import ./views/handovers { MeetingCards }
 import ./views/help { Help }
 import ./views/toolbar { Toolbar }
-import ./views/verdict { Verdict }
+import ./views/verdict { Hint, Verdict }
 import ./views/weeks { WeekPicker }
 
 view Page() {
@@ -19,7 +20,7 @@ view Page() {
     class="page"
     on.keydown={if @listener.press(event, commands.commands) is some(order) { commands.run(order) }}
   >
-    <header class="masthead">
+    <header id="top" class="masthead">
       <h1>"Meeting You Backward"</h1>
       <WeekPicker/>
       <button class="ghost small" aria-label="How to play" on.click={commands.run(:help)}>
@@ -32,19 +33,7 @@ view Page() {
         <h2><small>"Week {game.number}"</small> " {game.week.title}"</h2>
         <p>{game.week.introduction}</p>
       </hgroup>
-      <div class="desk">
-        <div>
-          <section class="sheet" aria-label="Chart">
-            <Toolbar/>
-            <Chart layout={:wide}/>
-          </section>
-          <MeetingCards/>
-        </div>
-        <aside>
-          <Goals/>
-          <Verdict key={game.number}/>
-        </aside>
-      </div>
+      <Desk/>
       <section id="telling" class="telling">
         <h2>"One week, told twice"</h2>
         <Diaries/>
@@ -52,5 +41,20 @@ view Page() {
     </main>
     if commands.shows_help { <Help/> }
     <tooltips.Tooltips/>
+  </div>
+}
+
+view Desk() {
+  <div class="desk">
+    <section class="desk-chart sheet" aria-label="Chart">
+      <Toolbar/>
+      <Chart layout={if screen.is_narrow { :tall } else { :wide }}/>
+    </section>
+    <aside class="desk-goals">
+      <Verdict/>
+      <Goals/>
+      <Hint key={game.number}/>
+    </aside>
+    <div class="desk-meetings"><MeetingCards/></div>
   </div>
 }

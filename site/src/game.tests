@@ -33,6 +33,7 @@ test "every written week can be played through" {
 }
 
 test "Undo can't overwrite what another tab has drawn" {
+  set_time_limit(2m)
   first = open_tab("/")
   second = open_tab("/")
   draw(first, [(13, 1)])

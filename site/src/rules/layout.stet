@@ -10,7 +10,7 @@ pub data Point { x: F64, y: F64 }
 pub table Layout | width: F64 | height: F64 | time_start: F64 | time_step: F64 | road_start: F64
     | road_step: F64 {
   wide | 976.0 | 420.0 | 148.0 | 29.0 | 84.0 | 50.0
-  tall | 380.0 | 930.0 | 92.0  | 30.0 | 72.0 | 47.0
+  tall | 380.0 | 946.0 | 92.0  | 30.0 | 72.0 | 47.0
 }
 
 // `aside` moves the point along the road by that many units, so that lines can run side by side.

@@ -6,3 +6,6 @@
 
 #chart:focus:not(:focus-visible) { outline: none }
 #chart:not(:focus-visible) .cursor, #chart:focus-visible .hovered { display: none }
+
+/* The tall chart fills a phone, so a finger has to be able to scroll past it. */
+#chart.tall { max-width: 30rem; margin: 0 auto; touch-action: pan-y pinch-zoom }

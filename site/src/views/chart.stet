@@ -5,9 +5,15 @@ import ../rules/town { Stop, last_stop, place_at }
 import ./grid { Grid }
 import ./marks { Glow, Heart, Line, Markers, Threads }
 
+// A finger that has moved this far sideways is drawing.
+const sideways_slack = 12.0
+
 pub view Chart(layout: Layout) {
   // The pointer that's drawing. A second finger is ignored.
   var pointer: Int? = none
+
+  // Where a finger came down on the tall chart, until it's clear that it isn't scrolling.
+  var undecided: Point? = none
   var hovered: (Hour, Stop)? = none
 
   // The hour that the arrow keys are working on.
@@ -21,13 +27,31 @@ pub view Chart(layout: Layout) {
   fn press(event: PointerEvent) {
     if event.button != 0 or game.stroke is not none or not layout.covers(point_of(event)) { return }
     @pointer = event.id
-    game.begin_stroke(layout, point_of(event))
+    @undecided = point_of(event)
+    if layout == :wide or not event.touch { start_drawing() }
+  }
+
+  fn start_drawing() {
+    if @undecided.take() is some(point) { game.begin_stroke(layout, point) }
   }
 
   fn move(event: PointerEvent) {
     point = point_of(event)
     @hovered = if layout.covers(point) and not event.touch { layout.nearest(point) } else { none }
-    if @pointer == event.id { game.move_stroke(layout, point) }
+    if @pointer != event.id { return }
+    if @undecided is some(start) and (point.x - start.x).abs() > sideways_slack { start_drawing() }
+    game.move_stroke(layout, point)
+  }
+
+  fn release(event: PointerEvent, is_canceled: Bool = false) {
+    if @pointer != event.id { return }
+    if is_canceled {
+      @undecided = none
+      game.cancel_stroke()
+    } else {
+      start_drawing()
+      game.finish_stroke()
+    }
   }
 
   fn steer(event: KeyEvent) {
@@ -52,8 +76,8 @@ pub view Chart(layout: Layout) {
     on.keydown={steer(event)}
     on.pointerdown={press(event)}
     on.pointermove={move(event)}
-    on.pointerup={if @pointer == event.id { game.finish_stroke() }}
-    on.pointercancel={if @pointer == event.id { game.cancel_stroke() }}
+    on.pointerup={release(event)}
+    on.pointercancel={release(event, is_canceled: true)}
     on.pointerleave={@hovered = none}
   >
     <Grid layout={layout}/>

@@ -1,4 +1,4 @@
-ul { display: grid; gap: 0.5rem; margin: 0; padding: 0; list-style: none }
+ul { display: grid; grid-template-columns: repeat(auto-fit, minmax(18rem, 1fr)); gap: 0.5rem; margin: 0; padding: 0; list-style: none }
 li { margin: 0 }
 
 .goal { padding: 0.65rem 0.8rem 0; overflow: hidden }

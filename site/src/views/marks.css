@@ -9,7 +9,7 @@ text { text-anchor: middle; font-family: var(--font-sans) }
 .heart { color: var(--card) }
 .heart :global(.glyph) { fill: var(--love) }
 
-.count, .caption {
+.count, .caption, .warning-label {
   fill: var(--who);
   stroke: var(--card);
   stroke-width: 3;

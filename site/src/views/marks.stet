@@ -48,9 +48,12 @@ pub view Threads(layout: Layout, story: Story) {
       points={pairs(thread.points)}
     />
     if thread.is_paradox {
-      // This is halfway along Ada's half of the loop.
-      label = thread.points[thread.points.size / 4]
-      <text class="warning-label" x={label.x} y={label.y - 30.0}>"∞ paradox"</text>
+      // The label goes between the middles of the loop's two halves.
+      (hers, his) =
+        (thread.points[thread.points.size / 4], thread.points[thread.points.size * 3 / 4])
+      <text class="warning-label" x={(hers.x + his.x) / 2.0} y={(hers.y + his.y) / 2.0 + 4.0}>
+        "∞ paradox"
+      </text>
     }
   }
 }

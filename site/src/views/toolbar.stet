@@ -14,7 +14,7 @@ pub view Toolbar() {
         >
           <Icon name={icons.pencil}/>
           <b>{who.title}</b>
-          <small>
+          <small class="wide-only">
             if who == :ada { "Mon → Sun" } else { "Mon ← Sun" }
           </small>
         </button>

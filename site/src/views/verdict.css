@@ -1,4 +1,4 @@
-.verdict { margin-top: 0.7rem; padding: 0.9rem; border-color: var(--love); background: var(--glow); text-align: center }
+.verdict { margin-bottom: 0.6rem; padding: 0.9rem; border-color: var(--love); background: var(--glow); text-align: center }
 h3 { font-size: 1.2rem }
 h3 :global(svg) { display: block; margin: 0 auto 0.2rem; color: var(--love); fill: var(--love); font-size: 1.6rem }
 
