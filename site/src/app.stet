@@ -9,6 +9,7 @@ import ./views/diaries { Diaries }
 import ./views/goals { Goals }
 import ./views/handovers { MeetingCards }
 import ./views/help { Help }
+import ./views/theater { Theater }
 import ./views/toolbar { Toolbar }
 import ./views/verdict { Hint, Verdict }
 import ./views/weeks { WeekPicker }
@@ -36,6 +37,7 @@ view Page() {
       <Desk/>
       <section id="telling" class="telling">
         <h2>"One week, told twice"</h2>
+        <Theater/>
         <Diaries/>
       </section>
     </main>

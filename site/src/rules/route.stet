@@ -46,7 +46,7 @@ fn within(wanted: Stop, center: Stop, reach: Size) -> Stop {
 }
 
 // Follows a pen from one point to another, through the hours that a quick hand skips.
-pub fn Route.traced(self, from: (Hour, Stop), to: (Hour, Stop)) -> Route {
+pub fn Route.traced(take self, from: (Hour, Stop), to: (Hour, Stop)) -> Route {
   claim result.stops[to.0] == to.1
 
   steps = (to.0 - from.0).abs()

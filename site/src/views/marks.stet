@@ -135,7 +135,7 @@ view Marker(layout: Layout, spot: Spot, purpose: Purpose, icon: Drawing, is_done
       :errand => <rect class="shape" x="-10" y="-10" width="20" height="20" rx="5"/>
     }
     <Glyph name={icon} size={if purpose == :errand { 13.0 } else { 18.0 }}/>
-    if purpose != :errand {
+    if purpose != :errand and not is_done {
       <text class="caption" y={if purpose == :origin { -19 } else { -24 }}>
         if purpose == :origin { "from" } else { "to" }
       </text>
