@@ -164,3 +164,8 @@ test "the diaries can be kept as a file" {
     "Sunday midnight: Ended my week at the library, still carrying the bouquet."
   )
 }
+
+test "no run of clicks and keys breaks the page" {
+  set_time_limit(3m)
+  open_tab("/").run_random_steps(60)
+}

@@ -1,4 +1,4 @@
-import test_tabs { css, open_tab }
+import test_tabs { becomes_true, css, open_tab, wait }
 
 with test_tabs
 
@@ -15,5 +15,44 @@ test "the town shows where they are, and who is carrying what" {
   expect tab.count(css(".figure.ada .carried")) == 0
     and tab.count(css(".figure.otto .carried")) == 1
   tab.click("Week 2")
+  expect tab.value("Time of the week") == "0"
+}
+
+test "Otto's week plays backward, stopping for his diary, and then ends" {
+  set_time_limit(2m)
+  tab = open_tab("/")
+  tab.set_frame_rate(5)
+  tab.click("Live it as Otto")
+  expect tab.texts(css(".subtitle b")) == ["Sunday midnight"]
+  expect becomes_true(1m, () => tab.has_text(css(".subtitle"), "Met Ada at the market."))
+  expect tab.texts(css(".now .when")) == ["Monday midnight", "Monday midnight"]
+  expect becomes_true(20s, () => tab.attribute("Live it as Otto", "aria-pressed") == "false")
+  expect tab.has_text(css(".subtitle"), "Ended my week at the library.")
+}
+
+test "a pause holds the time, and playing goes on from there" {
+  tab = open_tab("/")
+  tab.set_frame_rate(5)
+  tab.type("Time of the week", "20")
+  tab.click("Live it as Ada")
+  expect becomes_true(3s, () => tab.value("Time of the week") == "22")
+  tab.click("Live it as Ada")
+  wait(5s)
+  expect tab.value("Time of the week") == "22"
+  tab.click("Live it as Ada")
+  expect becomes_true(2s, () => tab.value("Time of the week") == "23")
+}
+
+test "a solved week can be watched, and the next week stops it" {
+  tab = open_tab("/")
+  tab.set_frame_rate(5)
+  for label in ["Hint", "Draw a solution for me", "Live it as Otto", "Watch it"] {
+    tab.click(label)
+  }
+
+  expect tab.has_text(css(".subtitle"), "Began my week at the café")
+  expect becomes_true(5s, () => tab.value("Time of the week") == "2")
+  tab.click("Next week")
+  wait(5s)
   expect tab.value("Time of the week") == "0"
 }

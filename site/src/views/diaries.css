@@ -9,6 +9,7 @@ h3 { color: var(--who); font-size: 1.5rem; text-align: center }
 
 ol { margin: 0.8rem 0 0; padding: 0; list-style: none }
 li { margin: 0; padding: 0.5rem 0.6rem; border-top: 1px solid var(--rule); font-size: 1.08rem; line-height: 1.4 }
+li.now { background: color-mix(in oklab, var(--who) 9%, transparent) }
 .when { color: var(--who); font-size: 0.95rem; font-variant: small-caps; letter-spacing: 0.04em }
 .when :global(svg) { margin-left: 0.4rem; color: var(--love); fill: var(--love); font-size: 0.7rem }
 mark { padding: 0.05rem 0.45rem; border-radius: 1rem; background: var(--paradox); color: var(--card); font: 600 0.75rem var(--font-sans) }

@@ -1,6 +1,7 @@
 import browser
 import icons { Icon }
 import ../game
+import ../playback
 import ../rules/calendar { Partner, instant_name }
 import ../rules/prose { passages, transcript }
 
@@ -27,7 +28,7 @@ view Diary(who: Partner) {
     </p>
     <ol>
       for index, passage in passages(game.story, who) key index {
-        <li class.met={passage.is_meeting}>
+        <li class.now={passage.instant == playback.instant}>
           <b class="when">
             {instant_name(passage.instant)}
             if passage.is_meeting { <Icon name={icons.heart}/> }

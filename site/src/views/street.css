@@ -1,9 +1,9 @@
 /* The town has its own light, whatever the page's theme is. */
 #street { display: block; width: 100%; --ada: #d9532a; --otto: #2584b5 }
 
-.sky { fill: color-mix(in oklab, color-mix(in oklab, #b5dcf0, #ffc29c var(--twilight)), #1d1b3c var(--night)) }
+.sky { fill: color-mix(in oklab, color-mix(in oklab, #b5dcf0, #ffcfa8 var(--twilight)), #1d1b3c var(--night)) }
 .stars, .moon { fill: #fff5d6 }
-.sun { fill: #ffd35c }
+.sun { fill: color-mix(in oklab, #ffd35c, #ff8f5a var(--twilight)) }
 .hills { fill: color-mix(in oklab, #a3c293, #2a3050 var(--night)) }
 .sea { fill: color-mix(in oklab, #6aa9c9, #232c58 var(--night)) }
 .road { fill: color-mix(in oklab, #dcc7a1, #5a5270 var(--night)) }

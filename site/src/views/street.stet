@@ -19,7 +19,7 @@ pub view Street(story: Story, time: F64, follows: Partner?) {
   center = if follows is some(who) { x_of(walker(story, who, time).stop) } else { 0.0 }
   left = (center - width / 2.0).clamp(0.0, town_width - width)
   height_of_sun = sun_angle(time).sin()
-  night = (0.2 - 1.3 * height_of_sun).clamp(0.0, 1.0)
+  night = (-1.3 * height_of_sun).clamp(0.0, 1.0)
   (ada, otto) = (walker(story, :ada, time), walker(story, :otto, time))
 
   <svg
@@ -30,7 +30,7 @@ pub view Street(story: Story, time: F64, follows: Partner?) {
     style.--night="{night * 100.0}%"
     style.--twilight="{(1.0 - height_of_sun.abs()) * 100.0}%"
   >
-    <Sky angle={sun_angle(time)} middle={left + width / 2.0} reach={width * 0.44} night={night}/>
+    <Sky angle={sun_angle(time)} middle={left + width / 2.0} reach={width * 0.36} night={night}/>
     <path class="hills" d="M0,160 V112 Q90,80 200,116 T430,108 T660,122 T860,142 V160 Z"/>
     <rect class="sea" x="860" y="142" width="120" height="20"/>
     <rect class="verge" y={ground} width={town_width} height="50"/>
@@ -56,7 +56,7 @@ fn description(story: Story, time: F64) -> Text {
 }
 
 view Sky(angle: F64, middle: F64, reach: F64, night: F64) {
-  (across, up) = (angle.cos() * reach, angle.sin() * 104.0)
+  (across, up) = (angle.cos() * reach, angle.sin())
 
   <rect class="sky" width={town_width} height={ground}/>
   <g class="stars" opacity={night}>
@@ -64,11 +64,11 @@ view Sky(angle: F64, middle: F64, reach: F64, night: F64) {
       <circle cx={star * star * 37 % 977} cy={star * 53 % 101} r={0.6 + 0.4 * F64(star % 3)}/>
     }
   </g>
-  <circle class="sun" cx={middle - across} cy={132.0 - up} r="17"/>
+  <circle class="sun" cx={middle - across} cy={104.0 - up * 80.0} r="17"/>
   <path
     class="moon"
     d="M4,-13 a13,13 0 1 0 9,19 a12,12 0 0 1 -9,-19 Z"
-    transform="translate({middle + across},{138.0 + up})"
+    transform="translate({middle + across},{170.0 + up * 135.0})"
   />
 }
 

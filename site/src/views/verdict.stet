@@ -1,5 +1,6 @@
 import icons { Icon }
 import ../game
+import ../playback
 import ../rules/endless { WeekNumber }
 
 pub view Verdict() {
@@ -8,6 +9,14 @@ pub view Verdict() {
       <div class="verdict sheet">
         <h3><Icon name={icons.heart}/>"It all makes sense, both ways."</h3>
         <p>"Every gift got to its occasion."</p>
+        <button
+          on.click={
+            playback.play_from_the_start()
+            Window.scroll_to("telling")
+          }
+        >
+          <Icon name={icons.play}/>"Watch it"
+        </button>
         if WeekNumber.of(game.number + 1) is some(next) {
           <button
             class="primary"
