@@ -9,6 +9,7 @@ import ./views/diaries { Diaries }
 import ./views/goals { Goals }
 import ./views/handovers { MeetingCards }
 import ./views/help { Help }
+import ./views/legend { Legend }
 import ./views/theater { Theater }
 import ./views/toolbar { Toolbar }
 import ./views/verdict { Hint, Verdict }
@@ -56,6 +57,7 @@ view Desk() {
       <Verdict/>
       <Goals/>
       <Hint key={game.number}/>
+      <Legend/>
     </aside>
     <div class="desk-meetings"><MeetingCards/></div>
   </div>

@@ -169,3 +169,12 @@ test "no run of clicks and keys breaks the page" {
   set_time_limit(3m)
   open_tab("/").run_random_steps(60)
 }
+
+test "a click on a heart leads to its card, and moves neither line" {
+  tab = open_tab("/")
+  draw_first_week(tab)
+  before = line_of(tab, "otto")
+  draw(tab, [(18, 2)])
+  expect tab.is_focused(css(".meeting", showing: "Friday dusk"))
+  expect line_of(tab, "otto") == before
+}

@@ -20,7 +20,7 @@ fn otto(place: Place, day: Day, time: Time) -> Spot { Spot { ..ada(place, day, t
 fn flowers() -> Week {
   Week {
     title: "Flowers for last Tuesday",
-    introduction: "Otto needs a bouquet on Tuesday, but nothing blooms until Thursday. Luckily, his Tuesday comes after his Thursday. Drag the two lines through their markers, make them meet, and hand the flowers over.",
+    introduction: "Ada lives from Monday to Sunday, and Otto from Sunday to Monday. He needs a bouquet on Tuesday, but she can't pick one until Thursday. Drag the two lines through their markers, make them meet, and hand the flowers over.",
     hint: "Ada can only give the bouquet once she has picked it. Make the lines touch on Friday or later, and let Otto carry it back from there.",
     gifts: [
       Gift {

@@ -55,6 +55,8 @@ pub fn side(who: Partner) -> F64 {
   if who == :ada { -1.0 } else { 1.0 }
 }
 
+pub fn Point.distance_to(self, other: Point) -> F64 { (@x - other.x).hypot(@y - other.y) }
+
 pub fn Point.pair(self) -> Text { "{@x},{@y}" }
 
 pub fn Point.translation(self) -> Text { "translate({@pair()})" }

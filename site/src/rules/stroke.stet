@@ -18,7 +18,7 @@ pub type Stroke {
   // The points that the pen has left behind, from `first_hour` up to the tip.
   ink: List<(Hour, Stop)> = [],
   // Taking hold of a line doesn't move it.
-  is_resting: Bool,
+  pub readonly is_resting: Bool,
 }
 
 // Starts with the owner of a marker that's pressed, or else with the line that's pressed. Anywhere
@@ -40,8 +40,7 @@ pub fn Stroke.new(base: Plan, spots: [Spot], pen: Partner, layout: Layout, point
 
 fn line_at(lines: Lines, pen: Partner, layout: Layout, point: Point) -> Partner? {
   [pen, pen.other()].first_where(who => {
-    layout.along(lines.of(who), 0, last_instant)
-      .any(it => (it.x - point.x).hypot(it.y - point.y) <= grip)
+    layout.along(lines.of(who), 0, last_instant).any(it => it.distance_to(point) <= grip)
   })
 }
 

@@ -7,6 +7,7 @@ import ./marks { Glow, Heart, Line, Markers, Threads }
 
 // A finger that has moved this far sideways is drawing.
 const sideways_slack = 12.0
+const heart_reach = 14.0
 
 pub view Chart(layout: Layout) {
   // The pointer that's drawing. A second finger is ignored.
@@ -50,8 +51,18 @@ pub view Chart(layout: Layout) {
       game.cancel_stroke()
     } else {
       start_drawing()
+      if game.stroke is some(stroke) and stroke.is_resting { show_card_at(point_of(event)) }
       game.finish_stroke()
     }
+  }
+
+  // A click on a heart leads to that meeting's card.
+  fn show_card_at(point: Point) {
+    clicked = game.story.meetings.find_where(meeting => {
+      layout.point_on(game.story.lines.ada, meeting.middle()).distance_to(point) <= heart_reach
+    })
+
+    if clicked is some(index) { Window.focus("meeting-{index}") }
   }
 
   fn steer(event: KeyEvent) {
@@ -132,7 +143,9 @@ view Nib(layout: Layout, tip: (Hour, Stop)) {
 // Shades all that's within walking distance of the pen, both before and after.
 view Reach(layout: Layout, who: Partner, tip: (Hour, Stop)) {
   fn edge(direction: Int) -> List<Point> {
-    List.filled_by(last_instant + 1, instant => {
+    // The paper reaches one instant past each end of the week.
+    List.filled_by(last_instant + 3, step => {
+      instant = step - 1
       position = 2 * tip.1 + direction * (instant - 2 * tip.0).abs()
       layout.point(F64(instant), F64(position.clamp(-1, 2 * last_stop + 1)))
     })

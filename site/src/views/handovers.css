@@ -10,6 +10,7 @@ ol {
 .never { margin-top: 0.7rem; padding: 1.5rem; border: 1px dashed var(--rule); border-radius: var(--radius); text-align: center; color: var(--muted-foreground) }
 
 .meeting { margin: 0; padding: 0.6rem 0.75rem }
+.meeting:focus { outline: 2px solid var(--love) }
 header { display: flex; flex-wrap: wrap; align-items: baseline; justify-content: space-between; gap: 0 0.3rem }
 h3 { font-size: 1rem; white-space: nowrap }
 h3 :global(svg) { margin-right: 0.3rem; color: var(--love); fill: var(--love); font-size: 0.8em }

@@ -24,7 +24,7 @@ pub view MeetingCards() {
 view Card(meeting: Meeting, index: Int) {
   story = game.story
 
-  <li class="meeting sheet">
+  <li id="meeting-{index}" class="meeting sheet" tabindex="-1">
     <header>
       <h3><Icon name={icons.heart}/>{instant_name(meeting.middle())}</h3>
       <small class="counts">

@@ -20,9 +20,9 @@ text { text-anchor: middle; font-family: var(--font-sans) }
 
 .caption { font: italic 13px var(--font-heading) }
 
-.marker { color: var(--who) }
-.shape { fill: var(--card); stroke: var(--who); stroke-width: 2; stroke-dasharray: 4 2.5; transition: fill 0.25s }
-.marker.done { color: var(--card) }
+.emblem { color: var(--who) }
+.shape { fill: var(--card); stroke: var(--who); stroke-width: 2; stroke-dasharray: 4 2.5; stroke-linejoin: round; transition: fill 0.25s }
+.marker.done .emblem { color: var(--card) }
 .marker.done .shape { fill: var(--who); stroke: var(--card); stroke-dasharray: none }
 
 /* A thread's beads drift the way that its keepsake travels. */

@@ -79,7 +79,7 @@ pub view Heart(layout: Layout, route: Route, meeting: Meeting, index: Int, count
   }
 }
 
-type Purpose = origin | occasion | errand
+pub type Purpose = origin | occasion | errand
 
 pub view Markers(layout: Layout, story: Story) {
   for index, fate in story.fates key index {
@@ -121,24 +121,22 @@ view Marker(layout: Layout, spot: Spot, purpose: Purpose, icon: Drawing, is_done
     transform={at.translation()}
   >
     <title>"{spot.who.title} at {spot.place.mention}, {instant_name(spot.instant())}"</title>
-    match purpose {
-      :origin => <circle class="shape" r="14"/>
-      :occasion => <rect
-        class="shape"
-        x="-14"
-        y="-14"
-        width="28"
-        height="28"
-        rx="5"
-        transform="rotate(45)"
-      />
-      :errand => <rect class="shape" x="-10" y="-10" width="20" height="20" rx="5"/>
-    }
-    <Glyph name={icon} size={if purpose == :errand { 13.0 } else { 18.0 }}/>
+    <Badge purpose={purpose} icon={icon}/>
     if purpose != :errand and not is_done {
       <text class="caption" y={if purpose == :origin { -19 } else { -24 }}>
         if purpose == :origin { "from" } else { "to" }
       </text>
     }
+  </g>
+}
+
+pub view Badge(purpose: Purpose, icon: Drawing) {
+  match purpose {
+    :origin => <circle class="shape" r="14"/>
+    :occasion => <path class="shape" d="M0,-19 L19,0 L0,19 L-19,0 Z"/>
+    :errand => <rect class="shape" x="-11" y="-11" width="22" height="22" rx="5"/>
+  }
+  <g class="emblem">
+    <Glyph name={icon} size={if purpose == :errand { 15.0 } else { 18.0 }}/>
   </g>
 }
