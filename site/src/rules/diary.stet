@@ -4,6 +4,8 @@ import ./journey { Handover, Leg }
 import ./meetings { Meeting }
 import ./story { Story }
 
+must only panic explicitly
+
 // All that happens to one partner at one instant. It's told in the order of these fields.
 pub data Entry {
   instant: Instant,

@@ -12,10 +12,10 @@ pub table Keepsake | title: Str  | verb: Str {
   umbrella         | "Umbrella"  | "found"
   cheese           | "Cheese"    | "bought"
   key              | "Key"       | "found"
-  fish             | "Fish"      | "caught"
+  fish             | "Fish"      | "bought"
   letter           | "Letter"    | "wrote"
   sapling          | "Sapling"   | "potted"
-  watch            | "Watch"     | "found"
+  watch            | "Watch"     | "made"
 }
 
 pub Keepsake is Json

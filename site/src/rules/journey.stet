@@ -2,6 +2,8 @@ import ./calendar { Instant, Partner }
 import ./gifts { Gift, Keepsake, allows }
 import ./route { Lines }
 
+must only panic explicitly
+
 // A partner's intention to give one keepsake to the other. It only happens if they have it.
 pub data Handover { giver: Partner, instant: Instant }
 
@@ -112,7 +114,7 @@ pub fn follow(gift: Gift, lines: Lines, handovers: [Handover]) -> Journey {
     source: Source = if legs.is_empty() { :found } else { :received }
     to = if next is some(index) { unused[index].instant } else { holder.final_instant() }
     leg = Leg { keepsake: gift.keepsake, holder, from, to, source, ending: :kept }
-    if can_deliver(gift, lines, leg, legs.sum(it => it.length())) {
+    if can_deliver(gift, lines, leg, legs) {
       legs.push(Leg { ..leg, to: gift.occasion.instant(), ending: :delivered })
       return Journey { legs, unused }
     }
@@ -135,8 +137,8 @@ pub fn Leg.attends(self, gift: Gift, lines: Lines) -> Bool {
   @holder == occasion.who and @includes(occasion.instant()) and occasion.is_reached(lines)
 }
 
-fn can_deliver(gift: Gift, lines: Lines, leg: Leg, age_at_start: Int) -> Bool {
-  age = age_at_start + (gift.occasion.instant() - leg.from).abs()
+fn can_deliver(gift: Gift, lines: Lines, leg: Leg, earlier: [Leg]) -> Bool {
+  age = earlier.sum(it => it.length()) + (gift.occasion.instant() - leg.from).abs()
   leg.attends(gift, lines) and allows(gift.age_limit, age)
 }
 

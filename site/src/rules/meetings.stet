@@ -1,6 +1,8 @@
 import ./calendar { Instant, last_instant }
 import ./route { Route }
 
+must only panic explicitly
+
 // A stretch of time that the two spend together, from its first instant to its last.
 pub data Meeting { first: Instant, last: Instant } where first <= last
 

@@ -2,6 +2,8 @@ import ./calendar { Instant }
 import ./gifts { Keepsake }
 import ./journey { Handover, Leg, next_handover }
 
+must only panic explicitly
+
 // Otto gives Ada a keepsake at `first`, she carries it forward and gives it to him at `last`, and
 // he carries it back to `first`. Each got it before giving it, and yet it came from nowhere.
 pub data Circle { first: Instant, last: Instant } where first <= last

@@ -5,6 +5,8 @@ import ./journey { Handover }
 import ./meetings { Meeting, find_meetings }
 import ./route { Lines, Route }
 
+must only panic explicitly
+
 // At the meeting that includes `instant`, `giver` means to hand over `keepsake`.
 pub data Promise { keepsake: Keepsake, giver: Partner, instant: Instant }
 pub Promise is Json

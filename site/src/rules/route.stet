@@ -2,6 +2,8 @@ import json { Json }
 import ./calendar { Hour, Instant, Partner, last_hour }
 import ./town { Position, Stop }
 
+must only panic explicitly
+
 // One partner's line: where they are at each hour, in the calendar's order.
 pub type Route { pub readonly stops: List<Stop> }
   claim @stops.size == last_hour + 1

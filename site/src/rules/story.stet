@@ -6,6 +6,8 @@ import ./paradox { Leftovers, find_circles }
 import ./plan { Plan }
 import ./route { Lines }
 
+must only panic explicitly
+
 // What becomes of one gift.
 pub data Fate { gift: Gift, journey: Journey, leftovers: Leftovers }
 
