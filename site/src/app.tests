@@ -1,5 +1,5 @@
 import test_tabs { css, open_tab }
-import ./helpers { chart, draw, draw_first_week, line_of, x_of, y_of }
+import ./helpers { chart, draw, draw_first_week, line_of, point, x_of, y_of }
 
 with test_tabs
 
@@ -177,4 +177,40 @@ test "a click on a heart leads to its card, and moves neither line" {
   draw(tab, [(18, 2)])
   expect tab.is_focused(css(".meeting", showing: "Friday dusk"))
   expect line_of(tab, "otto") == before
+}
+
+test "a long meeting is one card, which says how long it lasts" {
+  tab = open_tab("/")
+  draw(tab, [(20, 5), (20, 2), (23, 2)])
+  expect tab.texts(css(".meeting h3")) == ["Monday midnight", "Saturday afternoon"]
+  expect tab.texts(css(".whereabouts"))[1] == "at the library, halfway through 18 hours together"
+  expect tab.has_text(css(".diary.otto"), "Met Ada at the library, and we had 18 hours together.")
+}
+
+test "the goals give the age limits, and the diaries flag a paradox" {
+  tab = open_tab("/")
+  tab.click("Week 3")
+  expect tab.count(css(".diary mark")) == 4
+  tab.click("Week 4")
+  expect tab.is_visible("At most 1 day old")
+  tab.click("Week 5")
+  expect tab.is_visible("At least 12 days old")
+}
+
+test "the arrowheads point the way that each partner lives" {
+  tab = open_tab("/")
+  expect tab.attribute(css(".line.ada .arrow:last-of-type"), "transform")
+    == "translate(829.5,182) rotate(0)"
+  expect tab.attribute(css(".line.otto .arrow:last-of-type"), "transform")
+    == "translate(829.5,336) rotate(180)"
+}
+
+test "the shading around the pen widens by one place each hour" {
+  tab = open_tab("/")
+  point(tab, 10, 1)
+  tab.pointer_down()
+  outline = tab.attribute(css(".reach"), "points") else panic("the shading is drawn")
+  for (hour, stop) in [(10, 1), (9, 0), (11, 0), (7, 4), (13, 4)] {
+    expect outline.contains(" {x_of(hour)},{y_of(stop)} ")
+  }
 }
