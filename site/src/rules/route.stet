@@ -27,6 +27,15 @@ pub fn Route.read(digits: Str) -> Route? {
 }
 
 pub fn Route.position(self, instant: Instant) -> Position {
+  // On the hour that's the stop itself, and in between it's halfway from one stop to the next.
+  claim every hour, stop in @stops {
+    if instant == 2 * hour { result == 2 * stop }
+  }
+
+  claim every hour in 0..last_hour {
+    if instant == 2 * hour + 1 { result == @stops[hour] + @stops[hour + 1] }
+  }
+
   @stops[instant / 2] + @stops[(instant + 1) / 2]
 }
 
