@@ -25,13 +25,13 @@ text { text-anchor: middle; font-family: var(--font-sans) }
 .marker.done .emblem { color: var(--card) }
 .marker.done .shape { fill: var(--who); stroke: var(--card); stroke-dasharray: none }
 
-/* A thread's beads drift the way that its keepsake travels. */
+/* A new thread's beads drift the way that its keepsake travels, and then rest to spare the battery. */
 .thread { stroke: var(--gift); stroke-width: 4; stroke-dasharray: 0.1 6.9 }
 .thread.paradox { fill: var(--paradox); fill-opacity: 0.1; stroke: var(--paradox); stroke-width: 2; stroke-dasharray: 9 5 }
 .warning-label { fill: var(--paradox); font-size: 13px; font-weight: 700 }
 
 @media (prefers-reduced-motion: no-preference) {
-  .thread { animation: drift 1.1s linear infinite }
+  .thread { animation: drift 1.1s linear 12 }
 }
 
 @keyframes drift { to { stroke-dashoffset: -14 } }
