@@ -1,5 +1,5 @@
 import test_tabs { css, open_blank_tab, open_tab }
-import ./helpers { draw, line_of }
+import ./helpers { draw, line_of, open_saved }
 
 with test_tabs
 
@@ -78,4 +78,43 @@ test "the endless weeks go on from the furthest that was played" {
   tab.click("Week 2")
   tab.click("Endless weeks")
   expect tab.texts(css(".premise small")) == ["Week 9"]
+}
+
+// This is the text that the first release saved. People have ones like it, so it has to keep
+// working.
+const saved_week_six = `{"last_opened":6,"plans":[[6,{"lines":{`
+  + `"ada":{"stops":[3,3,4,4,5,5,4,4,4,4,3,3,3,3,3,3,2,1,0,0,1,1,2,2,2,2,3,3]},`
+  + `"otto":{"stops":[5,5,4,3,2,1,0,0,0,0,0,0,1,1,2,3,4,5,6,6,6,5,5,5,4,4,3,4]}},"promises":[`
+  + `{"keepsake":"key","giver":"otto","instant":4},`
+  + `{"keepsake":"letter","giver":"ada","instant":52},`
+  + `{"keepsake":"fish","giver":"otto","instant":30},`
+  + `{"keepsake":"fish","giver":"ada","instant":52}]}]]}`
+
+test "a plan that the first release saved still solves its week" {
+  tab = open_saved(saved_week_six)
+  expect tab.texts(css(".premise h2")) == ["Week 6 A busy week"]
+  expect tab.texts(css(".advice")) == [
+    "Delivered, 1 day 12 hours old.",
+    "Delivered, 4 days old.",
+    "Delivered, 3 days 18 hours old.",
+  ]
+  expect tab.is_visible("It all makes sense, both ways.")
+}
+
+// The rules' tests run as native code, and the page makes its weeks in JavaScript.
+test "the page makes up the same last week as the rules do, and offers none after it" {
+  tab = open_saved(`{"last_opened":9999}`)
+  expect tab.texts(css(".step")) == [
+    "Otto gets it at the café, Thursday dusk",
+    "Ada needs it at the café, Saturday dawn",
+    "Ada gets it at the chapel, Thursday midnight",
+    "Otto needs it at the station, Tuesday dawn",
+    "Ada gets it at the library, Thursday dusk",
+    "Otto needs it at the café, Tuesday midnight",
+    "At least 6 days old",
+    "Ada has to wind a clock at the market, Monday dawn",
+    "Otto has to look for a lost glove at the café, Monday dawn",
+  ]
+  for label in ["Hint", "Draw a solution for me"] { tab.click(label) }
+  expect tab.is_visible("Watch it") and not tab.is_visible("Next week")
 }

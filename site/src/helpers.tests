@@ -1,5 +1,5 @@
 // Steps that the page tests share. They work out the wide chart's coordinates by hand.
-import test_tabs { BrowserTab, css }
+import test_tabs { BrowserTab, css, open_blank_tab }
 
 pub fn chart() -> Text { css("#chart") }
 
@@ -39,4 +39,12 @@ pub fn draw_first_week(tab: BrowserTab) {
   draw(tab, [(13, 1)])
   draw(tab, [(6, 5)])
   draw(tab, [(18, 5), (18, 2)])
+}
+
+// Opens the page in a browser that has saved this text.
+pub fn open_saved(progress: Str) -> BrowserTab {
+  tab = open_blank_tab()
+  tab.store(:local, "progress", progress)
+  tab.visit("/")
+  tab
 }
