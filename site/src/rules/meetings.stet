@@ -9,6 +9,7 @@ pub data Meeting { first: Instant, last: Instant } where first <= last
 // The instant at which keepsakes change hands. It's the same for both, whichever way they live.
 pub fn Meeting.middle(self) -> Instant {
   claim @first <= result <= @last
+  claim 0 <= (@last - result) - (result - @first) <= 1
 
   (@first + @last) / 2
 }
@@ -23,7 +24,7 @@ pub fn Meeting.overlaps(self, other: Meeting) -> Bool {
 pub fn find_meetings(ada: Route, otto: Route) -> List<Meeting> {
   claim every instant in 0..=last_instant {
     (ada.position(instant) == otto.position(instant))
-      == any meeting in result { meeting.includes(instant) }
+      == any meeting in result { meeting.first <= instant <= meeting.last }
   }
 
   // They have to part before they can meet again.

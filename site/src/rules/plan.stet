@@ -22,6 +22,16 @@ fn Promise.is_about(self, meeting: Meeting, keepsake: Keepsake) -> Bool {
 }
 
 pub fn Plan.giver(self, meeting: Meeting, keepsake: Keepsake) -> Partner? {
+  claim if result is some(who) {
+    any it in @promises {
+      it.giver == who and it.keepsake == keepsake and meeting.first <= it.instant <= meeting.last
+    }
+  } else {
+    every it in @promises {
+      it.keepsake != keepsake or it.instant < meeting.first or meeting.last < it.instant
+    }
+  }
+
   @promises.first_where(promise => promise.is_about(meeting, keepsake))?.giver
 }
 
@@ -29,6 +39,15 @@ pub fn Plan.giver(self, meeting: Meeting, keepsake: Keepsake) -> Partner? {
 pub fn Plan.set_giver(edit self, meeting: Meeting, keepsake: Keepsake, giver: Partner?) {
   claim @giver(meeting, keepsake) == giver
   claim @lines == old @lines
+
+  // The choices about other keepsakes, and at other meetings, stay as they were.
+  claim every other: Meeting {
+    every thing: Keepsake {
+      if thing != keepsake or other.last < meeting.first or meeting.last < other.first {
+        @giver(other, thing) == (old self).giver(other, thing)
+      }
+    }
+  }
 
   @promises.retain(promise => not promise.is_about(meeting, keepsake))
   if giver is some(who) {
@@ -40,6 +59,18 @@ pub fn Plan.handovers(self, keepsake: Keepsake) -> List<Handover> {
   // Whatever was promised or saved, keepsakes only change hands where the lines meet.
   claim every handover in result {
     @lines.ada.position(handover.instant) == @lines.otto.position(handover.instant)
+  }
+
+  // They're just what the cards show as chosen, each at the middle of its meeting.
+  claim every handover: Handover {
+    result.has(handover) == any meeting in @meetings() {
+      meeting.middle() == handover.instant and @giver(meeting, keepsake) == handover.giver
+    }
+  }
+
+  // A keepsake changes hands at most once at a meeting.
+  claim every later in 0..result.size {
+    every earlier in 0..later { result[earlier].instant < result[later].instant }
   }
 
   var handovers = List<Handover>()
@@ -54,6 +85,22 @@ pub fn Plan.handovers(self, keepsake: Keepsake) -> List<Handover> {
 // The plan with one line replaced. Promises go along with a meeting that has only moved a little,
 // and are dropped with one that's gone.
 pub fn Plan.redrawn(self, who: Partner, route: Route) -> Plan {
+  claim result.lines.of(who) == route and result.lines.of(who.other()) == @lines.of(who.other())
+
+  // Drawing never promises a keepsake on someone's behalf.
+  claim every promise in result.promises {
+    any it in @promises {
+      it.keepsake == promise.keepsake and it.giver == promise.giver
+    }
+  }
+
+  // A meeting that the new line leaves alone keeps just the choices that it had.
+  claim every meeting in @meetings() {
+    if result.meetings().has(meeting) {
+      every keepsake: Keepsake { result.giver(meeting, keepsake) == @giver(meeting, keepsake) }
+    }
+  }
+
   var plan = Plan {
     lines: if who == :ada {
       Lines { ..@lines, ada: route }
@@ -64,10 +111,25 @@ pub fn Plan.redrawn(self, who: Partner, route: Route) -> Plan {
 
   earlier = @meetings()
   later = plan.meetings()
-  for promise in @promises {
+  for done, promise in @promises {
+    invariant every kept in earlier {
+      every keepsake: Keepsake {
+        if later.has(kept) {
+          plan.giver(kept, keepsake)
+            == if @promises[..done].any(it => it.is_about(kept, keepsake)) {
+              @giver(kept, keepsake)
+            } else {
+              none
+            }
+        }
+      }
+    }
+
     meeting = earlier.first_where(it => it.includes(promise.instant)) else continue
     moved = successor(meeting, earlier, later) else continue
-    plan.set_giver(moved, promise.keepsake, promise.giver)
+
+    // A save that was edited by hand may promise one keepsake twice, so go by what the card shows.
+    plan.set_giver(moved, promise.keepsake, @giver(meeting, promise.keepsake))
   }
 
   plan
@@ -75,6 +137,15 @@ pub fn Plan.redrawn(self, who: Partner, route: Route) -> Plan {
 
 // What a meeting has turned into: one that overlaps it, or else a new one within a day of it.
 fn successor(meeting: Meeting, earlier: [Meeting], later: [Meeting]) -> Meeting? {
+  claim if later.any(other => other.overlaps(meeting)) {
+    result is some(found) and found.overlaps(meeting)
+  }
+
+  // It never takes over a different meeting that was already there.
+  claim if result is some(found) {
+    later.has(found) and (found.overlaps(meeting) or not earlier.any(it => it.overlaps(found)))
+  }
+
   candidates = later.filter(other => {
     is_new = not earlier.any(it => it.overlaps(other))
     other.overlaps(meeting) or (is_new and distance(other, meeting) <= instants_a_day)

@@ -42,3 +42,10 @@ test "drawing a line just where it was changes nothing" {
   plan = with_ring_given_at_first([4, 5, 9])
   expect plan.redrawn(:ada, plan.lines.ada) == plan
 }
+
+test "of two saved promises that disagree, drawing keeps the one that the card showed" {
+  var plan = with_ring_given_at_first([4, 5])
+  plan.promises.push(Promise { keepsake: :ring, giver: :otto, instant: 10 })
+  expect plan.handovers(:ring) == [Handover { giver: :ada, instant: 9 }]
+  expect plan.redrawn(:otto, visiting([4, 5, 20])).handovers(:ring) == plan.handovers(:ring)
+}
