@@ -25,7 +25,18 @@ pub data Spot { who: Partner, hour: Hour, place: Place }
 
 pub fn Spot.instant(self) -> Instant { 2 * @hour }
 
-pub fn Spot.is_reached(self, lines: Lines) -> Bool { lines.of(@who).stops[@hour] == Int(@place) }
+pub fn Spot.is_reached(self, lines: Lines) -> Bool {
+  // It counts when the line that's drawn is at the marker, and only the line of the marker's owner.
+  claim if @who == :ada {
+    result == (lines.ada.position(@instant()) == 2 * Int(@place))
+  }
+
+  claim if @who == :otto {
+    result == (lines.otto.position(@instant()) == 2 * Int(@place))
+  }
+
+  lines.of(@who).stops[@hour] == Int(@place)
+}
 
 // A keepsake grows older whichever way it's carried. Its age is counted in instants.
 pub type AgeLimit = unlimited | at_most(Int) | at_least(Int)

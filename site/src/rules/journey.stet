@@ -1,4 +1,4 @@
-import ./calendar { Instant, Partner }
+import ./calendar { Instant, Partner, last_instant }
 import ./gifts { Gift, Keepsake, allows }
 import ./route { Lines }
 
@@ -22,7 +22,12 @@ pub data Leg {
   ending: Ending,
 } where holder.lived(from) <= holder.lived(to)
 
-pub fn Leg.length(self) -> Size { (@to - @from).abs() }
+pub fn Leg.length(self) -> Size {
+  // A keepsake ages by as much as its holder does.
+  claim result == @holder.lived(@to) - @holder.lived(@from)
+
+  (@to - @from).abs()
+}
 
 pub fn Leg.includes(self, instant: Instant) -> Bool {
   min(@from, @to) <= instant <= max(@from, @to)
@@ -35,7 +40,11 @@ pub fn Leg.ends_with(self, handover: Handover) -> Bool {
 // The life of a keepsake from its origin on, and the handovers that had no part in it.
 pub data Journey { legs: List<Leg>, unused: List<Handover> }
 
-pub fn Journey.age(self) -> Int { @legs.sum(leg => leg.length()) }
+pub fn Journey.age(self) -> Int {
+  claim result == @legs.sum(leg => leg.holder.lived(leg.to) - leg.holder.lived(leg.from))
+
+  @legs.sum(leg => leg.length())
+}
 
 pub fn Journey.is_delivered(self) -> Bool { @legs.last()?.ending == :delivered }
 
@@ -74,12 +83,18 @@ pub fn follow(gift: Gift, lines: Lines, handovers: [Handover]) -> Journey {
   // It exists if, and only if, its finder went to get it, and that's where its journey starts.
   claim result.legs.is_empty() == not (gift.origin is some(origin) and origin.is_reached(lines))
   claim if result.legs.first() is some(first) {
-    gift.origin is some(origin) and first.holder == origin.who and first.from == 2 * origin.hour
+    gift.origin is some(origin)
+      and first.holder == origin.who
+      and first.from == 2 * origin.hour
+      and first.source == :found
   }
 
   // From there, it only ever moves by being handed to the other partner.
   claim every i in 1..result.legs.size { hands_on(result.legs[i - 1], result.legs[i]) }
-  claim if result.legs.last() is some(last) { last.ending != :handed_over }
+  claim if result.legs.last() is some(last) {
+    last.ending == :delivered
+      or (last.ending == :kept and last.holder.lived(last.to) == last_instant)
+  }
 
   // No handover is made up, made twice or forgotten.
   claim every handover: Handover {
@@ -95,14 +110,27 @@ pub fn follow(gift: Gift, lines: Lines, handovers: [Handover]) -> Journey {
   }
 
   claim every handover in result.unused { handovers.has(handover) }
+  claim if are_in_order(handovers) { are_in_order(result.unused) }
+
+  // Nobody carries it past a handover of theirs that's left unused.
+  claim every leg in result.legs {
+    every handover in result.unused { not carries_past(leg, handover) }
+  }
 
   // A delivery takes the right person, at the right place and hour, with a gift of the right age.
   claim if result.legs.last() is some(last) and last.ending == :delivered {
     last.holder == gift.occasion.who
       and last.to == 2 * gift.occasion.hour
       and gift.occasion.is_reached(lines)
-      and allows(gift.age_limit, result.age())
+      and is_of_age(gift, result.age())
   }
+
+  // If it comes to its occasion at the right age, it's delivered there and then.
+  claim every i, leg in result.legs {
+    if is_due(gift, lines, leg, result.legs[..i]) { leg.ending == :delivered }
+  }
+
+  claim terminates
 
   var legs = List<Leg>(), unused: List<Handover> = handovers
   origin = gift.origin else return Journey { legs, unused }
@@ -147,4 +175,34 @@ spec fn hands_on(earlier: Leg, later: Leg) -> Bool {
     and later.source == :received
     and later.from == earlier.to
     and later.holder != earlier.holder
+}
+
+pub spec fn are_in_order(handovers: [Handover]) -> Bool {
+  every later in 0..handovers.size {
+    every earlier in 0..later { handovers[earlier].instant < handovers[later].instant }
+  }
+}
+
+// Whether the giver has the keepsake when a handover is due, and goes on with it. One who keeps it
+// to the end of their week has it at that instant too.
+pub spec fn carries_past(leg: Leg, handover: Handover) -> Bool {
+  who = leg.holder
+  who == handover.giver
+    and who.lived(leg.from) <= who.lived(handover.instant)
+    and (who.lived(handover.instant) < who.lived(leg.to) or leg.ending == :kept)
+}
+
+// Whether a leg that follows `earlier` has the gift at its occasion, at the right age.
+spec fn is_due(gift: Gift, lines: Lines, leg: Leg, earlier: [Leg]) -> Bool {
+  who = gift.occasion.who
+  due = who.lived(gift.occasion.instant())
+  leg.holder == who
+    and who.lived(leg.from) <= due <= who.lived(leg.to)
+    and gift.occasion.is_reached(lines)
+    and is_of_age(gift, earlier.sum(it => it.length()) + due - who.lived(leg.from))
+}
+
+pub spec fn is_of_age(gift: Gift, age: Int) -> Bool {
+  (if gift.age_limit is :at_most(oldest) { age <= oldest })
+    and (if gift.age_limit is :at_least(least) { age >= least })
 }

@@ -1,6 +1,6 @@
 import ./calendar { Instant }
 import ./gifts { Keepsake }
-import ./journey { Handover, Leg, next_handover }
+import ./journey { Handover, Leg, are_in_order, next_handover }
 
 must only panic explicitly
 
@@ -50,6 +50,11 @@ pub fn find_circles(handovers: [Handover]) -> Leftovers {
     }
   }
 
+  // Nobody is found empty-handed in the middle of a circle, when they have it.
+  claim if are_in_order(handovers) {
+    every handover in result.empty_handed { is_outside(result.circles, handover) }
+  }
+
   var circles = List<Circle>(), stranded = List<Handover>()
   var from_otto = handovers.filter(handover => handover.giver == :otto)
   for done, handover in handovers {
@@ -57,6 +62,15 @@ pub fn find_circles(handovers: [Handover]) -> Leftovers {
     invariant every each: Handover {
       circles.count(circle => circle.uses(each)) + (stranded + from_otto).count(it => it == each)
         == (if each.giver == :otto { handovers } else { handovers[..done] }).count(it => it == each)
+    }
+
+    invariant every back in from_otto { is_outside(circles, back) }
+    invariant if are_in_order(handovers) {
+      every forth in stranded { is_outside(circles, forth) }
+    }
+
+    invariant if are_in_order(handovers) and done < handovers.size {
+      every circle in circles { circle.last < handovers[done].instant }
     }
 
     if handover.giver == :otto { continue }
@@ -68,4 +82,10 @@ pub fn find_circles(handovers: [Handover]) -> Leftovers {
   }
 
   Leftovers { circles, empty_handed: stranded + from_otto }
+}
+
+spec fn is_outside(circles: [Circle], handover: Handover) -> Bool {
+  every circle in circles {
+    handover.instant <= circle.first or circle.last <= handover.instant
+  }
 }

@@ -1,7 +1,7 @@
 import json { Json }
 import ./calendar { Instant, Partner, instants_a_day }
 import ./gifts { Keepsake }
-import ./journey { Handover }
+import ./journey { Handover, are_in_order }
 import ./meetings { Meeting, find_meetings }
 import ./route { Lines, Route }
 
@@ -69,9 +69,7 @@ pub fn Plan.handovers(self, keepsake: Keepsake) -> List<Handover> {
   }
 
   // A keepsake changes hands at most once at a meeting.
-  claim every later in 0..result.size {
-    every earlier in 0..later { result[earlier].instant < result[later].instant }
-  }
+  claim are_in_order(result)
 
   var handovers = List<Handover>()
   for meeting in @meetings() {
