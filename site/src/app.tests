@@ -1,5 +1,6 @@
 import test_tabs { css, open_tab }
-import ./helpers { chart, draw, draw_first_week, line_of, point, x_of, y_of }
+import ./helpers { chart, draw, draw_first_week, line_of, open_plan, point, x_of, y_of }
+import ./rules/week { sketch }
 
 with test_tabs
 
@@ -87,6 +88,31 @@ test "a gift that's passed in a circle is flagged, on its cards and on the chart
   tab.click("Ada gives the bouquet, Friday dusk")
   expect tab.count(css(".outcome", text: "Paradox: this bouquet has no origin.")) == 2
   expect tab.count(css(".thread.paradox")) == 1
+}
+
+test "a second circle is flagged like the first, wherever the page shows one" {
+  tab = open_plan(
+    1,
+    sketch("2222 2222 2222 2222 2222 2222 2222", "3333 2333 3233 3333 2333 2333 3233", [
+      (0, :otto, :bouquet), (1, :ada, :bouquet), (2, :otto, :bouquet), (3, :ada, :bouquet),
+      (4, :ada, :bouquet),
+    ]),
+  )
+  paradox = "Paradox: this bouquet has no origin."
+  expect tab.texts(css(".outcome"))
+    == [paradox, paradox, paradox, paradox, "Ada can't: she doesn't have it then."]
+  expect tab.count(css(".thread.paradox")) == 2
+  expect tab.texts(css(".diary.ada li:has(mark) .when"))
+    == ["Tuesday dawn", "Wednesday noon", "Friday dawn", "Saturday dawn"]
+  expect tab.texts(css(".diary.otto li:has(mark) .when"))
+    == ["Saturday dawn", "Friday dawn", "Wednesday noon", "Tuesday dawn"]
+
+  // On Friday dusk each of them has the second circle's bouquet, and on Thursday dawn neither has
+  // one.
+  for (instant, carried) in [(36, 2), (24, 0)] {
+    tab.type("Time of the week", "{instant}")
+    expect tab.count(css(".carried")) == carried
+  }
 }
 
 test "a handover survives a stroke that breaks its meeting and mends it" {

@@ -1,5 +1,7 @@
 // Steps that the page tests share. They work out the wide chart's coordinates by hand.
+import json
 import test_tabs { BrowserTab, css, open_blank_tab }
+import ./rules/plan { Plan }
 
 pub fn chart() -> Text { css("#chart") }
 
@@ -47,4 +49,8 @@ pub fn open_saved(progress: Str) -> BrowserTab {
   tab.store(:local, "progress", progress)
   tab.visit("/")
   tab
+}
+
+pub fn open_plan(week: Int, plan: Plan) -> BrowserTab {
+  open_saved(`{"last_opened":` + "{week}" + `,"plans":[[` + "{week},{json.encode(plan)}]]}")
 }

@@ -84,7 +84,7 @@ pub fn find_circles(handovers: [Handover]) -> Leftovers {
   Leftovers { circles, empty_handed: stranded + from_otto }
 }
 
-spec fn is_outside(circles: [Circle], handover: Handover) -> Bool {
+pub spec fn is_outside(circles: [Circle], handover: Handover) -> Bool {
   every circle in circles {
     handover.instant <= circle.first or circle.last <= handover.instant
   }

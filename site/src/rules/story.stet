@@ -1,18 +1,55 @@
 import ./calendar { Instant }
-import ./gifts { Errand, Gift }
-import ./journey { Handover, Journey, Leg, follow }
+import ./gifts { Errand, Gift, Keepsake }
+import ./journey { Handover, Journey, Leg, carries_past, chosen_once, follow }
 import ./meetings { Meeting }
-import ./paradox { Leftovers, find_circles }
+import ./paradox { Circle, Leftovers, find_circles, is_outside }
 import ./plan { Plan }
 import ./route { Lines }
 
 must only panic explicitly
 
 // What becomes of one gift.
-pub data Fate { gift: Gift, journey: Journey, leftovers: Leftovers }
+pub type Fate {
+  pub readonly gift: Gift,
+  pub readonly journey: Journey,
+  pub readonly leftovers: Leftovers,
+}
+  claim every leg in @journey.legs { leg.source != :nowhere and leg.keepsake == @gift.keepsake }
+  // A handover is made, or goes in a circle, or finds the giver empty-handed, and never two of
+  // those.
+  claim every handover: Handover { times_told(@journey, @leftovers, handover) <= 1 }
+  // Nobody is found empty-handed while they're carrying the keepsake on past the meeting.
+  claim every handover in @leftovers.empty_handed {
+    is_outside(@leftovers.circles, handover)
+      and every leg in @journey.legs { not carries_past(leg, handover) }
+  }
+
+spec fn times_told(journey: Journey, leftovers: Leftovers, handover: Handover) -> Int {
+  journey.legs.count(leg => leg.ends_with(handover))
+    + leftovers.circles.count(circle => circle.uses(handover))
+    + leftovers.empty_handed.count(it => it == handover)
+}
 
 pub fn fate_of(gift: Gift, plan: Plan) -> Fate {
-  journey = follow(gift, plan.lines, plan.handovers(gift.keepsake))
+  // It tells of every handover that the player chose, and of no other.
+  claim every handover: Handover {
+    (times_told(result.journey, result.leftovers, handover) == 1)
+      == plan.handovers(gift.keepsake).has(handover)
+  }
+
+  // It's flagged exactly when two handovers that its journey never reaches feed each other.
+  claim result.is_paradox() == any back in result.journey.unused {
+    any forth in result.journey.unused {
+      back.giver == :otto and forth.giver == :ada and back.instant <= forth.instant
+    }
+  }
+
+  handovers = plan.handovers(gift.keepsake)
+  prove every handover: Handover { handovers.count(it => it == handover) <= 1 } by {
+    chosen_once(handovers, handover)
+  }
+
+  journey = follow(gift, plan.lines, handovers)
   Fate { gift, leftovers: find_circles(journey.unused), journey }
 }
 
@@ -21,6 +58,15 @@ pub fn Fate.is_paradox(self) -> Bool { not @leftovers.circles.is_empty() }
 pub type Outcome = made | paradox | empty_handed
 
 pub fn Fate.outcome(self, handover: Handover) -> Outcome {
+  // A card agrees with the legs and the broken promises, from which the diaries are written.
+  claim (result == :made)
+    == any leg in @legs() { leg.source != :nowhere and hands_over(leg, handover) }
+  claim (result == :paradox)
+    == any leg in @legs() { leg.source == :nowhere and hands_over(leg, handover) }
+  claim if times_told(@journey, @leftovers, handover) == 1 {
+    (result == :empty_handed) == @leftovers.empty_handed.has(handover)
+  }
+
   if @journey.legs.any(leg => leg.ends_with(handover)) { return :made }
   if @leftovers.circles.any(circle => circle.uses(handover)) { :paradox } else { :empty_handed }
 }
@@ -29,10 +75,27 @@ pub fn Fate.circle_legs(self) -> List<Leg> {
   @leftovers.circles.flat_map(circle => circle.legs(@gift.keepsake))
 }
 
-pub fn Fate.legs(self) -> List<Leg> { @journey.legs + @circle_legs() }
+pub fn Fate.legs(self) -> List<Leg> {
+  // It's the journey and both halves of every circle, and nothing else.
+  claim result.size == @journey.legs.size + 2 * @leftovers.circles.size
+  claim every leg: Leg {
+    result.has(leg)
+      == (@journey.legs.has(leg)
+        or any circle in @leftovers.circles { is_half_of(circle, @gift.keepsake, leg) })
+  }
+
+  @journey.legs + @circle_legs()
+}
 
 // Only a gift that has no origin may get to its occasion by way of a paradox.
 pub fn Fate.has_arrived(self, lines: Lines) -> Bool {
+  claim if @gift.origin is none {
+    result
+      == (@gift.occasion.is_reached(lines) and any circle in @leftovers.circles {
+        circle.first <= @gift.occasion.instant() <= circle.last
+      })
+  }
+
   if @gift.origin is not none { return @journey.is_delivered() }
   @circle_legs().any(leg => leg.attends(@gift, lines))
 }
@@ -54,6 +117,10 @@ pub type Story {
 
 pub fn tell(gifts: [Gift], errands: [Errand], plan: Plan) -> Story {
   claim result.lines == plan.lines and result.meetings == plan.meetings()
+  claim result.errands == errands and result.fates.size == gifts.size
+  claim every i, gift in gifts {
+    result.fates[i].gift == gift and result.fates[i] == fate_of(gift, plan)
+  }
 
   Story {
     lines: plan.lines,
@@ -63,7 +130,13 @@ pub fn tell(gifts: [Gift], errands: [Errand], plan: Plan) -> Story {
   }
 }
 
-pub fn Story.legs(self) -> List<Leg> { @fates.flat_map(fate => fate.legs()) }
+pub fn Story.legs(self) -> List<Leg> {
+  claim every leg: Leg {
+    result.has(leg) == any fate in @fates { fate.legs().has(leg) }
+  }
+
+  @fates.flat_map(fate => fate.legs())
+}
 
 pub fn Story.makes_sense(self) -> Bool {
   @fates.all(fate => fate.is_settled(@lines)) and @errands.all(it => it.spot.is_reached(@lines))
@@ -89,6 +162,18 @@ pub proof fn hands_touch(gift: Gift, plan: Plan) {
   claim every circle in fate.leftovers.circles {
     are_together(plan.lines, circle.first) and are_together(plan.lines, circle.last)
   }
+}
+
+pub spec fn hands_over(leg: Leg, handover: Handover) -> Bool {
+  leg.ending == :handed_over and leg.holder == handover.giver and leg.to == handover.instant
+}
+
+spec fn is_half_of(circle: Circle, keepsake: Keepsake, leg: Leg) -> Bool {
+  leg.keepsake == keepsake
+    and leg.source == :nowhere
+    and leg.ending == :handed_over
+    and (leg.from, leg.to)
+      == if leg.holder == :ada { (circle.first, circle.last) } else { (circle.last, circle.first) }
 }
 
 spec fn are_together(lines: Lines, instant: Instant) -> Bool {

@@ -44,3 +44,10 @@ test "a missed errand spoils the week" {
   errand = Errand { spot: Spot { who: :otto, hour: 0, place: :pier }, task: "" }
   expect not tell([ring], [errand], plan_with([:otto, none, :ada])).makes_sense()
 }
+
+test "a week makes sense only if all of its gifts do" {
+  key = Gift { ..ring, keepsake: :key }
+  plan = plan_with([:otto, none, :ada])
+  expect not tell([ring, key], [], plan).makes_sense()
+  expect not tell([key, ring], [], plan).makes_sense()
+}

@@ -1,8 +1,9 @@
 import ./calendar { Partner }
 import ./gifts { Errand, Gift, Keepsake, Spot }
+import ./journey { is_of_age }
 import ./plan { Plan }
 import ./route { Lines, Route }
-import ./story { Story, tell }
+import ./story { Fate, Story, fate_of, tell }
 
 // One puzzle.
 pub data Week {
@@ -15,7 +16,42 @@ pub data Week {
   solution: Plan,
 }
 
-pub fn Week.story(self, plan: Plan) -> Story { tell(@gifts, @errands, plan) }
+pub fn Week.story(self, plan: Plan) -> Story {
+  // It's this plan's story, with a fate for each of the week's gifts.
+  claim result.lines == plan.lines and result.meetings == plan.meetings()
+  claim result.errands == @errands and result.fates.size == @gifts.size
+  claim every i, gift in @gifts {
+    result.fates[i].gift == gift and result.fates[i] == fate_of(gift, plan)
+  }
+
+  // This is all that "It all makes sense, both ways." means.
+  claim result.makes_sense()
+    == ((every errand in @errands { errand.spot.is_reached(plan.lines) })
+      and every i, gift in @gifts { is_in_time(gift, result.fates[i], plan) })
+
+  story = tell(@gifts, @errands, plan)
+  prove every i, gift in @gifts {
+    story.fates[i].is_settled(plan.lines) == is_in_time(gift, story.fates[i], plan)
+  }
+
+  story
+}
+
+// A gift with an origin is fetched, and brought to its occasion at the right age, and no copy of it
+// goes in a circle. One with no origin is in a circle that takes in its occasion.
+spec fn is_in_time(gift: Gift, fate: Fate, plan: Plan) -> Bool {
+  due = 2 * gift.occasion.hour
+  if not gift.occasion.is_reached(plan.lines) { return false }
+  origin = gift.origin
+    else return any circle in fate.leftovers.circles { circle.first <= due <= circle.last }
+  last = fate.journey.legs.last() else return false
+  origin.is_reached(plan.lines)
+    and last.ending == :delivered
+    and last.holder == gift.occasion.who
+    and last.to == due
+    and is_of_age(gift, fate.journey.age())
+    and fate.leftovers.circles.is_empty()
+}
 
 // Every point that the chart marks.
 pub fn Week.spots(self) -> List<Spot> {
