@@ -180,6 +180,30 @@ test "the two diaries tell the same week in opposite orders" {
   ]
 }
 
+const at_the_chapel = "1111 1111 1111 1111 1111 1111 1111"
+
+test "a keepsake that's given as it's found is told in that order" {
+  tab = open_plan(1, sketch(at_the_chapel, "2222 2222 2222 2122 2222 2222 2222", [
+    (0, :ada, :bouquet),
+  ]))
+  expect tab.texts(css(".diary.ada li p"))[1]
+    .ends_with("Picked the bouquet at the chapel. I gave him the bouquet.")
+}
+
+test "meetings at the very ends of the week are in both diaries" {
+  tab = open_plan(1, sketch(at_the_chapel, "1222 2222 2222 2222 2222 2222 2221", [
+    (0, :otto, :bouquet), (1, :ada, :bouquet),
+  ]))
+  expect tab.texts(css(".diary.ada .when:has(svg)")) == ["Monday dawn", "Sunday midnight"]
+  expect tab.texts(css(".diary.otto .when:has(svg)")) == ["Sunday midnight", "Monday dawn"]
+  expect tab.texts(css(".diary.otto li p")) == [
+    "Began my week at the chapel, with all of it ahead of me.",
+    "Met Ada at the chapel. For me it was our first meeting, and for her our last. She held my hand for much too long. She gave me the bouquet.",
+    "Met Ada at the chapel. For me it was our last meeting, and for her our first. I held on for as long as I could. I gave her the bouquet.",
+    "Ended my week at the chapel. Ada is just beginning, and has it all to come.",
+  ]
+}
+
 test "the diaries can be kept as a file" {
   tab = open_tab("/")
   draw(tab, [(13, 1)])

@@ -6,7 +6,7 @@ import ./story { Story }
 
 must only panic explicitly
 
-// All that happens to one partner at one instant. It's told in the order of these fields.
+// All that happens to one partner at one instant.
 pub data Entry {
   instant: Instant,
   meeting: Meeting?,
@@ -15,6 +15,52 @@ pub data Entry {
   could_not_give: List<Keepsake>,
   occasions: List<Gift>,
   errands: List<Errand>,
+}
+
+// What one sentence of a diary tells.
+pub type Event =
+  | met(Meeting)
+  | got(Leg)
+  | gave(Leg)
+  | could_not_give(Keepsake)
+  | brought(Gift)
+  | ran(Errand)
+
+pub fn Event.meeting(self) -> Meeting? {
+  if self is :met(meeting) { meeting } else { none }
+}
+
+pub fn Event.is_paradox(self) -> Bool { self is :got(leg) | :gave(leg) and leg.source == :nowhere }
+
+// The entry's events, in the order that they're told.
+pub fn Entry.events(self) -> List<Event> {
+  claim result.filter_map(event => event.meeting())
+    == if @meeting is some(meeting) { [meeting] } else { [] }
+  claim every event: Event {
+    result.has(event) == match event {
+      :met(meeting) => @meeting == meeting
+      :got(leg) => @got.has(leg)
+      :gave(leg) => @gave.has(leg) and leg.ending == :handed_over
+      :could_not_give(keepsake) => @could_not_give.has(keepsake)
+      :brought(gift) => @occasions.has(gift)
+      :ran(errand) => @errands.has(errand)
+    }
+  }
+
+  // All that was got is told before anything is given away.
+  claim every at, event in result {
+    if event is :gave(_) {
+      every leg in @got { result[..at].has(:got(leg)) }
+    }
+  }
+
+  met: List<Event> = if @meeting is some(meeting) { [:met(meeting)] } else { [] }
+  met
+    + @got.map(leg => Event.got(leg))
+    + @gave.filter(leg => leg.ending == :handed_over).map(leg => Event.gave(leg))
+    + @could_not_give.map(keepsake => Event.could_not_give(keepsake))
+    + @occasions.map(gift => Event.brought(gift))
+    + @errands.map(errand => Event.ran(errand))
 }
 
 fn Entry.is_blank(self) -> Bool {
@@ -37,11 +83,29 @@ pub fn write_diary(story: Story, who: Partner) -> List<Entry> {
     }
   }
 
+  claim every entry in result {
+    if entry.meeting is some(it) { it.middle() == entry.instant }
+  }
+
   // Whatever is given away was got in the same entry, or in an earlier one.
   claim every page in 0..result.size {
     every leg in result[page].gave {
       any earlier in 0..=page { result[earlier].got.has(leg) }
     }
+  }
+
+  // It has its owner's legs, each at the instants when it begins and ends, and no others.
+  claim every entry in result {
+    (every leg in entry.got {
+      story.legs().has(leg) and leg.holder == who and leg.from == entry.instant
+    })
+      and every leg in entry.gave {
+        story.legs().has(leg) and leg.holder == who and leg.to == entry.instant
+      }
+  }
+
+  claim every leg in story.legs() {
+    if leg.holder == who { has_start(result, leg) and has_end(result, leg) }
   }
 
   entries = in_calendar_order(story, story.legs().filter(leg => leg.holder == who), who)
@@ -51,17 +115,20 @@ pub fn write_diary(story: Story, who: Partner) -> List<Entry> {
 
 fn in_calendar_order(story: Story, legs: [Leg], who: Partner) -> List<Entry> {
   claim meetings_in(result) == story.meetings
+  claim every entry in result {
+    if entry.meeting is some(it) { it.middle() == entry.instant }
+  }
+
   claim every later in 0..result.size {
     every earlier in 0..later { result[earlier].instant < result[later].instant }
   }
 
   claim every entry in result {
-    every leg in entry.gave { legs.has(leg) and leg.to == entry.instant }
+    (every leg in entry.got { legs.has(leg) and leg.from == entry.instant })
+      and every leg in entry.gave { legs.has(leg) and leg.to == entry.instant }
   }
 
-  claim every leg in legs {
-    any entry in result { entry.instant == leg.from and entry.got.has(leg) }
-  }
+  claim every leg in legs { has_start(result, leg) and has_end(result, leg) }
 
   var entries = List<Entry>(), met = 0
   for instant in 0..=last_instant {
@@ -69,9 +136,8 @@ fn in_calendar_order(story: Story, legs: [Leg], who: Partner) -> List<Entry> {
     invariant met == story.meetings.size or story.meetings[met].middle() >= instant
     invariant every entry in entries { entry.instant < instant }
     invariant every leg in legs {
-      if leg.from < instant {
-        any entry in entries { entry.instant == leg.from and entry.got.has(leg) }
-      }
+      (if leg.from < instant { has_start(entries, leg) })
+        and (if leg.to < instant { has_end(entries, leg) })
     }
 
     var meeting: Meeting? = none
@@ -125,4 +191,12 @@ proof fn reversing_reverses_meetings(entries: [Entry]) {
     reversing_reverses_meetings(entries[1..])
     prove identical(entries.reversed(), entries[1..].reversed() + [entries[0]])
   }
+}
+
+spec fn has_start(entries: [Entry], leg: Leg) -> Bool {
+  any entry in entries { entry.instant == leg.from and entry.got.has(leg) }
+}
+
+spec fn has_end(entries: [Entry], leg: Leg) -> Bool {
+  leg.ending == :kept or any entry in entries { entry.instant == leg.to and entry.gave.has(leg) }
 }

@@ -1,6 +1,6 @@
 // Puts a diary's entries into its owner's words.
 import ./calendar { Instant, Partner, instant_name, length_name }
-import ./diary { Entry, write_diary }
+import ./diary { Entry, Event, meetings_in, write_diary }
 import ./journey { Leg }
 import ./meetings { Meeting }
 import ./phrases { meeting_place, ordinal, the }
@@ -9,6 +9,7 @@ import ./town { whereabouts }
 
 pub data Passage {
   instant: Instant,
+  events: List<Event> = [],
   text: Text,
   is_meeting: Bool = false,
   is_paradox: Bool = false,
@@ -24,15 +25,103 @@ const incidents: List<(Text, Text)> = [
   ("THEY forgave me, and wouldn't say what for.", "I said that it was all forgiven."),
 ]
 
+// A diary as the page shows it.
 pub fn passages(story: Story, who: Partner) -> List<Passage> {
-  entries = write_diary(story, who).map(entry => Passage {
-    instant: entry.instant,
-    text: sentences(story, who, entry).join(" "),
-    is_meeting: entry.meeting is not none,
-    is_paradox: (entry.got + entry.gave).any(leg => leg.source == :nowhere),
-  })
+  claim meetings_told(result)
+    == if who == :ada { story.meetings } else { story.meetings.reversed() }
+  claim every later in 0..result.size {
+    every earlier in 0..later {
+      who.lived(result[earlier].instant) <= who.lived(result[later].instant)
+    }
+  }
 
-  [opening(story, who)] + entries + [closing(story, who)]
+  // Whatever a sentence gives away, an earlier sentence got.
+  claim every page, passage in result {
+    every at, event in passage.events {
+      if event is :gave(leg) {
+        passage.events[..at].has(:got(leg))
+          or any earlier in result[..page] { earlier.events.has(:got(leg)) }
+      }
+    }
+  }
+
+  // It tells of every keepsake that its owner got or handed over, at that instant, and of no other.
+  claim every leg: Leg {
+    every instant: Instant {
+      is_theirs = story.legs().has(leg) and leg.holder == who
+      tells(result, instant, :got(leg)) == (is_theirs and leg.from == instant)
+        and tells(result, instant, :gave(leg))
+          == (is_theirs and leg.to == instant and leg.ending == :handed_over)
+    }
+  }
+
+  // A meeting is told at its middle, and has a heart.
+  claim every passage in result {
+    passage.is_meeting == (any event in passage.events { event is :met(_) })
+      and every event in passage.events {
+        if event is :met(meeting) { meeting.middle() == passage.instant }
+      }
+  }
+
+  // A passage is flagged exactly when it tells of a keepsake from nowhere.
+  claim every passage in result {
+    passage.is_paradox
+      == any event in passage.events { event is :got(leg) | :gave(leg) and leg.source == :nowhere }
+  }
+
+  // Between the opening and the closing, the words are a sentence for each event, in that order.
+  claim every page in 1..result.size - 1 {
+    if words_for(story, who, result[page].events) returns words { result[page].text == words }
+  }
+
+  entries = write_diary(story, who)
+  told = [opening(story, who)] + entries.map(entry => passage_for(story, who, entry))
+  prove every n in 0..=entries.size { meetings_told(told[..n + 1]) == meetings_in(entries[..n]) }
+  diary = told + [closing(story, who)]
+  prove diary.size == entries.size + 2
+    and diary[0].events.is_empty()
+    and diary[entries.size + 1].events.is_empty()
+  prove every i, entry in entries {
+    diary[i + 1].instant == entry.instant and diary[i + 1].events == entry.events()
+  }
+
+  prove every page in 1..=entries.size {
+    diary[page].instant == entries[page - 1].instant
+      and diary[page].events == entries[page - 1].events()
+  }
+
+  prove every i, entry in entries {
+    every leg: Leg {
+      diary[i + 1].events.has(:got(leg)) == entry.got.has(leg)
+        and diary[i + 1].events.has(:gave(leg))
+          == (entry.gave.has(leg) and leg.ending == :handed_over)
+    }
+  }
+
+  prove every leg in story.legs() {
+    if leg.holder == who { tells(diary, leg.from, :got(leg)) }
+  }
+
+  prove every leg in story.legs() {
+    if leg.holder == who and leg.ending == :handed_over { tells(diary, leg.to, :gave(leg)) }
+  }
+
+  diary
+}
+
+fn passage_for(story: Story, who: Partner, entry: Entry) -> Passage {
+  events = entry.events()
+  Passage {
+    instant: entry.instant,
+    text: words_for(story, who, events),
+    is_meeting: entry.meeting is not none,
+    is_paradox: events.any(event => event.is_paradox()),
+    events,
+  }
+}
+
+fn words_for(story: Story, who: Partner, events: [Event]) -> Text {
+  events.map(event => sentence(story, who, event)).join(" ")
 }
 
 fn opening(story: Story, who: Partner) -> Passage {
@@ -57,35 +146,17 @@ fn closing(story: Story, who: Partner) -> Passage {
   Passage { instant, text: "Ended my week {place}{luggage}. {thought}" }
 }
 
-fn sentences(story: Story, who: Partner, entry: Entry) -> List<Text> {
-  them = who.other().them
-  var told = List<Text>()
-  if entry.meeting is some(meeting) { told.push(about_meeting(story, who, meeting)) }
-  for leg in entry.got { told.push(about_getting(story, leg)) }
-  for leg in entry.gave {
-    if leg.ending != :handed_over { continue }
-    reason = if leg.source == :nowhere {
-      ", so that {who.other().they} would have it to give to me"
-    } else {
-      ""
-    }
-
-    told.push("I gave {them} {the(leg.keepsake)}{reason}.")
+fn sentence(story: Story, who: Partner, event: Event) -> Text {
+  match event {
+    :met(meeting) => about_meeting(story, who, meeting)
+    :got(leg) => about_getting(story, leg)
+    :gave(leg) => about_giving(leg)
+    :could_not_give(keepsake) =>
+      "I meant to give {who.other().them} {the(keepsake)}, but I didn't have it."
+    :brought(gift) =>
+      "Brought {the(gift.keepsake)} to {gift.occasion.place.mention}, {gift.purpose}."
+    :ran(errand) => "Went to {errand.spot.place.mention} to {errand.task}."
   }
-
-  for keepsake in entry.could_not_give {
-    told.push("I meant to give {them} {the(keepsake)}, but I didn't have it.")
-  }
-
-  for gift in entry.occasions {
-    told.push("Brought {the(gift.keepsake)} to {gift.occasion.place.mention}, {gift.purpose}.")
-  }
-
-  for errand in entry.errands {
-    told.push("Went to {errand.spot.place.mention} to {errand.task}.")
-  }
-
-  told
 }
 
 fn about_meeting(story: Story, who: Partner, meeting: Meeting) -> Text {
@@ -137,6 +208,17 @@ fn about_getting(story: Story, leg: Leg) -> Text {
   }
 }
 
+fn about_giving(leg: Leg) -> Text {
+  other = leg.holder.other()
+  reason = if leg.source == :nowhere {
+    ", so that {other.they} would have it to give to me"
+  } else {
+    ""
+  }
+
+  "I gave {other.them} {the(leg.keepsake)}{reason}."
+}
+
 fn capitalized(word: Str) -> Text {
   word.first_bytes(1).upper_ascii() + (word.strip_prefix(word.first_bytes(1)) else word)
 }
@@ -153,4 +235,12 @@ pub fn transcript(title: Str, story: Story) -> Text {
   }
 
   text
+}
+
+spec fn meetings_told(diary: [Passage]) -> [Meeting] {
+  diary.flat_map(passage => passage.events.filter_map(event => event.meeting()))
+}
+
+spec fn tells(diary: [Passage], instant: Instant, event: Event) -> Bool {
+  any passage in diary { passage.instant == instant and passage.events.has(event) }
 }
