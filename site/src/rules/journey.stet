@@ -170,7 +170,7 @@ fn can_deliver(gift: Gift, lines: Lines, leg: Leg, earlier: [Leg]) -> Bool {
   leg.attends(gift, lines) and allows(gift.age_limit, age)
 }
 
-spec fn hands_on(earlier: Leg, later: Leg) -> Bool {
+pub spec fn hands_on(earlier: Leg, later: Leg) -> Bool {
   earlier.ending == :handed_over
     and later.source == :received
     and later.from == earlier.to

@@ -4,7 +4,7 @@ import ./diary { Entry, Event, meetings_in, write_diary }
 import ./journey { Leg }
 import ./meetings { Meeting }
 import ./phrases { meeting_place, ordinal, the }
-import ./story { Story }
+import ./story { Story, passes }
 import ./town { whereabouts }
 
 pub data Passage {
@@ -235,6 +235,28 @@ pub fn transcript(title: Str, story: Story) -> Text {
   }
 
   text
+}
+
+// The two diaries on the page tell the same week.
+pub proof fn diaries_agree(story: Story, who: Partner) {
+  require passages(story, who) returns _ and passages(story, who.other()) returns _
+
+  spec mine = passages(story, who)
+  spec theirs = passages(story, who.other())
+  claim meetings_told(mine) == meetings_told(theirs).reversed()
+
+  // What one says was given, the other says was got, and the other way round.
+  claim every given: Leg {
+    if tells(mine, given.to, :gave(given)) {
+      any got in story.legs() { passes(given, got) and tells(theirs, given.to, :got(got)) }
+    }
+  }
+
+  claim every got: Leg {
+    if tells(mine, got.from, :got(got)) and got.source != :found {
+      any given in story.legs() { passes(given, got) and tells(theirs, got.from, :gave(given)) }
+    }
+  }
 }
 
 spec fn meetings_told(diary: [Passage]) -> [Meeting] {

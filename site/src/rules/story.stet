@@ -1,6 +1,6 @@
 import ./calendar { Instant }
 import ./gifts { Errand, Gift, Keepsake }
-import ./journey { Handover, Journey, Leg, carries_past, chosen_once, follow }
+import ./journey { Handover, Journey, Leg, carries_past, chosen_once, follow, hands_on }
 import ./meetings { Meeting }
 import ./paradox { Circle, Leftovers, find_circles, is_outside }
 import ./plan { Plan }
@@ -15,6 +15,9 @@ pub type Fate {
   pub readonly leftovers: Leftovers,
 }
   claim every leg in @journey.legs { leg.source != :nowhere and leg.keepsake == @gift.keepsake }
+  claim every i in 1..@journey.legs.size { hands_on(@journey.legs[i - 1], @journey.legs[i]) }
+  claim if @journey.legs.first() is some(first) { first.source == :found }
+  claim if @journey.legs.last() is some(last) { last.ending != :handed_over }
   // A handover is made, or goes in a circle, or finds the giver empty-handed, and never two of
   // those.
   claim every handover: Handover { times_told(@journey, @leftovers, handover) <= 1 }
@@ -84,6 +87,8 @@ pub fn Fate.legs(self) -> List<Leg> {
         or any circle in @leftovers.circles { is_half_of(circle, @gift.keepsake, leg) })
   }
 
+  claim are_linked(result)
+
   @journey.legs + @circle_legs()
 }
 
@@ -135,6 +140,8 @@ pub fn Story.legs(self) -> List<Leg> {
     result.has(leg) == any fate in @fates { fate.legs().has(leg) }
   }
 
+  claim are_linked(result)
+
   @fates.flat_map(fate => fate.legs())
 }
 
@@ -166,6 +173,27 @@ pub proof fn hands_touch(gift: Gift, plan: Plan) {
 
 pub spec fn hands_over(leg: Leg, handover: Handover) -> Bool {
   leg.ending == :handed_over and leg.holder == handover.giver and leg.to == handover.instant
+}
+
+// Whatever one partner hands over, the other gets at that instant, and nothing else is received.
+spec fn are_linked(legs: [Leg]) -> Bool {
+  every leg in legs {
+    (if leg.ending == :handed_over {
+      any next in legs { passes(leg, next) }
+    })
+      and if leg.source != :found {
+        any previous in legs { passes(previous, leg) }
+      }
+  }
+}
+
+pub spec fn passes(given: Leg, got: Leg) -> Bool {
+  given.ending == :handed_over
+    and got.source != :found
+    and given.keepsake == got.keepsake
+    and given.holder != got.holder
+    and given.to == got.from
+    and (given.source == :nowhere) == (got.source == :nowhere)
 }
 
 spec fn is_half_of(circle: Circle, keepsake: Keepsake, leg: Leg) -> Bool {
