@@ -32,7 +32,8 @@ pub fn Event.meeting(self) -> Meeting? {
 
 pub fn Event.is_paradox(self) -> Bool { self is :got(leg) | :gave(leg) and leg.source == :nowhere }
 
-// The entry's events, in the order that they're told.
+// The entry's events, in the order that they're told. An occasion comes before the handovers, since
+// its gift has to be in hand, and is used up there.
 pub fn Entry.events(self) -> List<Event> {
   claim result.filter_map(event => event.meeting())
     == if @meeting is some(meeting) { [meeting] } else { [] }
@@ -57,9 +58,9 @@ pub fn Entry.events(self) -> List<Event> {
   met: List<Event> = if @meeting is some(meeting) { [:met(meeting)] } else { [] }
   met
     + @got.map(leg => Event.got(leg))
+    + @occasions.map(gift => Event.brought(gift))
     + @gave.filter(leg => leg.ending == :handed_over).map(leg => Event.gave(leg))
     + @could_not_give.map(keepsake => Event.could_not_give(keepsake))
-    + @occasions.map(gift => Event.brought(gift))
     + @errands.map(errand => Event.ran(errand))
 }
 

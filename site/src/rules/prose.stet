@@ -190,19 +190,16 @@ fn rank(number: Int, count: Int) -> Text {
 
 fn about_getting(story: Story, leg: Leg) -> Text {
   gave = "{capitalized(leg.holder.other().they)} gave me {the(leg.keepsake)}"
-  has_its_twin = story.legs().any(other => {
-    other != leg
-      and other.keepsake == leg.keepsake
-      and other.holder == leg.holder
-      and other.includes(leg.from)
-  })
+  held = story.legs()
+    .count(it => it.keepsake == leg.keepsake and it.holder == leg.holder and it.includes(leg.from))
 
   match leg.source {
     :found => {
       place = whereabouts(story.lines.of(leg.holder).position(leg.from))
       "{capitalized(leg.keepsake.verb)} {the(leg.keepsake)} {place}."
     }
-    :received if has_its_twin => "{gave}, and now I have it twice."
+    :received if held > 2 => "{gave}, and now I have it {held} times."
+    :received if held == 2 => "{gave}, and now I have it twice."
     :received => "{gave}."
     :nowhere => "{gave}, which nobody ever {leg.keepsake.verb}."
   }

@@ -1,4 +1,8 @@
 import ./chapters { chapters }
+import ./gifts { Gift }
+import ./plan { Plan }
+import ./samples { sample }
+import ./week { sketch }
 
 fn texts_of(chapter: Int, who: Partner) -> List<Text> {
   passages(chapters[chapter].story(chapters[chapter].solution), who).map(passage => passage.text)
@@ -31,4 +35,74 @@ test "two who never meet still keep diaries" {
     "Began my week at the station, with all of it ahead of me.",
     "Ended my week at the café. I keep feeling that I missed someone.",
   ]
+}
+
+fn told_at(instant: Instant, chapter: Int, plan: Plan, who: Partner) -> Text {
+  passages(chapters[chapter].story(plan), who)
+    .filter(it => it.instant == instant)
+    .map(it => it.text)
+    .join(" ")
+}
+
+test "a gift is brought to its occasion before its owner is found without it" {
+  plan = sketch("5555 5554 3211 1111 1111 1111 1111", "6666 6656 6666 6666 5432 1222 2222", [
+    (0, :otto, :bouquet), (1, :ada, :bouquet),
+  ])
+  expect told_at(12, 0, plan, :otto)
+    .ends_with("for a homecoming. I meant to give her the bouquet, but I didn't have it.")
+}
+
+test "the watch times the eclipse before it's given back" {
+  plan = sketch("0000 0000 0000 0000 0000 0000 0000", "1111 0111 1111 1011 1111 1111 1111", [
+    (0, :otto, :watch), (1, :ada, :watch),
+  ])
+  expect told_at(26, 6, plan, :ada).contains("to time the eclipse. I gave him the watch")
+}
+
+test "a cheese that goes round twice is held three times" {
+  plan = sketch("3333 3333 3333 3333 3333 3333 3333", "4444 4434 3444 4444 4444 3434 4444", [
+    (0, :otto, :cheese), (1, :otto, :cheese), (2, :ada, :cheese), (3, :ada, :cheese),
+  ])
+  expect told_at(12, 4, plan, :ada).ends_with("He gave me the cheese, and now I have it twice.")
+  expect told_at(16, 4, plan, :ada).ends_with("He gave me the cheese, and now I have it 3 times.")
+}
+
+// Reads a diary as a person would, from its words alone, and counts how many of this gift its owner
+// has. Returns the first sentence that can't be so.
+fn contradiction(diary: [Passage], gift: Gift) -> Text? {
+  name = "the {gift.keepsake.name}"
+  var held = 0
+  for passage in diary {
+    for told in passage.text.split_text(". ") {
+      if told.starts_with("Ended") and held != Int(told.contains(name)) { return "{told}" }
+      if not told.contains(name) or told.starts_with("Ended") { continue }
+      if told.starts_with("I meant to give") {
+        if held > 0 { return "{told}" }
+      } else if told.starts_with("I gave") or told.starts_with("Brought") {
+        if held == 0 { return "{told}" }
+
+        // A gift with no origin isn't used up at its occasion, since it has to go on round.
+        if told.starts_with("I gave") or gift.origin is not none { held -= 1 }
+      } else {
+        held += 1
+        if told.contains("gave me") and not told.contains("nobody") {
+          remark = if held == 1 { name } else if held == 2 { "twice" } else { "{held} times" }
+          if not (told.strip_suffix(".") else told).ends_with(remark) { return "{told}" }
+        }
+      }
+    }
+  }
+
+  none
+}
+
+test "no diary contradicts itself about what its owner is carrying" {
+  set_time_limit(2m)
+  for seed in 0..5000 {
+    drawn = sample(seed)
+    for who in Partner.all {
+      diary = passages(drawn.week.story(drawn.plan), who)
+      expect (seed, drawn.week.gifts.filter_map(gift => contradiction(diary, gift))) == (seed, [])
+    }
+  }
 }

@@ -1,0 +1,42 @@
+// Made-up plans, for the tests that try many.
+import random
+import ./calendar { Partner, last_hour }
+import ./endless { week_numbered }
+import ./plan { Plan }
+import ./week { Week }
+
+pub data Sample { number: Int, week: Week, plan: Plan }
+
+// Lines that are drawn at random seldom pass a marker. So this begins with a week's solution, adds
+// meetings, some of them at its markers and at the ends of the week, and changes some handovers.
+pub fn sample(seed: Int) -> Sample {
+  var rng = random.new(seed)
+  number = 1 + rng.below(10)
+  week = week_numbered(number)
+  var plan = copy week.solution
+  hours = week.spots().map(spot => Int(spot.hour)) + [0, last_hour]
+  for _ in 0..rng.below(10) {
+    hour = if rng.below(3) == 0 { hours[rng.below(hours.size)] } else { rng.below(last_hour + 1) }
+    who = Partner.all[rng.below(2)]
+    wanted = plan.lines.of(who.other()).stops[hour]
+
+    // They part straight afterward, or their meetings would soon run into one.
+    var route = plan.lines.of(who).pulled(hour, wanted)
+    if hour < last_hour and route.stops[hour + 1] == plan.lines.of(who.other()).stops[hour + 1] {
+      route = route.pulled(hour + 1, if wanted > 0 { wanted - 1 } else { 1 })
+    }
+
+    plan = plan.redrawn(who, route)
+  }
+
+  choices: List<Partner?> = [none, :ada, :otto]
+  for meeting in plan.meetings() {
+    for gift in week.gifts {
+      if rng.below(3) > 0 {
+        plan.set_giver(meeting, gift.keepsake, choices[rng.below(3)])
+      }
+    }
+  }
+
+  Sample { number, week, plan }
+}
