@@ -1,0 +1,122 @@
+// No claim says what a view draws. These open the page on many plans, and read back from it what
+// the rules are proved to give.
+import test_tabs { BrowserTab, css }
+import ./helpers { line_of, open_plan }
+import ./rules/advice { advice }
+import ./rules/calendar { Partner, instant_name }
+import ./rules/journey { Handover }
+import ./rules/prose { passages }
+import ./rules/samples { Sample, sample }
+
+const plans_to_try = 60
+
+test "the page shows what the rules give" with test_tabs {
+  set_time_limit(3m)
+  drawn = sample(each(0..plans_to_try))
+  tab = open_plan(drawn.number, drawn.plan)
+  read_diaries(tab, drawn)
+  read_cards(tab, drawn)
+  read_goals(tab, drawn)
+  read_chart(tab, drawn)
+}
+
+test "those plans have a solved week, a second circle, and handovers at both ends of the week" {
+  stories = List.filled_by(plans_to_try, seed => {
+    drawn = sample(seed)
+    drawn.week.story(drawn.plan)
+  })
+
+  expect stories.any(story => story.makes_sense())
+  expect stories.any(story => story.fates.any(fate => fate.leftovers.circles.size > 1))
+  handed_over = stories.flat_map(story => story.legs()).filter(leg => leg.ending == :handed_over)
+  expect handed_over.any(leg => leg.to == 0) and handed_over.any(leg => leg.to == 54)
+}
+
+// The diaries show every passage, on the page and in the file.
+fn read_diaries(tab: BrowserTab, drawn: Sample) {
+  var file = "{drawn.week.title}\n"
+  for who in Partner.all {
+    diary = passages(drawn.week.story(drawn.plan), who)
+    page = ".diary.{who.name}"
+    expect tab.texts(css("{page} .when")) == diary.map(it => instant_name(it.instant))
+    expect tab.texts(css("{page} li p"))
+      == diary.map(it => it.text + if it.is_paradox { " Paradox" } else { "" })
+    expect tab.texts(css("{page} .when:has(svg)"))
+      == diary.filter(it => it.is_meeting).map(it => instant_name(it.instant))
+    file.add("\n{who.title}'s diary\n")
+    for it in diary {
+      file.add(
+        "{instant_name(it.instant)}: {it.text}{if it.is_paradox { " [Paradox]" } else { "" }}\n"
+      )
+    }
+  }
+
+  tab.click("Keep the diaries")
+  expect tab.downloads()[0].text() == file
+}
+
+// Each card shows what was chosen, and what came of it.
+fn read_cards(tab: BrowserTab, drawn: Sample) {
+  story = drawn.week.story(drawn.plan)
+  expect tab.texts(css(".meeting h3")) == story.meetings.map(it => instant_name(it.middle()))
+  for index, meeting in story.meetings {
+    var outcomes = List<Text>()
+    for gift, fate in story.fates {
+      giver = drawn.plan.giver(meeting, fate.gift.keepsake)
+      expect tab.texts(css("#meeting-{index} .gift-{gift} [aria-pressed=true]")).join("")
+        == (giver.map(who => "{who.title} gives") else "")
+      who = giver else continue
+      outcomes.push(match (fate.outcome(Handover { giver: who, instant: meeting.middle() }), who) {
+        (:made, :ada) => "Otto takes it back in time."
+        (:made, :otto) => "Ada takes it forward in time."
+        (:paradox, _) => "Paradox: this {fate.gift.keepsake.name} has no origin."
+        (:empty_handed, :ada) => "Ada can't: she doesn't have it then."
+        (:empty_handed, :otto) => "Otto can't: he doesn't have it then."
+      })
+    }
+
+    expect tab.texts(css("#meeting-{index} .outcome")) == outcomes
+  }
+}
+
+// The verdict, the goals and the markers follow the story.
+fn read_goals(tab: BrowserTab, drawn: Sample) {
+  (story, lines) = (drawn.week.story(drawn.plan), drawn.plan.lines)
+  expect tab.is_visible("It all makes sense, both ways.") == story.makes_sense()
+  expect tab.count(css("nav .solved")) == Int(story.makes_sense() and drawn.number <= 7)
+  expect tab.texts(css(".advice")) == story.fates.map(fate => advice(fate, lines))
+  for gift, fate in story.fates {
+    expect tab.count(css(".goal.gift-{gift}.done")) == Int(fate.is_settled(lines))
+    expect tab.count(css(".goal.gift-{gift}.paradox")) == Int(fate.is_paradox())
+  }
+
+  fetched = story.fates.count(fate => not fate.journey.legs.is_empty())
+  brought = story.fates.count(fate => fate.has_arrived(lines))
+  run = story.errands.count(errand => errand.spot.is_reached(lines))
+  expect tab.count(css(".marker")) == drawn.week.spots().size
+  expect ["origin", "occasion", "errand"].map(it => tab.count(css(".marker.{it}.done")))
+    == [fetched, brought, run]
+  expect tab.count(css(".tick[aria-label=Done]")) == fetched + brought + run
+}
+
+// The chart has both lines, every meeting and every circle.
+fn read_chart(tab: BrowserTab, drawn: Sample) {
+  story = drawn.week.story(drawn.plan)
+  for who in Partner.all {
+    expect line_of(tab, who.name).replace(" ", "")
+      == drawn.plan.lines.of(who).stops.map(stop => "{stop}").join("")
+  }
+
+  expect tab.count(css("#chart .heart")) == story.meetings.size
+  for meeting in story.meetings {
+    x = 148.0 + 14.5 * F64(meeting.middle())
+    y = 84 + 25 * drawn.plan.lines.otto.position(meeting.middle())
+    expect tab.count(css("#chart .heart[transform='translate({x},{y})']")) == 1
+  }
+
+  for gift, fate in story.fates {
+    expect tab.count(css("#chart .thread.gift-{gift}.paradox")) == fate.leftovers.circles.size
+    expect tab.count(css("#chart .thread.gift-{gift}:not(.paradox)"))
+      == Int(not fate.journey.legs.is_empty())
+  }
+}
