@@ -64,6 +64,11 @@ pub fn find_circles(handovers: [Handover]) -> Leftovers {
         == (if each.giver == :otto { handovers } else { handovers[..done] }).count(it => it == each)
     }
 
+    // Ada is only stranded when Otto has nothing left to give at or before that instant.
+    invariant every forth in stranded {
+      forth.giver == :ada and every back in from_otto { forth.instant < back.instant }
+    }
+
     invariant every back in from_otto { is_outside(circles, back) }
     invariant if are_in_order(handovers) {
       every forth in stranded { is_outside(circles, forth) }
