@@ -206,8 +206,3 @@ pub spec fn is_of_age(gift: Gift, age: Int) -> Bool {
   (if gift.age_limit is :at_most(oldest) { age <= oldest })
     and (if gift.age_limit is :at_least(least) { age >= least })
 }
-
-pub proof fn chosen_once(handovers: [Handover], handover: Handover) {
-  require are_in_order(handovers)
-  claim handovers.count(it => it == handover) <= 1
-}

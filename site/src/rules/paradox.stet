@@ -69,6 +69,7 @@ pub fn find_circles(handovers: [Handover]) -> Leftovers {
       forth.giver == :ada and every back in from_otto { forth.instant < back.instant }
     }
 
+    // A circle takes Otto's nearest handover and Ada's earliest, so it leaves none inside it.
     invariant every back in from_otto { is_outside(circles, back) }
     invariant if are_in_order(handovers) {
       every forth in stranded { is_outside(circles, forth) }

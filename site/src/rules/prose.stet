@@ -78,6 +78,8 @@ pub fn passages(story: Story, who: Partner) -> List<Passage> {
   told = [opening(story, who)] + entries.map(entry => passage_for(story, who, entry))
   prove every n in 0..=entries.size { meetings_told(told[..n + 1]) == meetings_in(entries[..n]) }
   diary = told + [closing(story, who)]
+
+  // Entry `i` is passage `i + 1`, so what's known of the entries carries over.
   prove diary.size == entries.size + 2
     and diary[0].events.is_empty()
     and diary[entries.size + 1].events.is_empty()

@@ -1,6 +1,6 @@
 import ./calendar { Instant }
 import ./gifts { Errand, Gift, Keepsake }
-import ./journey { Handover, Journey, Leg, carries_past, chosen_once, follow, hands_on }
+import ./journey { Handover, Journey, Leg, carries_past, follow, hands_on }
 import ./meetings { Meeting }
 import ./paradox { Circle, Leftovers, find_circles, is_outside }
 import ./plan { Plan }
@@ -48,10 +48,7 @@ pub fn fate_of(gift: Gift, plan: Plan) -> Fate {
   }
 
   handovers = plan.handovers(gift.keepsake)
-  prove every handover: Handover { handovers.count(it => it == handover) <= 1 } by {
-    chosen_once(handovers, handover)
-  }
-
+  prove every handover: Handover { handovers.count(it => it == handover) <= 1 }
   journey = follow(gift, plan.lines, handovers)
   Fate { gift, leftovers: find_circles(journey.unused), journey }
 }
@@ -171,7 +168,7 @@ pub proof fn hands_touch(gift: Gift, plan: Plan) {
   }
 }
 
-pub spec fn hands_over(leg: Leg, handover: Handover) -> Bool {
+spec fn hands_over(leg: Leg, handover: Handover) -> Bool {
   leg.ending == :handed_over and leg.holder == handover.giver and leg.to == handover.instant
 }
 

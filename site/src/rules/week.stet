@@ -29,12 +29,7 @@ pub fn Week.story(self, plan: Plan) -> Story {
     == ((every errand in @errands { errand.spot.is_reached(plan.lines) })
       and every i, gift in @gifts { is_in_time(gift, result.fates[i], plan) })
 
-  story = tell(@gifts, @errands, plan)
-  prove every i, gift in @gifts {
-    story.fates[i].is_settled(plan.lines) == is_in_time(gift, story.fates[i], plan)
-  }
-
-  story
+  tell(@gifts, @errands, plan)
 }
 
 // A gift with an origin is fetched, and brought to its occasion at the right age, and no copy of it
