@@ -71,7 +71,10 @@ pub fn passages(story: Story, who: Partner) -> List<Passage> {
 
   // Between the opening and the closing, the words are a sentence for each event, in that order.
   claim every page in 1..result.size - 1 {
-    if words_for(story, who, result[page].events) returns words { result[page].text == words }
+    events = result[page].events
+    if every event in events { sentence(story, who, event) returns _ } {
+      result[page].text == events.map(event => sentence(story, who, event)).join(" ")
+    }
   }
 
   entries = write_diary(story, who)
@@ -115,15 +118,11 @@ fn passage_for(story: Story, who: Partner, entry: Entry) -> Passage {
   events = entry.events()
   Passage {
     instant: entry.instant,
-    text: words_for(story, who, events),
+    text: events.map(event => sentence(story, who, event)).join(" "),
     is_meeting: entry.meeting is not none,
     is_paradox: events.any(event => event.is_paradox()),
     events,
   }
-}
-
-fn words_for(story: Story, who: Partner, events: [Event]) -> Text {
-  events.map(event => sentence(story, who, event)).join(" ")
 }
 
 fn opening(story: Story, who: Partner) -> Passage {

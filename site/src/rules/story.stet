@@ -34,6 +34,9 @@ spec fn times_told(journey: Journey, leftovers: Leftovers, handover: Handover) -
 }
 
 pub fn fate_of(gift: Gift, plan: Plan) -> Fate {
+  claim result.gift == gift
+  claim result.journey == follow(gift, plan.lines, plan.handovers(gift.keepsake))
+
   // It tells of every handover that the player chose, and of no other.
   claim every handover: Handover {
     (times_told(result.journey, result.leftovers, handover) == 1)
