@@ -204,6 +204,26 @@ test "meetings at the very ends of the week are in both diaries" {
   ]
 }
 
+test "the cards, the hearts and the diaries all number five meetings from opposite ends" {
+  tab = open_plan(1, sketch(at_the_chapel, "2212 2212 2212 2212 2212 2222 2222"))
+  expect tab.texts(css(".counts")) == [
+    "her 1st, his 5th", "her 2nd, his 4th", "her 3rd, his 3rd", "her 4th, his 2nd",
+    "her 5th, his 1st",
+  ]
+  expect tab.texts(css(".count.ada")) == ["1", "2", "3", "4", "5"]
+  expect tab.texts(css(".count.otto")) == ["5", "4", "3", "2", "1"]
+  for (who, them) in [("ada", "him"), ("otto", "her")] {
+    meetings = tab.texts(css(".diary.{who} li:has(svg) p"))
+    expect meetings.map(text => "{text.split_text(". ").list()[1]}") == [
+      "For me it was our first meeting, and for {them} our last",
+      "For me it was our 2nd meeting, and for {them} our 4th",
+      "It was the 3rd time for us both",
+      "For me it was our 4th meeting, and for {them} our 2nd",
+      "For me it was our last meeting, and for {them} our first",
+    ]
+  }
+}
+
 test "the diaries can be kept as a file" {
   tab = open_tab("/")
   draw(tab, [(13, 1)])

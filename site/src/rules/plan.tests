@@ -28,6 +28,13 @@ test "a promise follows a meeting that grows, or moves by up to a day" {
   expect plan.redrawn(:otto, visiting([15])).promises.is_empty()
 }
 
+test "a promise goes to the nearest of the meetings that take its own one's place" {
+  expect ring_instants(with_ring_given_at_first([10]).redrawn(:otto, visiting([7, 12]))) == [24]
+  expect ring_instants(with_ring_given_at_first([10]).redrawn(:otto, visiting([8, 13]))) == [16]
+  long = with_ring_given_at_first([8, 9, 10, 11, 12])
+  expect ring_instants(long.redrawn(:otto, visiting([8, 11, 12]))) == [23]
+}
+
 test "a promise doesn't jump to a meeting that was already there" {
   expect with_ring_given_at_first([10, 12]).redrawn(:otto, visiting([12])).promises.is_empty()
 }
