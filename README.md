@@ -25,27 +25,45 @@ The brief in SPEC.md leaves these open, so they were decided here.
 - A keepsake grows older whichever way it's carried, and some occasions limit its age. One that goes back and comes forward again can be in someone's hands twice.
 - A handover whose giver hasn't got the keepsake doesn't happen. The card and the diary say so, and it doesn't spoil the week.
 - Handovers that only feed each other are a paradox, which spoils the week. The exception is the watch in week 7, which has no origin and needs a circle. It's flagged all the same.
-- When a line is redrawn, a meeting keeps its handovers if it moves by no more than a day.
+- When a line is redrawn, a meeting keeps its handovers if it moves by no more than a day. If it splits, they go to the nearest part.
+- At any one instant, a diary tells of the meeting, then what was got, what was brought to its occasion, what was given, what couldn't be, and the errands.
+- A week's markers and age limits never change, since people's saved plans are for them.
 
 ## What's proved
 
-These hold for any lines and any handovers, whenever the function returns. The claims are in site/src/rules.
+These hold for any week, lines and handovers, whenever the function returns. The claims are in site/src/rules, and are about the values that the views are given. No claim says what a view draws.
 
-- No line goes faster than walking speed (route.stet).
-- The two have a meeting exactly when they're in the same spot, and the lines can't cross without one (meetings.stet).
-- Ada's diary has all of the week's meetings in the calendar's order, and Otto's has the same ones in exactly the opposite order (diary.stet).
-- Each diary is in its owner's order, and whatever it shows them giving away, it shows them getting in the same entry or an earlier one (diary.stet).
-- A gift's journey starts where its finder fetched it, and goes on only by handovers that the player chose, each used once (journey.stet). Both partners are in the same spot at each of them (story.stet).
-- A delivery needs the right partner, place, hour and age (journey.stet).
-- Every handover that the journey doesn't reach is either in a flagged circle or doesn't happen, and no circle is left among those that don't happen (paradox.stet).
-- A gift that has an origin is never settled without being fetched, or while a copy of it goes round in a circle (story.stet).
+**The lines** (route.stet, meetings.stet, plan.stet)
+
+- No line goes faster than walking speed. A saved line is checked against that as it's loaded.
+- The two have a meeting exactly when they're in the same spot, and the lines can't cross without one.
+- The handovers are just those that are chosen on the cards, each at the middle of its meeting. Choosing one changes no other.
+- Redrawing a line leaves the other line alone, and any meeting that it doesn't alter keeps its choices.
+
+**The gifts** (journey.stet, paradox.stet, story.stet, week.stet)
+
+- A gift's journey starts where its finder fetched it, and goes on only by chosen handovers, each used once, with both partners in the same spot. Nobody carries it past a handover of theirs that's still to be made.
+- It's delivered exactly when the right partner has it at the right place and hour, at an age that's allowed. Its age is all the time that it has been carried.
+- Each chosen handover is made, or is in a circle, or doesn't happen, and its card is told which, however many circles there are. Nobody is found without a keepsake that they carry on past the meeting.
+- A gift is flagged as a paradox exactly when two handovers that its journey never reaches feed each other.
+- The story has a fate for each of the week's gifts. It "makes sense, both ways" exactly when every errand is run, every gift with an origin is fetched and delivered with no copy of it in a circle, and every gift without one is in a circle that takes in its occasion, with its partner there.
+
+**The diaries** (diary.stet, prose.stet)
+
+A diary is a list of passages, and each has a sentence for each of its events, such as a meeting or a handover. The claims are about those events, and stop short of the words that each is put in.
+
+- Ada's diary has all of the week's meetings in the calendar's order, and Otto's has the same ones in exactly the opposite order.
+- Each diary is in its owner's order, and whatever one sentence gives away, an earlier sentence got.
+- Each tells of every keepsake that its owner got or handed over, at that instant, and of no other. What one diary gives, the other gets at the same instant.
+- A passage is flagged exactly when it tells of getting or giving a keepsake that's in a circle.
 
 ## What's only tested
 
-- That a gift which could arrive does arrive, and how old it is then. That's compared with a plain model on generated handovers.
-- That the diaries leave out no handover, and all of their wording, including the order of the sentences in an entry.
-- That the weeks can be solved. The tests check the seven written ones and 53 made-up ones.
-- The circle that week 7 needs, the advice, how handovers follow a redrawn meeting, and all that the page draws.
+- The words of the diaries, that no handover is told twice, and their sentences about occasions, errands and handovers that didn't happen. On 5,000 made-up plans, they're compared with a plain model of the week (model.tests), and read from their words alone to see that nobody gives or brings what they haven't got (prose.tests).
+- That the page shows what the rules give. The diaries, their file, the cards, the verdict, the goals and the chart's lines, hearts and threads are read back on 60 of those plans (readback.tests). Where the threads run, the meetings' numbers, the advice and the picture of the town have only examples.
+- That all 9,999 weeks can be solved, and that each keeps its markers and age limits (chapters.tests, endless.tests). Those tests run as native code, and the page's own copy of the generator is compared with them on week 9999 alone. `stet test --js site/src/rules/endless.tests` compares them all.
+- That a plan which the first release saved still loads, and solves its week.
+- How handovers follow a meeting that's moved, split or merged.
 - Dragging, touch, keys, undo, playback, saving, a damaged save and two tabs at once.
 
 ## The code
