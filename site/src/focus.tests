@@ -1,5 +1,5 @@
 // The focus decides what the next key does, and the browser scrolls to wherever it goes.
-import test_tabs { open_tab }
+import test_tabs { BrowserTab, css, open_tab }
 import ./helpers { chart, draw_first_week, line_of, point }
 
 with test_tabs
@@ -30,4 +30,35 @@ test "the chart stays under the pen when a stroke spoils a solved week" {
   tab.pointer_down()
   point(tab, 13, 0)
   expect tab.is_visible("Draw a solution for me") and tab.bounding_box(chart()) == before
+}
+
+// These steps solve the first week and spoil it, in each way that the keyboard can.
+table Step | target: Str                          | key: Str {
+  toggle   | "Ada gives the bouquet, Friday noon" | "enter"
+  pull_up  | "Chart of the week"                  | "up"
+  undo     | "Chart of the week"                  | "ctrl+z"
+  redo     | "Draw Otto"                          | "ctrl+shift+z"
+  reset    | "Start over"                         | "enter"
+  hint     | "Hint"                               | "enter"
+  solve    | "Draw a solution for me"             | "enter"
+}
+
+type Steps = List<Step> where it.size <= 10
+
+fn can_use(tab: BrowserTab, target: Str) -> Bool {
+  tab.is_visible(target) and tab.is_enabled(target)
+}
+
+test "the focus stays on the control that was used, and never jumps to a button" (steps: Steps) {
+  set_time_limit(2m)
+  tab = open_tab("/")
+  for step in [Step.hint, :solve] + steps {
+    if not can_use(tab, step.target) { continue }
+    tab.press_in(step.target, step.key)
+    if can_use(tab, step.target) {
+      expect tab.is_focused(step.target)
+    } else {
+      expect tab.count(css("button:focus:enabled")) == 0
+    }
+  }
 }
