@@ -17,6 +17,7 @@ test "switching a handover off and on again doesn't draw the hint's solution" {
 test "pressing Enter twice on Hint doesn't draw the solution" {
   tab = open_tab("/")
   tab.press_in("Hint", "enter")
+  expect tab.is_focused(css(".hint p"))
   tab.press("enter")
   expect tab.is_visible("Draw a solution for me") and tab.is_disabled("Undo")
 }

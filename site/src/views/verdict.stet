@@ -37,15 +37,19 @@ pub view Verdict() {
 pub view Hint() {
   var is_open = false
 
+  // Not `autofocus`, which would take the focus again whenever a solved week is spoiled.
+  fn open() {
+    @is_open = true
+    Window.focus("hint")
+  }
+
   if game.story.makes_sense() { return }
   <div class="hint">
     if @is_open {
-      <p>{game.week.hint}</p>
-      <button class="small" autofocus on.click={game.show_solution()}>
-        "Draw a solution for me"
-      </button>
+      <p id="hint" tabindex="-1">{game.week.hint}</p>
+      <button class="small" on.click={game.show_solution()}>"Draw a solution for me"</button>
     } else {
-      <button class="ghost small" on.click={@is_open = true}>
+      <button class="ghost small" on.click={open()}>
         <Icon name={icons.lightbulb}/>"Hint"
       </button>
     }
