@@ -6,7 +6,7 @@ A puzzle about two lives. Ada lives from Monday to Sunday, and Otto from Sunday 
 - **Meet.** Wherever the lines touch, a card asks who gives what. Ada carries things forward in time, and Otto carries them back.
 - **Read and watch.** The diaries are below the chart, with a picture of the town that plays the week as either partner lives it.
 
-There are seven written weeks, and then made-up ones, up to week 9999. Each has a hint and a solution. Your plans are saved in the browser.
+There are seven written weeks, and then made-up ones, up to week 9999. Each has a hint and a solution. Your plans are saved in the browser. Each week has its own Undo, which lasts until you reload the page or another tab changes that week.
 
 It's written in Stet, whose pages are experimental. It has only been tried in Chromium.
 

@@ -15,16 +15,26 @@ import ./rules/town { Stop }
 data Progress { last_opened: WeekNumber = 1, plans: Map<Int, Plan> = Map() }
 Progress is Json
 
-live progress = storage.slot("progress", Progress {}, on.outside_change: forget_edits())
+// What this tab can undo and redo in one week, and the plan that it left there.
+data Edits { history: undo.History<Plan>, left: Plan }
+
+live progress = storage.slot("progress", Progress {}, on.outside_change: cancel_stroke())
 
 // Each tab has its own open week, though they share the plans.
 pub var number: WeekNumber = @progress.value.last_opened
 pub var pen = Partner.ada
 pub var stroke: Stroke? = none
-var history = undo.History<Plan>.new()
+var edits = Map<Int, Edits>()
 
 pub live week = week_numbered(@number)
 live plan = @progress.value.plans.get(@number) else @week.start
+
+// If another tab has changed the plan since, going back would overwrite that tab's work.
+live history = if @edits.get(@number) is some(mine) and mine.left == @plan {
+  mine.history
+} else {
+  undo.History<Plan>.new()
+}
 
 // The made-up week to go on with: the furthest that has been drawn on, or else the first.
 pub live latest_endless: WeekNumber = @progress.value.plans.keys()
@@ -44,38 +54,34 @@ pub live can_undo = @history.can_undo()
 pub live can_redo = @history.can_redo()
 
 // Every change to the plan ends here. It drops any stroke, which began from the plan before.
-fn keep(next: Plan) {
+fn keep(next: Plan, steps: undo.History<Plan>) {
   @stroke = none
   opened = @number
+  @edits[opened] = Edits { history: steps, left: next }
   @progress.change(it => it.plans[opened] = next)
-}
-
-// For when the plan is replaced from elsewhere, where going back would overwrite other work.
-fn forget_edits() {
-  @stroke = none
-  @history.clear()
 }
 
 pub fn open_week(wanted: WeekNumber) {
   if wanted == @number { return }
-  forget_edits()
+  @stroke = none
   @number = wanted
   @progress.change(it => it.last_opened = wanted)
 }
 
 fn change_to(next: Plan) {
-  if next != @plan { @history.record(@plan) }
-  keep(next)
+  var steps = copy @history
+  if next != @plan { steps.record(@plan) }
+  keep(next, steps)
 }
 
 pub fn undo_change() {
-  var earlier = copy @plan
-  if @history.undo(edit earlier) { keep(earlier) }
+  var earlier = copy @plan, steps = copy @history
+  if steps.undo(edit earlier) { keep(earlier, steps) }
 }
 
 pub fn redo_change() {
-  var later = copy @plan
-  if @history.redo(edit later) { keep(later) }
+  var later = copy @plan, steps = copy @history
+  if steps.redo(edit later) { keep(later, steps) }
 }
 
 pub fn start_over() { change_to(@week.start) }
