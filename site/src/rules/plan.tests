@@ -56,3 +56,18 @@ test "of two saved promises that disagree, drawing keeps the one that the card s
   expect plan.handovers(:ring) == [Handover { giver: :ada, instant: 9 }]
   expect plan.redrawn(:otto, visiting([4, 5, 20])).handovers(:ring) == plan.handovers(:ring)
 }
+
+test "two meetings that move together each keep their own handover" {
+  var plan = with_ring_given_at_first([10, 12])
+  plan.set_giver(plan.meetings()[1], :ring, :otto)
+  expect plan.redrawn(:otto, visiting([11, 13])).handovers(:ring)
+    == [Handover { giver: :ada, instant: 22 }, Handover { giver: :otto, instant: 26 }]
+}
+
+test "a meeting that's rubbed out doesn't change the giver at one that has only moved" {
+  var plan = far_apart.redrawn(:otto, visiting([10, 12]))
+  plan.set_giver(plan.meetings()[1], :ring, :otto)
+  plan.set_giver(plan.meetings()[0], :ring, :ada)
+  expect plan.redrawn(:otto, visiting([13])).handovers(:ring)
+    == [Handover { giver: :otto, instant: 26 }]
+}
