@@ -71,3 +71,45 @@ test "a meeting that's rubbed out doesn't change the giver at one that has only 
   expect plan.redrawn(:otto, visiting([13])).handovers(:ring)
     == [Handover { giver: :otto, instant: 26 }]
 }
+
+// Otto visits at each of these hours, and stays for `length` more.
+fn staying(hours: [Int], length: Int) -> Route {
+  visiting(hours.flat_map(hour => List.filled_by(length + 1, later => hour + later)))
+}
+
+// The first three meetings have a keepsake each, and neighbors disagree about the ring.
+fn with_a_choice_at_each(route: Route) -> Plan {
+  var plan = far_apart.redrawn(:otto, route)
+  for index, meeting in plan.meetings()[..3] {
+    plan.set_giver(meeting, Keepsake.all[3 + index], :ada)
+    plan.set_giver(meeting, :ring, Partner.all[index % 2])
+  }
+
+  plan
+}
+
+// Every way to move each of these hours by up to a day, and leave `gap` from one to the next.
+fn moves_of(hours: [Int], gap: Int) -> List<List<Int>> {
+  last = hours.last() else return [[]]
+  moves_of(hours[..hours.size - 1], gap).flat_map(moved => {
+    List
+      .filled_by(9, step => last - 4 + step)
+      .filter(hour => moved.all(it => it + gap <= hour))
+      .map(hour => moved + [hour])
+  })
+}
+
+test "meetings keep their own handovers, however each of them moves within a day" {
+  (length, first_gap, second_gap) = (each(0..3), each(2..5), each(2..5))
+  hours = [4, 4 + length + first_gap, 4 + 2 * length + first_gap + second_gap]
+  plan = with_a_choice_at_each(staying(hours, length))
+  for moved in moves_of(hours, length + 2) {
+    // A meeting that lands exactly on another can't be told from that one's staying put.
+    if [0, 1, 2].any(i => moved[i] != hours[i] and hours.has(moved[i])) { continue }
+
+    // The same stroke may make a new meeting too, far from the others.
+    for route in [staying(moved, length), staying(moved, length).pulled(27, 2)] {
+      expect (moved, plan.redrawn(:otto, route)) == (moved, with_a_choice_at_each(route))
+    }
+  }
+}
