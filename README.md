@@ -25,7 +25,7 @@ The brief in SPEC.md leaves these open, so they were decided here.
 - A keepsake grows older whichever way it's carried, and some occasions limit its age. One that goes back and comes forward again can be in someone's hands twice.
 - A handover whose giver hasn't got the keepsake doesn't happen. The card and the diary say so, and it doesn't spoil the week.
 - Handovers that only feed each other are a paradox, which spoils the week. The exception is the watch in week 7, which has no origin and needs a circle. It's flagged all the same.
-- When a line is redrawn, a meeting keeps its handovers if it moves by no more than a day. If it splits, they go to the nearest part.
+- When a line is redrawn, a meeting keeps its handovers if it moves by no more than a day. Meetings that move together keep their order. If one splits, its handovers go to the nearest part. If two merge and disagree about a keepsake, the one that moved less wins.
 - At any one instant, a diary tells of the meeting, then what was got, what was brought to its occasion, what was given, what couldn't be, and the errands.
 - A week's markers and age limits never change, since people's saved plans are for them.
 

@@ -1,8 +1,9 @@
 import json { Json }
-import ./calendar { Instant, Partner, instants_a_day }
+import ./calendar { Instant, Partner }
 import ./gifts { Keepsake }
 import ./journey { Handover, are_in_order }
 import ./meetings { Meeting, find_meetings }
+import ./moves { find_moves, successor }
 import ./route { Lines, Route }
 
 must only panic explicitly
@@ -109,6 +110,7 @@ pub fn Plan.redrawn(self, who: Partner, route: Route) -> Plan {
 
   earlier = @meetings()
   later = plan.meetings()
+  moves = find_moves(earlier, later)
   for done, promise in @promises {
     invariant every kept in earlier {
       every keepsake: Keepsake {
@@ -124,32 +126,15 @@ pub fn Plan.redrawn(self, who: Partner, route: Route) -> Plan {
     }
 
     meeting = earlier.first_where(it => it.includes(promise.instant)) else continue
-    moved = successor(meeting, earlier, later) else continue
+    own_move = moves.first_where(move => move.from == meeting)
+    moved = own_move?.to else successor(meeting, earlier, later) else continue
 
-    // A save that was edited by hand may promise one keepsake twice, so go by what the card shows.
-    plan.set_giver(moved, promise.keepsake, @giver(meeting, promise.keepsake))
+    // Of meetings that merge, the one that's paired with the result has the last word. A save that
+    // was edited by hand may promise one keepsake twice, so go by what the cards show.
+    paired = moves.first_where(move => move.to == moved)?.from else meeting
+    giver = @giver(paired, promise.keepsake) else @giver(meeting, promise.keepsake)
+    plan.set_giver(moved, promise.keepsake, giver)
   }
 
   plan
 }
-
-// What a meeting has turned into: one that overlaps it, or else a new one within a day of it.
-fn successor(meeting: Meeting, earlier: [Meeting], later: [Meeting]) -> Meeting? {
-  claim if later.any(other => other.overlaps(meeting)) {
-    result is some(found) and found.overlaps(meeting)
-  }
-
-  // It never takes over a different meeting that was already there.
-  claim if result is some(found) {
-    later.has(found) and (found.overlaps(meeting) or not earlier.any(it => it.overlaps(found)))
-  }
-
-  candidates = later.filter(other => {
-    is_new = not earlier.any(it => it.overlaps(other))
-    other.overlaps(meeting) or (is_new and distance(other, meeting) <= instants_a_day)
-  })
-
-  candidates.min_by(other => (not other.overlaps(meeting), distance(other, meeting)))
-}
-
-fn distance(one: Meeting, other: Meeting) -> Int { (one.middle() - other.middle()).abs() }

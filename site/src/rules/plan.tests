@@ -43,6 +43,8 @@ test "two meetings that merge keep one promise about each keepsake" {
   var plan = with_ring_given_at_first([10, 12])
   plan.set_giver(plan.meetings()[1], :ring, :otto)
   expect plan.redrawn(:otto, visiting([10, 11, 12])).promises.size == 1
+  expect plan.redrawn(:otto, visiting([9, 10, 11, 12])).handovers(:ring)[0].giver == :ada
+  expect plan.redrawn(:otto, visiting([10, 11, 12, 13])).handovers(:ring)[0].giver == :otto
 }
 
 test "drawing a line just where it was changes nothing" {

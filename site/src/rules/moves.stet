@@ -1,0 +1,66 @@
+// Works out what has become of each meeting when a line is redrawn.
+import ./calendar { instants_a_day }
+import ./meetings { Meeting }
+
+must only panic explicitly
+
+pub data Move { from: Meeting, to: Meeting }
+
+// Pairs the meetings that have changed with what they've changed into, one to one and in order.
+// Sending each to its nearest wouldn't do, since two that move together may have the same nearest.
+pub fn find_moves(earlier: [Meeting], later: [Meeting]) -> List<Move> {
+  claim every move in result {
+    not later.has(move.from) and later.has(move.to) and not earlier.has(move.to)
+  }
+
+  arrived = later.filter(meeting => not earlier.has(meeting))
+
+  // `best[n]` is the best way to pair the earlier meetings so far with the first n that arrived.
+  var best = List.filled(arrived.size + 1, List<Move>())
+  for from in earlier.filter(meeting => not later.has(meeting)) {
+    without = copy best
+    for n, to in arrived {
+      if cost(best[n]) <= cost(without[n + 1]) { best[n + 1] = best[n] }
+      paired = without[n] + [Move { from, to }]
+      if is_near(from, to) and cost(paired) < cost(best[n + 1]) { best[n + 1] = paired }
+    }
+  }
+
+  best[arrived.size]
+}
+
+// It's best to pair as many as possible, then to pair those that overlap, and then to move them
+// least.
+fn cost(moves: [Move]) -> (Int, Int, Int) {
+  (
+    -moves.size,
+    moves.count(move => not move.to.overlaps(move.from)),
+    moves.sum(move => distance(move.from, move.to)),
+  )
+}
+
+// Where a meeting that has no move belongs: with one that overlaps it, which may be itself, or else
+// with a new one within a day of it.
+pub fn successor(meeting: Meeting, earlier: [Meeting], later: [Meeting]) -> Meeting? {
+  claim if later.any(other => other.overlaps(meeting)) {
+    result is some(found) and found.overlaps(meeting)
+  }
+
+  // It never takes over a different meeting that was already there.
+  claim if result is some(found) {
+    later.has(found) and (found.overlaps(meeting) or not earlier.any(it => it.overlaps(found)))
+  }
+
+  candidates = later.filter(other => {
+    is_new = not earlier.any(it => it.overlaps(other))
+    other.overlaps(meeting) or (is_new and is_near(meeting, other))
+  })
+
+  candidates.min_by(other => (not other.overlaps(meeting), distance(other, meeting)))
+}
+
+fn is_near(one: Meeting, other: Meeting) -> Bool {
+  one.overlaps(other) or distance(one, other) <= instants_a_day
+}
+
+fn distance(one: Meeting, other: Meeting) -> Int { (one.middle() - other.middle()).abs() }
