@@ -1,4 +1,4 @@
-import test_tabs { css, open_tab }
+import test_tabs { BrowserTab, css, open_tab }
 import ./helpers { chart, draw, draw_first_week, line_of, open_plan, point, x_of, y_of }
 import ./rules/week { sketch }
 
@@ -283,4 +283,21 @@ test "the shading around the pen widens by one place each hour" {
   for (hour, stop) in [(10, 1), (9, 0), (11, 0), (7, 4), (13, 4)] {
     expect outline.contains(" {x_of(hour)},{y_of(stop)} ")
   }
+}
+
+// They pass on the road on Friday afternoon, where Ada gives the bouquet.
+fn open_passing_on_the_road() -> BrowserTab {
+  open_plan(1, sketch("2222 2222 2222 2222 2233 3333 3333", "3333 3333 3333 3333 3322 2222 2222", [
+    (0, :ada, :bouquet),
+  ]))
+}
+
+test "a click on a heart that slips by a pixel still moves neither line" {
+  tab = open_passing_on_the_road()
+  tab.point_at(chart(), x_of(17) + 14.0, y_of(2) + 24.0)
+  tab.pointer_down()
+  tab.point_at(chart(), x_of(17) + 15.0, y_of(2) + 24.0)
+  tab.pointer_up()
+  expect tab.texts(css(".meeting h3")) == ["Friday afternoon"] and tab.is_disabled("Undo")
+  expect tab.is_focused(css(".meeting"))
 }
