@@ -26,3 +26,30 @@ test "going back to the start rubs a stroke out" (tips: List<(Hour, Stop)>) {
   stroke.move_to((12, 2))
   expect stroke.plan() == apart
 }
+
+// Presses at the first of these points, and lets go at the last.
+fn drawn(base: Plan, spots: [Spot], pen: Partner, layout: Layout, points: [Point]) -> Stroke {
+  var stroke = Stroke(base, spots, pen, layout, points[0])
+  for point in points[1..] { stroke.move_to(layout.nearest(point)) }
+  stroke
+}
+
+// Eight points in a ring.
+fn around(center: Point, radius: F64) -> List<Point> {
+  List.filled_by(8, step => {
+    angle = F64(45 * step).to_radians()
+    Point { x: center.x + radius * angle.cos(), y: center.y + radius * angle.sin() }
+  })
+}
+
+test "wherever a click is, a slip of the hand makes no difference to it" {
+  (layout, pen) = (each(Layout.all), each(Partner.all))
+  for instant in 0..=last_instant {
+    for position in 0..=12 {
+      point = layout.point(F64(instant), F64(position))
+      steady = drawn(apart, [], pen, layout, [point])
+      shaky = drawn(apart, [], pen, layout, [point] + around(point, 5.0))
+      expect (shaky.plan(), shaky.is_resting) == (steady.plan(), steady.is_resting)
+    }
+  }
+}
