@@ -107,7 +107,7 @@ pub fn begin_stroke(layout: Layout, point: Point) {
 }
 
 pub fn move_stroke(layout: Layout, point: Point) {
-  if edit @stroke is some(stroke) { stroke.move_to(layout.nearest(point)) }
+  if edit @stroke is some(stroke) { stroke.drag_to(layout, point) }
 }
 
 pub fn finish_stroke() {

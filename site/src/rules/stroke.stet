@@ -8,11 +8,16 @@ import ./town { Stop }
 // A press this near to a line, in the chart's units, takes hold of it.
 const grip = 19.0
 
+// A hand may slip this far in a click.
+const slip = 8.0
+
 // One movement of the pen. It's always drawn afresh on the plan that it began with, so going back
 // over it rubs it out, and a meeting that's broken on the way doesn't lose its promises.
 pub type Stroke {
   pub readonly who: Partner,
   pub readonly tip: (Hour, Stop),
+  pub readonly start: Point,
+  is_dragging: Bool = false,
   base: Plan,
   first_hour: Hour,
   // The points that the pen has left behind, from `first_hour` up to the tip.
@@ -32,6 +37,7 @@ pub fn Stroke.new(base: Plan, spots: [Spot], pen: Partner, layout: Layout, point
   Stroke {
     who: waiting?.who else held else pen,
     tip,
+    start: point,
     base,
     first_hour: tip.0,
     is_resting: held is not none,
@@ -44,7 +50,12 @@ fn line_at(lines: Lines, pen: Partner, layout: Layout, point: Point) -> Partner?
   })
 }
 
-pub fn Stroke.move_to(edit self, tip: (Hour, Stop)) {
+pub fn Stroke.drag_to(edit self, layout: Layout, point: Point) {
+  if point.distance_to(@start) > slip { @is_dragging = true }
+  if @is_dragging { @move_to(layout.nearest(point)) }
+}
+
+fn Stroke.move_to(edit self, tip: (Hour, Stop)) {
   if tip == @tip { return }
   first = @first_hour
   @ink.push(@tip)

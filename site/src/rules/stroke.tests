@@ -30,7 +30,7 @@ test "going back to the start rubs a stroke out" (tips: List<(Hour, Stop)>) {
 // Presses at the first of these points, and lets go at the last.
 fn drawn(base: Plan, spots: [Spot], pen: Partner, layout: Layout, points: [Point]) -> Stroke {
   var stroke = Stroke(base, spots, pen, layout, points[0])
-  for point in points[1..] { stroke.move_to(layout.nearest(point)) }
+  for point in points[1..] { stroke.drag_to(layout, point) }
   stroke
 }
 
@@ -52,4 +52,10 @@ test "wherever a click is, a slip of the hand makes no difference to it" {
       expect (shaky.plan(), shaky.is_resting) == (steady.plan(), steady.is_resting)
     }
   }
+}
+
+test "a drag that comes back to where it began is followed all the way" {
+  (start, away) = (Layout.wide.point(16.0, 4.0), Layout.wide.point(16.0, 2.0))
+  expect drawn(apart, [], :ada, :wide, [start, away]).plan() != apart
+  expect drawn(apart, [], :ada, :wide, [start, away, start]).plan() == apart
 }

@@ -51,7 +51,7 @@ pub view Chart(layout: Layout) {
       game.cancel_stroke()
     } else {
       start_drawing()
-      if game.stroke is some(stroke) and stroke.is_resting { show_card_at(point_of(event)) }
+      if game.stroke is some(stroke) and stroke.is_resting { show_card_at(stroke.start) }
       game.finish_stroke()
     }
   }
