@@ -301,3 +301,35 @@ test "a click on a heart that slips by a pixel still moves neither line" {
   expect tab.texts(css(".meeting h3")) == ["Friday afternoon"] and tab.is_disabled("Undo")
   expect tab.is_focused(css(".meeting"))
 }
+
+fn click_at(tab: BrowserTab, x: F64, y: F64) {
+  tab.point_at(chart(), x, y)
+  tab.pointer_down()
+  tab.pointer_up()
+}
+
+test "Otto's badge drags his line, and not Ada's" {
+  tab = open_tab("/")
+  tab.point_at(chart(), x_of(27) + 25.0, y_of(5))
+  tab.pointer_down()
+  tab.point_at(chart(), x_of(27) + 25.0, y_of(6))
+  tab.pointer_up()
+  expect line_of(tab, "ada") == ada_at_first
+  expect line_of(tab, "otto") == "2223 4444 4444 4444 4455 5555 5556"
+}
+
+test "the corner of Otto's marker sends Otto there, and not Ada" {
+  tab = open_tab("/")
+  click_at(tab, x_of(6) + 16.0, y_of(5))
+  expect line_of(tab, "ada") == ada_at_first
+  expect line_of(tab, "otto") == "2223 4454 4444 4444 4455 5555 5555"
+}
+
+test "a click on a heart that's next to a marker moves neither line" {
+  tab = open_plan(
+    1,
+    sketch("1111 1111 1111 1222 2222 2222 2222", "2222 2222 2222 2111 1111 1111 1111"),
+  )
+  click_at(tab, x_of(12) + 17.0, y_of(1) + 22.0)
+  expect tab.is_disabled("Undo") and tab.is_focused(css(".meeting"))
+}
