@@ -1,3 +1,5 @@
+import ./samples { Sample, sample }
+
 const apart = Plan { lines: Lines { ada: Route.staying_at(2), otto: Route.staying_at(5) } }
 
 fn press(hour: Hour, stop: Stop, spots: [Spot] = []) -> Stroke {
@@ -58,4 +60,46 @@ test "a drag that comes back to where it began is followed all the way" {
   (start, away) = (Layout.wide.point(16.0, 4.0), Layout.wide.point(16.0, 2.0))
   expect drawn(apart, [], :ada, :wide, [start, away]).plan() != apart
   expect drawn(apart, [], :ada, :wide, [start, away, start]).plan() == apart
+}
+
+test "a press on any part of a mark is a press on that mark" {
+  (layout, pen) = (each(Layout.all), each(Partner.all))
+  for seed in 0..300 {
+    Sample { week, plan, .. } = sample(seed)
+    (spots, lines) = (week.spots(), plan.lines)
+
+    // The views draw a badge 1.7 instants before its owner's week begins.
+    badges = Partner.all.map(who => {
+      (instant, stop) = if who == :ada {
+        (-1.7, lines.ada.stops[0])
+      } else {
+        (55.7, lines.otto.stops[27])
+      }
+
+      layout.point(instant, F64(2 * stop))
+    })
+
+    for who in Partner.all {
+      for point in around(badges[Int(who)], 10.0) {
+        stroke = drawn(plan, spots, pen, layout, [point])
+        expect stroke.who == who and stroke.plan() == plan
+      }
+    }
+
+    for meeting in plan.meetings() {
+      for point in around(layout.point_on(lines.ada, meeting.middle()), 10.0) {
+        expect drawn(plan, spots, pen, layout, [point]).is_resting
+      }
+    }
+
+    for spot in spots {
+      center = layout.point(F64(spot.instant()), F64(2 * Int(spot.place)))
+      corners = around(center, 18.0).chunks(2).map(pair => pair[0])
+      sent = plan.redrawn(spot.who, lines.of(spot.who).pulled(spot.hour, Int(spot.place)))
+      for point in around(center, 13.0) + corners {
+        if badges.any(badge => badge.distance_to(point) <= 11.0) { continue }
+        expect drawn(plan, spots, pen, layout, [point]).plan() == sent
+      }
+    }
+  }
 }
