@@ -1,5 +1,6 @@
 // Where things go on the chart, in the units of its viewBox.
 import ./calendar { Hour, Instant, Partner, last_hour }
+import ./gifts { Spot }
 import ./route { Route }
 import ./town { Stop, last_stop }
 
@@ -22,6 +23,16 @@ pub fn Layout.point(self, instant: F64, position: F64, aside: F64 = 0.0) -> Poin
 
 pub fn Layout.point_on(self, route: Route, instant: Instant, aside: F64 = 0.0) -> Point {
   @point(F64(instant), F64(route.position(instant)), aside)
+}
+
+pub fn Layout.marker(self, spot: Spot) -> Point {
+  @point(F64(spot.instant()), F64(2 * Int(spot.place)))
+}
+
+// A line starts from its owner's badge, just before their week begins.
+pub fn Layout.badge(self, route: Route, who: Partner, aside: F64 = 0.0) -> Point {
+  birth = who.other().final_instant()
+  @point(F64(birth) + side(who) * 1.7, F64(route.position(birth)), aside)
 }
 
 // The hour and the stop that are nearest to a point, even one that's off the chart.

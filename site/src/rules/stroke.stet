@@ -8,6 +8,11 @@ import ./town { Stop }
 // A press this near to a line, in the chart's units, takes hold of it.
 const grip = 19.0
 
+// The same for the middle of each kind of mark.
+const marker_reach = 19.0
+const heart_reach = 14.0
+const badge_reach = 11.0
+
 // A hand may slip this far in a click.
 const slip = 8.0
 
@@ -16,7 +21,9 @@ const slip = 8.0
 pub type Stroke {
   pub readonly who: Partner,
   pub readonly tip: (Hour, Stop),
-  pub readonly start: Point,
+  // The position among the meetings of the one whose heart was pressed.
+  pub readonly heart: Size?,
+  start: Point,
   is_dragging: Bool = false,
   base: Plan,
   first_hour: Hour,
@@ -26,22 +33,42 @@ pub type Stroke {
   pub readonly is_resting: Bool,
 }
 
-// Starts with the owner of a marker that's pressed, or else with the line that's pressed. Anywhere
-// else, the line of `pen` jumps to the point.
+// Starts with the owner of a badge or a marker that's pressed, or else with the line that's
+// pressed. Anywhere else, the line of `pen` jumps to the point.
 pub fn Stroke.new(base: Plan, spots: [Spot], pen: Partner, layout: Layout, point: Point) -> Stroke {
-  tip = layout.nearest(point)
-  waiting = spots.first_where(
-    spot => (spot.hour, Int(spot.place)) == tip and not spot.is_reached(base.lines)
-  )
-  held = if waiting is none { line_at(base.lines, pen, layout, point) } else { none }
+  badge = Partner.all.first_where(who => {
+    layout.badge(base.lines.of(who), who).distance_to(point) <= badge_reach
+  })
+
+  heart = base.meetings().find_where(meeting => {
+    layout.point_on(base.lines.ada, meeting.middle()).distance_to(point) <= heart_reach
+  })
+
+  // A marker has its own shape, and whatever a heart leaves of its square.
+  square = layout.nearest(point)
+  waiting = spots.filter(spot => badge is none and not spot.is_reached(base.lines))
+  marker = waiting.first_where(spot => {
+    is_in_diamond(point, layout.marker(spot)) or (heart is none and square_of(spot) == square)
+  })
+
+  held = if marker is none { badge else line_at(base.lines, pen, layout, point) } else { none }
+  tip = marker.map(square_of) else square
   Stroke {
-    who: waiting?.who else held else pen,
+    who: marker?.who else held else pen,
     tip,
+    heart,
     start: point,
     base,
     first_hour: tip.0,
     is_resting: held is not none,
   }
+}
+
+fn square_of(spot: Spot) -> (Hour, Stop) { (spot.hour, Int(spot.place)) }
+
+// An occasion's diamond is the one marker that reaches outside its square.
+fn is_in_diamond(point: Point, center: Point) -> Bool {
+  (point.x - center.x).abs() + (point.y - center.y).abs() < marker_reach
 }
 
 fn line_at(lines: Lines, pen: Partner, layout: Layout, point: Point) -> Partner? {

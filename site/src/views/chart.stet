@@ -7,7 +7,6 @@ import ./marks { Glow, Heart, Line, Markers, Threads }
 
 // A finger that has moved this far sideways is drawing.
 const sideways_slack = 12.0
-const heart_reach = 14.0
 
 pub view Chart(layout: Layout) {
   // The pointer that's drawing. A second finger is ignored.
@@ -51,18 +50,14 @@ pub view Chart(layout: Layout) {
       game.cancel_stroke()
     } else {
       start_drawing()
-      if game.stroke is some(stroke) and stroke.is_resting { show_card_at(stroke.start) }
+
+      // A click on a heart leads to that meeting's card.
+      if game.stroke is some(stroke) and stroke.is_resting and stroke.heart is some(index) {
+        Window.focus("meeting-{index}")
+      }
+
       game.finish_stroke()
     }
-  }
-
-  // A click on a heart leads to that meeting's card.
-  fn show_card_at(point: Point) {
-    clicked = game.story.meetings.find_where(meeting => {
-      layout.point_on(game.story.lines.ada, meeting.middle()).distance_to(point) <= heart_reach
-    })
-
-    if clicked is some(index) { Window.focus("meeting-{index}") }
   }
 
   fn steer(event: KeyEvent) {

@@ -15,7 +15,7 @@ const line_gap = 2.0
 pub view Line(layout: Layout, who: Partner, route: Route) {
   aside = side(who) * line_gap
   birth = who.other().final_instant()
-  start = layout.point(F64(birth) + side(who) * 1.7, F64(route.position(birth)), aside)
+  start = layout.badge(route, who, aside)
 
   <g class="line {who.name}">
     <polyline
@@ -113,7 +113,7 @@ pub view Markers(layout: Layout, story: Story) {
 }
 
 view Marker(layout: Layout, spot: Spot, purpose: Purpose, icon: Drawing, is_done: Bool) {
-  at = layout.point(F64(spot.instant()), F64(2 * Int(spot.place)))
+  at = layout.marker(spot)
 
   <g
     class="marker {spot.who.name} {purpose.name}"
