@@ -56,3 +56,16 @@ test "a solved week can be watched, and the next week stops it" {
   wait(5s)
   expect tab.value("Time of the week") == "0"
 }
+
+test "Watch it, while the week is already playing, starts again with the diary's first words" {
+  tab = open_tab("/")
+  tab.set_frame_rate(5)
+  for label in ["Hint", "Draw a solution for me"] { tab.click(label) }
+  tab.type("Time of the week", "40")
+  tab.click("Live it as Ada")
+  wait(1200ms)
+  tab.click("Watch it")
+  wait(1s)
+  expect tab.has_text(css(".subtitle"), "Began my week at the café")
+  expect becomes_true(6s, () => tab.has_text(css(".subtitle"), "Met Otto at the market."))
+}
