@@ -69,3 +69,23 @@ test "Watch it, while the week is already playing, starts again with the diary's
   expect tab.has_text(css(".subtitle"), "Began my week at the café")
   expect becomes_true(6s, () => tab.has_text(css(".subtitle"), "Met Otto at the market."))
 }
+
+test "whatever was playing, a fresh start stops to read each passage" {
+  set_time_limit(2m)
+  tab = open_tab("/")
+  tab.set_frame_rate(5)
+  for label in ["Hint", "Draw a solution for me"] { tab.click(label) }
+  playing = each("Live it as Ada", "Live it as Otto")
+  tab.click(playing)
+
+  // By then it's reading the opening, or walking, or past the first passages.
+  wait(each(1500ms, 3s, 15s))
+  is_paused = each(false, true)
+  if is_paused { tab.click(playing) }
+  tab.click("Watch it")
+  for words in ["Began my week at the café", "Met Otto at the market."] {
+    expect becomes_true(6s, () => tab.has_text(css(".subtitle"), words))
+    wait(1500ms)
+    expect tab.has_text(css(".subtitle"), words)
+  }
+}
