@@ -9,8 +9,8 @@ const reading_time_per_word = 170ms
 
 pub var viewer = Partner.ada
 pub var time = 0.0
-pub var is_playing = false
 
+pub live is_playing = live_the_week.running
 pub live instant = nearest_instant(@time)
 live diary = passages(game.story, @viewer)
 
@@ -18,7 +18,7 @@ live diary = passages(game.story, @viewer)
 pub live caption = @diary.filter(it => F64(it.instant) == @time).map(it => it.text).join(" ")
 
 pub fn go_to(wanted: Instant) {
-  @is_playing = false
+  pause()
   @time = F64(wanted)
 }
 
@@ -26,7 +26,7 @@ pub fn go_to(wanted: Instant) {
 pub fn play(who: Partner) {
   if who != @viewer or @time == F64(who.final_instant()) { go_to(who.other().final_instant()) }
   @viewer = who
-  @is_playing = true
+  live_the_week()
 }
 
 pub fn play_from_the_start() {
@@ -34,18 +34,15 @@ pub fn play_from_the_start() {
   play(:ada)
 }
 
-pub fn pause() { @is_playing = false }
+pub fn pause() { live_the_week.stop() }
 
-task live_the_week {
-  run while @is_playing
-  restart on @viewer
+action live_the_week() {
+  restart if running
 
   while @time != F64(@viewer.final_instant()) {
     await sleep(reading_time_per_word * @caption.words().list().size)
     await walk_to(if @viewer == :ada { @time.floor() + 1.0 } else { @time.ceil() - 1.0 })
   }
-
-  @is_playing = false
 }
 
 fn walk_to(target: F64) {
