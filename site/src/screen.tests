@@ -43,3 +43,13 @@ test "the busiest week fits a phone, and the chart turns with the window" {
   expect tab.attribute(chart(), "viewBox") == "0 0 976 420"
   expect not tab.overflows_horizontally(css("html"))
 }
+
+test "on a phone, a second finger doesn't draw in place of the first" {
+  tab = open_phone()
+  tab.finger_down(chart(), x_of(1), y_of(13))
+  tab.finger_down(chart(), x_of(6), y_of(10), finger: 2)
+  tab.finger_up(finger: 2)
+  expect tab.is_disabled("Undo")
+  tab.finger_up()
+  expect tab.count(css(".marker.origin.done")) == 1
+}
