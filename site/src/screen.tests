@@ -53,3 +53,25 @@ test "on a phone, a second finger doesn't draw in place of the first" {
   tab.finger_up()
   expect tab.count(css(".marker.origin.done")) == 1
 }
+
+test "a second finger makes no difference, whenever it comes and goes" {
+  set_time_limit(2m)
+  tab = open_phone()
+  gestures: List<List<(Int, Int)>> = [[(1, 13)], [(2, 13), (1, 13)]]
+  first_finger = gestures[each(0..2)]
+  (comes_at, leaves_first) = (each(0..first_finger.size), each(false, true))
+  for index, (stop, hour) in first_finger {
+    if index == 0 {
+      tab.finger_down(chart(), x_of(stop), y_of(hour))
+    } else {
+      tab.finger_move(chart(), x_of(stop), y_of(hour))
+    }
+
+    if index == comes_at { tab.finger_down(chart(), x_of(6), y_of(10), finger: 2) }
+    if index == comes_at and leaves_first { tab.finger_up(finger: 2) }
+  }
+
+  tab.finger_up()
+  if not leaves_first { tab.finger_up(finger: 2) }
+  expect tab.count(css(".marker.origin.done")) == 1 and tab.count(css(".meeting")) == 1
+}
