@@ -32,6 +32,11 @@ test "on a phone, scrolling over the chart doesn't draw" {
   tab.finger_move(chart(), x_of(0), y_of(2))
   tab.finger_up()
   expect tab.is_disabled("Undo")
+
+  // The chart isn't left waiting for that finger.
+  tab.finger_down(chart(), x_of(1), y_of(13))
+  tab.finger_up()
+  expect tab.count(css(".marker.origin.done")) == 1
 }
 
 test "the busiest week fits a phone, and the chart turns with the window" {
@@ -54,7 +59,7 @@ test "on a phone, a second finger doesn't draw in place of the first" {
   expect tab.count(css(".marker.origin.done")) == 1
 }
 
-test "a second finger makes no difference, whenever it comes and goes" {
+test "a second finger never draws, whenever it comes and goes" {
   set_time_limit(2m)
   tab = open_phone()
   gestures: List<List<(Int, Int)>> = [[(1, 13)], [(2, 13), (1, 13)]]
@@ -73,5 +78,9 @@ test "a second finger makes no difference, whenever it comes and goes" {
 
   tab.finger_up()
   if not leaves_first { tab.finger_up(finger: 2) }
-  expect tab.count(css(".marker.origin.done")) == 1 and tab.count(css(".meeting")) == 1
+
+  // A finger that moves while both are down is a pinch, which the browser takes for zooming.
+  is_pinch = not leaves_first and comes_at < first_finger.size - 1
+  expect tab.is_disabled("Undo") == is_pinch and tab.count(css(".meeting")) == 1
+  expect tab.count(css(".marker.origin.done")) == Int(not is_pinch)
 }

@@ -25,7 +25,8 @@ pub view Chart(layout: Layout) {
   }
 
   fn press(event: PointerEvent) {
-    if event.button != 0 or game.stroke is not none or not layout.covers(point_of(event)) { return }
+    is_busy = game.stroke is not none or @undecided is not none
+    if event.button != 0 or is_busy or not layout.covers(point_of(event)) { return }
     @pointer = event.id
     @undecided = point_of(event)
     if layout == :wide or not event.touch { start_drawing() }
