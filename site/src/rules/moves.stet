@@ -13,6 +13,8 @@ pub fn find_moves(earlier: [Meeting], later: [Meeting]) -> List<Move> {
     not later.has(move.from) and later.has(move.to) and not earlier.has(move.to)
   }
 
+  claim every move in result { earlier.has(move.from) and is_near(move.from, move.to) }
+
   arrived = later.filter(meeting => not earlier.has(meeting))
 
   // `best[n]` is the best way to pair the earlier meetings so far with the first n that arrived.
@@ -51,6 +53,8 @@ pub fn successor(meeting: Meeting, earlier: [Meeting], later: [Meeting]) -> Meet
     later.has(found) and (found.overlaps(meeting) or not earlier.any(it => it.overlaps(found)))
   }
 
+  claim if result is some(found) { is_near(meeting, found) }
+
   candidates = later.filter(other => {
     is_new = not earlier.any(it => it.overlaps(other))
     other.overlaps(meeting) or (is_new and is_near(meeting, other))
@@ -59,7 +63,12 @@ pub fn successor(meeting: Meeting, earlier: [Meeting], later: [Meeting]) -> Meet
   candidates.min_by(other => (not other.overlaps(meeting), distance(other, meeting)))
 }
 
-fn is_near(one: Meeting, other: Meeting) -> Bool {
+pub fn is_near(one: Meeting, other: Meeting) -> Bool {
+  // A day is eight instants.
+  claim result
+    == ((one.first <= other.last and other.first <= one.last)
+      or -8 <= one.middle() - other.middle() <= 8)
+
   one.overlaps(other) or distance(one, other) <= instants_a_day
 }
 

@@ -3,7 +3,7 @@ import ./calendar { Instant, Partner }
 import ./gifts { Keepsake }
 import ./journey { Handover, are_in_order }
 import ./meetings { Meeting, find_meetings }
-import ./moves { find_moves, successor }
+import ./moves { find_moves, is_near, successor }
 import ./route { Lines, Route }
 
 must only panic explicitly
@@ -93,6 +93,9 @@ pub fn Plan.redrawn(self, who: Partner, route: Route) -> Plan {
     }
   }
 
+  // No choice is carried far: only to a meeting that overlaps its own, or is within a day of it.
+  claim every promise in result.promises { came_along(self, result.meetings(), promise) }
+
   // A meeting that the new line leaves alone keeps just the choices that it had.
   claim every meeting in @meetings() {
     if result.meetings().has(meeting) {
@@ -112,6 +115,7 @@ pub fn Plan.redrawn(self, who: Partner, route: Route) -> Plan {
   later = plan.meetings()
   moves = find_moves(earlier, later)
   for done, promise in @promises {
+    invariant every carried in plan.promises { came_along(self, later, carried) }
     invariant every kept in earlier {
       every keepsake: Keepsake {
         if later.has(kept) {
@@ -133,8 +137,42 @@ pub fn Plan.redrawn(self, who: Partner, route: Route) -> Plan {
     // was edited by hand may promise one keepsake twice, so go by what the cards show.
     paired = moves.first_where(move => move.to == moved)?.from else meeting
     giver = @giver(paired, promise.keepsake) else @giver(meeting, promise.keepsake)
+    prove if later.has(meeting) { moved == meeting and paired == meeting }
+    prove every kept in earlier {
+      if later.has(kept) and kept != meeting {
+        not kept.overlaps(moved) and not kept.includes(promise.instant)
+      }
+    }
+
+    prove earlier.has(meeting) and later.has(moved) and is_near(meeting, moved)
+    prove earlier.has(paired) and is_near(paired, moved)
+    prove if giver is some(it) {
+      came_along(self, later, Promise { ..promise, giver: it, instant: moved.middle() })
+    }
+
+    spec before = plan
     plan.set_giver(moved, promise.keepsake, giver)
+    prove every kept in earlier {
+      every keepsake: Keepsake {
+        if later.has(kept) and not promise.is_about(kept, keepsake) {
+          plan.giver(kept, keepsake) == before.giver(kept, keepsake)
+        }
+      }
+    }
+
+    prove every kept in earlier {
+      if later.has(kept) and kept.includes(promise.instant) {
+        plan.giver(kept, promise.keepsake) == @giver(kept, promise.keepsake)
+      }
+    }
   }
 
   plan
+}
+
+spec fn came_along(before: Plan, later: [Meeting], promise: Promise) -> Bool {
+  any from in before.meetings() {
+    before.giver(from, promise.keepsake) == promise.giver
+      and any to in later { to.middle() == promise.instant and is_near(from, to) }
+  }
 }
