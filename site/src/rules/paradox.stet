@@ -71,6 +71,8 @@ pub fn find_circles(handovers: [Handover]) -> Leftovers {
 
     // A circle takes Otto's nearest handover and Ada's earliest, so it leaves none inside it.
     invariant every back in from_otto { is_outside(circles, back) }
+
+    // Nor does it leave a stranded one inside it. A fresh search doesn't find this by itself.
     invariant if are_in_order(handovers) {
       every forth in stranded { is_outside(circles, forth) }
     }

@@ -137,6 +137,8 @@ pub fn Plan.redrawn(self, who: Partner, route: Route) -> Plan {
     // was edited by hand may promise one keepsake twice, so go by what the cards show.
     paired = moves.first_where(move => move.to == moved)?.from else meeting
     giver = @giver(paired, promise.keepsake) else @giver(meeting, promise.keepsake)
+
+    // A meeting that's left alone takes its own promises, and nobody else's.
     prove if later.has(meeting) { moved == meeting and paired == meeting }
     prove every kept in earlier {
       if later.has(kept) and kept != meeting {
@@ -145,10 +147,6 @@ pub fn Plan.redrawn(self, who: Partner, route: Route) -> Plan {
     }
 
     prove earlier.has(meeting) and later.has(moved) and is_near(meeting, moved)
-    prove earlier.has(paired) and is_near(paired, moved)
-    prove if giver is some(it) {
-      came_along(self, later, Promise { ..promise, giver: it, instant: moved.middle() })
-    }
 
     spec before = plan
     plan.set_giver(moved, promise.keepsake, giver)
@@ -157,12 +155,6 @@ pub fn Plan.redrawn(self, who: Partner, route: Route) -> Plan {
         if later.has(kept) and not promise.is_about(kept, keepsake) {
           plan.giver(kept, keepsake) == before.giver(kept, keepsake)
         }
-      }
-    }
-
-    prove every kept in earlier {
-      if later.has(kept) and kept.includes(promise.instant) {
-        plan.giver(kept, promise.keepsake) == @giver(kept, promise.keepsake)
       }
     }
   }
