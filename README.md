@@ -15,6 +15,17 @@ It's written in Stet, whose pages are experimental. It has only been tried in Ch
     stet prove
     stet release        # writes the site to site/dist
 
+## Open questions
+
+The brief doesn't settle these. Each says what the page does today, and then the alternative.
+
+- **Should Undo outlast a reload?** "Start over" and "Draw a solution for me" replace a plan without asking, and after a reload it can't be got back. They could ask first, or the old plan could be saved.
+- **Should there be a way back to an earlier made-up week?** The ∞ button opens only the furthest that was drawn on. An earlier plan is still saved, but is reached only by "Next week", through every week from 7 on. There could be a "Previous week" button.
+- **Should one damaged plan cost all the others?** If any part of the save can't be read, every week starts afresh with no message, and the old text is kept under "progress.unread". The readable weeks could be kept.
+- **Should a handover wait for its keepsake in a long meeting?** If Ada picks the bouquet with Otto beside her, but after the middle of their time together, she "doesn't have it then". It could change hands as soon as she has it.
+- **Should a lap too many be a paradox?** A gift is used up the first time that it can be, so the handovers of a further lap are flagged as a circle, though the real gift could have made them. It could be used up at its last chance.
+- **Should a meeting remember its handovers once it's broken?** It does within one drag, but each arrow key is a whole change, so up and then down leaves its card blank. Undo brings them back.
+
 ## The rules
 
 The brief in SPEC.md leaves these open, so they were decided here.
@@ -25,7 +36,7 @@ The brief in SPEC.md leaves these open, so they were decided here.
 - A keepsake grows older whichever way it's carried, and some occasions limit its age. One that goes back and comes forward again can be in someone's hands twice.
 - A handover whose giver hasn't got the keepsake doesn't happen. The card and the diary say so, and it doesn't spoil the week.
 - Handovers that only feed each other are a paradox, which spoils the week. The exception is the watch in week 7, which has no origin and needs a circle. It's flagged all the same.
-- When a line is redrawn, a meeting keeps its handovers if it moves by no more than a day. Meetings that move together keep their order. If one splits, its handovers go to the nearest part. If two merge and disagree about a keepsake, the one that moved less wins.
+- When a line is redrawn, a meeting keeps its handovers if it moves by no more than a day, unless it lands exactly on another. Meetings that move together keep their order. If one splits, its handovers go to the nearest part. If two merge and disagree about a keepsake, the one that moved less wins.
 - At any one instant, a diary tells of the meeting, then what was got, what was brought to its occasion, what was given, what couldn't be, and the errands.
 - A week's markers and age limits never change, since people's saved plans are for them.
 
@@ -33,12 +44,12 @@ The brief in SPEC.md leaves these open, so they were decided here.
 
 These hold for any week, lines and handovers, whenever the function returns. The claims are in site/src/rules, and are about the values that the views are given. No claim says what a view draws.
 
-**The lines** (route.stet, meetings.stet, plan.stet)
+**The lines** (route.stet, meetings.stet, plan.stet, moves.stet)
 
 - No line goes faster than walking speed. A saved line is checked against that as it's loaded.
 - The two have a meeting exactly when they're in the same spot, and the lines can't cross without one.
 - The handovers are just those that are chosen on the cards, each at the middle of its meeting. Choosing one changes no other.
-- Redrawing a line leaves the other line alone, and any meeting that it doesn't alter keeps its choices.
+- Redrawing a line leaves the other line alone, and any meeting that it doesn't alter keeps its choices. No choice is carried further than to a meeting that overlaps its own, or is within a day of it.
 
 **The gifts** (journey.stet, paradox.stet, story.stet, week.stet)
 
@@ -63,8 +74,8 @@ A diary is a list of passages, and each has a sentence for each of its events, s
 - That the page shows what the rules give. The diaries, their file, the cards, the verdict, the goals and the chart's lines, hearts and threads are read back on 60 of those plans (readback.tests). Where the threads run, the meetings' numbers, the advice and the picture of the town have only examples.
 - That all 9,999 weeks can be solved, and that each keeps its markers and age limits (chapters.tests, endless.tests). Those tests run as native code, and the page's own copy of the generator is compared with them on week 9999 alone. `stet test --js site/src/rules/endless.tests` compares them all.
 - That a plan which the first release saved still loads, and solves its week.
-- How handovers follow a meeting that's moved, split or merged.
-- Dragging, touch, keys, undo, playback, saving, a damaged save and two tabs at once.
+- That a meeting which is moved, split or merged keeps its handovers, and which meeting gets them (plan.tests).
+- Clicks, dragging, touch, keys, the focus, undo, playback, saving, a damaged save and two tabs at once.
 
 ## The code
 
