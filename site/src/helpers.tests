@@ -52,5 +52,11 @@ pub fn open_saved(progress: Str) -> BrowserTab {
 }
 
 pub fn open_plan(week: Int, plan: Plan) -> BrowserTab {
-  open_saved(`{"last_opened":` + "{week}" + `,"plans":[[` + "{week},{json.encode(plan)}]]}")
+  open_saved(save_text("{week}", [(week, json.encode(plan))]))
+}
+
+// The text of a save, from the text of its last-opened week and of each week's plan.
+pub fn save_text(last_opened: Str, plans: [(Int, Text)]) -> Text {
+  entries = plans.map(((week, plan)) => "[{week},{plan}]").join(",")
+  `{"last_opened":` + last_opened + `,"plans":[` + entries + "]}"
 }
