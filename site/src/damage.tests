@@ -1,7 +1,7 @@
 // A save that's been damaged costs only the plans that can't be read.
 import json
 import test_tabs { BrowserTab, css, open_tab, wait }
-import ./helpers { draw, line_of, open_saved, save_text }
+import ./helpers { chart, draw, line_of, open_saved, save_text }
 import ./rules/chapters { chapters }
 
 with test_tabs
@@ -51,3 +51,70 @@ test "if nothing can be read, the notice says so" {
 }
 
 test "with no save at all, there's no notice" { expect notices(open_tab("/")).is_empty() }
+
+// The last three leave a text that isn't JSON at all.
+type Harm = too_fast | off_the_map | short_line | odd_giver | null | number | letter | quote | brace
+
+table harmed(plan: Str, harm: Harm) -> Text {
+  _ | :too_fast    => plan.replace(`"stops":[`, `"stops":[0,6,`)
+  _ | :off_the_map => plan.replace("2,2", "2,7")
+  _ | :short_line  => plan.replace("2,2", "2")
+  _ | :odd_giver   => plan.replace(`"giver":"`, `"giver":"not `)
+  _ | :null        => "null"
+  _ | :number      => "42"
+  _ | :letter      => plan.replace("2,2", "2,x")
+  _ | :quote       => plan.replace(`"lines"`, `"lines`)
+  _ | :brace       => plan.replace("]}}", "]}")
+}
+
+// A tab that was frozen doesn't hear of a write, and only finds it when it next saves.
+type Arrival = before_opening | heard | unheard
+type NextSave = open_a_week | draw_a_line | dismiss
+
+fn weeks_named(tab: BrowserTab) -> List<Text> {
+  words = notices(tab).join(" ").replace(",", " ")
+  words.words().list().filter(word => word.to_int() is not none).map(word => "{word}")
+}
+
+test "whatever is damaged, and whenever, the other plans outlast the next save" (
+  harms: [Harm?; 3],
+  is_last_opened_lost: Bool,
+  arrival: Arrival,
+  next_save: NextSave,
+) {
+  set_time_limit(3m)
+  var plans = List<(Int, Text)>(), kept = List<Text>(), lost = List<Text>()
+  for index, damage in harms {
+    week = index + 1
+    plans.push((week, damage.map(harm => harmed(solution(week), harm)) else solution(week)))
+    if damage is none { kept.push("{week}") } else { lost.push("{week}") }
+  }
+
+  text = save_text(if is_last_opened_lost { "0" } else { "5" }, plans)
+  tab = if arrival == :before_opening { open_saved(text) } else { open_saved(save_text("5", [])) }
+  if arrival != :before_opening {
+    tab.store(:local, "progress", text, is_heard: arrival == :heard)
+  }
+
+  if arrival != :unheard { expect hearts(tab) == kept and weeks_named(tab) == lost }
+  opens_first_week = is_last_opened_lost and arrival == :before_opening
+  expect tab.texts(css(".premise small")) == [if opens_first_week { "Week 1" } else { "Week 5" }]
+
+  if next_save == :dismiss and tab.is_visible("OK") {
+    tab.click("OK")
+    expect notices(tab).is_empty()
+  } else {
+    if next_save == :draw_a_line and not opens_first_week {
+      tab.press_in(chart(), "down")
+    } else {
+      tab.click("Week 4")
+    }
+
+    expect weeks_named(tab) == lost
+  }
+
+  tab.reload()
+  expect hearts(tab) == kept and notices(tab).is_empty()
+  is_damaged = is_last_opened_lost or not lost.is_empty()
+  expect tab.stored(:local, "progress.unread") == if is_damaged { text } else { none }
+}
