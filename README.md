@@ -21,7 +21,6 @@ The brief doesn't settle these. Each says what the page does today, and then the
 
 - **Should Undo outlast a reload?** "Start over" and "Draw a solution for me" replace a plan without asking, and after a reload it can't be got back. They could ask first, or the old plan could be saved.
 - **Should there be a way back to an earlier made-up week?** The ∞ button opens only the furthest that was drawn on. An earlier plan is still saved, but is reached only by "Next week", through every week from 7 on. There could be a "Previous week" button.
-- **Should one damaged plan cost all the others?** If any part of the save can't be read, every week starts afresh with no message, and the old text is kept under "progress.unread". The readable weeks could be kept.
 - **Should a handover wait for its keepsake in a long meeting?** If Ada picks the bouquet with Otto beside her, but after the middle of their time together, she "doesn't have it then". It could change hands as soon as she has it.
 - **Should a lap too many be a paradox?** A gift is used up the first time that it can be, so the handovers of a further lap are flagged as a circle, though the real gift could have made them. It could be used up at its last chance.
 - **Should a meeting remember its handovers once it's broken?** It does within one drag, but each arrow key is a whole change, so up and then down leaves its card blank. Undo brings them back.
@@ -39,6 +38,9 @@ The brief in SPEC.md leaves these open, so they were decided here.
 - When a line is redrawn, a meeting keeps its handovers if it moves by no more than a day, unless it lands exactly on another. Meetings that move together keep their order. If one splits, its handovers go to the nearest part. If two merge and disagree about a keepsake, the one that moved less wins.
 - At any one instant, a diary tells of the meeting, then what was got, what was brought to its occasion, what was given, what couldn't be, and the errands.
 - A week's markers and age limits never change, since people's saved plans are for them.
+- A damaged save costs only the plans that can't be read, even if it's cut off or isn't JSON any more. Those weeks start afresh. If the last-opened week can't be read, week 1 opens. Of two plans for one week, the first is kept. A tab that was open before the damage puts back the plans that it still has.
+- A notice names the weeks that were lost, or says that nothing could be read. If the damage may have taken weeks that can't be named, it says that too. It stays until it's dismissed, and a reload brings it back only while the save is still damaged.
+- The next change, or dismissing the notice, saves what was kept, and sets the damaged text aside under "progress.unread".
 
 ## What's proved
 
@@ -68,6 +70,10 @@ A diary is a list of passages, and each has a sentence for each of its events, s
 - Each tells of every keepsake that its owner got or handed over, at that instant, and of no other. What one diary gives, the other gets at the same instant.
 - A passage is flagged exactly when it tells of getting or giving a keepsake that's in a circle.
 
+**A damaged save** (progress.stet)
+
+- Of the entries that are found in it, every week with a plan that can be read keeps one of its own, and just the other weeks are counted as lost. Finding the entries, the notice's words and saving what was kept are only tested.
+
 ## What's only tested
 
 - The words of the diaries, that no handover is told twice, and their sentences about occasions, errands and handovers that didn't happen. On 5,000 made-up plans, they're compared with a plain model of the week (model.tests), and read from their words alone to see that nobody gives or brings what they haven't got (prose.tests).
@@ -75,15 +81,16 @@ A diary is a list of passages, and each has a sentence for each of its events, s
 - That all 9,999 weeks can be solved, and that each keeps its markers and age limits (chapters.tests, endless.tests). Those tests run as native code, and the page's own copy of the generator is compared with them on week 9999 alone. `stet test --js site/src/rules/endless.tests` compares them all.
 - That a plan which the first release saved still loads, and solves its week.
 - That a meeting which is moved, split or merged keeps its handovers, and which meeting gets them (plan.tests).
-- Clicks, dragging, touch, keys, the focus, undo, playback, saving, a damaged save and two tabs at once.
+- That a wrong, missing or extra character anywhere in a save of three plans costs no other plan, and that a cut keeps those before it (progress.tests). That the page keeps them through its next save (damage.tests).
+- Clicks, dragging, touch, keys, the focus, undo, playback, saving and two tabs at once.
 
 ## The code
 
-site/src/rules has the rules, the weeks and the geometry, with no state or views. game.stet and playback.stet hold the state, and site/src/views draws it.
+site/src/rules has the rules, the weeks, the geometry and the reading of a save, with no state or views. game.stet and playback.stet hold the state, and site/src/views draws it.
 
-It uses Stet's look, icons, dialog, tooltips, shortcuts and extra/undo. These parts might have fitted, and were left:
+It uses Stet's look, icons, dialog, toasts, tooltips, shortcuts and extra/undo. These parts might have fitted, and were left:
 
 - extra/zoomable pans when it's dragged, and here a drag draws. On a phone, the chart turns upright instead.
 - widgets/tabs shows one panel at a time, and the diaries are meant to be read side by side. The row of weeks is navigation, and has a button that stands for thousands of them.
-- widgets/toasts go away by themselves, and the verdict should stay for as long as it's true.
+- widgets/toasts tells of a damaged save, but not the verdict, which should stay for as long as it's true.
 - extra/panes would let the chart be resized, but it has a fixed shape and already takes all the room.

@@ -61,6 +61,9 @@ p, h3 { margin: 0 }
   box-shadow: 0 2px 10px #3a2a1010;
 }
 
+/* A notice may name thousands of weeks, and its buttons have to stay in reach. */
+.toast > span { max-height: 30dvh; overflow-y: auto }
+
 h2, h3 { font-family: var(--font-heading) }
 
 .telling { display: grid; gap: 0.8rem; max-width: 68rem; margin: 2rem auto 0; padding-top: 0.5rem }

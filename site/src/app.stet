@@ -1,5 +1,6 @@
 import icons { Icon }
 import widgets/shortcuts
+import widgets/toasts
 import widgets/tooltips
 import ./commands
 import ./game
@@ -43,6 +44,7 @@ view Page() {
       </section>
     </main>
     if commands.shows_help { <Help/> }
+    <toasts.ToastList/>
     <tooltips.Tooltips/>
   </div>
 }

@@ -118,3 +118,44 @@ test "whatever is damaged, and whenever, the other plans outlast the next save" 
   is_damaged = is_last_opened_lost or not lost.is_empty()
   expect tab.stored(:local, "progress.unread") == if is_damaged { text } else { none }
 }
+
+test "a notice comes back after a reload, unless it was dismissed" {
+  tab = open_saved(each(with_week_two_damaged(), "junk"))
+  tab.reload()
+  expect notices(tab).size == 1
+  tab.click(each("OK", "Dismiss"))
+  tab.reload()
+  expect notices(tab).is_empty()
+}
+
+test "a tab that was open before the damage puts the lost plan back" {
+  tab = open_saved(save_text("1", [(2, solution(2))]))
+  tab.store(:local, "progress", with_week_two_damaged(), is_heard: each(true, false))
+  tab.click("Week 4")
+  expect notices(tab).is_empty()
+  tab.reload()
+  expect hearts(tab) == ["1", "2", "3"]
+}
+
+test "two tabs that both found the damage keep each other's work" {
+  (first, second) = (open_saved(with_week_two_damaged()), open_tab("/"))
+  for label in ["Week 4", "Hint", "Draw a solution for me"] { first.click(label) }
+  expect notices(second) == [week_two_lost]
+  for label in ["OK", "Week 5", "Hint", "Draw a solution for me"] { second.click(label) }
+  first.click("OK")
+  first.reload()
+  expect hearts(first) == ["1", "3", "4", "5"]
+}
+
+test "while the storage is full, the damaged text stays, and the game goes on from what was kept" {
+  tab = open_saved(with_week_two_damaged())
+  tab.set_storage_full(true)
+  for label in ["OK", "Start over", "Week 2", "Hint", "Draw a solution for me"] { tab.click(label) }
+  expect hearts(tab) == ["2", "3"] and notices(tab).is_empty()
+  expect tab.stored(:local, "progress") == with_week_two_damaged()
+  tab.set_storage_full(false)
+  tab.click("Week 4")
+  tab.reload()
+  expect hearts(tab) == ["2", "3"]
+  expect tab.stored(:local, "progress.unread") == with_week_two_damaged()
+}
