@@ -5,6 +5,7 @@ import ./helpers { line_of, open_plan }
 import ./rules/advice { advice }
 import ./rules/calendar { Partner, instant_name }
 import ./rules/journey { Handover }
+import ./rules/model { modeled_excuse }
 import ./rules/prose { passages }
 import ./rules/samples { Sample, sample }
 
@@ -70,8 +71,7 @@ fn read_cards(tab: BrowserTab, drawn: Sample) {
         (:made, :ada) => "Otto takes it back in time."
         (:made, :otto) => "Ada takes it forward in time."
         (:paradox, _) => "Paradox: this {fate.gift.keepsake.name} has no origin."
-        (:empty_handed, :ada) => "Ada can't: she doesn't have it then."
-        (:empty_handed, :otto) => "Otto can't: he doesn't have it then."
+        (:empty_handed, _) => modeled_excuse(fate.gift, drawn.plan, who, meeting.middle())
       })
     }
 

@@ -1,10 +1,11 @@
 // A slow, plain model of a week, written from the rules in README.md. It reads the stops, the
 // promises and the markers, and calls none of the code that it checks.
-import ./calendar { Partner }
+import ./advice { advice }
+import ./calendar { Partner, instant_name }
 import ./gifts { Gift, Spot }
 import ./plan { Plan }
 import ./prose { passages }
-import ./samples { sample }
+import ./samples { lingering_sample, sample }
 import ./week { Week }
 
 // Within an instant, a diary tells things in this order.
@@ -12,7 +13,12 @@ type Stage = meeting | getting | occasion | giving | failing | errand
 
 data Note { who: Partner, instant: Int, stage: Stage, words: Text }
 
-data Model { notes: List<Note> = [], circles: Int = 0, makes_sense: Bool = true }
+data Model {
+  notes: List<Note> = [],
+  circles: Int = 0,
+  makes_sense: Bool = true,
+  has_passed_occasion: Bool = false,
+}
 
 fn stops_of(plan: Plan, who: Partner) -> List<Int> {
   (if who == :ada { plan.lines.ada.stops } else { plan.lines.otto.stops }).map(stop => Int(stop))
@@ -82,8 +88,9 @@ fn Model.walk(edit self, gift: Gift, plan: Plan, edit givers: List<Partner?>) ->
     }
 
     occasion = gift.occasion
-    if is_ripe and holder == occasion.who and now == 2 * occasion.hour and is_at(plan, occasion) {
-      return true
+    if holder == occasion.who and now == 2 * occasion.hour and is_at(plan, occasion) {
+      @has_passed_occasion = true
+      if is_ripe { return true }
     }
 
     if givers[now] == holder {
@@ -213,4 +220,103 @@ test "the samples have the awkward cases" {
   expect handed_over.count(leg => leg.from == leg.to) >= 10
   expect handed_over.count(leg => leg.to == 0) >= 10
     and handed_over.count(leg => leg.to == 54) >= 10
+}
+
+fn model_of_gift(gift: Gift, plan: Plan) -> Model {
+  var model = Model {}
+  model.add_gift(gift, plan)
+  model
+}
+
+fn lives_earlier(who: Partner, one: Int, other: Int) -> Bool {
+  if who == :ada { one < other } else { one > other }
+}
+
+fn share_a_meeting(plan: Plan, one: Int, other: Int) -> Bool {
+  spans(plan).any(((first, last)) => first <= one <= last and first <= other <= last)
+}
+
+// What a card should say of a handover that doesn't happen.
+pub fn modeled_excuse(gift: Gift, plan: Plan, giver: Partner, instant: Int) -> Text {
+  (name, they) = if giver == :ada { ("Ada", "she") } else { ("Otto", "he") }
+  plain = "{name} can't: {they} doesn't have it then."
+  origin = gift.origin else return plain
+  fetched = 2 * origin.hour
+  if origin.who != giver or not is_at(plan, origin) or not lives_earlier(giver, instant, fetched) {
+    return plain
+  }
+
+  gets_it_sooner = model_of_gift(gift, plan).notes.any(note => {
+    note.who == giver and note.stage == :getting and lives_earlier(giver, note.instant, fetched)
+  })
+
+  if gets_it_sooner {
+    return "{plain} {name} fetches it on {instant_name(fetched)}."
+  }
+
+  "{name} can't: {they} only gets it on {instant_name(fetched)}."
+}
+
+type Lesson = something_else | no_handover | before_the_meeting | before_the_middle | too_late
+
+// What the advice should be about, the times that it should name in turn, and the way to move.
+fn modeled_advice(gift: Gift, plan: Plan) -> (Lesson, List<Int>, Text) {
+  model = model_of_gift(gift, plan)
+  origin = gift.origin else return (:something_else, [], "")
+  if model.has_passed_occasion
+      or model.circles > 0
+      or not is_at(plan, origin)
+      or not is_at(plan, gift.occasion) {
+    return (:something_else, [], "")
+  }
+
+  (finder, fetched) = (origin.who, 2 * Int(origin.hour))
+  (needer, due) = (gift.occasion.who, 2 * Int(gift.occasion.hour))
+  given = model.notes.filter(note => note.stage == :giving)
+  too_early = model.notes.filter(note => {
+    note.stage == :failing and note.who == finder and lives_earlier(finder, note.instant, fetched)
+  })
+
+  if given.is_empty() and not too_early.is_empty() {
+    way = if finder == :ada { "toward Sunday" } else { "toward Monday" }
+    note = too_early.first_where(it => share_a_meeting(plan, it.instant, fetched))
+      else return (:before_the_meeting, [fetched], way)
+    return (:before_the_middle, [note.instant, fetched], way)
+  }
+
+  late = given.first_where(it => {
+    it.who != needer
+      and lives_earlier(needer, due, it.instant)
+      and share_a_meeting(plan, it.instant, due)
+  }) else return (:no_handover, [], "")
+
+  (:too_late, [late.instant, due], if needer == :ada { "toward Monday" } else { "toward Sunday" })
+}
+
+fn times_named(words: Str) -> List<Int> {
+  List
+    .filled_by(55, instant => Int(instant))
+    .filter(instant => words.contains(instant_name(instant)))
+    .sorted_by(instant => words.bytes.find_bytes(instant_name(instant)) else panic("it's named"))
+}
+
+test "the advice explains a mistimed handover just where the plain model finds one" {
+  set_time_limit(2m)
+  var seen = Map<(Lesson, Text), Int>()
+  for seed in 0..5000 {
+    drawn = lingering_sample(seed)
+    for fate in drawn.week.story(drawn.plan).fates {
+      words = advice(fate, drawn.plan.lines)
+      (lesson, times, way) = modeled_advice(fate.gift, drawn.plan)
+      seen.get_or_insert((lesson, way), 0) += 1
+      is_general = words.contains("still has it when") or words.starts_with("By the time")
+      expect (seed, is_general) == (seed, lesson == :no_handover)
+      expect words.contains("halfway") == (lesson is :before_the_middle | :too_late)
+      expect words.contains("toward") == not way.is_empty()
+      if not way.is_empty() { expect words.contains(way) and times_named(words) == times }
+    }
+  }
+
+  // Each of the three mistimings came up, for each partner.
+  expect seen.size == 8 and seen.all((_, count) => count >= 10)
 }

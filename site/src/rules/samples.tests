@@ -40,3 +40,23 @@ pub fn sample(seed: Int) -> Sample {
 
   Sample { number, week, plan }
 }
+
+// Those meetings are short. Here one partner also keeps the other company around a gift's marker.
+pub fn lingering_sample(seed: Int) -> Sample {
+  var rng = random.new(seed), drawn = sample(seed)
+  gift = drawn.week.gifts[rng.below(drawn.week.gifts.size)]
+  spot = if rng.below(2) == 0 { gift.origin else gift.occasion } else { gift.occasion }
+  var route = copy drawn.plan.lines.of(spot.who.other())
+  for hour in max(0, spot.hour - rng.below(4))..=min(last_hour, spot.hour + rng.below(4)) {
+    route = route.pulled(hour, drawn.plan.lines.of(spot.who).stops[hour])
+  }
+
+  drawn.plan = drawn.plan.redrawn(spot.who.other(), route)
+  for meeting in drawn.plan.meetings() {
+    if meeting.includes(spot.instant()) {
+      drawn.plan.set_giver(meeting, gift.keepsake, Partner.all[rng.below(2)])
+    }
+  }
+
+  drawn
+}
