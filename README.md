@@ -21,7 +21,6 @@ The brief doesn't settle these. Each says what the page does today, and then the
 
 - **Should Undo outlast a reload?** "Start over" and "Draw a solution for me" replace a plan without asking, and after a reload it can't be got back. They could ask first, or the old plan could be saved.
 - **Should there be a way back to an earlier made-up week?** The ∞ button opens only the furthest that was drawn on. An earlier plan is still saved, but is reached only by "Next week", through every week from 7 on. There could be a "Previous week" button.
-- **Should a handover wait for its keepsake in a long meeting?** If Ada picks the bouquet with Otto beside her, but after the middle of their time together, she "doesn't have it then". It could change hands as soon as she has it.
 - **Should a lap too many be a paradox?** A gift is used up the first time that it can be, so the handovers of a further lap are flagged as a circle, though the real gift could have made them. It could be used up at its last chance.
 - **Should a meeting remember its handovers once it's broken?** It does within one drag, but each arrow key is a whole change, so up and then down leaves its card blank. Undo brings them back.
 
@@ -33,7 +32,8 @@ The brief in SPEC.md leaves these open, so they were decided here.
 - Two people who swap places meet on the road. Time spent together is one meeting, and keepsakes change hands at its middle, once each.
 - A gift is fetched by one named partner, and has to be brought by one named partner. It's used up at its occasion.
 - A keepsake grows older whichever way it's carried, and some occasions limit its age. One that goes back and comes forward again can be in someone's hands twice.
-- A handover whose giver hasn't got the keepsake doesn't happen. The card and the diary say so, and it doesn't spoil the week.
+- A handover whose giver hasn't got the keepsake doesn't happen. The card and the diary say so, and it doesn't spoil the week. It never waits for the keepsake, even in a long meeting. If the giver goes on to fetch it, the card says when.
+- If that giver then never parts with it, the advice names that time too, and says which way to move the handover. It does the same for a gift that's handed over during its occasion's meeting, but too late. Where the marker is within the meeting, it names the meeting's middle as well. Advice about a delivery, a paradox, a missed marker or an age comes first.
 - Handovers that only feed each other are a paradox, which spoils the week. The exception is the watch in week 7, which has no origin and needs a circle. It's flagged all the same.
 - When a line is redrawn, a meeting keeps its handovers if it moves by no more than a day, unless it lands exactly on another. Meetings that move together keep their order. If one splits, its handovers go to the nearest part. If two merge and disagree about a keepsake, the one that moved less wins.
 - At any one instant, a diary tells of the meeting, then what was got, what was brought to its occasion, what was given, what couldn't be, and the errands.
@@ -70,6 +70,11 @@ A diary is a list of passages, and each has a sentence for each of its events, s
 - Each tells of every keepsake that its owner got or handed over, at that instant, and of no other. What one diary gives, the other gets at the same instant.
 - A passage is flagged exactly when it tells of getting or giving a keepsake that's in a circle.
 
+**A mistimed handover** (mistiming.stet)
+
+- A card is given a time exactly when its giver's line goes on through the gift's origin, and it's that marker's time.
+- A handover that's found to be too early or too late is one that's chosen, at the middle of its meeting, and on the wrong side of that gift's marker. It's said to share a meeting with the marker exactly when it does. That every such handover is found, and the words for it, are only tested.
+
 **A damaged save** (progress.stet)
 
 - Of the entries that are found in it, every week with a plan that can be read keeps one of its own, and just the other weeks are counted as lost. Finding the entries, the notice's words and saving what was kept are only tested.
@@ -77,7 +82,8 @@ A diary is a list of passages, and each has a sentence for each of its events, s
 ## What's only tested
 
 - The words of the diaries, that no handover is told twice, and their sentences about occasions, errands and handovers that didn't happen. On 5,000 made-up plans, they're compared with a plain model of the week (model.tests), and read from their words alone to see that nobody gives or brings what they haven't got (prose.tests).
-- That the page shows what the rules give. The diaries, their file, the cards, the verdict, the goals and the chart's lines, hearts and threads are read back on 60 of those plans (readback.tests). Where the threads run, the meetings' numbers, the advice and the picture of the town have only examples.
+- Which mistimed handover the advice explains, the times and the way to move that it names, and the cards' words for a handover that doesn't happen. They're compared with the same model on 5,000 plans that have long meetings.
+- That the page shows what the rules give. The diaries, their file, the cards, the verdict, the goals and the chart's lines, hearts and threads are read back on 60 of those plans (readback.tests). Where the threads run, the meetings' numbers, the rest of the advice and the picture of the town have only examples.
 - That all 9,999 weeks can be solved, and that each keeps its markers and age limits (chapters.tests, endless.tests). Those tests run as native code, and the page's own copy of the generator is compared with them on week 9999 alone. `stet test --js site/src/rules/endless.tests` compares them all.
 - That a plan which the first release saved still loads, and solves its week.
 - That a meeting which is moved, split or merged keeps its handovers, and which meeting gets them (plan.tests).

@@ -71,7 +71,7 @@ test "a keepsake changes hands only if its giver has it" {
   tab.click("Ada gives the bouquet, Monday midnight")
   tab.click("Ada gives the bouquet, Friday dusk")
   expect tab.texts(css(".outcome"))
-    == ["Ada can't: she doesn't have it then.", "Otto takes it back in time."]
+    == ["Ada can't: she only gets it on Thursday noon.", "Otto takes it back in time."]
   thread = tab.attribute(css(".thread"), "points") else panic("the thread is drawn")
   expect thread.starts_with("525,125 ")
     and thread.contains(" 670,175 670,193 ")

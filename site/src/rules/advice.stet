@@ -1,6 +1,8 @@
 // Says how a gift is getting on, and what's in its way.
 import ./calendar { instant_name, length_name }
 import ./gifts { AgeLimit, Spot }
+import ./journey { Handover }
+import ./mistiming { Mistiming, find_mistiming, later_fetch }
 import ./phrases { where_and_when }
 import ./route { Lines }
 import ./story { Fate }
@@ -22,6 +24,7 @@ pub fn advice(fate: Fate, lines: Lines) -> Text {
   last = fate.journey.legs.last() else return directions(origin)
   if not gift.occasion.is_reached(lines) { return directions(gift.occasion) }
   if age_complaint(fate, lines) is some(complaint) { return complaint }
+  if find_mistiming(fate, lines) is some(mistiming) { return timing_advice(mistiming) }
 
   (holder, other) = (last.holder, last.holder.other())
   if holder != gift.occasion.who {
@@ -30,6 +33,30 @@ pub fn advice(fate: Fate, lines: Lines) -> Text {
 
   way = if other == :ada { "forward" } else { "back" }
   "By the time {holder.title} has it, {instant_name(gift.occasion.instant())} is behind {holder.them}. Only {other.title} can carry it {way}."
+}
+
+// What a card says of a handover that doesn't happen.
+pub fn excuse(fate: Fate, handover: Handover) -> Text {
+  who = handover.giver
+  plain = "{who.title} can't: {who.they} doesn't have it then."
+  fetched = later_fetch(fate, handover) else return plain
+
+  // One who's handed it before they fetch it doesn't only get it then.
+  if fate.legs().any(leg => leg.holder == who and who.lived(leg.from) < who.lived(fetched)) {
+    return "{plain} {who.title} fetches it on {instant_name(fetched)}."
+  }
+
+  "{who.title} can't: {who.they} only gets it on {instant_name(fetched)}."
+}
+
+fn timing_advice(mistiming: Mistiming) -> Text {
+  (handover, marker) = (mistiming.handover, mistiming.marker)
+  deed = if mistiming.fault == :too_early { "only gets it" } else { "needs it" }
+  way = if handover < marker.instant() { "Sunday" } else { "Monday" }
+  remedy =
+    "{marker.who.title} {deed} on {instant_name(marker.instant())}. Move the handover toward {way}."
+  if not mistiming.is_in_meeting { return remedy }
+  "Things change hands halfway through a meeting, on {instant_name(handover)}, but {remedy}"
 }
 
 fn directions(spot: Spot) -> Text {

@@ -1,6 +1,6 @@
 // A slow, plain model of a week, written from the rules in README.md. It reads the stops, the
 // promises and the markers, and calls none of the code that it checks.
-import ./advice { advice }
+import ./advice { advice, excuse }
 import ./calendar { Partner, instant_name }
 import ./gifts { Gift, Spot }
 import ./plan { Plan }
@@ -319,4 +319,22 @@ test "the advice explains a mistimed handover just where the plain model finds o
 
   // Each of the three mistimings came up, for each partner.
   expect seen.size == 8 and seen.all((_, count) => count >= 10)
+}
+
+test "a card says when its giver gets the gift, just where the plain model does" {
+  set_time_limit(2m)
+  var excuses = List<Text>()
+  for seed in 0..5000 {
+    drawn = lingering_sample(seed)
+    for fate in drawn.week.story(drawn.plan).fates {
+      for handover in fate.leftovers.empty_handed {
+        words = excuse(fate, handover)
+        expect (seed, words)
+          == (seed, modeled_excuse(fate.gift, drawn.plan, handover.giver, handover.instant))
+        excuses.push(words)
+      }
+    }
+  }
+
+  for kind in ["only gets it", "fetches it"] { expect excuses.count(it => it.contains(kind)) >= 10 }
 }

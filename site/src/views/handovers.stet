@@ -1,6 +1,7 @@
 // A card for each meeting, on which the player says who gives what.
 import icons { Icon }
 import ../game
+import ../rules/advice { excuse }
 import ../rules/calendar { Partner, instant_name, length_name }
 import ../rules/journey { Handover }
 import ../rules/meetings { Meeting }
@@ -61,14 +62,13 @@ view Choice(meeting: Meeting, fate: Fate, gift: Int) {
     }
   </div>
   if giver is some(who) {
-    match fate.outcome(Handover { giver: who, instant: meeting.middle() }) {
+    handover = Handover { giver: who, instant: meeting.middle() }
+    match fate.outcome(handover) {
       :made => <p class="outcome success">
         "{who.other().title} takes it {if who == :ada { "back" } else { "forward" }} in time."
       </p>
       :paradox => <p class="outcome paradox">"Paradox: this {keepsake.name} has no origin."</p>
-      :empty_handed => <p class="outcome warning">
-        "{who.title} can't: {who.they} doesn't have it then."
-      </p>
+      :empty_handed => <p class="outcome warning">{excuse(fate, handover)}</p>
     }
   }
 }

@@ -1,0 +1,113 @@
+// Handovers that are chosen for the wrong time, which the cards and the advice explain.
+import ./calendar { Instant }
+import ./gifts { Gift, Spot }
+import ./journey { Handover }
+import ./meetings { Meeting, find_meetings }
+import ./plan { Plan }
+import ./route { Lines }
+import ./story { Fate, fate_of }
+
+must only panic explicitly
+
+// When the giver fetches the gift, if that's later in their life than this handover.
+pub fn later_fetch(fate: Fate, handover: Handover) -> Instant? {
+  first = try fate.journey.legs.first()
+  who = handover.giver
+  if first.holder == who and who.lived(handover.instant) < who.lived(first.from) {
+    first.from
+  } else {
+    none
+  }
+}
+
+// A handover is too early for the gift's origin, or too late for its occasion.
+pub type Fault = too_early | too_late
+
+// `is_in_meeting` says whether the handover's meeting takes in the marker that it misses.
+pub data Mistiming { fault: Fault, handover: Instant, marker: Spot, is_in_meeting: Bool }
+
+pub fn find_mistiming(fate: Fate, lines: Lines) -> Mistiming? {
+  meetings = find_meetings(lines.ada, lines.otto)
+  given_too_early(fate, meetings) else given_too_late(fate, meetings)
+}
+
+// The last handover before the fetch, if the gift then stays with its finder.
+fn given_too_early(fate: Fate, meetings: [Meeting]) -> Mistiming? {
+  origin = try fate.gift.origin
+  if fate.journey.legs.first()?.ending != :kept { return none }
+  handover = try fate.leftovers.empty_handed
+    .filter(it => later_fetch(fate, it) is not none)
+    .max_by(it => origin.who.lived(it.instant))
+  Mistiming {
+    fault: :too_early,
+    handover: handover.instant,
+    marker: origin,
+    is_in_meeting: meetings.any(it => takes_in(it, handover.instant, origin)),
+  }
+}
+
+fn given_too_late(fate: Fate, meetings: [Meeting]) -> Mistiming? {
+  occasion = fate.gift.occasion
+  who = occasion.who
+  leg = try fate.journey.legs.first_where(leg => {
+    leg.holder != who
+      and leg.ending == :handed_over
+      and who.lived(occasion.instant()) < who.lived(leg.to)
+      and meetings.any(it => takes_in(it, leg.to, occasion))
+  })
+
+  Mistiming { fault: :too_late, handover: leg.to, marker: occasion, is_in_meeting: true }
+}
+
+fn takes_in(meeting: Meeting, handover: Instant, marker: Spot) -> Bool {
+  meeting.middle() == handover and meeting.includes(marker.instant())
+}
+
+// A card is given a time exactly when its giver's line goes on through the gift's origin, and it's
+// the origin's time.
+pub proof fn fetch_is_on_the_chart(gift: Gift, plan: Plan, handover: Handover) {
+  spec time = later_fetch(fate_of(gift, plan), handover)
+  claim (time is not none)
+    == (gift.origin is some(origin)
+      and comes_before(handover, origin)
+      and origin.is_reached(plan.lines))
+  claim if time is some(instant) { gift.origin is some(origin) and instant == 2 * origin.hour }
+}
+
+// The advice is only given a handover that's chosen, and that's on the wrong side of its marker.
+pub proof fn mistiming_is_on_the_chart(gift: Gift, plan: Plan) {
+  spec found = find_mistiming(fate_of(gift, plan), plan.lines)
+  claim if found is some(it) and it.fault == :too_early {
+    spec handover = Handover { giver: it.marker.who, instant: it.handover }
+    gift.origin == it.marker
+      and it.marker.is_reached(plan.lines)
+      and plan.handovers(gift.keepsake).has(handover)
+      and comes_before(handover, it.marker)
+  }
+
+  claim if found is some(it) and it.fault == :too_late {
+    gift.occasion == it.marker
+      and plan.handovers(gift.keepsake)
+        .has(Handover { giver: it.marker.who.other(), instant: it.handover })
+      and if it.marker.who == :ada {
+        2 * it.marker.hour < it.handover
+      } else {
+        it.handover < 2 * it.marker.hour
+      }
+  }
+
+  claim if found is some(it) {
+    it.is_in_meeting == any meeting in plan.meetings() {
+      meeting.middle() == it.handover and meeting.first <= 2 * it.marker.hour <= meeting.last
+    }
+  }
+}
+
+spec fn comes_before(handover: Handover, marker: Spot) -> Bool {
+  handover.giver == marker.who
+    and if marker.who == :ada {
+      handover.instant < 2 * marker.hour
+    } else {
+      2 * marker.hour < handover.instant
+    }
+}
