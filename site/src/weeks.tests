@@ -1,0 +1,48 @@
+// Any made-up week up to the furthest that's been drawn on can be opened by its number.
+import json
+import test_tabs { BrowserTab, css }
+import ./helpers { chart, line_of, open_saved, save_text }
+import ./rules/endless { WeekNumber, week_numbered }
+
+with test_tabs
+
+const field = "Go to week"
+const solved = "It all makes sense, both ways."
+
+// Opens week 1 in a browser that has solved these weeks, and presses ∞.
+fn open_endless(played: [WeekNumber]) -> BrowserTab {
+  tab = open_saved(
+    save_text("1", played.map(week => (Int(week), json.encode(week_numbered(week).solution))))
+  )
+  tab.click("Endless weeks")
+  tab
+}
+
+fn ask_for(tab: BrowserTab, week: Str) {
+  tab.type(field, week)
+  tab.press_in(field, "enter")
+}
+
+fn open_week(tab: BrowserTab) -> Text { tab.texts(css(".premise small")).join("") }
+fn refusal(tab: BrowserTab) -> Text { tab.texts(css("#week-refusal")).join("") }
+
+test "an earlier made-up week opens in one step, and every plan stays as it was left" {
+  tab = open_endless([9, 40])
+  expect open_week(tab) == "Week 40"
+  tab.press_in(chart(), "down")
+  left = line_of(tab, "ada")
+  ask_for(tab, "9")
+  expect open_week(tab) == "Week 9" and tab.is_visible(solved)
+  tab.reload()
+  expect open_week(tab) == "Week 9" and tab.is_visible(solved)
+  ask_for(tab, "20")
+  expect open_week(tab) == "Week 20" and tab.is_disabled("Start over")
+  ask_for(tab, "40")
+  expect open_week(tab) == "Week 40" and line_of(tab, "ada") == left
+}
+
+test "anything else is refused with the range, and the open week stays" {
+  tab = open_endless([9, 40])
+  ask_for(tab, each("7", "41", "9.5", "nine", ""))
+  expect open_week(tab) == "Week 40" and refusal(tab) == "Choose a week from 8 to 40."
+}
