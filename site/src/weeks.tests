@@ -9,11 +9,13 @@ with test_tabs
 const field = "Go to week"
 const solved = "It all makes sense, both ways."
 
+fn solutions(weeks: [WeekNumber]) -> List<(Int, Text)> {
+  weeks.map(week => (Int(week), json.encode(week_numbered(week).solution)))
+}
+
 // Opens week 1 in a browser that has solved these weeks, and presses ∞.
 fn open_endless(played: [WeekNumber]) -> BrowserTab {
-  tab = open_saved(
-    save_text("1", played.map(week => (Int(week), json.encode(week_numbered(week).solution))))
-  )
+  tab = open_saved(save_text("1", solutions(played)))
   tab.click("Endless weeks")
   tab
 }
@@ -45,4 +47,33 @@ test "anything else is refused with the range, and the open week stays" {
   tab = open_endless([9, 40])
   ask_for(tab, each("7", "41", "9.5", "nine", ""))
   expect open_week(tab) == "Week 40" and refusal(tab) == "Choose a week from 8 to 40."
+}
+
+type Played = List<WeekNumber> where it.size <= 3
+
+test "whatever has been played, just the weeks from 8 to the furthest open, and no plan changes" (
+  drawn: Played,
+  other: Int,
+) {
+  set_time_limit(3m)
+  played = Set.of(drawn).map(week => week)
+  furthest = max(8, played.max() else 8)
+  tab = open_endless(played)
+  var expected = furthest
+  for wanted in [7, 8, other, furthest + 1] + played.map(week => Int(week)) + [furthest] {
+    ask_for(tab, "{wanted}")
+    is_allowed = 8 <= wanted <= furthest
+    if is_allowed { expected = wanted }
+    expect open_week(tab) == "Week {expected}"
+    expect tab.is_visible(solved) == played.any(week => week == expected)
+    range = if furthest == 8 {
+      "Only week 8 can be chosen so far."
+    } else {
+      "Choose a week from 8 to {furthest}."
+    }
+
+    expect refusal(tab) == if is_allowed { "" } else { range }
+  }
+
+  expect tab.stored(:local, "progress") == save_text("{furthest}", solutions(played))
 }
