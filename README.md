@@ -20,7 +20,6 @@ It's written in Stet, whose pages are experimental. It has only been tried in Ch
 The brief doesn't settle these. Each says what the page does today, and then the alternative.
 
 - **Should Undo outlast a reload?** "Start over" and "Draw a solution for me" replace a plan without asking, and after a reload it can't be got back. They could ask first, or the old plan could be saved.
-- **Should there be a way back to an earlier made-up week?** The ∞ button opens only the furthest that was drawn on. An earlier plan is still saved, but is reached only by "Next week", through every week from 7 on. There could be a "Previous week" button.
 - **Should a lap too many be a paradox?** A gift is used up the first time that it can be, so the handovers of a further lap are flagged as a circle, though the real gift could have made them. It could be used up at its last chance.
 - **Should a meeting remember its handovers once it's broken?** It does within one drag, but each arrow key is a whole change, so up and then down leaves its card blank. Undo brings them back.
 
@@ -38,6 +37,7 @@ The brief in SPEC.md leaves these open, so they were decided here.
 - When a line is redrawn, a meeting keeps its handovers if it moves by no more than a day, unless it lands exactly on another. Meetings that move together keep their order. If one splits, its handovers go to the nearest part. If two merge and disagree about a keepsake, the one that moved less wins.
 - At any one instant, a diary tells of the meeting, then what was got, what was brought to its occasion, what was given, what couldn't be, and the errands.
 - A week's markers and age limits never change, since people's saved plans are for them.
+- While a made-up week is open, "Go to week" opens any from 8 to the furthest that has been drawn on, which is the one that ∞ opens. Anything else is refused with that range, and the open week stays.
 - A damaged save costs only the plans that can't be read, even if it's cut off or isn't JSON any more. Those weeks start afresh. If the last-opened week can't be read, week 1 opens. Of two plans for one week, the first is kept. A tab that was open before the damage puts back the plans that it still has.
 - A notice names the weeks that were lost, or says that nothing could be read. If the damage may have taken weeks that can't be named, it says that too. It stays until it's dismissed, and a reload brings it back only while the save is still damaged.
 - The next change, or dismissing the notice, saves what was kept, and sets the damaged text aside under "progress.unread".
@@ -79,6 +79,10 @@ A diary is a list of passages, and each has a sentence for each of its events, s
 
 - Of the entries that are found in it, every week with a plan that can be read keeps one of its own, and just the other weeks are counted as lost. Finding the entries, the notice's words and saving what was kept are only tested.
 
+**Going to a week** (endless.stet)
+
+- What's typed is accepted exactly when it's a whole number from 8 to the furthest week, and gives that week. Which week is the furthest, and opening it, are only tested (weeks.tests).
+
 ## What's only tested
 
 - The words of the diaries, that no handover is told twice, and their sentences about occasions, errands and handovers that didn't happen. On 5,000 made-up plans, they're compared with a plain model of the week (model.tests), and read from their words alone to see that nobody gives or brings what they haven't got (prose.tests).
@@ -98,5 +102,6 @@ It uses Stet's look, icons, dialog, toasts, tooltips, shortcuts and extra/undo. 
 
 - extra/zoomable pans when it's dragged, and here a drag draws. On a phone, the chart turns upright instead.
 - widgets/tabs shows one panel at a time, and the diaries are meant to be read side by side. The row of weeks is navigation, and has a button that stands for thousands of them.
+- widgets/combobox picks from a list, and a made-up week is asked for by a number that may have to be refused.
 - widgets/toasts tells of a damaged save, but not the verdict, which should stay for as long as it's true.
 - extra/panes would let the chart be resized, but it has a fixed shape and already takes all the room.

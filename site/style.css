@@ -44,7 +44,8 @@ p, h3 { margin: 0 }
 
 .masthead h1 { margin: 0 auto 0 0; font-size: 1.4rem; font-style: italic; font-weight: 500 }
 
-.premise { margin: 0.9rem 0 }
+.opening { display: flex; flex-wrap: wrap; align-items: start; gap: 0.5rem 1rem; margin: 0.9rem 0 }
+.premise { flex: 1 1 28rem; margin: 0 }
 .premise h2 { font-size: 1.7rem; font-weight: 600 }
 .premise small { margin-right: 0.3rem; color: var(--love); font-size: 1.05rem; font-variant: small-caps; letter-spacing: 0.05em }
 .premise p { max-width: 62rem; margin-top: 0.2rem; font: 1.08rem/1.4 var(--font-heading); color: var(--foreground) }

@@ -4,6 +4,7 @@ import widgets/toasts
 import widgets/tooltips
 import ./commands
 import ./game
+import ./rules/endless { first_endless }
 import ./screen
 import ./views/chart { Chart }
 import ./views/diaries { Diaries }
@@ -14,7 +15,7 @@ import ./views/legend { Legend }
 import ./views/theater { Theater }
 import ./views/toolbar { Toolbar }
 import ./views/verdict { Hint, Verdict }
-import ./views/weeks { WeekPicker }
+import ./views/weeks { WeekField, WeekPicker }
 
 view Page() {
   var listener = shortcuts.Listener()
@@ -32,10 +33,13 @@ view Page() {
       </button>
     </header>
     <main>
-      <hgroup class="premise">
-        <h2><small>"Week {game.number}"</small> " {game.week.title}"</h2>
-        <p>{game.week.introduction}</p>
-      </hgroup>
+      <div class="opening">
+        <hgroup class="premise">
+          <h2><small>"Week {game.number}"</small> " {game.week.title}"</h2>
+          <p>{game.week.introduction}</p>
+        </hgroup>
+        if game.number >= first_endless { <WeekField/> }
+      </div>
       <Desk/>
       <section id="telling" class="telling">
         <h2>"One week, told twice"</h2>

@@ -4,7 +4,7 @@ import extra/undo
 import widgets/toasts
 import ./rules/calendar { Hour, Partner }
 import ./rules/chapters { chapters }
-import ./rules/endless { WeekNumber, week_numbered }
+import ./rules/endless { WeekNumber, first_endless, week_numbered }
 import ./rules/gifts { Keepsake }
 import ./rules/layout { Layout, Point }
 import ./rules/meetings { Meeting }
@@ -51,7 +51,7 @@ pub live latest_endless: WeekNumber = @progress.plans.keys()
     .filter_map(key => WeekNumber.of(key))
     .filter(key => key > chapters.size)
     .max()
-  else chapters.size + 1
+  else first_endless
 
 pub live solved_chapters = List.filled_by(chapters.size, index => {
   @progress.plans.get(index + 1) is some(plan) and chapters[index].story(plan).makes_sense()

@@ -1,7 +1,7 @@
 // Any made-up week up to the furthest that's been drawn on can be opened by its number.
 import json
-import test_tabs { BrowserTab, css }
-import ./helpers { chart, line_of, open_saved, save_text }
+import test_tabs { BrowserTab, css, open_blank_tab }
+import ./helpers { chart, draw, line_of, open_saved, save_text }
 import ./rules/endless { WeekNumber, week_numbered }
 
 with test_tabs
@@ -76,4 +76,46 @@ test "whatever has been played, just the weeks from 8 to the furthest open, and 
   }
 
   expect tab.stored(:local, "progress") == save_text("{furthest}", solutions(played))
+}
+
+test "the field is there only in a made-up week, and keeps the focus for another number" {
+  tab = open_endless([9, 40])
+  ask_for(tab, " 9 ")
+  expect open_week(tab) == "Week 9" and tab.is_focused(field) and tab.value(field) == ""
+  ask_for(tab, "41")
+  tab.click("Next week")
+  expect open_week(tab) == "Week 10" and refusal(tab) == ""
+  tab.click("Week 7")
+  expect not tab.is_visible(field)
+}
+
+test "a week that has only been looked at isn't the furthest" {
+  tab = open_endless([9])
+  tab.click("Next week")
+  ask_for(tab, "8")
+  ask_for(tab, "10")
+  expect open_week(tab) == "Week 8" and refusal(tab) == "Choose a week from 8 to 9."
+}
+
+test "on a phone, a week is opened by tapping Go" {
+  tab = open_blank_tab()
+  tab.add_touch_screen()
+  tab.resize(320, 700)
+  tab.store(:local, "progress", save_text("9999", solutions([9999])))
+  tab.visit("/")
+  tab.tap("Go")
+  expect refusal(tab) == "Choose a week from 8 to 9999."
+  expect not tab.overflows_horizontally(css("html"))
+  tab.type(field, "39")
+  tab.tap("Go")
+  expect open_week(tab) == "Week 39"
+}
+
+test "drawing takes the keys back from the field" {
+  tab = open_endless([9, 40])
+  ask_for(tab, "20")
+  draw(tab, [(10, 2), (10, 0)])
+  expect tab.is_enabled("Undo")
+  tab.press("ctrl+z")
+  expect tab.is_disabled("Undo")
 }

@@ -16,6 +16,18 @@ pub fn week_numbered(number: WeekNumber) -> Week {
   chapters.get(number - 1) else invent_week(number)
 }
 
+pub const first_endless: WeekNumber = chapters.size + 1
+
+// The made-up week that someone has typed the number of, unless it's past `furthest`.
+pub fn endless_asked_for(typed: Str, furthest: WeekNumber) -> WeekNumber? {
+  claim every week: WeekNumber {
+    (result == week) == (typed.trim().to_int() == Int(week) and 8 <= week <= furthest)
+  }
+
+  number = try typed.trim().to_int()
+  if first_endless <= number <= furthest { number } else { none }
+}
+
 const keepsakes: List<Keepsake> = [
   :bouquet, :newspaper, :ring, :cake, :umbrella, :cheese, :key, :fish, :letter, :sapling,
 ]

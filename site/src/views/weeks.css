@@ -1,6 +1,6 @@
 nav { display: flex; align-items: center; gap: 0.2rem }
 
-button {
+nav button {
   position: relative;
   display: grid;
   place-items: center;
@@ -12,9 +12,16 @@ button {
   font: 600 1rem var(--font-heading);
 }
 
-button > :global(*) { position: absolute; margin: 0 }
-button:hover { border-color: var(--rule) }
-button[aria-current="true"] { border-color: var(--foreground); background: var(--card) }
-.solved { color: var(--card); font-size: 0.8rem }
+nav button > :global(*) { position: absolute; margin: 0 }
+nav button:hover { border-color: var(--rule) }
+nav button[aria-current="true"] { border-color: var(--foreground); background: var(--card) }
+nav .solved { color: var(--card); font-size: 0.8rem }
 .solved :global(svg) { color: var(--love); fill: var(--love); font-size: 1.4rem; translate: 0 1px }
 .solved span { z-index: 1 }
+
+form { display: grid; grid-template-columns: auto 4.5rem auto; align-items: center; gap: 0 0.4rem; margin: 0 }
+label { font-size: 0.88rem }
+input { width: 100% }
+
+/* It takes the form's width, so the field doesn't move when it appears. */
+form p { grid-column: 1 / -1; contain: inline-size; font-size: 0.8rem }

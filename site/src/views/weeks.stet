@@ -1,6 +1,7 @@
 import icons { Icon }
 import ../game
 import ../rules/chapters { chapters }
+import ../rules/endless { endless_asked_for, first_endless }
 
 pub view WeekPicker() {
   <nav aria-label="Weeks">
@@ -29,4 +30,43 @@ pub view WeekPicker() {
       <Icon name={icons.infinity}/>
     </button>
   </nav>
+}
+
+// Opens another made-up week by its number.
+pub view WeekField() {
+  var typed = ""
+  var is_refused = false
+
+  task start_afresh_in_each_week {
+    restart on game.number
+
+    @typed = ""
+    @is_refused = false
+  }
+
+  fn go() {
+    wanted = endless_asked_for(@typed, game.latest_endless)
+    @is_refused = wanted is none
+    if wanted is some(week) { game.open_week(week) }
+  }
+
+  <form on.submit={go()}>
+    <label for="week-number">"Go to week"</label>
+    <input
+      id="week-number"
+      inputmode="numeric"
+      autocomplete="off"
+      aria-invalid={@is_refused}
+      aria-describedby="week-refusal"
+      value={edit @typed}
+    />
+    <button>"Go"</button>
+    <p id="week-refusal" class="danger" role="alert">
+      if @is_refused and game.latest_endless == first_endless {
+        "Only week {first_endless} can be chosen so far."
+      } else if @is_refused {
+        "Choose a week from {first_endless} to {game.latest_endless}."
+      }
+    </p>
+  </form>
 }
