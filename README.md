@@ -6,7 +6,7 @@ A puzzle about two lives. Ada lives from Monday to Sunday, and Otto from Sunday 
 - **Meet.** Wherever the lines touch, a card asks who gives what. Ada carries things forward in time, and Otto carries them back.
 - **Read and watch.** The diaries are below the chart, with a picture of the town that plays the week as either partner lives it.
 
-There are seven written weeks, and then made-up ones, up to week 9999. Each has a hint and a solution. Your plans are saved in the browser. Each week has its own Undo, which lasts until you reload the page or another tab changes that week.
+There are seven written weeks, and then made-up ones, up to week 9999. Each has a hint and a solution. Your plans are saved in the browser.
 
 It's written in Stet, whose pages are experimental. It has only been tried in Chromium.
 
@@ -15,26 +15,20 @@ It's written in Stet, whose pages are experimental. It has only been tried in Ch
     stet prove
     stet release        # writes the site to site/dist
 
-## Open questions
-
-The brief doesn't settle these. Each says what the page does today, and then the alternative.
-
-- **Should Undo outlast a reload?** "Start over" and "Draw a solution for me" replace a plan without asking, and after a reload it can't be got back. They could ask first, or the old plan could be saved.
-- **Should a lap too many be a paradox?** A gift is used up the first time that it can be, so the handovers of a further lap are flagged as a circle, though the real gift could have made them. It could be used up at its last chance.
-- **Should a meeting remember its handovers once it's broken?** It does within one drag, but each arrow key is a whole change, so up and then down leaves its card blank. Undo brings them back.
-
 ## The rules
 
 The brief in SPEC.md leaves these open, so they were decided here.
 
 - The town is one road with seven places. A day has four hours on the chart, six hours apart, and nobody walks further than the next place from one to the next.
 - Two people who swap places meet on the road. Time spent together is one meeting, and keepsakes change hands at its middle, once each.
-- A gift is fetched by one named partner, and has to be brought by one named partner. It's used up at its occasion.
+- A gift is fetched by one named partner, and has to be brought by one named partner. It's used up at its occasion, the first time that it can be, so a lap too many is a paradox.
 - A keepsake grows older whichever way it's carried, and some occasions limit its age. One that goes back and comes forward again can be in someone's hands twice.
 - A handover whose giver hasn't got the keepsake doesn't happen. The card and the diary say so, and it doesn't spoil the week. It never waits for the keepsake, even in a long meeting. If the giver goes on to fetch it, the card says when.
 - If that giver then never parts with it, the advice names that time too, and says which way to move the handover. It does the same for a gift that's handed over during its occasion's meeting, but too late. Where the marker is within the meeting, it names the meeting's middle as well. Advice about a delivery, a paradox, a missed marker or an age comes first.
 - Handovers that only feed each other are a paradox, which spoils the week. The exception is the watch in week 7, which has no origin and needs a circle. It's flagged all the same.
 - When a line is redrawn, a meeting keeps its handovers if it moves by no more than a day, unless it lands exactly on another. Meetings that move together keep their order. If one splits, its handovers go to the nearest part. If two merge and disagree about a keepsake, the one that moved less wins.
+- Each arrow key is a whole change, as a whole drag is. So one that breaks a meeting drops its handovers, and Undo brings them back.
+- Each week has its own Undo, which ends at a reload, or when another tab changes that week. "Start over" and "Draw a solution for me" replace a plan without asking.
 - At any one instant, a diary tells of the meeting, then what was got, what was brought to its occasion, what was given, what couldn't be, and the errands.
 - A week's markers and age limits never change, since people's saved plans are for them.
 - While a made-up week is open, "Go to week" opens any from 8 to the furthest that has been drawn on, which is the one that ∞ opens. Anything else is refused with that range, and the open week stays.

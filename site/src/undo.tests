@@ -1,6 +1,7 @@
 // "Start over" and "Draw a solution for me" replace a plan without asking, so they rely on Undo.
-import test_tabs { BrowserTab, open_tab }
-import ./helpers { chart, line_of }
+import test_tabs { BrowserTab, css, open_tab }
+import ./helpers { chart, line_of, open_plan }
+import ./rules/week { sketch }
 
 with test_tabs
 
@@ -24,6 +25,27 @@ test "a plan that was replaced can be got back after another tab opens a week" {
   other.click("Week 2")
   tab.press_in(chart(), "ctrl+z")
   expect line_of(tab, "ada") == pulled_once
+}
+
+test "Undo ends at a reload" {
+  tab = open_tab("/")
+  tab.press_in(chart(), "down")
+  expect tab.is_enabled("Undo")
+  tab.reload()
+  expect line_of(tab, "ada") == pulled_once and tab.is_disabled("Undo")
+}
+
+test "an arrow key that breaks a meeting drops its handovers, and Undo brings them back" {
+  tab = open_plan(
+    1,
+    sketch("3222 2222 2222 2222 2222 2222 2222", "3444 4444 4444 4444 4444 4444 4444", [
+      (0, :ada, :bouquet),
+    ]),
+  )
+  for key in ["up", "down"] { tab.press_in(chart(), key) }
+  expect tab.texts(css(".meeting h3")) == ["Monday dawn"] and tab.count(css(".outcome")) == 0
+  for _ in 0..2 { tab.press("ctrl+z") }
+  expect tab.attribute("Ada gives the bouquet, Monday dawn", "aria-pressed") == "true"
 }
 
 type Move = first_week | second_week | pull_up | pull_down | start_over | undo | redo

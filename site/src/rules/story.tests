@@ -51,3 +51,10 @@ test "a week makes sense only if all of its gifts do" {
   expect not tell([ring, key], [], plan).makes_sense()
   expect not tell([key, ring], [], plan).makes_sense()
 }
+
+test "a gift is used up at its first chance, so a lap too many is a paradox" {
+  early = Gift { ..ring, origin: Spot { who: :ada, hour: 6, place: :library } }
+  story = tell([early], [], plan_with([:otto, none, :ada]))
+  expect story.fates[0].journey.is_delivered() and story.fates[0].journey.legs.size == 1
+  expect story.fates[0].is_paradox() and not story.makes_sense()
+}
