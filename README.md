@@ -32,9 +32,9 @@ The brief in SPEC.md leaves these open, so they were decided here.
 - At any one instant, a diary tells of the meeting, then what was got, what was brought to its occasion, what was given, what couldn't be, and the errands.
 - A week's markers and age limits never change, since people's saved plans are for them.
 - While a made-up week is open, "Go to week" opens any from 8 to the furthest that has been drawn on, which is the one that ∞ opens. Anything else is refused with that range, and the open week stays.
-- A damaged save costs only the plans that can't be read, even if it's cut off or isn't JSON any more. Those weeks start afresh. If the last-opened week can't be read, week 1 opens. Of two plans for one week, the first is kept. A tab that was open before the damage puts back the plans that it still has.
+- A damaged save costs only the plans that can't be read, even if it's cut off or isn't JSON any more. Those weeks start afresh. If the last-opened week can't be read, week 1 opens. Of two plans for one week, the first is kept. Damage that still reads as a plan isn't noticed. A tab that was open before the damage puts back the plans that it still has.
 - A notice names the weeks that were lost, or says that nothing could be read. If the damage may have taken weeks that can't be named, it says that too. It stays until it's dismissed, and a reload brings it back only while the save is still damaged.
-- The next change, or dismissing the notice, saves what was kept, and sets the damaged text aside under "progress.unread".
+- The next change, or dismissing the notice, saves what was kept, and sets the damaged text aside under "progress.unread". Until there's room for that copy, nothing is saved, and the page says so.
 
 ## What's proved
 
@@ -66,12 +66,13 @@ A diary is a list of passages, and each has a sentence for each of its events, s
 
 **A mistimed handover** (mistiming.stet)
 
-- A card is given a time exactly when its giver's line goes on through the gift's origin, and it's that marker's time.
-- A handover that's found to be too early or too late is one that's chosen, at the middle of its meeting, and on the wrong side of that gift's marker. It's said to share a meeting with the marker exactly when it does. That every such handover is found, and the words for it, are only tested.
+- A later fetch is found for a card exactly when the gift is its giver's to fetch, and their line goes on through its marker. The time is that marker's.
+- A handover that's found to be too early or too late is one that's chosen, at the middle of its meeting, and on the wrong side of that gift's marker. It's said to share a meeting with the marker exactly when it does.
+- That every such handover is found, and the words of the cards and the advice, are only tested.
 
 **A damaged save** (progress.stet)
 
-- Of the entries that are found in it, every week with a plan that can be read keeps one of its own, and just the other weeks are counted as lost. Finding the entries, the notice's words and saving what was kept are only tested.
+- Of the entries that are found in it, every week with a plan that can be read keeps one of its own, and just the other weeks are counted as lost, less any that the open tab still has. Finding the entries, the notice's words and saving what was kept are only tested.
 
 **Going to a week** (endless.stet)
 

@@ -8,7 +8,7 @@ must only panic explicitly
 pub data Progress { last_opened: WeekNumber = 1, plans: Map<Int, Plan> = Map() }
 pub Progress is Json
 
-// Gives none if any part of the save is damaged.
+// Gives none if any part of the save can't be read.
 pub fn read_whole(text: Str) -> Progress? {
   progress = try json.try_decode<Progress>(text)
 
@@ -45,6 +45,14 @@ pub fn Salvage.filled_in(take self, known: Map<Int, Plan>) -> Salvage {
     result.progress.plans.get(week)
       == (if @progress.plans.has(week) { @progress.plans.get(week) } else { known.get(week) })
   }
+
+  claim every week: Int {
+    if not @progress.plans.has(week) {
+      result.lost.has(week) == (@lost.has(week) and not known.has(week))
+    }
+  }
+
+  claim every week in result.lost { @lost.has(week) }
 
   var filled = self
   for week, plan in known {
