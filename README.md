@@ -15,6 +15,10 @@ It's written in Stet, whose pages are experimental. It has only been tried in Ch
     stet prove
     stet release        # writes the site to site/dist
 
+## An open question
+
+- The ticket's first case has the letter "at the market, in nobody's hands" on Thursday noon. But Otto takes it on Friday dawn and carries it back to Tuesday, so on Thursday it's in town twice. The picture shows it lying at the market, where nobody holds it, and also shows Otto at the station with its older self, as it does for any gift that's carried back. Should his be left out?
+
 ## The rules
 
 The brief in SPEC.md leaves these open, so they were decided here.
@@ -35,6 +39,20 @@ The brief in SPEC.md leaves these open, so they were decided here.
 - A damaged save costs only the plans that can't be read, even if it's cut off or isn't JSON any more. Those weeks start afresh. If the last-opened week can't be read, week 1 opens. Of two plans for one week, the first is kept. Damage that still reads as a plan isn't noticed. A tab that was open before the damage puts back the plans that it still has.
 - A notice names the weeks that were lost, or says that nothing could be read. If the damage may have taken weeks that can't be named, it says that too. It stays until it's dismissed, and a reload brings it back only while the save is still damaged.
 - The next change, or dismissing the notice, saves what was kept, and sets the damaged text aside under "progress.unread". Until there's room for that copy, nothing is saved, and the page says so.
+
+**Weeks apart**
+
+- "Apart 1" to "Apart 999" have a button beside ∞, which opens the furthest that has been drawn on, even from another of them. "Next week" and "Go to week" stay among them. The other weeks have no hiding place and no limit.
+- Three are written, and the rest are made up, with three gifts each. Each can be solved. None can be solved without hiding something, or by the cards alone after clicking each marker in the goals' order.
+- Each allows one meeting at most, or none. More spoil the week, though their handovers still happen.
+- Each has one hiding place, and a partner's unbroken stay there is a visit. At its middle, they may leave or take each gift, but not both. If the two are together then, the visit has no card and no choices.
+- Redrawing carries choices among one partner's visits as it does among meetings. A visit with no card still counts in that, so choices that end up on it are dropped, and Undo brings them back.
+- A hidden keepsake lies there toward Sunday, whoever left it, and ages. It goes to the next taking by the calendar that it hasn't already used. Lying at its occasion doesn't deliver it.
+- Leaving what one hasn't got, or taking what isn't there, doesn't happen and spoils nothing. The card and the diary say so. A leaving before the fetch is explained as such a handover is. A taking that's too late for its occasion only gets the general advice.
+- If a gift's journey ends in the hiding place, the advice says since when it has lain there. If it ends with the wrong partner, the advice suggests the hiding place, and a meeting only where one is allowed.
+- Of the choices that a gift's journey never reaches, each leads to the next that its holder comes to, whether that's a partner or the hiding place. Any circle of them is a paradox, however long, even if it's Otto's alone. Its choices are then used, and the rest may make further circles. A taking that would carry the keepsake off for good breaks a circle, so none of those choices happens.
+- A diary tells a taking with what was got, a leaving with what was given, and either one that doesn't happen with what couldn't be. A visit has no heart or number, and isn't told if nothing is chosen.
+- In every week, a screen that's too narrow for two columns shows the verdict and the goals before the cards.
 
 ## What's proved
 
