@@ -33,6 +33,10 @@ pub fn Leg.includes(self, instant: Instant) -> Bool {
   min(@from, @to) <= instant <= max(@from, @to)
 }
 
+pub fn Leg.begins_with(self, handover: Handover) -> Bool {
+  @source != :found and @holder != handover.giver and @from == handover.instant
+}
+
 pub fn Leg.ends_with(self, handover: Handover) -> Bool {
   @ending == :handed_over and @holder == handover.giver and @to == handover.instant
 }
@@ -175,6 +179,27 @@ pub spec fn hands_on(earlier: Leg, later: Leg) -> Bool {
     and later.source == :received
     and later.from == earlier.to
     and later.holder != earlier.holder
+}
+
+// Whatever one partner hands over, the other gets at that instant, and nothing else is received.
+pub spec fn are_linked(legs: [Leg]) -> Bool {
+  every leg in legs {
+    (if leg.ending == :handed_over {
+      any next in legs { passes(leg, next) }
+    })
+      and if leg.source != :found {
+        any previous in legs { passes(previous, leg) }
+      }
+  }
+}
+
+pub spec fn passes(given: Leg, got: Leg) -> Bool {
+  given.ending == :handed_over
+    and got.source != :found
+    and given.keepsake == got.keepsake
+    and given.holder != got.holder
+    and given.to == got.from
+    and (given.source == :nowhere) == (got.source == :nowhere)
 }
 
 pub spec fn are_in_order(handovers: [Handover]) -> Bool {

@@ -1,36 +1,22 @@
-import ./calendar { Instant }
 import ./gifts { Keepsake }
-import ./journey { Handover, Leg, are_in_order, next_handover }
+import ./journey { Handover, Leg, are_in_order, are_linked, carries_past, next_handover }
 
 must only panic explicitly
 
-// Otto gives Ada a keepsake at `first`, she carries it forward and gives it to him at `last`, and
-// he carries it back to `first`. Each got it before giving it, and yet it came from nowhere.
-pub data Circle { first: Instant, last: Instant } where first <= last
+// Legs that each end where the next begins, and the last where the first does. Each holder got the
+// keepsake before parting with it, and yet it came from nowhere.
+pub data Circle { legs: List<Leg> }
 
-pub fn Circle.legs(self, keepsake: Keepsake) -> List<Leg> {
-  forward = Leg {
-    keepsake,
-    holder: :ada,
-    from: @first,
-    to: @last,
-    source: :nowhere,
-    ending: :handed_over,
-  }
-
-  [forward, Leg { ..forward, holder: :otto, from: @last, to: @first }]
-}
-
-pub fn Circle.uses(self, handover: Handover) -> Bool {
-  handover.instant == if handover.giver == :otto { @first } else { @last }
-}
+pub fn Circle.uses(self, handover: Handover) -> Bool { @legs.any(leg => leg.ends_with(handover)) }
 
 // What becomes of the handovers that a keepsake never reaches from its origin. They either feed
 // each other in circles, or find the giver empty-handed and don't happen.
 pub data Leftovers { circles: List<Circle>, empty_handed: List<Handover> }
 
-// A longer circle is always several of these short ones, since it has to turn at both ends.
-pub fn find_circles(handovers: [Handover]) -> Leftovers {
+// A circle uses its handovers up, which may let a wider one close around it.
+pub fn find_circles(keepsake: Keepsake, handovers: [Handover]) -> Leftovers {
+  proved require are_in_order(handovers)
+
   // Each handover is either in one circle or empty-handed, and no circle is made up.
   claim every handover: Handover {
     result.circles.count(circle => circle.uses(handover))
@@ -38,62 +24,84 @@ pub fn find_circles(handovers: [Handover]) -> Leftovers {
       == handovers.count(it => it == handover)
   }
 
-  claim every circle in result.circles {
-    handovers.has(Handover { giver: :otto, instant: circle.first })
-      and handovers.has(Handover { giver: :ada, instant: circle.last })
-  }
+  claim every circle in result.circles { is_closed(circle, keepsake) }
 
-  // No circle goes unflagged among the rest.
-  claim every back in result.empty_handed {
-    every forth in result.empty_handed {
-      if back.giver == :otto and forth.giver == :ada { forth.instant < back.instant }
-    }
-  }
+  // There's a circle just when some of them feed each other, and none goes unflagged among the
+  // rest.
+  claim result.circles.is_empty() == not has_ring(handovers)
+  claim not has_ring(result.empty_handed)
 
   // Nobody is found empty-handed in the middle of a circle, when they have it.
-  claim if are_in_order(handovers) {
-    every handover in result.empty_handed { is_outside(result.circles, handover) }
+  claim every handover in result.empty_handed { is_outside(result.circles, handover) }
+
+  var circles = List<Circle>(), rest: List<Handover> = handovers
+  loop {
+    circle = first_circle(keepsake, rest) else return Leftovers { circles, empty_handed: rest }
+    rest.retain(handover => not circle.uses(handover))
+    circles.push(circle)
+  }
+}
+
+fn first_circle(keepsake: Keepsake, handovers: [Handover]) -> Circle? {
+  for start in handovers {
+    if circle_after(start, keepsake, handovers) is some(circle) { return circle }
   }
 
-  var circles = List<Circle>(), stranded = List<Handover>()
-  var from_otto = handovers.filter(handover => handover.giver == :otto)
-  for done, handover in handovers {
-    invariant every back in from_otto { back.giver == :otto }
-    invariant every each: Handover {
-      circles.count(circle => circle.uses(each)) + (stranded + from_otto).count(it => it == each)
-        == (if each.giver == :otto { handovers } else { handovers[..done] }).count(it => it == each)
+  none
+}
+
+// Follows a keepsake on from `start`, until it's kept or comes to a handover for the second time.
+fn circle_after(start: Handover, keepsake: Keepsake, handovers: [Handover]) -> Circle? {
+  var legs = List<Leg>(), got = start
+  loop {
+    gave = handovers[try next_handover(handovers, got.giver.other(), got.instant)]
+    legs.push(Leg {
+      keepsake,
+      holder: gave.giver,
+      from: got.instant,
+      to: gave.instant,
+      source: :nowhere,
+      ending: :handed_over,
+    })
+
+    if legs.find_where(leg => leg.begins_with(gave)) is some(first) {
+      return Circle { legs: legs[first..] }
     }
 
-    // Ada is only stranded when Otto has nothing left to give at or before that instant.
-    invariant every forth in stranded {
-      forth.giver == :ada and every back in from_otto { forth.instant < back.instant }
-    }
-
-    // A circle takes Otto's nearest handover and Ada's earliest, so it leaves none inside it.
-    invariant every back in from_otto { is_outside(circles, back) }
-
-    // Nor does it leave a stranded one inside it. A fresh search doesn't find this by itself.
-    invariant if are_in_order(handovers) {
-      every forth in stranded { is_outside(circles, forth) }
-    }
-
-    invariant if are_in_order(handovers) and done < handovers.size {
-      every circle in circles { circle.last < handovers[done].instant }
-    }
-
-    if handover.giver == :otto { continue }
-    if next_handover(from_otto, :otto, handover.instant) is some(index) {
-      circles.push(Circle { first: from_otto.remove(index).instant, last: handover.instant })
-    } else {
-      stranded.push(handover)
-    }
+    got = gave
   }
+}
 
-  Leftovers { circles, empty_handed: stranded + from_otto }
+pub spec fn is_closed(circle: Circle, keepsake: Keepsake) -> Bool {
+  not circle.legs.is_empty() and are_linked(circle.legs) and every leg in circle.legs {
+    leg.keepsake == keepsake and leg.source == :nowhere and leg.ending == :handed_over
+  }
+}
+
+// Whether some of these handovers only lead to each other, however many that takes.
+pub spec fn has_ring(handovers: [Handover]) -> Bool {
+  any ring: List<Handover> { not ring.is_empty() and feed_each_other(ring, handovers) }
+}
+
+spec fn feed_each_other(ring: [Handover], handovers: [Handover]) -> Bool {
+  every one in ring {
+    handovers.has(one) and any next in ring { leads_to(one, next, handovers) }
+  }
+}
+
+// Whether `next` is the first of `handovers` that's come to by whoever gets a keepsake at `one`.
+spec fn leads_to(one: Handover, next: Handover, handovers: [Handover]) -> Bool {
+  holder = one.giver.other()
+  next.giver == holder
+    and holder.lived(one.instant) <= holder.lived(next.instant)
+    and every other in handovers {
+      other.giver != holder
+        or not holder.lived(one.instant) <= holder.lived(other.instant) < holder.lived(next.instant)
+    }
 }
 
 pub spec fn is_outside(circles: [Circle], handover: Handover) -> Bool {
   every circle in circles {
-    handover.instant <= circle.first or circle.last <= handover.instant
+    every leg in circle.legs { not carries_past(leg, handover) }
   }
 }

@@ -1,10 +1,10 @@
 // Puts a diary's entries into its owner's words.
 import ./calendar { Instant, Partner, instant_name, length_name }
 import ./diary { Entry, Event, meetings_in, write_diary }
-import ./journey { Leg }
+import ./journey { Leg, passes }
 import ./meetings { Meeting }
 import ./phrases { meeting_place, ordinal, the }
-import ./story { Story, passes }
+import ./story { Story }
 import ./town { whereabouts }
 
 pub data Passage {

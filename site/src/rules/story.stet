@@ -1,8 +1,8 @@
 import ./calendar { Instant }
-import ./gifts { Errand, Gift, Keepsake }
-import ./journey { Handover, Journey, Leg, carries_past, follow, hands_on }
+import ./gifts { Errand, Gift }
+import ./journey { Handover, Journey, Leg, are_linked, carries_past, follow, hands_on }
 import ./meetings { Meeting }
-import ./paradox { Circle, Leftovers, find_circles, is_outside }
+import ./paradox { Leftovers, find_circles, has_ring, is_closed, is_outside }
 import ./plan { Plan }
 import ./route { Lines }
 
@@ -18,6 +18,7 @@ pub type Fate {
   claim every i in 1..@journey.legs.size { hands_on(@journey.legs[i - 1], @journey.legs[i]) }
   claim if @journey.legs.first() is some(first) { first.source == :found }
   claim if @journey.legs.last() is some(last) { last.ending != :handed_over }
+  claim every circle in @leftovers.circles { is_closed(circle, @gift.keepsake) }
   // A handover is made, or goes in a circle, or finds the giver empty-handed, and never two of
   // those.
   claim every handover: Handover { times_told(@journey, @leftovers, handover) <= 1 }
@@ -43,17 +44,13 @@ pub fn fate_of(gift: Gift, plan: Plan) -> Fate {
       == plan.handovers(gift.keepsake).has(handover)
   }
 
-  // It's flagged exactly when two handovers that its journey never reaches feed each other.
-  claim result.is_paradox() == any back in result.journey.unused {
-    any forth in result.journey.unused {
-      back.giver == :otto and forth.giver == :ada and back.instant <= forth.instant
-    }
-  }
+  // It's flagged exactly when some handovers that its journey never reaches feed each other.
+  claim result.is_paradox() == has_ring(result.journey.unused)
 
   handovers = plan.handovers(gift.keepsake)
   prove every handover: Handover { handovers.count(it => it == handover) <= 1 }
   journey = follow(gift, plan.lines, handovers)
-  Fate { gift, leftovers: find_circles(journey.unused), journey }
+  Fate { gift, leftovers: find_circles(gift.keepsake, journey.unused), journey }
 }
 
 pub fn Fate.is_paradox(self) -> Bool { not @leftovers.circles.is_empty() }
@@ -74,17 +71,14 @@ pub fn Fate.outcome(self, handover: Handover) -> Outcome {
   if @leftovers.circles.any(circle => circle.uses(handover)) { :paradox } else { :empty_handed }
 }
 
-pub fn Fate.circle_legs(self) -> List<Leg> {
-  @leftovers.circles.flat_map(circle => circle.legs(@gift.keepsake))
-}
+pub fn Fate.circle_legs(self) -> List<Leg> { @leftovers.circles.flat_map(circle => circle.legs) }
 
 pub fn Fate.legs(self) -> List<Leg> {
-  // It's the journey and both halves of every circle, and nothing else.
-  claim result.size == @journey.legs.size + 2 * @leftovers.circles.size
+  // It's the journey and all of every circle, and nothing else.
+  claim result.size == @journey.legs.size + @leftovers.circles.sum(circle => circle.legs.size)
   claim every leg: Leg {
     result.has(leg)
-      == (@journey.legs.has(leg)
-        or any circle in @leftovers.circles { is_half_of(circle, @gift.keepsake, leg) })
+      == (@journey.legs.has(leg) or any circle in @leftovers.circles { circle.legs.has(leg) })
   }
 
   claim are_linked(result)
@@ -97,7 +91,9 @@ pub fn Fate.has_arrived(self, lines: Lines) -> Bool {
   claim if @gift.origin is none {
     result
       == (@gift.occasion.is_reached(lines) and any circle in @leftovers.circles {
-        circle.first <= @gift.occasion.instant() <= circle.last
+        any leg in circle.legs {
+          leg.holder == @gift.occasion.who and leg.includes(@gift.occasion.instant())
+        }
       })
   }
 
@@ -162,46 +158,13 @@ pub proof fn nothing_comes_free(gift: Gift, plan: Plan) {
 // Nothing is thrown across town, whether it has an origin or goes in a circle.
 pub proof fn hands_touch(gift: Gift, plan: Plan) {
   spec fate = fate_of(gift, plan)
-  claim every leg in fate.journey.legs {
+  claim every leg in fate.legs() {
     if leg.ending == :handed_over { are_together(plan.lines, leg.to) }
-  }
-
-  claim every circle in fate.leftovers.circles {
-    are_together(plan.lines, circle.first) and are_together(plan.lines, circle.last)
   }
 }
 
 spec fn hands_over(leg: Leg, handover: Handover) -> Bool {
   leg.ending == :handed_over and leg.holder == handover.giver and leg.to == handover.instant
-}
-
-// Whatever one partner hands over, the other gets at that instant, and nothing else is received.
-spec fn are_linked(legs: [Leg]) -> Bool {
-  every leg in legs {
-    (if leg.ending == :handed_over {
-      any next in legs { passes(leg, next) }
-    })
-      and if leg.source != :found {
-        any previous in legs { passes(previous, leg) }
-      }
-  }
-}
-
-pub spec fn passes(given: Leg, got: Leg) -> Bool {
-  given.ending == :handed_over
-    and got.source != :found
-    and given.keepsake == got.keepsake
-    and given.holder != got.holder
-    and given.to == got.from
-    and (given.source == :nowhere) == (got.source == :nowhere)
-}
-
-spec fn is_half_of(circle: Circle, keepsake: Keepsake, leg: Leg) -> Bool {
-  leg.keepsake == keepsake
-    and leg.source == :nowhere
-    and leg.ending == :handed_over
-    and (leg.from, leg.to)
-      == if leg.holder == :ada { (circle.first, circle.last) } else { (circle.last, circle.first) }
 }
 
 spec fn are_together(lines: Lines, instant: Instant) -> Bool {

@@ -12,7 +12,7 @@ const lane_width = 5.5
 pub fn threads(story: Story, layout: Layout) -> List<Thread> {
   var drawn = List<Thread>(), lanes = List<List<Leg>>()
   for gift, fate in story.fates {
-    circles = fate.leftovers.circles.map(circle => circle.legs(fate.gift.keepsake))
+    circles = fate.leftovers.circles.map(circle => from_earliest(circle.legs))
     for index, legs in [fate.journey.legs] + circles {
       var points = List<Point>()
       for leg in legs {
@@ -27,6 +27,12 @@ pub fn threads(story: Story, layout: Layout) -> List<Thread> {
   }
 
   drawn
+}
+
+// A loop's label is placed by counting from its first point, so that's always the earliest.
+fn from_earliest(legs: [Leg]) -> List<Leg> {
+  first = legs.find_where(leg => legs.all(other => leg.from <= other.from)) else return []
+  legs[first..] + legs[..first]
 }
 
 // Puts a leg in the nearest lane where it covers no other, and returns that lane's number.

@@ -35,14 +35,18 @@ pub fn Week.story(self, plan: Plan) -> Story {
 // A gift with an origin is fetched, and brought to its occasion at the right age, and no copy of it
 // goes in a circle. One with no origin is in a circle that takes in its occasion.
 spec fn is_in_time(gift: Gift, fate: Fate, plan: Plan) -> Bool {
-  due = 2 * gift.occasion.hour
+  (who, due) = (gift.occasion.who, 2 * gift.occasion.hour)
   if not gift.occasion.is_reached(plan.lines) { return false }
-  origin = gift.origin
-    else return any circle in fate.leftovers.circles { circle.first <= due <= circle.last }
+  origin = gift.origin else return any circle in fate.leftovers.circles {
+    any leg in circle.legs {
+      leg.holder == who and who.lived(leg.from) <= who.lived(due) <= who.lived(leg.to)
+    }
+  }
+
   last = fate.journey.legs.last() else return false
   origin.is_reached(plan.lines)
     and last.ending == :delivered
-    and last.holder == gift.occasion.who
+    and last.holder == who
     and last.to == due
     and is_of_age(gift, fate.journey.age())
     and fate.leftovers.circles.is_empty()
