@@ -29,7 +29,7 @@ test "those plans have a solved week, a second circle, and handovers at both end
 
   expect stories.any(story => story.makes_sense())
   expect stories.any(story => story.fates.any(fate => fate.leftovers.circles.size > 1))
-  handed_over = stories.flat_map(story => story.legs()).filter(leg => leg.ending == :handed_over)
+  handed_over = stories.flat_map(story => story.legs()).filter(leg => leg.is_handed_over())
   expect handed_over.any(leg => leg.to == 0) and handed_over.any(leg => leg.to == 54)
 }
 
@@ -67,7 +67,7 @@ fn read_cards(tab: BrowserTab, drawn: Sample) {
       expect tab.texts(css("#meeting-{index} .gift-{gift} [aria-pressed=true]")).join("")
         == (giver.map(who => "{who.title} gives") else "")
       who = giver else continue
-      outcomes.push(match (fate.outcome(Handover { giver: who, instant: meeting.middle() }), who) {
+      outcomes.push(match (fate.outcome(Handover { who, instant: meeting.middle() }), who) {
         (:made, :ada) => "Otto takes it back in time."
         (:made, :otto) => "Ada takes it forward in time."
         (:paradox, _) => "Paradox: this {fate.gift.keepsake.name} has no origin."

@@ -1,6 +1,7 @@
 // Says how a gift is getting on, and what's in its way.
-import ./calendar { instant_name, length_name }
+import ./calendar { Partner, instant_name, length_name }
 import ./gifts { AgeLimit, Spot }
+import ./holders { Holder }
 import ./journey { Handover }
 import ./mistiming { Mistiming, find_mistiming, later_fetch }
 import ./phrases { where_and_when }
@@ -26,7 +27,13 @@ pub fn advice(fate: Fate, lines: Lines) -> Text {
   if age_complaint(fate, lines) is some(complaint) { return complaint }
   if find_mistiming(fate, lines) is some(mistiming) { return timing_advice(mistiming) }
 
-  (holder, other) = (last.holder, last.holder.other())
+  holder: Partner = match last.holder {
+    :ada => :ada
+    :otto => :otto
+    :hiding_place(place) => return "It has lain at {place.mention} since {instant_name(last.from)}, and nobody takes it after that."
+  }
+
+  other = holder.other()
   if holder != gift.occasion.who {
     return "{holder.title} still has it when {holder.their} week ends. Have {holder.them} give it to {other.title} at a meeting."
   }
@@ -37,12 +44,14 @@ pub fn advice(fate: Fate, lines: Lines) -> Text {
 
 // What a card says of a handover that doesn't happen.
 pub fn excuse(fate: Fate, handover: Handover) -> Text {
-  who = handover.giver
+  who = handover.who
+  if handover.deed is :takes(_) { return "{who.title} can't: it isn't there then." }
   plain = "{who.title} can't: {who.they} doesn't have it then."
   fetched = later_fetch(fate, handover) else return plain
 
   // One who's handed it before they fetch it doesn't only get it then.
-  if fate.legs().any(leg => leg.holder == who and who.lived(leg.from) < who.lived(fetched)) {
+  if fate.legs()
+      .any(leg => leg.holder == Holder(who) and who.lived(leg.from) < who.lived(fetched)) {
     return "{plain} {who.title} fetches it on {instant_name(fetched)}."
   }
 

@@ -1,18 +1,22 @@
 import ./calendar { Instant, Partner, last_instant }
 import ./gifts { Errand, Gift, Keepsake }
-import ./journey { Handover, Leg }
+import ./holders { Holder }
+import ./journey { Deed, Leg }
 import ./meetings { Meeting }
 import ./story { Story }
 
 must only panic explicitly
 
-// All that happens to one partner at one instant.
+// Something that a partner meant to do, and couldn't.
+pub data Attempt { deed: Deed, keepsake: Keepsake }
+
+// All that happens to one partner at one instant. Taking counts as getting, and leaving as giving.
 pub data Entry {
   instant: Instant,
   meeting: Meeting?,
   got: List<Leg>,
   gave: List<Leg>,
-  could_not_give: List<Keepsake>,
+  could_not: List<Attempt>,
   occasions: List<Gift>,
   errands: List<Errand>,
 }
@@ -22,7 +26,7 @@ pub type Event =
   | met(Meeting)
   | got(Leg)
   | gave(Leg)
-  | could_not_give(Keepsake)
+  | could_not(Attempt)
   | brought(Gift)
   | ran(Errand)
 
@@ -30,7 +34,7 @@ pub fn Event.meeting(self) -> Meeting? {
   if self is :met(meeting) { meeting } else { none }
 }
 
-pub fn Event.is_paradox(self) -> Bool { self is :got(leg) | :gave(leg) and leg.source == :nowhere }
+pub fn Event.is_paradox(self) -> Bool { self is :got(leg) | :gave(leg) and leg.is_paradox() }
 
 // The entry's events, in the order that they're told. An occasion comes before the handovers, since
 // its gift has to be in hand, and is used up there.
@@ -41,8 +45,8 @@ pub fn Entry.events(self) -> List<Event> {
     result.has(event) == match event {
       :met(meeting) => @meeting == meeting
       :got(leg) => @got.has(leg)
-      :gave(leg) => @gave.has(leg) and leg.ending == :handed_over
-      :could_not_give(keepsake) => @could_not_give.has(keepsake)
+      :gave(leg) => @gave.has(leg) and leg.is_handed_over()
+      :could_not(attempt) => @could_not.has(attempt)
       :brought(gift) => @occasions.has(gift)
       :ran(errand) => @errands.has(errand)
     }
@@ -59,8 +63,8 @@ pub fn Entry.events(self) -> List<Event> {
   met
     + @got.map(leg => Event.got(leg))
     + @occasions.map(gift => Event.brought(gift))
-    + @gave.filter(leg => leg.ending == :handed_over).map(leg => Event.gave(leg))
-    + @could_not_give.map(keepsake => Event.could_not_give(keepsake))
+    + @gave.filter(leg => leg.is_handed_over()).map(leg => Event.gave(leg))
+    + @could_not.map(attempt => Event.could_not(attempt))
     + @errands.map(errand => Event.ran(errand))
 }
 
@@ -68,7 +72,7 @@ fn Entry.is_blank(self) -> Bool {
   @meeting is none
     and @got.is_empty()
     and @gave.is_empty()
-    and @could_not_give.is_empty()
+    and @could_not.is_empty()
     and @occasions.is_empty()
     and @errands.is_empty()
 }
@@ -98,18 +102,18 @@ pub fn write_diary(story: Story, who: Partner) -> List<Entry> {
   // It has its owner's legs, each at the instants when it begins and ends, and no others.
   claim every entry in result {
     (every leg in entry.got {
-      story.legs().has(leg) and leg.holder == who and leg.from == entry.instant
+      story.legs().has(leg) and leg.holder == Holder(who) and leg.from == entry.instant
     })
       and every leg in entry.gave {
-        story.legs().has(leg) and leg.holder == who and leg.to == entry.instant
+        story.legs().has(leg) and leg.holder == Holder(who) and leg.to == entry.instant
       }
   }
 
   claim every leg in story.legs() {
-    if leg.holder == who { has_start(result, leg) and has_end(result, leg) }
+    if leg.holder == Holder(who) { has_start(result, leg) and has_end(result, leg) }
   }
 
-  entries = in_calendar_order(story, story.legs().filter(leg => leg.holder == who), who)
+  entries = in_calendar_order(story, story.legs().filter(leg => leg.holder == Holder(who)), who)
   proof reversing_reverses_meetings(entries)
   if who == :ada { entries } else { entries.reversed() }
 }
@@ -152,7 +156,7 @@ fn in_calendar_order(story: Story, legs: [Leg], who: Partner) -> List<Entry> {
       meeting,
       got: legs.filter(leg => leg.from == instant),
       gave: legs.filter(leg => leg.to == instant and leg.ending != :kept),
-      could_not_give: broken_promises(story, Handover { giver: who, instant }),
+      could_not: broken_promises(story, who, instant),
       occasions: occasions_at(story, who, instant),
       errands: errands_at(story, who, instant),
     }
@@ -163,8 +167,12 @@ fn in_calendar_order(story: Story, legs: [Leg], who: Partner) -> List<Entry> {
   entries
 }
 
-fn broken_promises(story: Story, handover: Handover) -> List<Keepsake> {
-  story.fates.filter(fate => fate.leftovers.empty_handed.has(handover)).map(it => it.gift.keepsake)
+fn broken_promises(story: Story, who: Partner, instant: Instant) -> List<Attempt> {
+  story.fates.flat_map(fate => {
+    fate.leftovers.empty_handed
+      .filter(handover => handover.who == who and handover.instant == instant)
+      .map(handover => Attempt { deed: handover.deed, keepsake: fate.gift.keepsake })
+  })
 }
 
 fn occasions_at(story: Story, who: Partner, instant: Instant) -> List<Gift> {

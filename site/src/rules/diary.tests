@@ -23,7 +23,8 @@ test "each diary has its own partner's doings, in their own order" {
   story = story_of(10, [(5, :ada), (20, :ada)])
   hers = write_diary(story, :ada)
   expect hers.map(entry => Int(entry.instant)) == [10, 20, 40]
-  expect hers[0].could_not_give == [Keepsake.ring] and hers[0].gave.is_empty()
+  expect hers[0].could_not == [Attempt { deed: :gives, keepsake: :ring }]
+    and hers[0].gave.is_empty()
   expect hers[1].got.size == 1 and hers[2].gave == hers[1].got
   his = write_diary(story, :otto)
   expect his.map(entry => Int(entry.instant)) == [40, 10, 4]
@@ -42,7 +43,7 @@ test "no pocket is ever overdrawn, and all that one gives the other gets" (
       held += entry.got.size - entry.gave.size
       expect held >= 0
       received = theirs.filter(it => it.instant == entry.instant).flat_map(it => it.got)
-      expect entry.gave.count(leg => leg.ending == :handed_over)
+      expect entry.gave.count(leg => leg.is_handed_over())
         == received.count(leg => leg.source != :found)
     }
   }

@@ -1,21 +1,39 @@
 import ./calendar { Instant, Partner, last_instant }
 import ./gifts { Gift, Keepsake, allows }
+import ./holders { Holder }
 import ./route { Lines }
+import ./town { Place }
 
 must only panic explicitly
 
-// A partner's intention to give one keepsake to the other. It only happens if they have it.
-pub data Handover { giver: Partner, instant: Instant }
+pub type Deed = gives | leaves(Place) | takes(Place)
 
-// A keepsake that goes in a circle is received too, but comes from nowhere.
-pub type Source = found | received | nowhere
-pub type Ending = handed_over | delivered | kept
+// A partner's intention to give one keepsake to the other, to leave it hidden, or to take it from
+// there. It only happens if its giver has it, and the giver of a taking is the hiding place.
+pub data Handover { who: Partner, deed: Deed = :gives, instant: Instant }
 
-// One partner's turn at carrying a keepsake. Nobody can part with it before they got it, in their
-// own direction of time.
+pub fn Handover.giver(self) -> Holder {
+  if @deed is :takes(place) { :hiding_place(place) } else { Holder(@who) }
+}
+
+pub fn Handover.taker(self) -> Holder {
+  match @deed {
+    :gives => Holder(@who.other())
+    :leaves(place) => :hiding_place(place)
+    :takes(_) => Holder(@who)
+  }
+}
+
+// These name the holder before and the holder after. A keepsake that goes in a circle is received
+// too, but comes from nowhere.
+pub type Source = found | received(Holder) | nowhere(Holder)
+pub type Ending = handed_over(Holder) | delivered | kept
+
+// One holder's turn with a keepsake. Nobody can part with it before they got it, in their own
+// direction of time.
 pub data Leg {
   keepsake: Keepsake,
-  holder: Partner,
+  holder: Holder,
   from: Instant,
   to: Instant,
   source: Source,
@@ -33,12 +51,22 @@ pub fn Leg.includes(self, instant: Instant) -> Bool {
   min(@from, @to) <= instant <= max(@from, @to)
 }
 
+pub fn Leg.giver(self) -> Holder? {
+  if @source is :received(giver) | :nowhere(giver) { giver } else { none }
+}
+
+pub fn Leg.is_paradox(self) -> Bool { @source is :nowhere(_) }
+
+pub fn Leg.is_handed_over(self) -> Bool { @ending is :handed_over(_) }
+
 pub fn Leg.begins_with(self, handover: Handover) -> Bool {
-  @source != :found and @holder != handover.giver and @from == handover.instant
+  @giver() == handover.giver() and @holder == handover.taker() and @from == handover.instant
 }
 
 pub fn Leg.ends_with(self, handover: Handover) -> Bool {
-  @ending == :handed_over and @holder == handover.giver and @to == handover.instant
+  @holder == handover.giver()
+    and @ending == :handed_over(handover.taker())
+    and @to == handover.instant
 }
 
 // The life of a keepsake from its origin on, and the handovers that had no part in it.
@@ -53,7 +81,7 @@ pub fn Journey.age(self) -> Int {
 pub fn Journey.is_delivered(self) -> Bool { @legs.last()?.ending == :delivered }
 
 // The position in `handovers` of the first that `holder` comes to, living on from `from`.
-pub fn next_handover(handovers: [Handover], holder: Partner, from: Instant) -> Size? {
+pub fn next_handover(handovers: [Handover], holder: Holder, from: Instant) -> Size? {
   claim if result is some(found) {
     found < handovers.size and is_ahead(handovers[found], holder, from)
   }
@@ -78,8 +106,8 @@ pub fn next_handover(handovers: [Handover], holder: Partner, from: Instant) -> S
   nearest
 }
 
-fn is_ahead(handover: Handover, holder: Partner, from: Instant) -> Bool {
-  handover.giver == holder and holder.lived(from) <= holder.lived(handover.instant)
+fn is_ahead(handover: Handover, holder: Holder, from: Instant) -> Bool {
+  handover.giver() == holder and holder.lived(from) <= holder.lived(handover.instant)
 }
 
 // Follows a gift from hand to hand, until it's delivered or someone's week ends.
@@ -88,12 +116,12 @@ pub fn follow(gift: Gift, lines: Lines, handovers: [Handover]) -> Journey {
   claim result.legs.is_empty() == not (gift.origin is some(origin) and origin.is_reached(lines))
   claim if result.legs.first() is some(first) {
     gift.origin is some(origin)
-      and first.holder == origin.who
+      and first.holder == Holder(origin.who)
       and first.from == 2 * origin.hour
       and first.source == :found
   }
 
-  // From there, it only ever moves by being handed to the other partner.
+  // From there, it only ever moves by being handed to another holder.
   claim every i in 1..result.legs.size { hands_on(result.legs[i - 1], result.legs[i]) }
   claim if result.legs.last() is some(last) {
     last.ending == :delivered
@@ -108,8 +136,8 @@ pub fn follow(gift: Gift, lines: Lines, handovers: [Handover]) -> Journey {
 
   claim every leg in result.legs {
     leg.keepsake == gift.keepsake
-      and if leg.ending == :handed_over {
-        handovers.has(Handover { giver: leg.holder, instant: leg.to })
+      and if leg.is_handed_over() {
+        any handover in handovers { leg.ends_with(handover) }
       }
   }
 
@@ -123,7 +151,7 @@ pub fn follow(gift: Gift, lines: Lines, handovers: [Handover]) -> Journey {
 
   // A delivery takes the right person, at the right place and hour, with a gift of the right age.
   claim if result.legs.last() is some(last) and last.ending == :delivered {
-    last.holder == gift.occasion.who
+    last.holder == Holder(gift.occasion.who)
       and last.to == 2 * gift.occasion.hour
       and gift.occasion.is_reached(lines)
       and is_of_age(gift, result.age())
@@ -140,11 +168,10 @@ pub fn follow(gift: Gift, lines: Lines, handovers: [Handover]) -> Journey {
   origin = gift.origin else return Journey { legs, unused }
   if not origin.is_reached(lines) { return Journey { legs, unused } }
 
-  var holder = origin.who, from = origin.instant()
+  var holder = Holder(origin.who), from = origin.instant(), source = Source.found
   loop {
     next = next_handover(unused, holder, from)
-    source: Source = if legs.is_empty() { :found } else { :received }
-    to = if next is some(index) { unused[index].instant } else { holder.final_instant() }
+    to = if next is some(index) { unused[index].instant } else { holder.lived(last_instant) }
     leg = Leg { keepsake: gift.keepsake, holder, from, to, source, ending: :kept }
     if can_deliver(gift, lines, leg, legs) {
       legs.push(Leg { ..leg, to: gift.occasion.instant(), ending: :delivered })
@@ -156,9 +183,10 @@ pub fn follow(gift: Gift, lines: Lines, handovers: [Handover]) -> Journey {
       return Journey { legs, unused }
     }
 
-    _ = unused.remove(index)
-    legs.push(Leg { ..leg, ending: :handed_over })
-    holder = holder.other()
+    taker = unused.remove(index).taker()
+    legs.push(Leg { ..leg, ending: :handed_over(taker) })
+    source = :received(holder)
+    holder = taker
     from = to
   }
 }
@@ -166,7 +194,7 @@ pub fn follow(gift: Gift, lines: Lines, handovers: [Handover]) -> Journey {
 // Whether a leg passes through the gift's occasion, whatever the gift's age is by then.
 pub fn Leg.attends(self, gift: Gift, lines: Lines) -> Bool {
   occasion = gift.occasion
-  @holder == occasion.who and @includes(occasion.instant()) and occasion.is_reached(lines)
+  @holder == Holder(occasion.who) and @includes(occasion.instant()) and occasion.is_reached(lines)
 }
 
 fn can_deliver(gift: Gift, lines: Lines, leg: Leg, earlier: [Leg]) -> Bool {
@@ -175,16 +203,16 @@ fn can_deliver(gift: Gift, lines: Lines, leg: Leg, earlier: [Leg]) -> Bool {
 }
 
 pub spec fn hands_on(earlier: Leg, later: Leg) -> Bool {
-  earlier.ending == :handed_over
-    and later.source == :received
+  earlier.ending == :handed_over(later.holder)
+    and later.source == :received(earlier.holder)
     and later.from == earlier.to
     and later.holder != earlier.holder
 }
 
-// Whatever one partner hands over, the other gets at that instant, and nothing else is received.
+// Whatever one holder hands over, another gets at that instant, and nothing else is received.
 pub spec fn are_linked(legs: [Leg]) -> Bool {
   every leg in legs {
-    (if leg.ending == :handed_over {
+    (if leg.is_handed_over() {
       any next in legs { passes(leg, next) }
     })
       and if leg.source != :found {
@@ -194,12 +222,12 @@ pub spec fn are_linked(legs: [Leg]) -> Bool {
 }
 
 pub spec fn passes(given: Leg, got: Leg) -> Bool {
-  given.ending == :handed_over
-    and got.source != :found
+  given.ending == :handed_over(got.holder)
+    and got.giver() == given.holder
     and given.keepsake == got.keepsake
     and given.holder != got.holder
     and given.to == got.from
-    and (given.source == :nowhere) == (got.source == :nowhere)
+    and given.is_paradox() == got.is_paradox()
 }
 
 pub spec fn are_in_order(handovers: [Handover]) -> Bool {
@@ -212,7 +240,7 @@ pub spec fn are_in_order(handovers: [Handover]) -> Bool {
 // to the end of their week has it at that instant too.
 pub spec fn carries_past(leg: Leg, handover: Handover) -> Bool {
   who = leg.holder
-  who == handover.giver
+  who == handover.giver()
     and who.lived(leg.from) <= who.lived(handover.instant)
     and (who.lived(handover.instant) < who.lived(leg.to) or leg.ending == :kept)
 }
@@ -221,7 +249,7 @@ pub spec fn carries_past(leg: Leg, handover: Handover) -> Bool {
 spec fn is_due(gift: Gift, lines: Lines, leg: Leg, earlier: [Leg]) -> Bool {
   who = gift.occasion.who
   due = who.lived(gift.occasion.instant())
-  leg.holder == who
+  leg.holder == Holder(who)
     and who.lived(leg.from) <= due <= who.lived(leg.to)
     and gift.occasion.is_reached(lines)
     and is_of_age(gift, earlier.sum(it => it.length()) + due - who.lived(leg.from))

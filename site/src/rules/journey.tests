@@ -14,11 +14,33 @@ fn ring_for(who: Partner, age_limit: AgeLimit = :unlimited) -> Gift {
   }
 }
 
-fn by_ada(instant: Instant) -> Handover { Handover { giver: :ada, instant } }
-fn by_otto(instant: Instant) -> Handover { Handover { giver: :otto, instant } }
+fn by_ada(instant: Instant) -> Handover { Handover { who: :ada, instant } }
+fn by_otto(instant: Instant) -> Handover { Handover { who: :otto, instant } }
+
+fn leaves(who: Partner, instant: Instant) -> Handover {
+  Handover { who, deed: :leaves(:market), instant }
+}
+
+fn takes(who: Partner, instant: Instant) -> Handover {
+  Handover { who, deed: :takes(:market), instant }
+}
+
+table name_of(holder: Holder) -> Str {
+  :ada                 => "Ada"
+  :otto                => "Otto"
+  :hiding_place(place) => place.title
+}
+
+table word_for(ending: Ending) -> Str {
+  :handed_over(_) => "handed_over"
+  :delivered      => "delivered"
+  :kept           => "kept"
+}
 
 fn summary(journey: Journey) -> Text {
-  journey.legs.map(leg => "{leg.holder.title} {leg.from}-{leg.to} {leg.ending.name}").join(", ")
+  journey.legs
+    .map(leg => "{name_of(leg.holder)} {leg.from}-{leg.to} {word_for(leg.ending)}")
+    .join(", ")
 }
 
 test "a gift goes back in time with Otto" {
@@ -59,16 +81,39 @@ test "nothing is found or delivered from the wrong place" {
   expect summary(missed) == "Ada 20-30 handed_over, Otto 30-0 kept"
 }
 
-// The plain way: move the ring one instant at a time, and return its age if it arrives.
+test "what Otto hides lies there toward Sunday, and ages" {
+  journey =
+    follow(ring_for(:ada), together, [takes(:ada, 2), leaves(:otto, 4), takes(:ada, 8), by_ada(30)])
+  expect summary(journey)
+    == "Ada 20-30 handed_over, Otto 30-4 handed_over, Market 4-8 handed_over, Ada 8-12 delivered"
+  expect journey.age() == 44 and journey.unused == [takes(:ada, 2)]
+}
+
+test "lying at its occasion doesn't deliver a gift" {
+  journey = follow(ring_for(:ada), together, [leaves(:otto, 4), by_ada(30)])
+  expect summary(journey).ends_with("Market 4-54 kept")
+}
+
+test "a gift that's hidden again passes the taking that it has used" {
+  journey = follow(ring_for(:otto), together, [
+    leaves(:otto, 14), leaves(:ada, 22), takes(:otto, 30), takes(:otto, 40),
+  ])
+  expect journey.legs.map(leg => Int(leg.to)) == [22, 30, 14, 40, 12] and journey.is_delivered()
+}
+
+// The plain way: move the ring one instant at a time, and return its age if it arrives. No plan has
+// two choices at one instant, but these lists may, and then the last comes first.
 fn age_by_walking(gift: Gift, take handovers: List<Handover>) -> Int? {
-  var holder = Partner.ada, now = 20, age = 0
+  var holder = Holder.ada, now = 20, age = 0
   while 0 <= now <= 54 {
-    if holder == gift.occasion.who and now == 12 and allows(gift.age_limit, age) { return age }
-    if handovers.find(Handover { giver: holder, instant: now }) is some(index) {
-      _ = handovers.remove(index)
-      holder = holder.other()
+    if holder == Holder(gift.occasion.who) and now == 12 and allows(gift.age_limit, age) {
+      return age
+    }
+
+    if handovers.find_last_where(it => it.giver() == holder and it.instant == now) is some(index) {
+      holder = handovers.remove(index).taker()
     } else {
-      now += if holder == :ada { 1 } else { -1 }
+      now += if holder == :otto { -1 } else { 1 }
       age += 1
     }
   }

@@ -1,6 +1,7 @@
 // Handovers that are chosen for the wrong time, which the cards and the advice explain.
 import ./calendar { Instant }
 import ./gifts { Gift, Spot }
+import ./holders { Holder }
 import ./journey { Handover }
 import ./meetings { Meeting, find_meetings }
 import ./plan { Plan }
@@ -12,7 +13,7 @@ must only panic explicitly
 // When the giver fetches the gift, if that's later in their life than this handover.
 pub fn later_fetch(fate: Fate, handover: Handover) -> Instant? {
   first = try fate.journey.legs.first()
-  who = handover.giver
+  who = handover.giver()
   if first.holder == who and who.lived(handover.instant) < who.lived(first.from) {
     first.from
   } else {
@@ -50,8 +51,8 @@ fn given_too_late(fate: Fate, meetings: [Meeting]) -> Mistiming? {
   occasion = fate.gift.occasion
   who = occasion.who
   leg = try fate.journey.legs.first_where(leg => {
-    leg.holder != who
-      and leg.ending == :handed_over
+    leg.holder == Holder(who.other())
+      and leg.ending == :handed_over(Holder(who))
       and who.lived(occasion.instant()) < who.lived(leg.to)
       and meetings.any(it => takes_in(it, leg.to, occasion))
   })
@@ -78,7 +79,7 @@ pub proof fn fetch_is_on_the_chart(gift: Gift, plan: Plan, handover: Handover) {
 pub proof fn mistiming_is_on_the_chart(gift: Gift, plan: Plan) {
   spec found = find_mistiming(fate_of(gift, plan), plan.lines)
   claim if found is some(it) and it.fault == :too_early {
-    spec handover = Handover { giver: it.marker.who, instant: it.handover }
+    spec handover = Handover { who: it.marker.who, instant: it.handover }
     gift.origin == it.marker
       and it.marker.is_reached(plan.lines)
       and plan.handovers(gift.keepsake).has(handover)
@@ -88,7 +89,7 @@ pub proof fn mistiming_is_on_the_chart(gift: Gift, plan: Plan) {
   claim if found is some(it) and it.fault == :too_late {
     gift.occasion == it.marker
       and plan.handovers(gift.keepsake)
-        .has(Handover { giver: it.marker.who.other(), instant: it.handover })
+        .has(Handover { who: it.marker.who.other(), instant: it.handover })
       and if it.marker.who == :ada {
         2 * it.marker.hour < it.handover
       } else {
@@ -104,7 +105,7 @@ pub proof fn mistiming_is_on_the_chart(gift: Gift, plan: Plan) {
 }
 
 spec fn comes_before(handover: Handover, marker: Spot) -> Bool {
-  handover.giver == marker.who
+  handover.giver() == Holder(marker.who)
     and if marker.who == :ada {
       handover.instant < 2 * marker.hour
     } else {

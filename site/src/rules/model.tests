@@ -216,7 +216,7 @@ test "the samples have the awkward cases" {
   expect stories.count(story => story.makes_sense()) >= 10
   expect fates.count(fate => fate.leftovers.circles.size > 1) >= 10
   expect fates.count(fate => fate.journey.legs.size > 3) >= 10
-  handed_over = legs.filter(leg => leg.ending == :handed_over)
+  handed_over = legs.filter(leg => leg.is_handed_over())
   expect handed_over.count(leg => leg.from == leg.to) >= 10
   expect handed_over.count(leg => leg.to == 0) >= 10
     and handed_over.count(leg => leg.to == 54) >= 10
@@ -330,7 +330,7 @@ test "a card says when its giver gets the gift, just where the plain model does"
       for handover in fate.leftovers.empty_handed {
         words = excuse(fate, handover)
         expect (seed, words)
-          == (seed, modeled_excuse(fate.gift, drawn.plan, handover.giver, handover.instant))
+          == (seed, modeled_excuse(fate.gift, drawn.plan, handover.who, handover.instant))
         excuses.push(words)
       }
     }

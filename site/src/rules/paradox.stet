@@ -54,14 +54,14 @@ fn first_circle(keepsake: Keepsake, handovers: [Handover]) -> Circle? {
 fn circle_after(start: Handover, keepsake: Keepsake, handovers: [Handover]) -> Circle? {
   var legs = List<Leg>(), got = start
   loop {
-    gave = handovers[try next_handover(handovers, got.giver.other(), got.instant)]
+    gave = handovers[try next_handover(handovers, got.taker(), got.instant)]
     legs.push(Leg {
       keepsake,
-      holder: gave.giver,
+      holder: got.taker(),
       from: got.instant,
       to: gave.instant,
-      source: :nowhere,
-      ending: :handed_over,
+      source: :nowhere(got.giver()),
+      ending: :handed_over(gave.taker()),
     })
 
     if legs.find_where(leg => leg.begins_with(gave)) is some(first) {
@@ -74,7 +74,7 @@ fn circle_after(start: Handover, keepsake: Keepsake, handovers: [Handover]) -> C
 
 pub spec fn is_closed(circle: Circle, keepsake: Keepsake) -> Bool {
   not circle.legs.is_empty() and are_linked(circle.legs) and every leg in circle.legs {
-    leg.keepsake == keepsake and leg.source == :nowhere and leg.ending == :handed_over
+    leg.keepsake == keepsake and leg.is_paradox() and leg.is_handed_over()
   }
 }
 
@@ -91,11 +91,11 @@ spec fn feed_each_other(ring: [Handover], handovers: [Handover]) -> Bool {
 
 // Whether `next` is the first of `handovers` that's come to by whoever gets a keepsake at `one`.
 spec fn leads_to(one: Handover, next: Handover, handovers: [Handover]) -> Bool {
-  holder = one.giver.other()
-  next.giver == holder
+  holder = one.taker()
+  next.giver() == holder
     and holder.lived(one.instant) <= holder.lived(next.instant)
     and every other in handovers {
-      other.giver != holder
+      other.giver() != holder
         or not holder.lived(one.instant) <= holder.lived(other.instant) < holder.lived(next.instant)
     }
 }

@@ -65,7 +65,9 @@ pub fn Plan.handovers(self, keepsake: Keepsake) -> List<Handover> {
   // They're just what the cards show as chosen, each at the middle of its meeting.
   claim every handover: Handover {
     result.has(handover) == any meeting in @meetings() {
-      meeting.middle() == handover.instant and @giver(meeting, keepsake) == handover.giver
+      meeting.middle() == handover.instant
+        and @giver(meeting, keepsake) == handover.who
+        and handover.deed == :gives
     }
   }
 
@@ -75,7 +77,7 @@ pub fn Plan.handovers(self, keepsake: Keepsake) -> List<Handover> {
   var handovers = List<Handover>()
   for meeting in @meetings() {
     giver = @giver(meeting, keepsake) else continue
-    handovers.push(Handover { giver, instant: meeting.middle() })
+    handovers.push(Handover { who: giver, instant: meeting.middle() })
   }
 
   handovers

@@ -17,7 +17,7 @@ fn ring_instants(plan: Plan) -> List<Int> { plan.handovers(:ring).map(it => Int(
 
 test "a handover is made in the middle of its meeting, and only of its own keepsake" {
   plan = with_ring_given_at_first([4, 5, 6, 20])
-  expect plan.handovers(:ring) == [Handover { giver: :ada, instant: 10 }]
+  expect plan.handovers(:ring) == [Handover { who: :ada, instant: 10 }]
   expect plan.handovers(:key).is_empty()
 }
 
@@ -43,8 +43,8 @@ test "two meetings that merge keep one promise about each keepsake" {
   var plan = with_ring_given_at_first([10, 12])
   plan.set_giver(plan.meetings()[1], :ring, :otto)
   expect plan.redrawn(:otto, visiting([10, 11, 12])).promises.size == 1
-  expect plan.redrawn(:otto, visiting([9, 10, 11, 12])).handovers(:ring)[0].giver == :ada
-  expect plan.redrawn(:otto, visiting([10, 11, 12, 13])).handovers(:ring)[0].giver == :otto
+  expect plan.redrawn(:otto, visiting([9, 10, 11, 12])).handovers(:ring)[0].giver() == :ada
+  expect plan.redrawn(:otto, visiting([10, 11, 12, 13])).handovers(:ring)[0].giver() == :otto
 }
 
 test "drawing a line just where it was changes nothing" {
@@ -55,7 +55,7 @@ test "drawing a line just where it was changes nothing" {
 test "of two saved promises that disagree, drawing keeps the one that the card showed" {
   var plan = with_ring_given_at_first([4, 5])
   plan.promises.push(Promise { keepsake: :ring, giver: :otto, instant: 10 })
-  expect plan.handovers(:ring) == [Handover { giver: :ada, instant: 9 }]
+  expect plan.handovers(:ring) == [Handover { who: :ada, instant: 9 }]
   expect plan.redrawn(:otto, visiting([4, 5, 20])).handovers(:ring) == plan.handovers(:ring)
 }
 
@@ -63,7 +63,7 @@ test "two meetings that move together each keep their own handover" {
   var plan = with_ring_given_at_first([10, 12])
   plan.set_giver(plan.meetings()[1], :ring, :otto)
   expect plan.redrawn(:otto, visiting([11, 13])).handovers(:ring)
-    == [Handover { giver: :ada, instant: 22 }, Handover { giver: :otto, instant: 26 }]
+    == [Handover { who: :ada, instant: 22 }, Handover { who: :otto, instant: 26 }]
 }
 
 test "a meeting that's rubbed out doesn't change the giver at one that has only moved" {
@@ -71,7 +71,7 @@ test "a meeting that's rubbed out doesn't change the giver at one that has only 
   plan.set_giver(plan.meetings()[1], :ring, :otto)
   plan.set_giver(plan.meetings()[0], :ring, :ada)
   expect plan.redrawn(:otto, visiting([13])).handovers(:ring)
-    == [Handover { giver: :otto, instant: 26 }]
+    == [Handover { who: :otto, instant: 26 }]
 }
 
 // Otto visits at each of these hours, and stays for `length` more.

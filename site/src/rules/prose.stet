@@ -1,6 +1,7 @@
 // Puts a diary's entries into its owner's words.
 import ./calendar { Instant, Partner, instant_name, length_name }
-import ./diary { Entry, Event, meetings_in, write_diary }
+import ./diary { Attempt, Entry, Event, meetings_in, write_diary }
+import ./holders { Holder }
 import ./journey { Leg, passes }
 import ./meetings { Meeting }
 import ./phrases { meeting_place, ordinal, the }
@@ -48,10 +49,10 @@ pub fn passages(story: Story, who: Partner) -> List<Passage> {
   // It tells of every keepsake that its owner got or handed over, at that instant, and of no other.
   claim every leg: Leg {
     every instant: Instant {
-      is_theirs = story.legs().has(leg) and leg.holder == who
+      is_theirs = story.legs().has(leg) and leg.holder == Holder(who)
       tells(result, instant, :got(leg)) == (is_theirs and leg.from == instant)
         and tells(result, instant, :gave(leg))
-          == (is_theirs and leg.to == instant and leg.ending == :handed_over)
+          == (is_theirs and leg.to == instant and leg.is_handed_over())
     }
   }
 
@@ -66,7 +67,7 @@ pub fn passages(story: Story, who: Partner) -> List<Passage> {
   // A passage is flagged exactly when it tells of a keepsake from nowhere.
   claim every passage in result {
     passage.is_paradox
-      == any event in passage.events { event is :got(leg) | :gave(leg) and leg.source == :nowhere }
+      == any event in passage.events { event is :got(leg) | :gave(leg) and leg.is_paradox() }
   }
 
   // Between the opening and the closing, the words are a sentence for each event, in that order.
@@ -98,17 +99,16 @@ pub fn passages(story: Story, who: Partner) -> List<Passage> {
   prove every i, entry in entries {
     every leg: Leg {
       diary[i + 1].events.has(:got(leg)) == entry.got.has(leg)
-        and diary[i + 1].events.has(:gave(leg))
-          == (entry.gave.has(leg) and leg.ending == :handed_over)
+        and diary[i + 1].events.has(:gave(leg)) == (entry.gave.has(leg) and leg.is_handed_over())
     }
   }
 
   prove every leg in story.legs() {
-    if leg.holder == who { tells(diary, leg.from, :got(leg)) }
+    if leg.holder == Holder(who) { tells(diary, leg.from, :got(leg)) }
   }
 
   prove every leg in story.legs() {
-    if leg.holder == who and leg.ending == :handed_over { tells(diary, leg.to, :gave(leg)) }
+    if leg.holder == Holder(who) and leg.is_handed_over() { tells(diary, leg.to, :gave(leg)) }
   }
 
   diary
@@ -135,7 +135,7 @@ fn closing(story: Story, who: Partner) -> Passage {
   instant = who.final_instant()
   place = whereabouts(story.lines.of(who).position(instant))
   kept = story.legs()
-    .filter(leg => leg.holder == who and leg.ending == :kept)
+    .filter(leg => leg.holder == Holder(who) and leg.ending == :kept)
     .map(leg => the(leg.keepsake))
   luggage = if kept.is_empty() { "" } else { ", still carrying {kept.join(" and ")}" }
   thought = if story.meetings.is_empty() {
@@ -150,10 +150,9 @@ fn closing(story: Story, who: Partner) -> Passage {
 fn sentence(story: Story, who: Partner, event: Event) -> Text {
   match event {
     :met(meeting) => about_meeting(story, who, meeting)
-    :got(leg) => about_getting(story, leg)
-    :gave(leg) => about_giving(leg)
-    :could_not_give(keepsake) =>
-      "I meant to give {who.other().them} {the(keepsake)}, but I didn't have it."
+    :got(leg) => about_getting(story, who, leg)
+    :gave(leg) => about_giving(story, who, leg)
+    :could_not(attempt) => about_trying(who, attempt)
     :brought(gift) =>
       "Brought {the(gift.keepsake)} to {gift.occasion.place.mention}, {gift.purpose}."
     :ran(errand) => "Went to {errand.spot.place.mention} to {errand.task}."
@@ -189,32 +188,53 @@ fn rank(number: Int, count: Int) -> Text {
   if number == 1 { "first" } else if number == count { "last" } else { ordinal(number) }
 }
 
-fn about_getting(story: Story, leg: Leg) -> Text {
-  gave = "{capitalized(leg.holder.other().they)} gave me {the(leg.keepsake)}"
+fn about_getting(story: Story, who: Partner, leg: Leg) -> Text {
+  (name, verb) = (the(leg.keepsake), leg.keepsake.verb)
+  got = if leg.giver() is some(:hiding_place(place)) {
+    "Took {name} from its hiding place at {place.mention}"
+  } else {
+    "{capitalized(who.other().they)} gave me {name}"
+  }
+
   held = story.legs()
     .count(it => it.keepsake == leg.keepsake and it.holder == leg.holder and it.includes(leg.from))
 
   match leg.source {
-    :found => {
-      place = whereabouts(story.lines.of(leg.holder).position(leg.from))
-      "{capitalized(leg.keepsake.verb)} {the(leg.keepsake)} {place}."
-    }
-    :received if held > 2 => "{gave}, and now I have it {held} times."
-    :received if held == 2 => "{gave}, and now I have it twice."
-    :received => "{gave}."
-    :nowhere => "{gave}, which nobody ever {leg.keepsake.verb}."
+    :found => "{capitalized(verb)} {name} {whereabouts(story.lines.of(who).position(leg.from))}."
+    :received(_) if held > 2 => "{got}, and now I have it {held} times."
+    :received(_) if held == 2 => "{got}, and now I have it twice."
+    :received(_) => "{got}."
+    :nowhere(:hiding_place(_)) => "{got}, though nobody ever {verb} that one."
+    :nowhere(_) => "{got}, which nobody ever {verb}."
   }
 }
 
-fn about_giving(leg: Leg) -> Text {
-  other = leg.holder.other()
-  reason = if leg.source == :nowhere {
-    ", so that {other.they} would have it to give to me"
-  } else {
-    ""
+fn about_giving(story: Story, who: Partner, leg: Leg) -> Text {
+  if leg.ending is :handed_over(:hiding_place(place)) {
+    reason = if leg.is_paradox() { ", so that it would be there to take" } else { "" }
+    return "Left {the(leg.keepsake)} hidden at {place.mention}{reason}."
   }
 
-  "I gave {other.them} {the(leg.keepsake)}{reason}."
+  other = who.other()
+  gave = "I gave {other.them} {the(leg.keepsake)}"
+  if not leg.is_paradox() { return "{gave}." }
+  is_given_back = story.legs().any(next => {
+    next.keepsake == leg.keepsake
+      and next.from == leg.to
+      and next.is_paradox()
+      and next.ending == :handed_over(leg.holder)
+  })
+
+  "{gave}, so that {other.they} would have it to {if is_given_back { "give to me" } else { "hide" }}."
+}
+
+fn about_trying(who: Partner, attempt: Attempt) -> Text {
+  name = the(attempt.keepsake)
+  match attempt.deed {
+    :gives => "I meant to give {who.other().them} {name}, but I didn't have it."
+    :leaves(place) => "I meant to leave {name} at {place.mention}, but I didn't have it."
+    :takes(place) => "I meant to take {name} from {place.mention}, but it wasn't there."
+  }
 }
 
 fn capitalized(word: Str) -> Text {
@@ -245,13 +265,13 @@ pub proof fn diaries_agree(story: Story, who: Partner) {
 
   // What one says was given, the other says was got, and the other way round.
   claim every given: Leg {
-    if tells(mine, given.to, :gave(given)) {
+    if tells(mine, given.to, :gave(given)) and given.ending is not :handed_over(:hiding_place(_)) {
       any got in story.legs() { passes(given, got) and tells(theirs, given.to, :got(got)) }
     }
   }
 
   claim every got: Leg {
-    if tells(mine, got.from, :got(got)) and got.source != :found {
+    if tells(mine, got.from, :got(got)) and got.giver() is some(:ada | :otto) {
       any given in story.legs() { passes(given, got) and tells(theirs, got.from, :gave(given)) }
     }
   }

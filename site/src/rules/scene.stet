@@ -1,6 +1,7 @@
 // The town as it looks at one time. Times here are instants, with a fraction for animation.
 import ./calendar { Instant, Partner, instants_a_day, last_instant }
 import ./gifts { Keepsake }
+import ./holders { Holder }
 import ./story { Story }
 
 // `stop` has a fraction too. Each partner faces the way that they're going in their own time, so
@@ -23,7 +24,7 @@ pub fn walker(story: Story, who: Partner, time: F64) -> Walker {
   }
 
   held = story.legs().filter(leg => {
-    leg.holder == who and F64(min(leg.from, leg.to)) <= time <= F64(max(leg.from, leg.to))
+    leg.holder == Holder(who) and F64(min(leg.from, leg.to)) <= time <= F64(max(leg.from, leg.to))
   })
 
   Walker { stop, faces_the_pier, is_walking: from != to, carrying: held.map(leg => leg.keepsake) }

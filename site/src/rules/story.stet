@@ -1,5 +1,5 @@
-import ./calendar { Instant }
 import ./gifts { Errand, Gift }
+import ./holders { Holder }
 import ./journey { Handover, Journey, Leg, are_linked, carries_past, follow, hands_on }
 import ./meetings { Meeting }
 import ./paradox { Leftovers, find_circles, has_ring, is_closed, is_outside }
@@ -14,10 +14,10 @@ pub type Fate {
   pub readonly journey: Journey,
   pub readonly leftovers: Leftovers,
 }
-  claim every leg in @journey.legs { leg.source != :nowhere and leg.keepsake == @gift.keepsake }
+  claim every leg in @journey.legs { not leg.is_paradox() and leg.keepsake == @gift.keepsake }
   claim every i in 1..@journey.legs.size { hands_on(@journey.legs[i - 1], @journey.legs[i]) }
   claim if @journey.legs.first() is some(first) { first.source == :found }
-  claim if @journey.legs.last() is some(last) { last.ending != :handed_over }
+  claim if @journey.legs.last() is some(last) { not last.is_handed_over() }
   claim every circle in @leftovers.circles { is_closed(circle, @gift.keepsake) }
   // A handover is made, or goes in a circle, or finds the giver empty-handed, and never two of
   // those.
@@ -59,10 +59,8 @@ pub type Outcome = made | paradox | empty_handed
 
 pub fn Fate.outcome(self, handover: Handover) -> Outcome {
   // A card agrees with the legs and the broken promises, from which the diaries are written.
-  claim (result == :made)
-    == any leg in @legs() { leg.source != :nowhere and hands_over(leg, handover) }
-  claim (result == :paradox)
-    == any leg in @legs() { leg.source == :nowhere and hands_over(leg, handover) }
+  claim (result == :made) == any leg in @legs() { not leg.is_paradox() and leg.ends_with(handover) }
+  claim (result == :paradox) == any leg in @legs() { leg.is_paradox() and leg.ends_with(handover) }
   claim if times_told(@journey, @leftovers, handover) == 1 {
     (result == :empty_handed) == @leftovers.empty_handed.has(handover)
   }
@@ -92,7 +90,7 @@ pub fn Fate.has_arrived(self, lines: Lines) -> Bool {
     result
       == (@gift.occasion.is_reached(lines) and any circle in @leftovers.circles {
         any leg in circle.legs {
-          leg.holder == @gift.occasion.who and leg.includes(@gift.occasion.instant())
+          leg.holder == Holder(@gift.occasion.who) and leg.includes(@gift.occasion.instant())
         }
       })
   }
@@ -159,14 +157,8 @@ pub proof fn nothing_comes_free(gift: Gift, plan: Plan) {
 pub proof fn hands_touch(gift: Gift, plan: Plan) {
   spec fate = fate_of(gift, plan)
   claim every leg in fate.legs() {
-    if leg.ending == :handed_over { are_together(plan.lines, leg.to) }
+    if leg.ending is :handed_over(taker) {
+      leg.holder.route(plan.lines).position(leg.to) == taker.route(plan.lines).position(leg.to)
+    }
   }
-}
-
-spec fn hands_over(leg: Leg, handover: Handover) -> Bool {
-  leg.ending == :handed_over and leg.holder == handover.giver and leg.to == handover.instant
-}
-
-spec fn are_together(lines: Lines, instant: Instant) -> Bool {
-  lines.ada.position(instant) == lines.otto.position(instant)
 }

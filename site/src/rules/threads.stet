@@ -1,4 +1,5 @@
-// A keepsake is drawn as a thread that runs beside the line of whoever is carrying it.
+// A keepsake is drawn as a thread that runs beside the line of whoever is carrying it, or along
+// the place where it's hidden.
 import ./journey { Leg }
 import ./layout { Layout, Point, side }
 import ./story { Story }
@@ -16,8 +17,8 @@ pub fn threads(story: Story, layout: Layout) -> List<Thread> {
     for index, legs in [fate.journey.legs] + circles {
       var points = List<Point>()
       for leg in legs {
-        aside = side(leg.holder) * (first_lane + lane_width * F64(take_lane(edit lanes, leg)))
-        points.extend(layout.along(story.lines.of(leg.holder), leg.from, leg.to, aside))
+        aside = side_of(leg) * (first_lane + lane_width * F64(take_lane(edit lanes, leg)))
+        points.extend(layout.along(leg.holder.route(story.lines), leg.from, leg.to, aside))
       }
 
       is_paradox = index > 0
@@ -33,6 +34,11 @@ pub fn threads(story: Story, layout: Layout) -> List<Thread> {
 fn from_earliest(legs: [Leg]) -> List<Leg> {
   first = legs.find_where(leg => legs.all(other => leg.from <= other.from)) else return []
   legs[first..] + legs[..first]
+}
+
+// What's hidden goes toward Sunday, and so is drawn on the same side as what Ada carries.
+fn side_of(leg: Leg) -> F64 {
+  side(if leg.holder == :otto { :otto } else { :ada })
 }
 
 // Puts a leg in the nearest lane where it covers no other, and returns that lane's number.

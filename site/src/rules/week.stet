@@ -1,5 +1,6 @@
 import ./calendar { Partner }
 import ./gifts { Errand, Gift, Keepsake, Spot }
+import ./holders { Holder }
 import ./journey { is_of_age }
 import ./plan { Plan }
 import ./route { Lines, Route }
@@ -39,14 +40,14 @@ spec fn is_in_time(gift: Gift, fate: Fate, plan: Plan) -> Bool {
   if not gift.occasion.is_reached(plan.lines) { return false }
   origin = gift.origin else return any circle in fate.leftovers.circles {
     any leg in circle.legs {
-      leg.holder == who and who.lived(leg.from) <= who.lived(due) <= who.lived(leg.to)
+      leg.holder == Holder(who) and who.lived(leg.from) <= who.lived(due) <= who.lived(leg.to)
     }
   }
 
   last = fate.journey.legs.last() else return false
   origin.is_reached(plan.lines)
     and last.ending == :delivered
-    and last.holder == who
+    and last.holder == Holder(who)
     and last.to == due
     and is_of_age(gift, fate.journey.age())
     and fate.leftovers.circles.is_empty()

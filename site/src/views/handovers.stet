@@ -62,7 +62,7 @@ view Choice(meeting: Meeting, fate: Fate, gift: Int) {
     }
   </div>
   if giver is some(who) {
-    handover = Handover { giver: who, instant: meeting.middle() }
+    handover = Handover { who, instant: meeting.middle() }
     match fate.outcome(handover) {
       :made => <p class="outcome success">
         "{who.other().title} takes it {if who == :ada { "back" } else { "forward" }} in time."
