@@ -51,3 +51,9 @@ pub proof fn nobody_slips_past(one: Route, other: Route, instant: Instant) {
   require one.position(instant) < other.position(instant)
   claim one.position(instant + 1) <= other.position(instant + 1)
 }
+
+pub spec fn are_separate(meetings: [Meeting]) -> Bool {
+  every later in 0..meetings.size {
+    every earlier in 0..later { meetings[earlier].last < meetings[later].first }
+  }
+}

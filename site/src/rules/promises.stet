@@ -1,0 +1,140 @@
+// What's chosen on the cards of a list of meetings.
+import json { Json }
+import ./calendar { Instant }
+import ./gifts { Keepsake }
+import ./meetings { Meeting, are_separate }
+import ./moves { find_moves, is_near, successor }
+
+must only panic explicitly
+
+// At the meeting that includes `instant`, `giver` means to hand over `keepsake`.
+pub data Promise<Giver> { keepsake: Keepsake, giver: Giver, instant: Instant }
+pub Promise<Giver: Json> is Json
+
+fn Promise.is_about(self, meeting: Meeting, keepsake: Keepsake) -> Bool {
+  @keepsake == keepsake and meeting.includes(@instant)
+}
+
+pub fn giver_in<Giver: Equal + Copy>(
+  promises: [Promise<Giver>],
+  meeting: Meeting,
+  keepsake: Keepsake,
+) -> Giver? {
+  claim if result is some(who) {
+    any it in promises {
+      it.giver == who and it.keepsake == keepsake and meeting.first <= it.instant <= meeting.last
+    }
+  } else {
+    every it in promises {
+      it.keepsake != keepsake or it.instant < meeting.first or meeting.last < it.instant
+    }
+  }
+
+  promises.first_where(promise => promise.is_about(meeting, keepsake))?.giver
+}
+
+// Says who gives a keepsake at a meeting, or with none, that nobody does.
+pub fn set_giver_in<Giver: Equal + Copy>(
+  edit promises: List<Promise<Giver>>,
+  meeting: Meeting,
+  keepsake: Keepsake,
+  giver: Giver?,
+) {
+  from giver
+
+  claim giver_in(promises, meeting, keepsake) == giver
+
+  // The choices about other keepsakes, and at other meetings, stay as they were.
+  claim every other: Meeting {
+    every thing: Keepsake {
+      if thing != keepsake or other.last < meeting.first or meeting.last < other.first {
+        giver_in(promises, other, thing) == giver_in(old promises, other, thing)
+      }
+    }
+  }
+
+  promises.retain(promise => not promise.is_about(meeting, keepsake))
+  if giver is some(who) {
+    promises.push(Promise { keepsake, giver: who, instant: meeting.middle() })
+  }
+}
+
+// The promises once the meetings have changed from `earlier` to `later`. They go along with a
+// meeting that has only moved a little, and are dropped with one that's gone.
+pub fn carry<Giver: Equal + Copy>(
+  promises: [Promise<Giver>],
+  earlier: [Meeting],
+  later: [Meeting],
+) -> List<Promise<Giver>> {
+  proved require are_separate(earlier) and are_separate(later)
+  claim every promise in result { came_along(promises, earlier, later, promise) }
+  claim every meeting in earlier {
+    if later.has(meeting) {
+      every keepsake: Keepsake {
+        giver_in(result, meeting, keepsake) == giver_in(promises, meeting, keepsake)
+      }
+    }
+  }
+
+  var carried = List<Promise<Giver>>()
+  moves = find_moves(earlier, later)
+  for done, promise in promises {
+    invariant every it in carried { came_along(promises, earlier, later, it) }
+    invariant every kept in earlier {
+      every keepsake: Keepsake {
+        if later.has(kept) {
+          giver_in(carried, kept, keepsake)
+            == if promises[..done].any(it => it.is_about(kept, keepsake)) {
+              giver_in(promises, kept, keepsake)
+            } else {
+              none
+            }
+        }
+      }
+    }
+
+    meeting = earlier.first_where(it => it.includes(promise.instant)) else continue
+    own_move = moves.first_where(move => move.from == meeting)
+    moved = own_move?.to else successor(meeting, earlier, later) else continue
+
+    // Of meetings that merge, the one that's paired with the result has the last word. A save that
+    // was edited by hand may promise one keepsake twice, so go by what the cards show.
+    paired = moves.first_where(move => move.to == moved)?.from else meeting
+    giver = giver_in(promises, paired, promise.keepsake)
+      else giver_in(promises, meeting, promise.keepsake)
+
+    // A meeting that's left alone takes its own promises, and nobody else's.
+    prove if later.has(meeting) { moved == meeting and paired == meeting }
+    prove every kept in earlier {
+      if later.has(kept) and kept != meeting {
+        not kept.overlaps(moved) and not kept.includes(promise.instant)
+      }
+    }
+
+    prove earlier.has(meeting) and later.has(moved) and is_near(meeting, moved)
+
+    spec before = carried
+    set_giver_in(edit carried, moved, promise.keepsake, giver)
+    prove every kept in earlier {
+      every keepsake: Keepsake {
+        if later.has(kept) and not promise.is_about(kept, keepsake) {
+          giver_in(carried, kept, keepsake) == giver_in(before, kept, keepsake)
+        }
+      }
+    }
+  }
+
+  carried
+}
+
+pub spec fn came_along<Giver: Equal + Copy>(
+  before: [Promise<Giver>],
+  earlier: [Meeting],
+  later: [Meeting],
+  promise: Promise<Giver>,
+) -> Bool {
+  any from in earlier {
+    giver_in(before, from, promise.keepsake) == promise.giver
+      and any to in later { to.middle() == promise.instant and is_near(from, to) }
+  }
+}
