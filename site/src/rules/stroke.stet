@@ -3,7 +3,7 @@ import ./gifts { Spot }
 import ./layout { Layout, Point }
 import ./plan { Plan }
 import ./route { Lines, Route }
-import ./town { Stop }
+import ./town { Place, Stop }
 
 // A press this near to a line, in the chart's units, takes hold of it.
 const grip = 19.0
@@ -26,6 +26,7 @@ pub type Stroke {
   start: Point,
   is_dragging: Bool = false,
   base: Plan,
+  hiding_place: Place?,
   first_hour: Hour,
   // The points that the pen has left behind, from `first_hour` up to the tip.
   ink: List<(Hour, Stop)> = [],
@@ -35,7 +36,14 @@ pub type Stroke {
 
 // Starts with the owner of a badge or a marker that's pressed, or else with the line that's
 // pressed. Anywhere else, the line of `pen` jumps to the point.
-pub fn Stroke.new(base: Plan, spots: [Spot], pen: Partner, layout: Layout, point: Point) -> Stroke {
+pub fn Stroke.new(
+  base: Plan,
+  spots: [Spot],
+  pen: Partner,
+  layout: Layout,
+  point: Point,
+  hiding_place: Place? = none,
+) -> Stroke {
   badge = Partner.all.first_where(who => {
     layout.badge(base.lines.of(who), who).distance_to(point) <= badge_reach
   })
@@ -59,6 +67,7 @@ pub fn Stroke.new(base: Plan, spots: [Spot], pen: Partner, layout: Layout, point
     heart,
     start: point,
     base,
+    hiding_place,
     first_hour: tip.0,
     is_resting: held is not none,
   }
@@ -99,5 +108,5 @@ pub fn Stroke.plan(self) -> Plan {
     from = point
   }
 
-  @base.redrawn(@who, route)
+  @base.redrawn(@who, route, @hiding_place)
 }
