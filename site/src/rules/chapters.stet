@@ -1,12 +1,18 @@
-// The seven written weeks. Each brings in one new idea.
+// The seven written weeks, and the three written weeks apart. Each brings in one new idea.
 import ./calendar { hours_a_day, instants_a_day }
 import ./gifts { Errand, Gift, Spot }
 import ./town { Place }
-import ./week { Week, sketch }
+import ./week { Week, sketch, with_hiding }
 
 pub const chapters: List<Week> = [
   flowers(), newspaper(), ring(), cake(), cheese(), three_gifts(), watch(),
 ]
+
+pub const chapters_apart: List<Week> = [letter(), umbrella(), cheese_and_key()]
+
+// Every week apart starts with Ada at the chapel and Otto at the station.
+pub const start_apart =
+  sketch("1111 1111 1111 1111 1111 1111 1111", "5555 5555 5555 5555 5555 5555 5555")
 
 type Day = monday | tuesday | wednesday | thursday | friday | saturday | sunday
 type Time = dawn | noon | dusk | midnight
@@ -201,5 +207,97 @@ fn watch() -> Week {
     solution: sketch("3334 5665 4321 0000 0000 0001 2344", "4432 2222 2222 3344 5555 6665 4322", [
       (0, :otto, :sapling), (2, :ada, :sapling), (1, :otto, :watch), (2, :ada, :watch),
     ]),
+  }
+}
+
+fn letter() -> Week {
+  Week {
+    title: "Behind the loose brick",
+    introduction: "They've quarreled, or they're going to, and this week they mustn't meet at all. Ada has an apology to send. Luckily, there's a loose brick at the market, where either of them can leave things or take them.",
+    hint: "Send Ada to the market once she has written the letter. It lies there toward Sunday, so Otto has to call later in the week than she does, and carry it back from there.",
+    gifts: [
+      Gift {
+        keepsake: :letter,
+        origin: ada(:library, :wednesday, :noon),
+        occasion: otto(:pier, :tuesday, :dawn),
+        purpose: "to read by the sea",
+      },
+    ],
+    hiding_place: :market,
+    limit: :no_meetings,
+    start: start_apart,
+    solution: with_hiding(
+      sketch("1111 1111 1232 1111 1111 1111 1111", "5555 6555 5555 5554 3455 5555 5555"),
+      :market,
+      leavings: [(0, :ada, :letter)],
+      takings: [(0, :otto, :letter)],
+    ),
+  }
+}
+
+fn umbrella() -> Week {
+  Week {
+    title: "Saved for a rainy day",
+    introduction: "Otto finds an umbrella on Tuesday, when Saturday's rain is long behind him, and Ada can't be asked to carry it. But the town goes toward Sunday by itself. There's a cake to get to her as well, before it goes stale.",
+    hint: "Otto can leave the umbrella for himself: he hides it on Monday, and takes it on Sunday. He has to hide the cake as soon as it's baked, and Ada has to call six hours later.",
+    gifts: [
+      Gift {
+        keepsake: :umbrella,
+        origin: otto(:pier, :tuesday, :dusk),
+        occasion: otto(:station, :saturday, :noon),
+        purpose: "for a wet platform",
+      },
+      Gift {
+        keepsake: :cake,
+        origin: otto(:cafe, :thursday, :noon),
+        occasion: ada(:lighthouse, :friday, :dawn),
+        purpose: "for breakfast",
+        age_limit: :at_most(instants_a_day + 2),
+      },
+    ],
+    hiding_place: :market,
+    limit: :no_meetings,
+    start: start_apart,
+    solution: with_hiding(
+      sketch("1111 1111 1111 2321 0111 1111 1111", "5434 5565 5554 3455 5555 5554 3455"),
+      :market,
+      leavings: [(0, :otto, :umbrella), (1, :otto, :cake)],
+      takings: [(2, :otto, :umbrella), (0, :ada, :cake)],
+    ),
+  }
+}
+
+fn cheese_and_key() -> Week {
+  Week {
+    title: "Just the once",
+    introduction: "Another cheese needs twelve days, and a key is wanted four days before it's found. They may meet once this week, and no more. The rest is up to the shelf behind the café's counter.",
+    hint: "Spend the meeting on the cheese, late on Friday. Otto carries it back with the key, and leaves both at the café on Monday, for Ada to take on Tuesday.",
+    gifts: [
+      Gift {
+        keepsake: :cheese,
+        origin: ada(:market, :wednesday, :dawn),
+        occasion: ada(:chapel, :sunday, :noon),
+        purpose: "for the harvest table",
+        age_limit: :at_least(12 * instants_a_day),
+      },
+      Gift {
+        keepsake: :key,
+        origin: otto(:pier, :saturday, :dusk),
+        occasion: ada(:library, :tuesday, :dusk),
+        purpose: "for the map room",
+      },
+    ],
+    errands: [Errand { spot: otto(:lighthouse, :wednesday, :noon), task: "oil the lamp" }],
+    hiding_place: :cafe,
+    limit: :one_meeting,
+    start: start_apart,
+    solution: with_hiding(
+      sketch("5555 4322 3333 3333 3333 2111 1111", "3334 3210 0000 0000 0123 4565 5555", [
+        (0, :ada, :cheese),
+      ]),
+      :cafe,
+      leavings: [(0, :otto, :cheese), (0, :otto, :key)],
+      takings: [(0, :ada, :cheese), (0, :ada, :key)],
+    ),
   }
 }

@@ -1,19 +1,21 @@
 import ./plan { Plan }
 
+const written: List<Week> = chapters + chapters_apart
+
 test "every chapter can be solved, and none starts out solved" {
-  week = chapters[each(0..7)]
+  week = written[each(0..10)]
   expect week.story(week.solution).makes_sense()
   expect not week.story(week.start).makes_sense()
 }
 
 test "no gift arrives without changing hands" {
-  week = chapters[each(0..7)]
+  week = written[each(0..10)]
   story = week.story(Plan { lines: week.solution.lines })
   expect story.fates.all(fate => not fate.has_arrived(story.lines))
 }
 
 test "no two markers cover each other" {
-  spots = chapters[each(0..7)].spots()
+  spots = written[each(0..10)].spots()
   expect Set.of(spots.map(spot => (spot.hour, spot.place.name))).size == spots.size
 }
 

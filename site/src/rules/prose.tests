@@ -1,8 +1,8 @@
-import ./chapters { chapters }
-import ./gifts { Gift }
+import ./chapters { chapters, chapters_apart }
+import ./gifts { Gift, Keepsake }
 import ./plan { Plan }
 import ./samples { sample }
-import ./week { sketch }
+import ./week { sketch, with_hiding }
 
 fn texts_of(chapter: Int, who: Partner) -> List<Text> {
   passages(chapters[chapter].story(chapters[chapter].solution), who).map(passage => passage.text)
@@ -65,6 +65,22 @@ test "a cheese that goes round twice is held three times" {
   ])
   expect told_at(12, 4, plan, :ada).ends_with("He gave me the cheese, and now I have it twice.")
   expect told_at(16, 4, plan, :ada).ends_with("He gave me the cheese, and now I have it 3 times.")
+}
+
+test "at one visit, a taking is told first, then a leaving, and then what couldn't be" {
+  lines = sketch("1111 1111 1111 1111 1111 1111 1111", "5434 5565 5554 3455 5555 5555 5555")
+  (leavings, expected): (List<(Size, Partner, Keepsake)>, Str) = each(
+    (
+      [(1, :otto, :cake), (0, :otto, :umbrella)],
+      "Took the umbrella from its hiding place at the market. Left the cake hidden at the market.",
+    ),
+    (
+      [(1, :otto, :cake)],
+      "Left the cake hidden at the market. I meant to take the umbrella from the market, but it wasn't there.",
+    ),
+  )
+  story = chapters_apart[1].story(with_hiding(lines, :market, leavings, [(1, :otto, :umbrella)]))
+  expect passages(story, :otto).filter(it => it.instant == 24).map(it => it.text) == [expected]
 }
 
 // Reads a diary as a person would, from its words alone, and counts how many of this gift its owner

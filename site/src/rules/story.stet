@@ -5,6 +5,8 @@ import ./meetings { Meeting }
 import ./paradox { Leftovers, find_circles, has_ring, is_closed, is_outside }
 import ./plan { Plan }
 import ./route { Lines }
+import ./town { Place }
+import ./visits { Visit }
 
 must only panic explicitly
 
@@ -34,20 +36,20 @@ spec fn times_told(journey: Journey, leftovers: Leftovers, handover: Handover) -
     + leftovers.empty_handed.count(it => it == handover)
 }
 
-pub fn fate_of(gift: Gift, plan: Plan) -> Fate {
+pub fn fate_of(gift: Gift, plan: Plan, hiding_place: Place? = none) -> Fate {
   claim result.gift == gift
-  claim result.journey == follow(gift, plan.lines, plan.handovers(gift.keepsake))
+  claim result.journey == follow(gift, plan.lines, plan.handovers(gift.keepsake, hiding_place))
 
   // It tells of every handover that the player chose, and of no other.
   claim every handover: Handover {
     (times_told(result.journey, result.leftovers, handover) == 1)
-      == plan.handovers(gift.keepsake).has(handover)
+      == plan.handovers(gift.keepsake, hiding_place).has(handover)
   }
 
   // It's flagged exactly when some handovers that its journey never reaches feed each other.
   claim result.is_paradox() == has_ring(result.journey.unused)
 
-  handovers = plan.handovers(gift.keepsake)
+  handovers = plan.handovers(gift.keepsake, hiding_place)
   prove every handover: Handover { handovers.count(it => it == handover) <= 1 }
   journey = follow(gift, plan.lines, handovers)
   Fate { gift, leftovers: find_circles(gift.keepsake, journey.unused), journey }
@@ -103,29 +105,45 @@ pub fn Fate.is_settled(self, lines: Lines) -> Bool {
   @has_arrived(lines) and (@gift.origin is none or not @is_paradox())
 }
 
+pub type MeetingLimit = unlimited | one_meeting | no_meetings
+
 // The one week that both partners live through.
 pub type Story {
   pub readonly lines: Lines,
   pub readonly meetings: List<Meeting>,
   pub readonly fates: List<Fate>,
   pub readonly errands: List<Errand>,
+  pub readonly hiding_place: Place?,
+  pub readonly visits: List<Visit>,
+  pub readonly limit: MeetingLimit,
 }
   claim every later in 0..@meetings.size {
     every earlier in 0..later { @meetings[earlier].last < @meetings[later].first }
   }
 
-pub fn tell(gifts: [Gift], errands: [Errand], plan: Plan) -> Story {
+pub fn tell(
+  gifts: [Gift],
+  errands: [Errand],
+  plan: Plan,
+  hiding_place: Place? = none,
+  limit: MeetingLimit = :unlimited,
+) -> Story {
   claim result.lines == plan.lines and result.meetings == plan.meetings()
+  claim result.hiding_place == hiding_place and result.visits == plan.visits(hiding_place)
+  claim result.limit == limit
   claim result.errands == errands and result.fates.size == gifts.size
   claim every i, gift in gifts {
-    result.fates[i].gift == gift and result.fates[i] == fate_of(gift, plan)
+    result.fates[i].gift == gift and result.fates[i] == fate_of(gift, plan, hiding_place)
   }
 
   Story {
     lines: plan.lines,
     meetings: plan.meetings(),
-    fates: gifts.map(gift => fate_of(gift, plan)),
+    fates: gifts.map(gift => fate_of(gift, plan, hiding_place)),
     errands,
+    hiding_place,
+    visits: plan.visits(hiding_place),
+    limit,
   }
 }
 
@@ -139,13 +157,23 @@ pub fn Story.legs(self) -> List<Leg> {
   @fates.flat_map(fate => fate.legs())
 }
 
+pub fn Story.is_within_limit(self) -> Bool {
+  match @limit {
+    :unlimited => true
+    :one_meeting => @meetings.size <= 1
+    :no_meetings => @meetings.is_empty()
+  }
+}
+
 pub fn Story.makes_sense(self) -> Bool {
-  @fates.all(fate => fate.is_settled(@lines)) and @errands.all(it => it.spot.is_reached(@lines))
+  @is_within_limit()
+    and @fates.all(fate => fate.is_settled(@lines))
+    and @errands.all(it => it.spot.is_reached(@lines))
 }
 
 // A paradox can't stand in for a real gift: it has to be fetched, and brought to the occasion.
-pub proof fn nothing_comes_free(gift: Gift, plan: Plan) {
-  spec fate = fate_of(gift, plan)
+pub proof fn nothing_comes_free(gift: Gift, plan: Plan, hiding_place: Place?) {
+  spec fate = fate_of(gift, plan, hiding_place)
   claim if gift.origin is some(origin) and fate.is_settled(plan.lines) {
     origin.is_reached(plan.lines)
       and gift.occasion.is_reached(plan.lines)
@@ -154,8 +182,8 @@ pub proof fn nothing_comes_free(gift: Gift, plan: Plan) {
 }
 
 // Nothing is thrown across town, whether it has an origin or goes in a circle.
-pub proof fn hands_touch(gift: Gift, plan: Plan) {
-  spec fate = fate_of(gift, plan)
+pub proof fn hands_touch(gift: Gift, plan: Plan, hiding_place: Place?) {
+  spec fate = fate_of(gift, plan, hiding_place)
   claim every leg in fate.legs() {
     if leg.ending is :handed_over(taker) {
       leg.holder.route(plan.lines).position(leg.to) == taker.route(plan.lines).position(leg.to)

@@ -58,3 +58,12 @@ test "a gift is used up at its first chance, so a lap too many is a paradox" {
   expect story.fates[0].journey.is_delivered() and story.fates[0].journey.legs.size == 1
   expect story.fates[0].is_paradox() and not story.makes_sense()
 }
+
+test "a meeting over the limit spoils the week" {
+  var plan = Plan { lines: Lines { ada: Route.staying_at(2), otto: Route.staying_at(3) } }
+  for meetings in 0..3 {
+    expect tell([], [], plan, limit: :no_meetings).makes_sense() == (meetings == 0)
+    expect tell([], [], plan, limit: :one_meeting).makes_sense() == (meetings <= 1)
+    plan = plan.redrawn(:otto, plan.lines.otto.pulled(4 * meetings, 2))
+  }
+}

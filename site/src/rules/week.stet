@@ -4,7 +4,9 @@ import ./holders { Holder }
 import ./journey { is_of_age }
 import ./plan { Plan }
 import ./route { Lines, Route }
-import ./story { Fate, Story, fate_of, tell }
+import ./story { Fate, MeetingLimit, Story, fate_of, tell }
+import ./town { Place }
+import ./visits { find_visits }
 
 // One puzzle.
 pub data Week {
@@ -13,6 +15,8 @@ pub data Week {
   hint: Text,
   gifts: List<Gift>,
   errands: List<Errand> = [],
+  hiding_place: Place? = none,
+  limit: MeetingLimit = :unlimited,
   start: Plan,
   solution: Plan,
 }
@@ -20,17 +24,20 @@ pub data Week {
 pub fn Week.story(self, plan: Plan) -> Story {
   // It's this plan's story, with a fate for each of the week's gifts.
   claim result.lines == plan.lines and result.meetings == plan.meetings()
+  claim result.hiding_place == @hiding_place and result.visits == plan.visits(@hiding_place)
   claim result.errands == @errands and result.fates.size == @gifts.size
   claim every i, gift in @gifts {
-    result.fates[i].gift == gift and result.fates[i] == fate_of(gift, plan)
+    result.fates[i].gift == gift and result.fates[i] == fate_of(gift, plan, @hiding_place)
   }
 
   // This is all that "It all makes sense, both ways." means.
   claim result.makes_sense()
     == ((every errand in @errands { errand.spot.is_reached(plan.lines) })
+      and (if @limit == :one_meeting { plan.meetings().size <= 1 })
+      and (if @limit == :no_meetings { plan.meetings().size == 0 })
       and every i, gift in @gifts { is_in_time(gift, result.fates[i], plan) })
 
-  tell(@gifts, @errands, plan)
+  tell(@gifts, @errands, plan, @hiding_place, @limit)
 }
 
 // A gift with an origin is fetched, and brought to its occasion at the right age, and no copy of it
@@ -66,6 +73,24 @@ pub fn sketch(ada: Str, otto: Str, promises: [(Size, Partner, Keepsake)] = []) -
   var plan = Plan { lines: Lines { ada: walkable(ada), otto: walkable(otto) } }
   meetings = plan.meetings()
   for (index, giver, keepsake) in promises { plan.set_giver(meetings[index], keepsake, giver) }
+  plan
+}
+
+// Adds leavings and takings to a sketch. Each names its visit by its position among its partner's.
+pub fn with_hiding(
+  take plan: Plan,
+  place: Place,
+  leavings: [(Size, Partner, Keepsake)],
+  takings: [(Size, Partner, Keepsake)],
+) -> Plan {
+  for (index, who, keepsake) in leavings {
+    plan.set_giving_side(find_visits(plan.lines, who, place)[index], keepsake, :visitor)
+  }
+
+  for (index, who, keepsake) in takings {
+    plan.set_giving_side(find_visits(plan.lines, who, place)[index], keepsake, :place)
+  }
+
   plan
 }
 
