@@ -60,9 +60,8 @@ fn try_week(edit rng: Rng) -> Week? {
   meetings = solution.meetings()
   if not 3 <= meetings.size <= 4 { return none }
 
-  chosen = rng.sample(keepsakes, 3)
-  var week = Week {
-    title: "The {chosen[0].name}, the {chosen[1].name} and the {chosen[2].name}",
+  bare = Week {
+    title: "",
     introduction: "Another week, and another three gifts that are wanted at awkward times. Nobody wrote this one, but there is a way to make it work.",
     hint: "One way has them meet on {meetings.map(it => instant_name(it.middle())).join(", then ")}.",
     gifts: [],
@@ -70,8 +69,16 @@ fn try_week(edit rng: Rng) -> Week? {
     solution,
   }
 
+  furnish(bare, edit rng, hand_over_at_random)
+}
+
+// Gives a week its title, three gifts and two errands, along the lines of its solution. `guess`
+// gives that solution with some choices added for a gift.
+pub fn furnish(take week: Week, edit rng: Rng, guess: fn(Week, Gift, edit Rng) -> Plan) -> Week? {
+  chosen = rng.sample(keepsakes, 3)
+  week.title = "The {chosen[0].name}, the {chosen[1].name} and the {chosen[2].name}"
   for index, purpose in rng.sample(purposes, chosen.size) {
-    if not add_gift(edit week, chosen[index], purpose, edit rng) { return none }
+    if not add_gift(edit week, chosen[index], purpose, edit rng, guess) { return none }
   }
 
   for index, task in rng.sample(tasks, Partner.all.size) {
@@ -103,19 +110,21 @@ fn crowds(one: Spot, other: Spot) -> Bool {
 }
 
 // Tries gifts and handovers at random, until a gift arrives that needed to change hands.
-fn add_gift(edit week: Week, keepsake: Keepsake, purpose: Str, edit rng: Rng) -> Bool {
+fn add_gift(
+  edit week: Week,
+  keepsake: Keepsake,
+  purpose: Str,
+  edit rng: Rng,
+  guess: fn(Week, Gift, edit Rng) -> Plan,
+) -> Bool {
   for _ in 0..100 {
     origin = free_spot(week, either(edit rng), edit rng) else continue
     occasion = free_spot(week, either(edit rng), edit rng) else continue
     gift = Gift { keepsake, origin, occasion, purpose }
     if crowds(origin, occasion) or fate_of(gift, week.solution).journey.is_delivered() { continue }
 
-    var plan = copy week.solution
-    for meeting in rng.sample(plan.meetings(), 1 + rng.below(2)) {
-      plan.set_giver(meeting, keepsake, either(edit rng))
-    }
-
-    journey = fate_of(gift, plan).journey
+    plan = guess(week, gift, edit rng)
+    journey = fate_of(gift, plan, week.hiding_place).journey
     if journey.is_delivered() and journey.unused.is_empty() {
       week.gifts.push(Gift { ..gift, age_limit: limit_for(keepsake, journey.age()) })
       week.solution = plan
@@ -124,6 +133,15 @@ fn add_gift(edit week: Week, keepsake: Keepsake, purpose: Str, edit rng: Rng) ->
   }
 
   false
+}
+
+fn hand_over_at_random(week: Week, gift: Gift, edit rng: Rng) -> Plan {
+  var plan = copy week.solution
+  for meeting in rng.sample(plan.meetings(), 1 + rng.below(2)) {
+    plan.set_giver(meeting, gift.keepsake, either(edit rng))
+  }
+
+  plan
 }
 
 fn either(edit rng: Rng) -> Partner { Partner.all[rng.below(2)] }

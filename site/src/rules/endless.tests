@@ -1,7 +1,6 @@
 import codec
 import sha256 { Sha256 }
-import ./advice { age_rule }
-import ./phrases { where_and_when }
+import ./samples { markers_of }
 
 fn check(number: WeekNumber) {
   week = week_numbered(number)
@@ -27,18 +26,8 @@ test "every made-up week can be solved" {
   }
 }
 
-fn marker(spot: Spot) -> Text { "{spot.who.title} {where_and_when(spot)}" }
-
 // All that decides whether a plan solves a week.
-fn puzzle(number: WeekNumber) -> List<Text> {
-  week = week_numbered(number)
-  gifts = week.gifts.map(gift => {
-    from = gift.origin.map(origin => marker(origin)) else "nowhere"
-    "{gift.keepsake.name}: {from} > {marker(gift.occasion)}. {age_rule(gift.age_limit) else "Any age"}"
-  })
-
-  gifts + week.errands.map(errand => marker(errand.spot))
-}
+fn puzzle(number: WeekNumber) -> List<Text> { markers_of(week_numbered(number)) }
 
 // People's saved plans are for these weeks, so a change to the generator has to be deliberate.
 test "a number always gives the same week" {

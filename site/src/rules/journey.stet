@@ -106,7 +106,7 @@ pub fn next_handover(handovers: [Handover], holder: Holder, from: Instant) -> Si
   nearest
 }
 
-fn is_ahead(handover: Handover, holder: Holder, from: Instant) -> Bool {
+pub fn is_ahead(handover: Handover, holder: Holder, from: Instant) -> Bool {
   handover.giver() == holder and holder.lived(from) <= holder.lived(handover.instant)
 }
 

@@ -136,7 +136,12 @@ pub fn Plan.redrawn(self, who: Partner, route: Route, hiding_place: Place? = non
     }
   }
 
-  lines = if who == :ada { Lines { ..@lines, ada: route } } else { Lines { ..@lines, otto: route } }
+  lines = if who == :ada {
+    Lines { ..copy @lines, ada: route }
+  } else {
+    Lines { ..copy @lines, otto: route }
+  }
+
   var plan = Plan {
     promises: carry(@promises, @meetings(), find_meetings(lines.ada, lines.otto)),
     lines,

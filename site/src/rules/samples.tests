@@ -1,7 +1,10 @@
 // Made-up plans, for the tests that try many.
 import random
+import ./advice { age_rule }
 import ./calendar { Partner, last_hour }
 import ./endless { week_numbered }
+import ./gifts { Spot }
+import ./phrases { where_and_when }
 import ./plan { Plan }
 import ./week { Week }
 
@@ -59,4 +62,16 @@ pub fn lingering_sample(seed: Int) -> Sample {
   }
 
   drawn
+}
+
+fn marker(spot: Spot) -> Text { "{spot.who.title} {where_and_when(spot)}" }
+
+// A week's markers and age limits, in words.
+pub fn markers_of(week: Week) -> List<Text> {
+  gifts = week.gifts.map(gift => {
+    from = gift.origin.map(origin => marker(origin)) else "nowhere"
+    "{gift.keepsake.name}: {from} > {marker(gift.occasion)}. {age_rule(gift.age_limit) else "Any age"}"
+  })
+
+  gifts + week.errands.map(errand => marker(errand.spot))
 }
