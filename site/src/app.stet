@@ -4,12 +4,12 @@ import widgets/toasts
 import widgets/tooltips
 import ./commands
 import ./game
-import ./rules/endless { first_endless }
+import ./rules/numbers { series_of, week_name }
 import ./screen
 import ./views/chart { Chart }
 import ./views/diaries { Diaries }
 import ./views/goals { Goals }
-import ./views/handovers { MeetingCards }
+import ./views/handovers { Cards }
 import ./views/help { Help }
 import ./views/legend { Legend }
 import ./views/theater { Theater }
@@ -35,10 +35,10 @@ view Page() {
     <main>
       <div class="opening">
         <hgroup class="premise">
-          <h2><small>"Week {game.number}"</small> " {game.week.title}"</h2>
+          <h2><small>{week_name(game.number)}</small> " {game.week.title}"</h2>
           <p>{game.week.introduction}</p>
         </hgroup>
-        if game.number >= first_endless { <WeekField/> }
+        if series_of(game.number) is some(series) { <WeekField series={series}/> }
       </div>
       <Desk/>
       <section id="telling" class="telling">
@@ -65,6 +65,6 @@ view Desk() {
       <Hint key={game.number}/>
       <Legend/>
     </aside>
-    <div class="desk-meetings"><MeetingCards/></div>
+    <div class="desk-meetings"><Cards/></div>
   </div>
 }

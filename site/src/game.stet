@@ -4,14 +4,15 @@ import extra/undo
 import widgets/toasts
 import ./rules/calendar { Hour, Partner }
 import ./rules/chapters { chapters }
-import ./rules/endless { WeekNumber, first_endless, week_numbered }
 import ./rules/gifts { Keepsake }
 import ./rules/layout { Layout, Point }
 import ./rules/meetings { Meeting }
+import ./rules/numbers { Series, WeekNumber, week_numbered }
 import ./rules/plan { Plan }
 import ./rules/progress { Progress, read_whole, salvage }
 import ./rules/stroke { Stroke }
 import ./rules/town { Stop }
+import ./rules/visits { Side, Visit }
 
 // What this tab can undo and redo in one week, and the plan that it left there.
 data Edits { history: undo.History<Plan>, left: Plan }
@@ -46,12 +47,10 @@ live history = if @edits.get(@number) is some(mine) and mine.left == @plan {
   undo.History<Plan>.new()
 }
 
-// The made-up week to go on with: the furthest that has been drawn on, or else the first.
-pub live latest_endless: WeekNumber = @progress.plans.keys()
-    .filter_map(key => WeekNumber.of(key))
-    .filter(key => key > chapters.size)
-    .max()
-  else first_endless
+// The week of a series to go on with: the furthest that has been drawn on, or else the first.
+pub fn furthest(series: Series) -> WeekNumber {
+  @progress.plans.keys().filter(key => series.has(key)).max() else series.first
+}
 
 pub live solved_chapters = List.filled_by(chapters.size, index => {
   @progress.plans.get(index + 1) is some(plan) and chapters[index].story(plan).makes_sense()
@@ -140,14 +139,21 @@ pub fn toggle_giver(meeting: Meeting, keepsake: Keepsake, who: Partner) {
   change_to(next)
 }
 
+pub fn toggle_giving_side(visit: Visit, keepsake: Keepsake, side: Side) {
+  var next = copy @shown_plan
+  is_chosen = next.giving_side(visit, keepsake) == side
+  next.set_giving_side(visit, keepsake, if is_chosen { none } else { side })
+  change_to(next)
+}
+
 pub fn choose_pen(who: Partner) { @pen = who }
 
 pub fn pull_line(hour: Hour, stop: Stop) {
-  change_to(@plan.redrawn(@pen, @plan.lines.of(@pen).pulled(hour, stop)))
+  change_to(@plan.redrawn(@pen, @plan.lines.of(@pen).pulled(hour, stop), @week.hiding_place))
 }
 
 pub fn begin_stroke(layout: Layout, point: Point) {
-  begun = Stroke(@plan, @week.spots(), @pen, layout, point)
+  begun = Stroke(@plan, @week.spots(), @pen, layout, point, @week.hiding_place)
   @pen = begun.who
   @stroke = begun
 }

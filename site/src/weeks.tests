@@ -1,8 +1,9 @@
-// Any made-up week up to the furthest that's been drawn on can be opened by its number.
+// Any endless week or week apart up to the furthest that's been drawn on can be opened by its
+// number.
 import json
 import test_tabs { BrowserTab, css, open_blank_tab }
 import ./helpers { chart, draw, line_of, open_saved, save_text }
-import ./rules/endless { WeekNumber, week_numbered }
+import ./rules/numbers { WeekNumber, week_numbered }
 
 with test_tabs
 
@@ -57,7 +58,7 @@ test "whatever has been played, just the weeks from 8 to the furthest open, and 
 ) {
   set_time_limit(3m)
   played = Set.of(drawn).map(week => week)
-  furthest = max(8, played.max() else 8)
+  furthest = max(8, played.filter(week => week <= 9999).max() else 8)
   tab = open_endless(played)
   var expected = furthest
   for wanted in [7, 8, other, furthest + 1] + played.map(week => Int(week)) + [furthest] {
@@ -118,4 +119,45 @@ test "drawing takes the keys back from the field" {
   expect tab.is_enabled("Undo")
   tab.press("ctrl+z")
   expect tab.is_disabled("Undo")
+}
+
+test "the weeks apart have their own button, range and plans, beside a save from before them" {
+  set_time_limit(2m)
+  week_40 = `{"lines":` + json.encode(week_numbered(40).solution.lines) + `,"promises":[]}`
+  tab = open_saved(save_text("1", solutions([1]) + [(40, week_40)]))
+  tab.click("Weeks apart")
+  expect open_week(tab) == "Apart 1"
+  expect tab.name_of(css("nav [aria-current=true]")) == "Weeks apart"
+  for label in ["Hint", "Draw a solution for me", "Next week"] { tab.click(label) }
+  tab.press_in(chart(), "down")
+  tab.reload()
+  expect open_week(tab) == "Apart 2" and line_of(tab, "ada") == "2111 1111 1111 1111 1111 1111 1111"
+  ask_for(tab, "1")
+  expect open_week(tab) == "Apart 1" and tab.is_visible(solved)
+  for typed in ["3", "0", "40", "10001", "-9960", "9223372036854775807"] {
+    ask_for(tab, typed)
+    expect open_week(tab) == "Apart 1" and refusal(tab) == "Choose a week from 1 to 2."
+  }
+
+  tab.click("Weeks apart")
+  expect open_week(tab) == "Apart 2"
+  tab.click("Endless weeks")
+  expect open_week(tab) == "Week 40"
+  tab.click("Week 1, solved")
+  expect tab.is_visible(solved) and tab.count(css(".visit")) == 0
+  tab.click("Week 2")
+  expect tab.is_disabled("Start over") and tab.count(css(".visit")) == 0
+
+  // Ada's line in Apart 2 is made too fast.
+  saved = tab.stored(:local, "progress") else panic("it's saved")
+  tab.close()
+  again = open_saved(saved.replace("[2,1,1,1,1,1,1,1,1,", "[6,1,1,1,1,1,1,1,1,"))
+  expect again.has_text(
+    css(".toast"),
+    "Your plan for Apart 2 couldn't be read, so it starts afresh.",
+  )
+  again.click("Weeks apart")
+  expect open_week(again) == "Apart 1" and again.is_visible(solved)
+  again.click("Endless weeks")
+  expect open_week(again) == "Week 40" and again.is_visible("Week 1, solved")
 }

@@ -6,12 +6,18 @@ import ./journey { Handover }
 import ./mistiming { Mistiming, find_mistiming, later_fetch }
 import ./phrases { where_and_when }
 import ./route { Lines }
-import ./story { Fate }
+import ./story { Fate, MeetingLimit }
 
 pub table age_rule(limit: AgeLimit) -> Text? {
   :unlimited       => none
   :at_most(oldest) => "At most {length_name(oldest)} old"
   :at_least(least) => "At least {length_name(least)} old"
+}
+
+pub table meeting_rule(limit: MeetingLimit) -> Str? {
+  :unlimited   => none
+  :one_meeting => "They may meet once at most"
+  :no_meetings => "They must never meet"
 }
 
 pub fn advice(fate: Fate, lines: Lines) -> Text {

@@ -2,31 +2,12 @@
 // so it can always be solved, and its number is its seed, so everyone gets the same one.
 import random { Rng }
 import ./calendar { Partner, hours_a_day, instant_name, instants_a_day, last_hour }
-import ./chapters { chapters }
 import ./gifts { AgeLimit, Errand, Gift, Keepsake, Spot }
 import ./plan { Plan }
 import ./route { Lines, Route }
 import ./story { fate_of }
 import ./town { last_stop, place_at }
 import ./week { Week }
-
-pub type WeekNumber = Int where 1 <= it <= 9999
-
-pub fn week_numbered(number: WeekNumber) -> Week {
-  chapters.get(number - 1) else invent_week(number)
-}
-
-pub const first_endless: WeekNumber = chapters.size + 1
-
-// The made-up week that someone has typed the number of, unless it's past `furthest`.
-pub fn endless_asked_for(typed: Str, furthest: WeekNumber) -> WeekNumber? {
-  claim every week: WeekNumber {
-    (result == week) == (typed.trim().to_int() == Int(week) and 8 <= week <= furthest)
-  }
-
-  number = try typed.trim().to_int()
-  if first_endless <= number <= furthest { number } else { none }
-}
 
 const keepsakes: List<Keepsake> = [
   :bouquet, :newspaper, :ring, :cake, :umbrella, :cheese, :key, :fish, :letter, :sapling,
@@ -48,7 +29,7 @@ const tasks: List<Text> = [
   "wind a clock",
 ]
 
-fn invent_week(number: WeekNumber) -> Week {
+pub fn invent_week(number: Int) -> Week {
   var rng = random.new(number)
   loop {
     if try_week(edit rng) is some(week) { return week }

@@ -1,5 +1,7 @@
 import codec
 import sha256 { Sha256 }
+import ./chapters { chapters }
+import ./numbers { WeekNumber, week_numbered }
 import ./samples { markers_of }
 
 fn check(number: WeekNumber) {

@@ -1,6 +1,6 @@
 // What's saved in the browser, and what can still be read of it once it's damaged.
 import json { Json, RawJson }
-import ./endless { WeekNumber }
+import ./numbers { Series, WeekNumber, week_name }
 import ./plan { Plan }
 
 must only panic explicitly
@@ -138,11 +138,18 @@ fn search_for_last_opened(text: Str) -> WeekNumber? {
 
 const ends_of_a_value = ascii_set(",}")
 
-fn week_in(text: Str) -> WeekNumber? { WeekNumber.of(try text.trim().to_int()) }
+fn week_in(text: Str) -> WeekNumber? {
+  digits = text.trim()
+
+  // "0003" isn't week 3, but what's left of Apart 3's number.
+  if digits.size >= 4 and digits.starts_with("0") { return none }
+  WeekNumber.of(try digits.to_int())
+}
 
 // What to tell the player, unless every plan was kept.
 pub fn Salvage.notice(self) -> Text? {
-  weeks = @lost.map(week => week).sorted().map(week => "{week}")
+  numbers = @lost.map(week => week).sorted()
+  weeks = numbers.map(week => if Series.apart.has(week) { week_name(week) } else { "{week}" })
   last = weeks.last() else {
     if not @may_have_lost_more { return none }
     if @progress.plans.is_empty() {
@@ -152,11 +159,17 @@ pub fn Salvage.notice(self) -> Text? {
     return "Part of your save couldn't be read, so some weeks may start afresh."
   }
 
+  noun = match numbers.count(week => not Series.apart.has(week)) {
+    0 => ""
+    1 => "week "
+    else => "weeks "
+  }
+
   others = weeks[..weeks.size - 1].join(", ")
   more = if @may_have_lost_more { " Others may have been lost too." } else { "" }
   if others.is_empty() {
-    return "Your plan for week {last} couldn't be read, so it starts afresh.{more}"
+    return "Your plan for {noun}{last} couldn't be read, so it starts afresh.{more}"
   }
 
-  "Your plans for weeks {others} and {last} couldn't be read, so they start afresh.{more}"
+  "Your plans for {noun}{others} and {last} couldn't be read, so they start afresh.{more}"
 }

@@ -1,4 +1,4 @@
-import ./chapters { chapters }
+import ./chapters { chapters, chapters_apart }
 
 // Week 12's number is one digit away from week 1's.
 const weeks: List<Int> = [1, 12, 3]
@@ -44,6 +44,24 @@ test "one wrong, missing or extra character costs no plan but the one that it's 
   }
 }
 
+test "damage to a plan with visits costs no other, and damage to another doesn't cost its visits" {
+  set_time_limit(2m)
+  plan = chapters_apart[2].solution
+  text = json.encode(plan)
+  (wrong, width) = (each("", "7", "x", " ", ",", ":", `"`, "[", "]", "\{", "\}", "é"), each(0, 1))
+  for at in 0..text.size {
+    damaged = text.bytes[..at].utf8_lossy() + wrong + text.bytes[at + width..].utf8_lossy()
+    plans = plans_in(with_entries(["[10001,{text}]", "[10002,{damaged}]", "[10003,{text}]"]))
+    expect (at, plans.get(10_001), plans.get(10_003)) == (at, some(plan), some(plan))
+  }
+}
+
+test "Apart 3's plan doesn't take week 3's place when its number loses its first digit" {
+  damaged = "[{each("0003", " 0003", "00003")},{json.encode(chapters_apart[2].solution)}]"
+  left = salvage(with_entries([damaged, entry_text(2)]))
+  expect left.progress.plans.get(3) == plan_for(2) and left.notice() is not none
+}
+
 test "a save that's cut off anywhere keeps the plans before the cut, and says so" {
   (text, spans) = (whole_text(), List.filled_by(weeks.size, span_of))
   for size in 0..text.size {
@@ -84,6 +102,14 @@ test "the notice names the lost weeks in order, and admits to any that it can't 
     (
       ["[1,null]", entry_text(0)],
       "Part of your save couldn't be read, so some weeks may start afresh.",
+    ),
+    (
+      ["[10002]", "[10001]"],
+      "Your plans for Apart 1 and Apart 2 couldn't be read, so they start afresh.",
+    ),
+    (
+      ["[10999]", "[2]"],
+      "Your plans for week 2 and Apart 999 couldn't be read, so they start afresh.",
     ),
     (["7"], "Nothing could be read of your saved plans, so every week starts afresh."),
   )

@@ -2,8 +2,8 @@
 import random
 import ./advice { age_rule }
 import ./calendar { Partner, last_hour }
-import ./endless { week_numbered }
 import ./gifts { Spot }
+import ./numbers { week_numbered }
 import ./phrases { where_and_when }
 import ./plan { Plan }
 import ./week { Week }

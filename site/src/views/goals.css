@@ -9,7 +9,8 @@ em { font-weight: 400 }
 .step { display: flex; gap: 0.4rem; font-size: 0.84rem; line-height: 1.45 }
 .step :global(svg) { flex: none; margin-top: 0.15em }
 .tick, b { color: var(--who) }
-.errand { padding: 0 0.85rem }
+.errand, .limit { padding: 0 0.85rem }
+.limit { --who: var(--love) }
 
 .advice { margin: 0.5rem -0.8rem 0; padding: 0.4rem 0.8rem; background: var(--band); font: italic 0.98rem/1.25 var(--font-heading) }
 .done .advice { background: var(--settled) }

@@ -1,7 +1,7 @@
 // What the week asks for, and how far the plan gets.
 import icons { Icon }
 import ../game
-import ../rules/advice { advice, age_rule }
+import ../rules/advice { advice, age_rule, meeting_rule }
 import ../rules/gifts { Errand, Spot }
 import ../rules/phrases { where_and_when }
 import ../rules/story { Fate }
@@ -11,6 +11,7 @@ pub view Goals() {
   <ul aria-label="Goals">
     for index, fate in game.story.fates key index { <GiftGoal fate={fate} index={index}/> }
     for index, errand in game.story.errands key index { <ErrandGoal errand={errand}/> }
+    <LimitGoal/>
   </ul>
 }
 
@@ -51,6 +52,21 @@ view ErrandGoal(errand: Errand) {
   <li class="errand step {spot.who.name}" class.done={is_done}>
     <Tick is_done={is_done}/>
     <span><b>{spot.who.title}</b> " has to {errand.task} {where_and_when(spot)}"</span>
+  </li>
+}
+
+view LimitGoal() {
+  rule = meeting_rule(game.story.limit) else return
+  is_done = game.story.is_within_limit()
+
+  <li class="limit step" class.done={is_done}>
+    <Tick is_done={is_done}/>
+    <span aria-live="polite">
+      {rule}
+      if not is_done {
+        <b>", but have {game.story.meetings.size.with_noun("meeting", "meetings")}"</b>
+      }
+    </span>
   </li>
 }
 

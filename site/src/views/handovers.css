@@ -9,13 +9,14 @@ ol {
 
 .never { margin-top: 0.7rem; padding: 1.5rem; border: 1px dashed var(--rule); border-radius: var(--radius); text-align: center; color: var(--muted-foreground) }
 
-.meeting { margin: 0; padding: 0.6rem 0.75rem }
+.meeting, .visit { margin: 0; padding: 0.6rem 0.75rem }
 .meeting:focus { outline: 2px solid var(--love) }
 header { display: flex; flex-wrap: wrap; align-items: baseline; justify-content: space-between; gap: 0 0.3rem }
 h3 { font-size: 1rem; white-space: nowrap }
 h3 :global(svg) { margin-right: 0.3rem; color: var(--love); fill: var(--love); font-size: 0.8em }
+.visit h3 :global(svg) { color: var(--who); fill: none }
 b { color: var(--who); font-weight: 600 }
-.counts { font-size: 0.72rem; white-space: nowrap }
+.counts, .visitor { font-size: 0.72rem; white-space: nowrap }
 .whereabouts { font: italic 0.92rem var(--font-heading); color: var(--muted-foreground) }
 
 .choice { display: flex; align-items: center; gap: 0.25rem; margin-top: 0.4rem }

@@ -26,6 +26,8 @@ pub table keepsake_icon(keepsake: Keepsake) -> Drawing {
   :watch     => icons.watch
 }
 
+pub const hiding_icon = icons.archive
+
 // An icon for use inside an <svg>, centered on the origin.
 pub view Glyph(name: Drawing, size: F64) {
   <g transform="translate({-size / 2.0},{-size / 2.0}) scale({size / 24.0})">

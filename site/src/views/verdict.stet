@@ -1,7 +1,7 @@
 import icons { Icon }
 import ../game
 import ../playback
-import ../rules/endless { WeekNumber }
+import ../rules/numbers { WeekNumber }
 
 pub view Verdict() {
   <div role="status">

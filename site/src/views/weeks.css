@@ -1,10 +1,12 @@
-nav { display: flex; align-items: center; gap: 0.2rem }
+nav { display: flex; flex-wrap: nowrap; align-items: center; gap: 0.2rem }
 
 nav button {
   position: relative;
   display: grid;
   place-items: center;
   width: 2.25rem;
+  min-width: 0;
+  flex-shrink: 1;
   height: 2.25rem;
   padding: 0;
   border: 1.5px solid transparent;

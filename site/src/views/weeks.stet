@@ -1,7 +1,7 @@
 import icons { Icon }
 import ../game
 import ../rules/chapters { chapters }
-import ../rules/endless { endless_asked_for, first_endless }
+import ../rules/numbers { Series }
 
 pub view WeekPicker() {
   <nav aria-label="Weeks">
@@ -23,17 +23,26 @@ pub view WeekPicker() {
     <button
       class="plain"
       aria-label="Endless weeks"
-      aria-current={game.number > chapters.size}
+      aria-current={Series.endless.has(game.number)}
       data-tip="Endless weeks"
-      on.click={if game.number <= chapters.size { game.open_week(game.latest_endless) }}
+      on.click={if not Series.endless.has(game.number) { game.open_week(game.furthest(:endless)) }}
     >
       <Icon name={icons.infinity}/>
+    </button>
+    <button
+      class="plain"
+      aria-label="Weeks apart"
+      aria-current={Series.apart.has(game.number)}
+      data-tip="Weeks apart"
+      on.click={game.open_week(game.furthest(:apart))}
+    >
+      <Icon name={icons.heart_off}/>
     </button>
   </nav>
 }
 
-// Opens another made-up week by its number.
-pub view WeekField() {
+// Opens another week of a series by its number.
+pub view WeekField(series: Series) {
   var typed = ""
   var is_refused = false
 
@@ -45,7 +54,7 @@ pub view WeekField() {
   }
 
   fn go() {
-    wanted = endless_asked_for(@typed, game.latest_endless)
+    wanted = series.asked_for(@typed, game.furthest(series))
     @is_refused = wanted is none
     if wanted is some(week) { game.open_week(week) }
   }
@@ -62,10 +71,13 @@ pub view WeekField() {
     />
     <button>"Go"</button>
     <p id="week-refusal" class="danger" role="alert">
-      if @is_refused and game.latest_endless == first_endless {
-        "Only week {first_endless} can be chosen so far."
-      } else if @is_refused {
-        "Choose a week from {first_endless} to {game.latest_endless}."
+      if @is_refused {
+        (first, last) = (series.first - series.offset, game.furthest(series) - series.offset)
+        if first == last {
+          "Only week {first} can be chosen so far."
+        } else {
+          "Choose a week from {first} to {last}."
+        }
       }
     </p>
   </form>

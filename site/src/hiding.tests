@@ -1,0 +1,164 @@
+// The weeks apart, played on the page.
+import test_tabs { BrowserTab, css }
+import ./helpers { chart, draw, line_of, open_plan, open_saved }
+import ./rules/numbers { week_numbered }
+import ./rules/phrases { where_and_when }
+import ./rules/week { sketch }
+
+with test_tabs
+
+fn is_solved(tab: BrowserTab) -> Bool { tab.is_visible("It all makes sense, both ways.") }
+fn cards(tab: BrowserTab) -> List<Text> { tab.texts(css(".desk-meetings h3")) }
+fn outcomes(tab: BrowserTab) -> List<Text> { tab.texts(css(".outcome")) }
+fn advice(tab: BrowserTab) -> List<Text> { tab.texts(css(".advice")) }
+fn diary(tab: BrowserTab, who: Str) -> List<Text> { tab.texts(css(".diary.{who} li p")) }
+
+fn play(apart: Int, ada: Str, otto: Str, choices: [Str]) -> BrowserTab {
+  tab = open_plan(10_000 + apart, sketch(ada, otto))
+  for label in choices { tab.click(label) }
+  tab
+}
+
+const ada_calls = "1111 1111 1232 1111 1111 1111 1111"
+const otto_calls = "5555 6555 5555 5554 3455 5555 5555"
+
+fn send_the_letter() -> BrowserTab {
+  play(1, ada_calls, otto_calls, [
+    "Ada leaves the letter, Wednesday dusk",
+    "Otto takes the letter, Friday dawn",
+  ])
+}
+
+test "a letter is left and taken, and they never meet" {
+  tab = send_the_letter()
+  expect cards(tab) == ["Wednesday dusk", "Friday dawn"]
+  expect outcomes(tab) == ["It lies hidden, toward Sunday.", "Otto takes it back in time."]
+  expect advice(tab) == ["Delivered, 4 days 18 hours old."] and is_solved(tab)
+  expect tab.texts(css(".limit.done")) == ["They must never meet"]
+  expect diary(tab, "ada")[1..] == [
+    "Wrote the letter at the library.",
+    "Left the letter hidden at the market.",
+    "Ended my week at the chapel. I keep feeling that I missed someone.",
+  ]
+  expect diary(tab, "otto")[1..] == [
+    "Took the letter from its hiding place at the market.",
+    "Brought the letter to the pier, to read by the sea.",
+    "Ended my week at the station. I keep feeling that I missed someone.",
+  ]
+  expect tab.count(css(".heart, .count, .counts, .when svg")) == 0
+  tab.click("Otto takes the letter, Friday dawn")
+  expect outcomes(tab).size == 1 and not is_solved(tab)
+  tab.press("ctrl+z")
+  tab.reload()
+  expect is_solved(tab)
+}
+
+test "a taking goes along with its visit, by the pen or by the keys" {
+  tab = send_the_letter()
+  if each(true, false) {
+    draw(tab, [(17, 4), (17, 3)])
+  } else {
+    tab.press_in(chart(), "o")
+    for _ in 0..17 { tab.press("right") }
+    tab.press("up")
+  }
+
+  expect line_of(tab, "otto") == "5555 6555 5555 5554 3345 5555 5555"
+  expect cards(tab) == ["Wednesday dusk", "Friday morning"]
+  expect advice(tab) == ["Delivered, 5 days old."]
+}
+
+test "a letter isn't there before it's left, and then lies there for good" {
+  tab = play(1, ada_calls, "5555 6543 4555 5555 5555 5555 5555", [
+    "Ada leaves the letter, Wednesday dusk",
+    "Otto takes the letter, Tuesday midnight",
+  ])
+  expect outcomes(tab) == ["Otto can't: it isn't there then.", "It lies hidden, toward Sunday."]
+  expect diary(tab, "otto")[1] == "I meant to take the letter from the market, but it wasn't there."
+  expect advice(tab)
+    == ["It has lain at the market since Wednesday dusk, and nobody takes it after that."]
+  expect not tab.has_text(css(".book"), "still carrying")
+  expect tab.count(css(".paradox, mark")) == 0 and not is_solved(tab)
+}
+
+test "a meeting too many spoils the week, though its handover happens" {
+  tab = play(1, ada_calls, "5555 6555 5434 5555 5555 5555 5555", [
+    "Ada gives the letter, Wednesday dusk",
+  ])
+  expect cards(tab) == ["Wednesday dusk"] and advice(tab) == ["Delivered, 1 day 18 hours old."]
+  expect tab.texts(css(".limit:not(.done)")) == ["They must never meet, but have 1 meeting"]
+  expect not is_solved(tab)
+}
+
+fn send_the_umbrella() -> BrowserTab {
+  play(2, "1111 1111 1111 2321 0111 1111 1111", "5434 5565 5554 3455 5555 5554 3455", [
+    "Otto leaves the umbrella, Monday dusk",
+    "Otto takes the umbrella, Sunday dawn",
+    "Otto leaves the cake, Thursday dawn",
+    "Ada takes the cake, Thursday noon",
+  ])
+}
+
+test "Otto leaves an umbrella for himself, unless Ada takes it first" {
+  tab = send_the_umbrella()
+  expect advice(tab) == ["Delivered, 7 days 6 hours old.", "Delivered, 1 day 6 hours old."]
+  expect diary(tab, "otto").filter(text => text.contains("umbrella")) == [
+    "Took the umbrella from its hiding place at the market.",
+    "Brought the umbrella to the station, for a wet platform.",
+    "Found the umbrella at the pier.",
+    "Left the umbrella hidden at the market.",
+  ]
+  expect tab.count(css(".paradox, mark")) == 0 and is_solved(tab)
+  tab.click("Ada takes the umbrella, Thursday noon")
+  expect diary(tab, "ada")[1].starts_with("Took the umbrella")
+  expect outcomes(tab).last() == "Otto can't: it isn't there then." and not is_solved(tab)
+}
+
+test "a circle that's Otto's alone is flagged on his cards and in his diary" {
+  tab = send_the_umbrella()
+  for day in ["Monday dusk", "Thursday dawn"] { tab.click("Otto leaves the umbrella, {day}") }
+  expect tab.texts(css(".visit:has(.paradox) h3")) == ["Thursday dawn", "Sunday dawn"]
+  expect tab.texts(css(".diary.otto li:has(mark) p")) == [
+    "Took the umbrella from its hiding place at the market, though nobody ever found that one. Paradox",
+    "Left the umbrella hidden at the market, so that it would be there to take. Left the cake hidden at the market. Paradox",
+  ]
+  expect tab.count(css(".diary.ada mark")) == 0
+  expect tab.has_text(css(".diary.otto"), "still carrying the umbrella.")
+  expect advice(tab)[1] == "Delivered, 1 day 6 hours old." and not is_solved(tab)
+}
+
+test "a cheese goes by a meeting and two visits, which are one paradox if it's never bought" {
+  tab = play(3, "5555 4322 3333 3333 3333 2111 1111", "3334 3210 0000 0000 0123 4565 5555", [
+    "Otto leaves the cheese, Monday midnight",
+    "Otto leaves the key, Monday midnight",
+    "Ada takes the cheese, Tuesday dawn",
+    "Ada takes the key, Tuesday dawn",
+    "Ada gives the cheese, Friday midnight",
+  ])
+  expect advice(tab) == ["Delivered, 12 days 6 hours old.", "Delivered, 5 days 12 hours old."]
+  expect tab.texts(css(".limit.done")) == ["They may meet once at most"] and is_solved(tab)
+  expect cards(tab) == ["Monday midnight", "Tuesday dawn", "Friday midnight", "Saturday dawn"]
+  expect not tab.texts(css(".diary.otto .when")).has("Saturday dawn")
+  draw(tab, [(8, 3), (8, 2)])
+  expect line_of(tab, "ada") == "5555 4322 2333 3333 3333 2111 1111"
+  expect tab.count(css(".outcome.paradox")) == 3 and tab.count(css(".thread.paradox")) == 1
+  expect tab.has_text(css(".diary.ada"), "I gave him the cheese, so that he would have it to hide.")
+  expect advice(tab)[1] == "Delivered, 5 days 12 hours old." and not is_solved(tab)
+}
+
+// The rules' tests run as native code, and the page makes its weeks in JavaScript.
+test "the page makes up the same weeks apart as the rules do, solves them, and stops at 999" {
+  number = each(10_004, 10_500, 10_999)
+  tab = open_saved(`{"last_opened":` + "{number}}")
+  goals = tab.texts(css(".step"))
+  for spot in week_numbered(number).spots() {
+    expect goals.any(it => it.starts_with(spot.who.title) and it.ends_with(where_and_when(spot)))
+  }
+
+  for label in ["Hint", "Draw a solution for me"] { tab.click(label) }
+  expect is_solved(tab) and tab.count(css(".limit.done")) == 1
+  chosen = tab.texts(css(".visit [aria-pressed=true]"))
+  expect chosen.any(it => it.ends_with("leaves")) and chosen.any(it => it.ends_with("takes"))
+  expect tab.count(css(".outcome:not(.success)")) == 0
+  expect tab.is_visible("Next week") == (number != 10_999)
+}
