@@ -75,10 +75,20 @@ test "a letter isn't there before it's left, and then lies there for good" {
   ])
   expect outcomes(tab) == ["Otto can't: it isn't there then.", "It lies hidden, toward Sunday."]
   expect diary(tab, "otto")[1] == "I meant to take the letter from the market, but it wasn't there."
-  expect advice(tab)
-    == ["It has lain at the market since Wednesday dusk, and nobody takes it after that."]
+  expect advice(tab) == ["It has lain at the market since Wednesday dusk, and nobody comes for it."]
   expect not tab.has_text(css(".book"), "still carrying")
   expect tab.count(css(".paradox, mark")) == 0 and not is_solved(tab)
+}
+
+test "a letter that's left before it's written is explained" {
+  tab = play(1, "1111 1112 3211 1111 1111 1111 1111", otto_calls, [
+    "Ada leaves the letter, Wednesday dawn",
+    "Otto takes the letter, Friday dawn",
+  ])
+  expect outcomes(tab)
+    == ["Ada can't: she only gets it on Wednesday noon.", "Otto can't: it isn't there then."]
+  expect diary(tab, "ada")[1] == "I meant to leave the letter at the market, but I didn't have it."
+  expect advice(tab) == ["Ada only gets it on Wednesday noon. Move the visit toward Sunday."]
 }
 
 test "a meeting too many spoils the week, though its handover happens" {
@@ -124,6 +134,8 @@ test "a circle that's Otto's alone is flagged on his cards and in his diary" {
   ]
   expect tab.count(css(".diary.ada mark")) == 0
   expect tab.has_text(css(".diary.otto"), "still carrying the umbrella.")
+  expect advice(tab)[0]
+    == "Paradox: it's only left because it was taken, and nobody ever found that one."
   expect advice(tab)[1] == "Delivered, 1 day 6 hours old." and not is_solved(tab)
 }
 

@@ -84,7 +84,7 @@ fn read_goals(tab: BrowserTab, drawn: Sample) {
   (story, lines) = (drawn.week.story(drawn.plan), drawn.plan.lines)
   expect tab.is_visible("It all makes sense, both ways.") == story.makes_sense()
   expect tab.count(css("nav .solved")) == Int(story.makes_sense() and drawn.number <= 7)
-  expect tab.texts(css(".advice")) == story.fates.map(fate => advice(fate, lines))
+  expect tab.texts(css(".advice")) == story.fates.map(fate => advice(fate, story))
   for gift, fate in story.fates {
     expect tab.count(css(".goal.gift-{gift}.done")) == Int(fate.is_settled(lines))
     expect tab.count(css(".goal.gift-{gift}.paradox")) == Int(fate.is_paradox())

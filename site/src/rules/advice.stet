@@ -6,7 +6,7 @@ import ./journey { Handover }
 import ./mistiming { Mistiming, find_mistiming, later_fetch }
 import ./phrases { where_and_when }
 import ./route { Lines }
-import ./story { Fate, MeetingLimit }
+import ./story { Fate, MeetingLimit, Story }
 
 pub table age_rule(limit: AgeLimit) -> Text? {
   :unlimited       => none
@@ -20,32 +20,57 @@ pub table meeting_rule(limit: MeetingLimit) -> Str? {
   :no_meetings => "They must never meet"
 }
 
-pub fn advice(fate: Fate, lines: Lines) -> Text {
+pub fn advice(fate: Fate, story: Story) -> Text {
   gift = fate.gift
+  lines = story.lines
   origin = gift.origin else return circle_advice(fate, lines)
   if fate.is_settled(lines) { return "Delivered, {length_name(fate.journey.age())} old." }
-  if fate.is_paradox() {
-    return "Paradox: each got it from the other, and nobody ever {gift.keepsake.verb} that one."
-  }
+  if fate.is_paradox() { return paradox_advice(fate) }
 
   last = fate.journey.legs.last() else return directions(origin)
   if not gift.occasion.is_reached(lines) { return directions(gift.occasion) }
   if age_complaint(fate, lines) is some(complaint) { return complaint }
-  if find_mistiming(fate, lines) is some(mistiming) { return timing_advice(mistiming) }
-
-  holder: Partner = match last.holder {
-    :ada => :ada
-    :otto => :otto
-    :hiding_place(place) => return "It has lain at {place.mention} since {instant_name(last.from)}, and nobody takes it after that."
+  if find_mistiming(fate, story.meetings, story.visits) is some(mistiming) {
+    return timing_advice(mistiming)
   }
 
+  match last.holder {
+    :ada => carrying_advice(:ada, gift.occasion, story)
+    :otto => carrying_advice(:otto, gift.occasion, story)
+    :hiding_place(place) =>
+      "It has lain at {place.mention} since {instant_name(last.from)}, and nobody comes for it."
+  }
+}
+
+fn paradox_advice(fate: Fate) -> Text {
+  circle = if fate.circle_legs().any(leg => leg.holder is :hiding_place(_)) {
+    "it's only left because it was taken"
+  } else {
+    "each got it from the other"
+  }
+
+  "Paradox: {circle}, and nobody ever {fate.gift.keepsake.verb} that one."
+}
+
+// For a gift that `holder` carries to the end of their week.
+fn carrying_advice(holder: Partner, occasion: Spot, story: Story) -> Text {
   other = holder.other()
-  if holder != gift.occasion.who {
-    return "{holder.title} still has it when {holder.their} week ends. Have {holder.them} give it to {other.title} at a meeting."
+  if holder != occasion.who {
+    remedy = match story.hiding_place {
+      none => "give it to {other.title} at a meeting"
+      some(place) if story.limit == :no_meetings => "leave it for {other.title} at {place.mention}"
+      some(place) =>
+        "leave it for {other.title} at {place.mention}, or give it to {other.them} at a meeting"
+    }
+
+    return "{holder.title} still has it when {holder.their} week ends. Have {holder.them} {remedy}."
   }
 
-  way = if other == :ada { "forward" } else { "back" }
-  "By the time {holder.title} has it, {instant_name(gift.occasion.instant())} is behind {holder.them}. Only {other.title} can carry it {way}."
+  missed =
+    "By the time {holder.title} has it, {instant_name(occasion.instant())} is behind {holder.them}."
+  if holder == :ada { return "{missed} Only Otto can carry it back." }
+  place = story.hiding_place else return "{missed} Only Ada can carry it forward."
+  "{missed} It only goes forward with Ada, or by lying at {place.mention}."
 }
 
 // What a card says of a handover that doesn't happen.
@@ -65,13 +90,19 @@ pub fn excuse(fate: Fate, handover: Handover) -> Text {
 }
 
 fn timing_advice(mistiming: Mistiming) -> Text {
-  (handover, marker) = (mistiming.handover, mistiming.marker)
+  (handover, marker) = (mistiming.handover.instant, mistiming.marker)
   deed = if mistiming.fault == :too_early { "only gets it" } else { "needs it" }
   way = if handover < marker.instant() { "Sunday" } else { "Monday" }
+  (choice, rule) = if mistiming.handover.deed == :gives {
+    ("handover", "Things change hands halfway through a meeting")
+  } else {
+    ("visit", "Things are left halfway through a visit")
+  }
+
   remedy =
-    "{marker.who.title} {deed} on {instant_name(marker.instant())}. Move the handover toward {way}."
+    "{marker.who.title} {deed} on {instant_name(marker.instant())}. Move the {choice} toward {way}."
   if not mistiming.is_in_meeting { return remedy }
-  "Things change hands halfway through a meeting, on {instant_name(handover)}, but {remedy}"
+  "{rule}, on {instant_name(handover)}, but {remedy}"
 }
 
 fn directions(spot: Spot) -> Text {

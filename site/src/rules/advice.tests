@@ -1,9 +1,10 @@
 import ./calendar { Partner }
-import ./chapters { chapters }
+import ./chapters { chapters, chapters_apart }
 import ./plan { Plan }
 
 fn advice_on(chapter: Int, plan: Plan) -> Text {
-  advice(chapters[chapter].story(plan).fates[0], plan.lines)
+  story = chapters[chapter].story(plan)
+  advice(story.fates[0], story)
 }
 
 // The lines of a chapter's solution, with these givers of its first gift at the first meetings.
@@ -42,4 +43,18 @@ test "a gift with no origin" {
   expect advice_on(6, solved_with(6, [])).starts_with("It needs a circle")
   expect advice_on(6, solved_with(6, [:otto, :ada])) == "The circle has to take in Thursday noon."
   expect advice_on(6, solved_with(6, [:otto, none, :ada])) == "A paradox, and right on time."
+}
+
+test "in a week apart, the advice offers the hiding place, and a meeting only if one is allowed" {
+  words = chapters_apart.map(week => {
+    story = week.story(Plan { lines: week.solution.lines })
+    story.fates.map(fate => advice(fate, story))
+  })
+
+  expect words[0][0]
+    == "Ada still has it when her week ends. Have her leave it for Otto at the market."
+  expect words[1][0]
+    == "By the time Otto has it, Saturday noon is behind him. It only goes forward with Ada, or by lying at the market."
+  expect words[2][1]
+    == "Otto still has it when his week ends. Have him leave it for Ada at the café, or give it to her at a meeting."
 }

@@ -5,8 +5,9 @@ import ./holders { Holder }
 import ./journey { Handover }
 import ./meetings { Meeting, find_meetings }
 import ./plan { Plan }
-import ./route { Lines }
 import ./story { Fate, fate_of }
+import ./town { Place }
+import ./visits { Visit }
 
 must only panic explicitly
 
@@ -24,16 +25,16 @@ pub fn later_fetch(fate: Fate, handover: Handover) -> Instant? {
 // A handover is too early for the gift's origin, or too late for its occasion.
 pub type Fault = too_early | too_late
 
-// `is_in_meeting` says whether the handover's meeting takes in the marker that it misses.
-pub data Mistiming { fault: Fault, handover: Instant, marker: Spot, is_in_meeting: Bool }
+// `is_in_meeting` says whether the handover's meeting, or its visit, takes in the marker that it
+// misses.
+pub data Mistiming { fault: Fault, handover: Handover, marker: Spot, is_in_meeting: Bool }
 
-pub fn find_mistiming(fate: Fate, lines: Lines) -> Mistiming? {
-  meetings = find_meetings(lines.ada, lines.otto)
-  given_too_early(fate, meetings) else given_too_late(fate, meetings)
+pub fn find_mistiming(fate: Fate, meetings: [Meeting], visits: [Visit]) -> Mistiming? {
+  given_too_early(fate, meetings, visits) else given_too_late(fate, meetings)
 }
 
-// The last handover before the fetch, if the gift then stays with its finder.
-fn given_too_early(fate: Fate, meetings: [Meeting]) -> Mistiming? {
+// The last handover or leaving before the fetch, if the gift then stays with its finder.
+fn given_too_early(fate: Fate, meetings: [Meeting], visits: [Visit]) -> Mistiming? {
   origin = try fate.gift.origin
   if fate.journey.legs.first()?.ending != :kept { return none }
   handover = try fate.leftovers.empty_handed
@@ -41,9 +42,10 @@ fn given_too_early(fate: Fate, meetings: [Meeting]) -> Mistiming? {
     .max_by(it => origin.who.lived(it.instant))
   Mistiming {
     fault: :too_early,
-    handover: handover.instant,
+    handover,
     marker: origin,
-    is_in_meeting: meetings.any(it => takes_in(it, handover.instant, origin)),
+    is_in_meeting: meetings.any(it => takes_in(it, handover.instant, origin))
+      or visits.any(it => takes_in(it.stay, handover.instant, origin)),
   }
 }
 
@@ -57,7 +59,8 @@ fn given_too_late(fate: Fate, meetings: [Meeting]) -> Mistiming? {
       and meetings.any(it => takes_in(it, leg.to, occasion))
   })
 
-  Mistiming { fault: :too_late, handover: leg.to, marker: occasion, is_in_meeting: true }
+  handover = Handover { who: who.other(), instant: leg.to }
+  Mistiming { fault: :too_late, handover, marker: occasion, is_in_meeting: true }
 }
 
 fn takes_in(meeting: Meeting, handover: Instant, marker: Spot) -> Bool {
@@ -66,8 +69,13 @@ fn takes_in(meeting: Meeting, handover: Instant, marker: Spot) -> Bool {
 
 // A card is given a time exactly when its giver's line goes on through the gift's origin, and it's
 // the origin's time.
-pub proof fn fetch_is_on_the_chart(gift: Gift, plan: Plan, handover: Handover) {
-  spec time = later_fetch(fate_of(gift, plan), handover)
+pub proof fn fetch_is_on_the_chart(
+  gift: Gift,
+  plan: Plan,
+  hiding_place: Place?,
+  handover: Handover,
+) {
+  spec time = later_fetch(fate_of(gift, plan, hiding_place), handover)
   claim (time is not none)
     == (gift.origin is some(origin)
       and comes_before(handover, origin)
@@ -76,32 +84,37 @@ pub proof fn fetch_is_on_the_chart(gift: Gift, plan: Plan, handover: Handover) {
 }
 
 // The advice is only given a handover that's chosen, and that's on the wrong side of its marker.
-pub proof fn mistiming_is_on_the_chart(gift: Gift, plan: Plan) {
-  spec found = find_mistiming(fate_of(gift, plan), plan.lines)
+pub proof fn mistiming_is_on_the_chart(gift: Gift, plan: Plan, hiding_place: Place?) {
+  spec found =
+    find_mistiming(fate_of(gift, plan, hiding_place), plan.meetings(), plan.visits(hiding_place))
+  claim if found is some(it) { plan.handovers(gift.keepsake, hiding_place).has(it.handover) }
   claim if found is some(it) and it.fault == :too_early {
-    spec handover = Handover { who: it.marker.who, instant: it.handover }
     gift.origin == it.marker
       and it.marker.is_reached(plan.lines)
-      and plan.handovers(gift.keepsake).has(handover)
-      and comes_before(handover, it.marker)
+      and comes_before(it.handover, it.marker)
   }
 
   claim if found is some(it) and it.fault == :too_late {
     gift.occasion == it.marker
-      and plan.handovers(gift.keepsake)
-        .has(Handover { who: it.marker.who.other(), instant: it.handover })
+      and it.handover.who == it.marker.who.other()
+      and it.handover.deed == :gives
       and if it.marker.who == :ada {
-        2 * it.marker.hour < it.handover
+        2 * it.marker.hour < it.handover.instant
       } else {
-        it.handover < 2 * it.marker.hour
+        it.handover.instant < 2 * it.marker.hour
       }
   }
 
   claim if found is some(it) {
-    it.is_in_meeting == any meeting in plan.meetings() {
-      meeting.middle() == it.handover and meeting.first <= 2 * it.marker.hour <= meeting.last
-    }
+    it.is_in_meeting
+      == ((any meeting in plan.meetings() { spans_both(meeting, it) })
+        or any visit in plan.visits(hiding_place) { spans_both(visit.stay, it) })
   }
+}
+
+spec fn spans_both(meeting: Meeting, found: Mistiming) -> Bool {
+  meeting.middle() == found.handover.instant
+    and meeting.first <= 2 * found.marker.hour <= meeting.last
 }
 
 spec fn comes_before(handover: Handover, marker: Spot) -> Bool {

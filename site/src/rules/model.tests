@@ -305,8 +305,9 @@ test "the advice explains a mistimed handover just where the plain model finds o
   var seen = Map<(Lesson, Text), Int>()
   for seed in 0..5000 {
     drawn = lingering_sample(seed)
-    for fate in drawn.week.story(drawn.plan).fates {
-      words = advice(fate, drawn.plan.lines)
+    story = drawn.week.story(drawn.plan)
+    for fate in story.fates {
+      words = advice(fate, story)
       (lesson, times, way) = modeled_advice(fate.gift, drawn.plan)
       seen.get_or_insert((lesson, way), 0) += 1
       is_general = words.contains("still has it when") or words.starts_with("By the time")

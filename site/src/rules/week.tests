@@ -14,7 +14,7 @@ test "plans for the old weeks keep their diaries, verdicts, advice and threads" 
     for drawn in [sample(seed), lingering_sample(seed)] {
       story = drawn.week.story(drawn.plan)
       hash.add("{transcript(drawn.week.title, story)}{story.makes_sense()}\n")
-      for fate in story.fates { hash.add("{advice(fate, story.lines)}\n") }
+      for fate in story.fates { hash.add("{advice(fate, story)}\n") }
       for thread in threads(story, :wide) { hash.add("{pairs(thread.points)}\n") }
     }
   }

@@ -34,7 +34,7 @@ view GiftGoal(fate: Fate, index: Int) {
     if age_rule(gift.age_limit) is some(rule) {
       <p class="step"><Icon name={icons.hourglass}/><span>{rule}</span></p>
     }
-    <p class="advice" aria-live="polite">{advice(fate, lines)}</p>
+    <p class="advice" aria-live="polite">{advice(fate, game.story)}</p>
   </li>
 }
 
