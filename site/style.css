@@ -16,6 +16,7 @@
   --love: light-dark(#c42d69, #ff7fb0);
   --paradox: light-dark(#9a1fb8, #e59bff);
   --settled: light-dark(#e2f1d9, #22402f);
+  --hiding: light-dark(#8a6a2a24, #d9c08a22);
   --glow: light-dark(#f9d9df, #4d2c47);
 }
 

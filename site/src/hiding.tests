@@ -53,6 +53,29 @@ test "a letter is left and taken, and they never meet" {
   expect is_solved(tab)
 }
 
+test "the chart, the town, the legend and the help show the hiding place" {
+  tab = send_the_letter()
+  expect tab.attribute(css("#chart .shelf"), "points") == "148,234 931,234"
+  expect tab.attribute(css(".thread"), "points") is some(it) and it.contains(" 525,225 ")
+  for (instant, lying) in [(19, 0), (33, 0), (26, 1)] {
+    tab.type("Time of the week", "{instant}")
+    expect tab.count(css(".hoard .lying")) == lying
+  }
+
+  expect tab.attribute(css(".hoard"), "transform") == "translate(490,44)"
+  expect tab.name_of(css("#street"))
+    == "On Thursday noon, Ada is at the chapel and Otto is at the station. The letter lies hidden at the market."
+
+  // Otto has its older self, which he took on Friday and is carrying back to Tuesday.
+  expect tab.count(css(".figure.ada .carried")) == 0
+    and tab.count(css(".figure.otto .carried")) == 1
+  expect tab.is_visible("The hiding place") and tab.is_visible("A gift lying there")
+  tab.click("Week 1")
+  expect tab.count(css(".shelf, .hoard, .limit, .visit")) == 0
+  tab.click("How to play")
+  expect tab.has_text(css("dialog"), "A stay at the hiding place is a visit")
+}
+
 test "a taking goes along with its visit, by the pen or by the keys" {
   tab = send_the_letter()
   if each(true, false) {

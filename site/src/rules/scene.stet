@@ -23,11 +23,20 @@ pub fn walker(story: Story, who: Partner, time: F64) -> Walker {
     (to > from) == (who == :ada)
   }
 
+  Walker {
+    stop,
+    faces_the_pier,
+    is_walking: from != to,
+    carrying: held_by(Holder(who), story, time),
+  }
+}
+
+pub fn held_by(holder: Holder, story: Story, time: F64) -> List<Keepsake> {
   held = story.legs().filter(leg => {
-    leg.holder == Holder(who) and F64(min(leg.from, leg.to)) <= time <= F64(max(leg.from, leg.to))
+    leg.holder == holder and F64(min(leg.from, leg.to)) <= time <= F64(max(leg.from, leg.to))
   })
 
-  Walker { stop, faces_the_pier, is_walking: from != to, carrying: held.map(leg => leg.keepsake) }
+  held.map(leg => leg.keepsake)
 }
 
 // How far the sun has gone round since dawn, in radians.

@@ -2,6 +2,8 @@
 // the place where it's hidden.
 import ./journey { Leg }
 import ./layout { Layout, Point, side }
+import ./meetings { find_meetings }
+import ./route { Lines }
 import ./story { Story }
 
 // `gift` is the gift's position in its week. A paradox's thread is a closed loop.
@@ -17,7 +19,8 @@ pub fn threads(story: Story, layout: Layout) -> List<Thread> {
     for index, legs in [fate.journey.legs] + circles {
       var points = List<Point>()
       for leg in legs {
-        aside = side_of(leg) * (first_lane + lane_width * F64(take_lane(edit lanes, leg)))
+        aside =
+          side_of(leg) * (first_lane + lane_width * F64(take_lane(edit lanes, leg, story.lines)))
         points.extend(layout.along(leg.holder.route(story.lines), leg.from, leg.to, aside))
       }
 
@@ -42,13 +45,20 @@ fn side_of(leg: Leg) -> F64 {
 }
 
 // Puts a leg in the nearest lane where it covers no other, and returns that lane's number.
-fn take_lane(edit lanes: List<List<Leg>>, leg: Leg) -> Int {
-  lane = lanes.find_where(taken => not taken.any(other => run_together(leg, other))) else lanes.size
+fn take_lane(edit lanes: List<List<Leg>>, leg: Leg, lines: Lines) -> Int {
+  lane = lanes.find_where(taken => not taken.any(other => run_together(leg, other, lines)))
+    else lanes.size
   if lane == lanes.size { lanes.push([]) }
   lanes[lane].push(leg)
   lane
 }
 
-fn run_together(one: Leg, other: Leg) -> Bool {
-  one.holder == other.holder and (one.includes(other.from) or other.includes(one.from))
+fn run_together(one: Leg, other: Leg, lines: Lines) -> Bool {
+  if one.holder == other.holder { return one.includes(other.from) or other.includes(one.from) }
+  if one.holder == :otto or other.holder == :otto { return false }
+
+  // While Ada waits at the hiding place, what she carries runs beside what lies there.
+  find_meetings(one.holder.route(lines), other.holder.route(lines)).any(stay => {
+    max(stay.first, max(one.from, other.from)) < min(stay.last, min(one.to, other.to))
+  })
 }

@@ -3,7 +3,7 @@ import ../rules/calendar { Hour, Partner, instant_name, last_instant }
 import ../rules/layout { Layout, Point, pairs }
 import ../rules/town { Stop, last_stop, place_at }
 import ./grid { Grid }
-import ./marks { Glow, Heart, Line, Markers, Threads }
+import ./marks { Glow, Heart, HidingPlace, Line, Markers, Threads }
 
 // A finger that has moved this far sideways is drawing.
 const sideways_slack = 12.0
@@ -88,6 +88,7 @@ pub view Chart(layout: Layout) {
     on.pointerleave={@hovered = none}
   >
     <Grid layout={layout}/>
+    if story.hiding_place is some(place) { <HidingPlace layout={layout} place={place}/> }
     if game.stroke is some(stroke) {
       <Reach layout={layout} who={stroke.who} tip={stroke.tip}/>
     }

@@ -26,6 +26,10 @@ pub view Help() {
         <b>"Mind the paradoxes."</b>
         " If each got a gift from the other, it came from nowhere, and won't do for a real one."
       </li>
+      <li>
+        <b>"In a week apart, hide things."</b>
+        " They may meet once, or not at all. A stay at the hiding place is a visit, whose card lets them leave or take things at its middle, if they're alone then. Whoever left it, a gift lies there toward Sunday, growing older, until it's next taken."
+      </li>
     </ol>
     <p>"While the chart has the focus, the arrow keys move along the week and pull the line."</p>
     <shortcuts.Sheet commands={commands.commands}/>

@@ -6,3 +6,4 @@ svg { width: 1.9rem; height: 1.9rem; flex: none }
 .love :global(.glyph) { fill: var(--love) }
 .beads { stroke: var(--gift); stroke-width: 5; stroke-dasharray: 0.1 8; stroke-linecap: round }
 .loop { fill: var(--paradox); fill-opacity: 0.1; stroke: var(--paradox); stroke-width: 2; stroke-dasharray: 7 4 }
+.shelf { fill: var(--hiding) }

@@ -1,6 +1,7 @@
 import icons
+import ../game
 import ./marks { Badge }
-import ./symbols { Glyph }
+import ./symbols { Glyph, hiding_icon }
 
 // Says what the chart's marks mean.
 pub view Legend() {
@@ -15,7 +16,15 @@ pub view Legend() {
     <Item text="A meeting"><g class="love"><Glyph name={icons.heart} size={22.0}/></g></Item>
     <Item text="A gift on its way"><path class="beads gift-0" d="M-16,0 H18"/></Item>
     <Item text="A paradox"><ellipse class="loop" rx="16" ry="10"/></Item>
+    if game.week.hiding_place is not none {
+      <Item text="The hiding place"><Shelf/><Glyph name={hiding_icon} size={18.0}/></Item>
+      <Item text="A gift lying there"><Shelf/><path class="beads gift-0" d="M-12,0 H14"/></Item>
+    }
   </ul>
+}
+
+view Shelf() {
+  <rect class="shelf" x="-20" y="-13" width="40" height="26" rx="13"/>
 }
 
 view Item(text: Str, children: view()) {

@@ -5,6 +5,9 @@ text { text-anchor: middle; font-family: var(--font-sans) }
 .arrow, .badge { fill: var(--who) }
 .initial { fill: var(--card); font-size: 13px; font-weight: 700 }
 
+.hiding-place { color: var(--muted-foreground) }
+.shelf { stroke: var(--hiding); stroke-width: 36 }
+
 .glow { stroke: var(--glow); stroke-width: 38 }
 .heart { color: var(--card) }
 .heart :global(.glyph) { fill: var(--love) }

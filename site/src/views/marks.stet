@@ -7,7 +7,8 @@ import ../rules/meetings { Meeting }
 import ../rules/route { Lines, Route }
 import ../rules/story { Story }
 import ../rules/threads { threads }
-import ./symbols { Glyph, keepsake_icon }
+import ../rules/town { Place }
+import ./symbols { Glyph, hiding_icon, keepsake_icon }
 
 // Each line is drawn this far to its own side, so that both show when they walk together.
 const line_gap = 2.0
@@ -37,6 +38,24 @@ pub view Line(layout: Layout, who: Partner, route: Route) {
       <circle class="badge" r="10"/>
       <text class="initial" y="4.5">{who.title.first_bytes(1)}</text>
     </g>
+  </g>
+}
+
+// A band along the place for the whole week, with a box in the middle of each day.
+pub view HidingPlace(layout: Layout, place: Place) {
+  route = Route.staying_at(Int(place))
+
+  <g class="hiding-place">
+    <title>"The hiding place, at {place.mention}"</title>
+    <polyline
+      class="shelf"
+      points={pairs([layout.point_on(route, 0), layout.point_on(route, last_instant)])}
+    />
+    for afternoon in 3..last_instant by instants_a_day {
+      <g transform={layout.point_on(route, afternoon, aside: 9.0).translation()}>
+        <Glyph name={hiding_icon} size={13.0}/>
+      </g>
+    }
   </g>
 }
 

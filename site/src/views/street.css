@@ -16,5 +16,8 @@
 
 .carried { color: var(--who) }
 .carried circle { fill: #fffcf5; stroke: var(--who); stroke-width: 1.5 }
+.hoard { color: #8a7a5c }
+.bubble { fill: #fffcf5; stroke: currentColor; stroke-width: 1.5; stroke-linejoin: round }
+.lying { color: #33293a }
 .love { color: #fff }
 .love :global(.glyph) { fill: #e0457f }

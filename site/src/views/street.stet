@@ -1,11 +1,12 @@
 // A picture of the town, with the two of them in it.
 import icons
 import ../rules/calendar { Partner, instant_name }
-import ../rules/scene { Walker, nearest_instant, sun_angle, walker }
+import ../rules/gifts { Keepsake }
+import ../rules/scene { Walker, held_by, nearest_instant, sun_angle, walker }
 import ../rules/story { Story }
 import ../rules/town { Place, whereabouts }
 import ./buildings { Building }
-import ./symbols { Glyph, keepsake_icon }
+import ./symbols { Glyph, hiding_icon, keepsake_icon }
 
 const town_width = 980.0
 const close_up_width = 400.0
@@ -38,6 +39,9 @@ pub view Street(story: Story, time: F64, follows: Partner?) {
     for place in Place.all {
       <g transform="translate({x_of(F64(Int(place)))},{ground})"><Building place={place}/></g>
     }
+    if story.hiding_place is some(place) {
+      <Hoard place={place} hidden={held_by(:hiding_place(place), story, time)}/>
+    }
     <Figure who={:ada} walker={ada} time={time}/>
     <Figure who={:otto} walker={otto} time={time}/>
     if (ada.stop - otto.stop).abs() < 0.15 {
@@ -52,7 +56,31 @@ fn description(story: Story, time: F64) -> Text {
   instant = nearest_instant(time)
   places =
     Partner.all.map(who => "{who.title} is {whereabouts(story.lines.of(who).position(instant))}")
-  "On {instant_name(instant)}, {places.join(" and ")}."
+  var words = "On {instant_name(instant)}, {places.join(" and ")}."
+  place = story.hiding_place else return words
+  for keepsake in held_by(:hiding_place(place), story, F64(instant)) {
+    words.add(" The {keepsake.name} lies hidden at {place.mention}.")
+  }
+
+  words
+}
+
+// What's hidden is shown in a bubble over the roof, where nobody can seem to be holding it.
+view Hoard(place: Place, hidden: List<Keepsake>) {
+  spread = 11 * hidden.size
+
+  <g class="hoard" transform="translate({x_of(F64(Int(place)))},{ground - 116.0})">
+    <path
+      class="bubble"
+      d="M{-spread},-14 H{spread} a14,14 0 0 1 0,28 H5 L0,22 L-5,14 H{-spread} a14,14 0 0 1 0,-28 Z"
+    />
+    <g transform="translate({-spread},0)"><Glyph name={hiding_icon} size={14.0}/></g>
+    for index, keepsake in hidden key index {
+      <g class="lying" transform="translate({22 * (index + 1) - spread},0)">
+        <Glyph name={keepsake_icon(keepsake)} size={17.0}/>
+      </g>
+    }
+  </g>
 }
 
 view Sky(angle: F64, middle: F64, reach: F64, night: F64) {
