@@ -73,7 +73,7 @@ h2, h3 { font-family: var(--font-heading) }
 
 @media (width < 68rem) {
   /* Nothing that grows goes above the chart, or the chart would move under the pen. */
-  .desk { grid-template: "chart" "meetings" "goals" / minmax(0, 1fr) }
+  .desk { grid-template: "chart" "goals" "meetings" / minmax(0, 1fr) }
   .desk-goals { margin-top: 0.7rem }
 }
 

@@ -84,3 +84,16 @@ test "a second finger never draws, whenever it comes and goes" {
   expect tab.is_disabled("Undo") == is_pinch and tab.count(css(".meeting")) == 1
   expect tab.count(css(".marker.origin.done")) == Int(not is_pinch)
 }
+
+test "on a phone, the verdict and the goals come between the chart and the cards" {
+  tab = open_phone()
+  for label in [each("Week 6", "Weeks apart"), "Hint", "Draw a solution for me"] {
+    tab.click(label)
+  }
+
+  tops = ["#chart", ".verdict", "[aria-label=Goals]", ".desk-meetings"].map(
+    it => tab.bounding_box(css(it)).y
+  )
+  expect tops[0] < tops[1] < tops[2] < tops[3]
+  expect not tab.overflows_horizontally(css("html"))
+}
