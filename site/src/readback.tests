@@ -7,16 +7,19 @@ import ./rules/calendar { Partner, instant_name }
 import ./rules/journey { Handover }
 import ./rules/model { modeled_excuse }
 import ./rules/prose { passages }
-import ./rules/samples { Sample, sample }
+import ./rules/samples { Sample, apart_sample, sample }
 
 const plans_to_try = 60
+const plans_apart = 30
 
 test "the page shows what the rules give" with test_tabs {
-  set_time_limit(3m)
-  drawn = sample(each(0..plans_to_try))
+  set_time_limit(5m)
+  seed = each(0..plans_to_try + plans_apart)
+  drawn = if seed < plans_to_try { sample(seed) } else { apart_sample(seed) }
   tab = open_plan(drawn.number, drawn.plan)
   read_diaries(tab, drawn)
   read_cards(tab, drawn)
+  read_visits(tab, drawn)
   read_goals(tab, drawn)
   read_chart(tab, drawn)
 }
@@ -71,11 +74,38 @@ fn read_cards(tab: BrowserTab, drawn: Sample) {
         (:made, :ada) => "Otto takes it back in time."
         (:made, :otto) => "Ada takes it forward in time."
         (:paradox, _) => "Paradox: this {fate.gift.keepsake.name} has no origin."
-        (:empty_handed, _) => modeled_excuse(fate.gift, drawn.plan, who, meeting.middle())
+        (:empty_handed, _) => modeled_excuse(fate.gift, drawn, meeting.middle())
       })
     }
 
     expect tab.texts(css("#meeting-{index} .outcome")) == outcomes
+  }
+}
+
+// So does each visit's, and they come in the calendar's order among the meetings'.
+fn read_visits(tab: BrowserTab, drawn: Sample) {
+  story = drawn.week.story(drawn.plan)
+  middles = (story.meetings + story.visits.map(it => it.stay)).map(it => it.middle()).sorted()
+  expect tab.texts(css(".desk-meetings h3")) == middles.map(it => instant_name(it))
+  for visit in story.visits {
+    card = ".visit:nth-child({middles.count(it => it <= visit.stay.middle())})"
+    var outcomes = List<Text>()
+    for gift, fate in story.fates {
+      giver = drawn.plan.giving_side(visit, fate.gift.keepsake)
+      expect tab.texts(css("{card} .gift-{gift} [aria-pressed=true]")).join("")
+        == (giver.map(it => "{visit.who.title} {if it == :place { "takes" } else { "leaves" }}")
+          else "")
+      side = giver else continue
+      outcomes.push(match (fate.outcome(visit.handover(side)), side, visit.who) {
+        (:made, :visitor, _) => "It lies hidden, toward Sunday."
+        (:made, :place, :ada) => "Ada takes it forward in time."
+        (:made, :place, :otto) => "Otto takes it back in time."
+        (:paradox, _, _) => "Paradox: this {fate.gift.keepsake.name} has no origin."
+        (:empty_handed, _, _) => modeled_excuse(fate.gift, drawn, visit.stay.middle())
+      })
+    }
+
+    expect tab.texts(css("{card} .outcome")) == outcomes
   }
 }
 
@@ -96,7 +126,8 @@ fn read_goals(tab: BrowserTab, drawn: Sample) {
   expect tab.count(css(".marker")) == drawn.week.spots().size
   expect ["origin", "occasion", "errand"].map(it => tab.count(css(".marker.{it}.done")))
     == [fetched, brought, run]
-  expect tab.count(css(".tick[aria-label=Done]")) == fetched + brought + run
+  expect tab.count(css(".tick[aria-label=Done]"))
+    == fetched + brought + run + Int(story.limit != :unlimited and story.is_within_limit())
 }
 
 // The chart has both lines, every meeting and every circle.

@@ -5,7 +5,8 @@ import ./calendar { Partner, instant_name }
 import ./gifts { Gift, Spot }
 import ./plan { Plan }
 import ./prose { passages }
-import ./samples { lingering_sample, sample }
+import ./samples { Sample, apart_sample, lingering_sample, sample }
+import ./town { Place }
 import ./week { Week }
 
 // Within an instant, a diary tells things in this order.
@@ -13,7 +14,12 @@ type Stage = meeting | getting | occasion | giving | failing | errand
 
 data Note { who: Partner, instant: Int, stage: Stage, words: Text }
 
+// Here none stands for the hiding place.
+data Choice { from: Partner?, to: Partner? }
+
 data Model {
+  hiding_place: Place?,
+  has_lain_since: Int? = none,
   notes: List<Note> = [],
   circles: Int = 0,
   makes_sense: Bool = true,
@@ -36,11 +42,67 @@ fn are_together(plan: Plan, instant: Int) -> Bool {
 }
 
 // The first and last instants of each meeting.
-fn spans(plan: Plan) -> List<(Int, Int)> {
-  together = List.filled_by(55, instant => instant).filter(it => are_together(plan, it))
-  lasts = together.filter(it => not are_together(plan, it + 1))
-  firsts = together.filter(it => not are_together(plan, it - 1))
+fn spans(plan: Plan) -> List<(Int, Int)> { stretches(instant => are_together(plan, instant)) }
+
+fn stretches(holds: fn(Int) -> Bool) -> List<(Int, Int)> {
+  instants = List.filled_by(55, instant => instant).filter(it => holds(it))
+  lasts = instants.filter(it => not holds(it + 1))
+  firsts = instants.filter(it => not holds(it - 1))
   List.filled_by(firsts.size, index => (Int(firsts[index]), Int(lasts[index])))
+}
+
+// The same for each of a partner's visits that has a card.
+fn stays(plan: Plan, who: Partner, hiding_place: Place?) -> List<(Int, Int)> {
+  stop = Int(hiding_place else return [])
+  stops = stops_of(plan, who)
+  stretches(now => 0 <= now <= 54 and stops[now / 2] == stop and stops[(now + 1) / 2] == stop)
+    .filter(((first, last)) => not are_together(plan, (first + last) / 2))
+}
+
+// What's chosen for a gift at each instant.
+fn choices_for(gift: Gift, plan: Plan, hiding_place: Place?) -> List<Choice?> {
+  var choices = List.filled(55, List<Choice>().first())
+  for (first, last) in spans(plan) {
+    promise = plan.promises.first_where(
+      it => it.keepsake == gift.keepsake and first <= it.instant <= last
+    ) else continue
+    choices[(first + last) / 2] = Choice {
+      from: promise.giver,
+      to: if promise.giver == :ada { Partner.otto } else { Partner.ada },
+    }
+  }
+
+  for who in Partner.all {
+    promises = if who == :ada { plan.at_her_visits } else { plan.at_his_visits }
+    for (first, last) in stays(plan, who, hiding_place) {
+      promise = promises.first_where(
+        it => it.keepsake == gift.keepsake and first <= it.instant <= last
+      ) else continue
+      choices[(first + last) / 2] = if promise.giver == :visitor {
+        Choice { from: who, to: none }
+      } else {
+        Choice { from: none, to: who }
+      }
+    }
+  }
+
+  choices
+}
+
+// The instants of the circle that the choice at `start` is in, if it's in one.
+fn circle_through(start: Int, choices: [Choice?]) -> List<Int>? {
+  var circle = List<Int>(), now = start
+  while not circle.has(now) {
+    circle.push(now)
+    holder = (try choices[now]).to
+    loop {
+      now += if holder == Partner.otto { -1 } else { 1 }
+      if not 0 <= now <= 54 { return none }
+      if choices[now] is some(choice) and choice.from == holder { break }
+    }
+  }
+
+  if now == start { circle } else { none }
 }
 
 fn Model.note(edit self, who: Partner, instant: Int, stage: Stage, words: Str) {
@@ -64,18 +126,30 @@ fn Model.hand_over(edit self, gift: Gift, giver: Partner, instant: Int, is_parad
   )
 }
 
+fn Model.make(edit self, gift: Gift, choice: Choice, instant: Int, is_paradox: Bool) {
+  name = gift.keepsake.name
+  place = "{@hiding_place?.mention else ""}{if is_paradox { "," } else { "" }}"
+  match (choice.from, choice.to) {
+    (some(who), some(_)) => @hand_over(gift, who, instant, is_paradox)
+    (some(who), none) => @note(who, instant, :giving, "Left the {name} hidden at {place}")
+    (none, some(who)) =>
+      @note(who, instant, :getting, "Took the {name} from its hiding place at {place}")
+    (none, none) => panic("somebody chose it")
+  }
+}
+
 fn Model.bring(edit self, gift: Gift) {
   words = "Brought the {gift.keepsake.name} to {gift.occasion.place.mention}, {gift.purpose}"
   @note(gift.occasion.who, 2 * gift.occasion.hour, :occasion, words)
 }
 
 // Moves a gift one instant at a time, using up the handovers that it comes to. Says if it arrives.
-fn Model.walk(edit self, gift: Gift, plan: Plan, edit givers: List<Partner?>) -> Bool {
+fn Model.walk(edit self, gift: Gift, plan: Plan, edit choices: List<Choice?>) -> Bool {
   origin = gift.origin else return false
   if not is_at(plan, origin) { return false }
-  var holder = origin.who, now = 2 * Int(origin.hour), age = 0
+  var holder: Partner? = origin.who, now = 2 * Int(origin.hour), age = 0, since = 0
   @note(
-    holder,
+    origin.who,
     now,
     :getting,
     "{gift.keepsake.verb} the {gift.keepsake.name} at {origin.place.mention}",
@@ -93,61 +167,71 @@ fn Model.walk(edit self, gift: Gift, plan: Plan, edit givers: List<Partner?>) ->
       if is_ripe { return true }
     }
 
-    if givers[now] == holder {
-      givers[now] = none
-      @hand_over(gift, holder, now, false)
-      holder = if holder == :ada { :otto } else { :ada }
+    if choices[now] is some(choice) and choice.from == holder {
+      @make(gift, choice, now, false)
+      holder = choice.to
+      choices[now] = none
+      since = now
     } else {
-      now += if holder == :ada { 1 } else { -1 }
+      now += if holder == Partner.otto { -1 } else { 1 }
       age += 1
     }
   }
 
+  if holder is none { @has_lain_since = since }
   false
 }
 
 fn Model.add_gift(edit self, gift: Gift, plan: Plan) {
-  var givers = List.filled_by(55, _ => Partner.all.get(2))
-  for (first, last) in spans(plan) {
-    promise =
-      plan.promises.first_where(it => it.keepsake == gift.keepsake and first <= it.instant <= last)
-    givers[(first + last) / 2] = promise?.giver
-  }
+  var choices = choices_for(gift, plan, @hiding_place)
+  var has_arrived = @walk(gift, plan, edit choices)
+  var start = 0
+  while start <= 54 {
+    circle = circle_through(start, choices) else {
+      start += 1
+      continue
+    }
 
-  var has_arrived = @walk(gift, plan, edit givers)
+    for now in circle {
+      @make(gift, choices[now].take() else panic("it's chosen"), now, true)
+    }
 
-  // What's left pairs up like brackets, which Otto opens and Ada closes.
-  var open = List<Int>()
-  for now in 0..=54 {
-    if givers[now] == Partner.otto { open.push(now) }
-    if givers[now] != Partner.ada { continue }
-    first = open.pop() else continue
-    (givers[first], givers[now]) = (none, none)
-    @hand_over(gift, :otto, first, true)
-    @hand_over(gift, :ada, now, true)
     @circles += 1
+    due = 2 * gift.occasion.hour
     if gift.origin is not none {
       @makes_sense = false
-    } else if first <= 2 * gift.occasion.hour <= now and is_at(plan, gift.occasion) {
+    } else if start <= due and circle.any(now => due <= now) and is_at(plan, gift.occasion) {
       has_arrived = true
     }
+
+    start = 0
   }
 
-  for now, giver in givers {
-    who = giver else continue
-    @note(
-      who,
-      now,
-      :failing,
-      "I meant to give {if who == :ada { "him" } else { "her" }} the {gift.keepsake.name}",
-    )
+  (name, place) = (gift.keepsake.name, @hiding_place?.mention else "")
+  for now, left_over in choices {
+    choice = left_over else continue
+    match (choice.from, choice.to) {
+      (some(who), some(_)) => @note(
+        who,
+        now,
+        :failing,
+        "I meant to give {if who == :ada { "him" } else { "her" }} the {name}",
+      )
+      (some(who), none) => @note(who, now, :failing, "I meant to leave the {name} at {place}")
+      (none, some(who)) => @note(who, now, :failing, "I meant to take the {name} from {place}")
+      (none, none) => panic("somebody chose it")
+    }
   }
 
   if has_arrived { @bring(gift) } else { @makes_sense = false }
 }
 
 fn model_of(week: Week, plan: Plan) -> Model {
-  var model = Model {}
+  var model = Model { hiding_place: week.hiding_place }
+  if week.limit != :unlimited and spans(plan).size > Int(week.limit == :one_meeting) {
+    model.makes_sense = false
+  }
+
   for (first, last) in spans(plan) {
     model.note(:ada, (first + last) / 2, :meeting, "Met Otto")
     model.note(:otto, (first + last) / 2, :meeting, "Met Ada")
@@ -184,8 +268,9 @@ fn deeds_in_diary(week: Week, plan: Plan, who: Partner) -> List<(Int, Text)> {
 
 test "the diaries and the verdict agree with the plain model" {
   set_time_limit(2m)
+  is_apart = each(false, true)
   for seed in 0..5000 {
-    drawn = sample(seed)
+    drawn = if is_apart { apart_sample(seed) } else { sample(seed) }
     model = model_of(drawn.week, drawn.plan)
     story = drawn.week.story(drawn.plan)
     circles = story.fates.sum(fate => fate.leftovers.circles.size)
@@ -222,9 +307,29 @@ test "the samples have the awkward cases" {
     and handed_over.count(leg => leg.to == 54) >= 10
 }
 
-fn model_of_gift(gift: Gift, plan: Plan) -> Model {
-  var model = Model {}
-  model.add_gift(gift, plan)
+test "the samples of weeks apart have their own awkward cases" {
+  set_time_limit(2m)
+  stories = List.filled_by(5000, seed => {
+    drawn = apart_sample(seed)
+    drawn.week.story(drawn.plan)
+  })
+
+  fates = stories.flat_map(story => story.fates)
+  circles = fates.flat_map(fate => fate.leftovers.circles)
+  expect stories.count(story => story.makes_sense()) >= 10
+  expect stories.count(
+    it => not it.is_within_limit() and it.fates.all(fate => fate.is_settled(it.lines))
+  ) >= 10
+  expect fates.count(fate => fate.leftovers.circles.size > 1) >= 10
+  expect fates.count(fate => fate.journey.legs.count(leg => leg.holder is :hiding_place(_)) > 1)
+    >= 10
+  expect circles.count(circle => circle.legs.size > 3) >= 10
+  expect circles.count(circle => circle.legs.all(leg => leg.holder != :ada)) >= 10
+}
+
+fn model_of_gift(gift: Gift, drawn: Sample) -> Model {
+  var model = Model { hiding_place: drawn.week.hiding_place }
+  model.add_gift(gift, drawn.plan)
   model
 }
 
@@ -237,7 +342,11 @@ fn share_a_meeting(plan: Plan, one: Int, other: Int) -> Bool {
 }
 
 // What a card should say of a handover that doesn't happen.
-pub fn modeled_excuse(gift: Gift, plan: Plan, giver: Partner, instant: Int) -> Text {
+pub fn modeled_excuse(gift: Gift, drawn: Sample, instant: Int) -> Text {
+  plan = drawn.plan
+  choice = choices_for(gift, plan, drawn.week.hiding_place)[instant] else panic("it's chosen")
+  giver = choice.from
+    else return "{if choice.to == Partner.ada { "Ada" } else { "Otto" }} can't: it isn't there then."
   (name, they) = if giver == :ada { ("Ada", "she") } else { ("Otto", "he") }
   plain = "{name} can't: {they} doesn't have it then."
   origin = gift.origin else return plain
@@ -246,7 +355,7 @@ pub fn modeled_excuse(gift: Gift, plan: Plan, giver: Partner, instant: Int) -> T
     return plain
   }
 
-  gets_it_sooner = model_of_gift(gift, plan).notes.any(note => {
+  gets_it_sooner = model_of_gift(gift, drawn).notes.any(note => {
     note.who == giver and note.stage == :getting and lives_earlier(giver, note.instant, fetched)
   })
 
@@ -257,11 +366,18 @@ pub fn modeled_excuse(gift: Gift, plan: Plan, giver: Partner, instant: Int) -> T
   "{name} can't: {they} only gets it on {instant_name(fetched)}."
 }
 
-type Lesson = something_else | no_handover | before_the_meeting | before_the_middle | too_late
+type Lesson =
+  | something_else
+  | no_handover
+  | before_the_meeting
+  | before_the_middle
+  | too_late
+  | never_taken
 
 // What the advice should be about, the times that it should name in turn, and the way to move.
-fn modeled_advice(gift: Gift, plan: Plan) -> (Lesson, List<Int>, Text) {
-  model = model_of_gift(gift, plan)
+fn modeled_advice(gift: Gift, drawn: Sample) -> (Lesson, List<Int>, Text) {
+  plan = drawn.plan
+  model = model_of_gift(gift, drawn)
   origin = gift.origin else return (:something_else, [], "")
   if model.has_passed_occasion
       or model.circles > 0
@@ -274,13 +390,20 @@ fn modeled_advice(gift: Gift, plan: Plan) -> (Lesson, List<Int>, Text) {
   (needer, due) = (gift.occasion.who, 2 * Int(gift.occasion.hour))
   given = model.notes.filter(note => note.stage == :giving)
   too_early = model.notes.filter(note => {
-    note.stage == :failing and note.who == finder and lives_earlier(finder, note.instant, fetched)
+    note.stage == :failing
+      and not note.words.contains("to take")
+      and note.who == finder
+      and lives_earlier(finder, note.instant, fetched)
   })
 
   if given.is_empty() and not too_early.is_empty() {
     way = if finder == :ada { "toward Sunday" } else { "toward Monday" }
-    note = too_early.first_where(it => share_a_meeting(plan, it.instant, fetched))
-      else return (:before_the_meeting, [fetched], way)
+    cards = spans(plan) + stays(plan, finder, drawn.week.hiding_place)
+    note = too_early.first_where(
+      it => cards.any(
+        ((first, last)) => (first + last) / 2 == it.instant and first <= fetched <= last
+      )
+    ) else return (:before_the_meeting, [fetched], way)
     return (:before_the_middle, [note.instant, fetched], way)
   }
 
@@ -288,7 +411,10 @@ fn modeled_advice(gift: Gift, plan: Plan) -> (Lesson, List<Int>, Text) {
     it.who != needer
       and lives_earlier(needer, due, it.instant)
       and share_a_meeting(plan, it.instant, due)
-  }) else return (:no_handover, [], "")
+  }) else {
+    since = model.has_lain_since else return (:no_handover, [], "")
+    return (:never_taken, [since], "")
+  }
 
   (:too_late, [late.instant, due], if needer == :ada { "toward Monday" } else { "toward Sunday" })
 }
@@ -303,35 +429,40 @@ fn times_named(words: Str) -> List<Int> {
 test "the advice explains a mistimed handover just where the plain model finds one" {
   set_time_limit(2m)
   var seen = Map<(Lesson, Text), Int>()
+  is_apart = each(false, true)
   for seed in 0..5000 {
-    drawn = lingering_sample(seed)
+    drawn = if is_apart { apart_sample(seed) } else { lingering_sample(seed) }
     story = drawn.week.story(drawn.plan)
     for fate in story.fates {
       words = advice(fate, story)
-      (lesson, times, way) = modeled_advice(fate.gift, drawn.plan)
+      (lesson, times, way) = modeled_advice(fate.gift, drawn)
       seen.get_or_insert((lesson, way), 0) += 1
       is_general = words.contains("still has it when") or words.starts_with("By the time")
       expect (seed, is_general) == (seed, lesson == :no_handover)
       expect words.contains("halfway") == (lesson is :before_the_middle | :too_late)
       expect words.contains("toward") == not way.is_empty()
-      if not way.is_empty() { expect words.contains(way) and times_named(words) == times }
+      expect words.contains("has lain") == (lesson == :never_taken)
+      if not times.is_empty() { expect words.contains(way) and times_named(words) == times }
     }
   }
 
-  // Each of the three mistimings came up, for each partner.
-  expect seen.size == 8 and seen.all((_, count) => count >= 10)
+  // Each of the three mistimings came up, for each partner. A week apart has few meetings to be
+  // late in, but has gifts that are never taken.
+  if is_apart { seen.retain((kind, _) => kind.0 != :too_late) }
+  expect seen.size == (if is_apart { 7 } else { 8 })
+  expect seen.all((_, count) => count >= 10)
 }
 
 test "a card says when its giver gets the gift, just where the plain model does" {
   set_time_limit(2m)
   var excuses = List<Text>()
+  is_apart = each(false, true)
   for seed in 0..5000 {
-    drawn = lingering_sample(seed)
+    drawn = if is_apart { apart_sample(seed) } else { lingering_sample(seed) }
     for fate in drawn.week.story(drawn.plan).fates {
       for handover in fate.leftovers.empty_handed {
         words = excuse(fate, handover)
-        expect (seed, words)
-          == (seed, modeled_excuse(fate.gift, drawn.plan, handover.who, handover.instant))
+        expect (seed, words) == (seed, modeled_excuse(fate.gift, drawn, handover.instant))
         excuses.push(words)
       }
     }

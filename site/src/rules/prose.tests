@@ -1,7 +1,7 @@
 import ./chapters { chapters, chapters_apart }
 import ./gifts { Gift, Keepsake }
 import ./plan { Plan }
-import ./samples { sample }
+import ./samples { apart_sample, sample }
 import ./week { sketch, with_hiding }
 
 fn texts_of(chapter: Int, who: Partner) -> List<Text> {
@@ -92,17 +92,20 @@ fn contradiction(diary: [Passage], gift: Gift) -> Text? {
     for told in passage.text.split_text(". ") {
       if told.starts_with("Ended") and held != Int(told.contains(name)) { return "{told}" }
       if not told.contains(name) or told.starts_with("Ended") { continue }
-      if told.starts_with("I meant to give") {
+      if told.starts_with("I meant to take") { continue }
+      parts_with_it = told.starts_with("I gave") or told.starts_with("Left")
+      if told.starts_with("I meant to") {
         if held > 0 { return "{told}" }
-      } else if told.starts_with("I gave") or told.starts_with("Brought") {
+      } else if parts_with_it or told.starts_with("Brought") {
         if held == 0 { return "{told}" }
 
         // A gift with no origin isn't used up at its occasion, since it has to go on round.
-        if told.starts_with("I gave") or gift.origin is not none { held -= 1 }
+        if parts_with_it or gift.origin is not none { held -= 1 }
       } else {
         held += 1
-        if told.contains("gave me") and not told.contains("nobody") {
-          remark = if held == 1 { name } else if held == 2 { "twice" } else { "{held} times" }
+        if (told.contains("gave me") or told.starts_with("Took")) and not told.contains("nobody") {
+          plain = if told.starts_with("Took") { told.cut(',').0.replace(".", "") } else { name }
+          remark = if held == 1 { plain } else if held == 2 { "twice" } else { "{held} times" }
           if not (told.strip_suffix(".") else told).ends_with(remark) { return "{told}" }
         }
       }
@@ -114,8 +117,9 @@ fn contradiction(diary: [Passage], gift: Gift) -> Text? {
 
 test "no diary contradicts itself about what its owner is carrying" {
   set_time_limit(2m)
+  is_apart = each(false, true)
   for seed in 0..5000 {
-    drawn = sample(seed)
+    drawn = if is_apart { apart_sample(seed) } else { sample(seed) }
     for who in Partner.all {
       diary = passages(drawn.week.story(drawn.plan), who)
       expect (seed, drawn.week.gifts.filter_map(gift => contradiction(diary, gift))) == (seed, [])

@@ -1,11 +1,12 @@
 // Made-up plans, for the tests that try many.
 import random
 import ./advice { age_rule }
-import ./calendar { Partner, last_hour }
+import ./calendar { Hour, Partner, last_hour }
 import ./gifts { Spot }
 import ./numbers { week_numbered }
 import ./phrases { where_and_when }
 import ./plan { Plan }
+import ./visits { Side }
 import ./week { Week }
 
 pub data Sample { number: Int, week: Week, plan: Plan }
@@ -62,6 +63,49 @@ pub fn lingering_sample(seed: Int) -> Sample {
   }
 
   drawn
+}
+
+// The same for a week apart. It adds visits, some of them long and some together, and then changes
+// some of the choices on every card.
+pub fn apart_sample(seed: Int) -> Sample {
+  var rng = random.new(seed)
+  number = 10_001 + rng.below(if seed % 2 == 0 { 3 } else { 999 })
+  week = week_numbered(number)
+  place = week.hiding_place else panic("a week apart has one")
+  var plan = copy week.solution
+  for _ in 0..rng.below(8) {
+    (who, hour) = (Partner.all[rng.below(2)], rng.below(last_hour + 1))
+    route = plan.lines.of(who).pulled(hour, Int(place) + [-1, 0, 0, 1][rng.below(4)])
+    plan = plan.redrawn(who, route, place)
+  }
+
+  changes = rng.below(5)
+  for gift in week.gifts {
+    for meeting in plan.meetings() {
+      if rng.below(4) < changes {
+        plan.set_giver(meeting, gift.keepsake, Partner.all.get(rng.below(3)))
+      }
+    }
+
+    for visit in plan.visits(place) {
+      if rng.below(4) < changes {
+        plan.set_giving_side(visit, gift.keepsake, Side.all.get(rng.below(5) / 2))
+      }
+    }
+  }
+
+  // Whoever fetches a gift at the hiding place may get there an hour early, and try to leave it.
+  for gift in week.gifts {
+    origin = gift.origin else continue
+    hour = Hour.of(origin.hour + if origin.who == :ada { -1 } else { 1 }) else continue
+    if origin.place != place or rng.below(2) == 0 { continue }
+    plan = plan.redrawn(origin.who, plan.lines.of(origin.who).pulled(hour, Int(place)), place)
+    for visit in plan.visits(place).filter(it => it.stay.includes(origin.instant())) {
+      plan.set_giving_side(visit, gift.keepsake, :visitor)
+    }
+  }
+
+  Sample { number, week, plan }
 }
 
 fn marker(spot: Spot) -> Text { "{spot.who.title} {where_and_when(spot)}" }
