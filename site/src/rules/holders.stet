@@ -25,3 +25,11 @@ pub fn Holder.route(self, lines: Lines) -> Route {
     :hiding_place(place) => Route.staying_at(Int(place))
   }
 }
+
+pub spec fn position_of(holder: Holder, lines: Lines, instant: Instant) -> Int {
+  match holder {
+    :ada => lines.ada.position(instant)
+    :otto => lines.otto.position(instant)
+    :hiding_place(place) => 2 * Int(place)
+  }
+}

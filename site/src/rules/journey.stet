@@ -170,14 +170,32 @@ pub fn follow(gift: Gift, lines: Lines, handovers: [Handover]) -> Journey {
 
   var holder = Holder(origin.who), from = origin.instant(), source = Source.found
   loop {
+    invariant every i, it in legs { not is_due(gift, lines, it, legs[..i]) }
+    invariant every it in legs {
+      every handover in unused { not carries_past(it, handover) }
+    }
+
+    invariant every handover: Handover {
+      legs.count(it => it.ends_with(handover)) + unused.count(it => it == handover)
+        == handovers.count(it => it == handover)
+    }
+
     next = next_handover(unused, holder, from)
     to = if next is some(index) { unused[index].instant } else { holder.lived(last_instant) }
     leg = Leg { keepsake: gift.keepsake, holder, from, to, source, ending: :kept }
+    prove every handover in unused {
+      not carries_past(
+        Leg { ..leg, ending: if next is none { :kept } else { :delivered } },
+        handover,
+      )
+    }
+
     if can_deliver(gift, lines, leg, legs) {
       legs.push(Leg { ..leg, to: gift.occasion.instant(), ending: :delivered })
       return Journey { legs, unused }
     }
 
+    prove not is_due(gift, lines, leg, legs)
     index = next else {
       legs.push(leg)
       return Journey { legs, unused }

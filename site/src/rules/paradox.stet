@@ -1,5 +1,5 @@
 import ./gifts { Keepsake }
-import ./journey { Handover, Leg, are_in_order, are_linked, carries_past, next_handover }
+import ./journey { Handover, Leg, are_in_order, are_linked, carries_past, next_handover, passes }
 
 must only panic explicitly
 
@@ -24,7 +24,9 @@ pub fn find_circles(keepsake: Keepsake, handovers: [Handover]) -> Leftovers {
       == handovers.count(it => it == handover)
   }
 
-  claim every circle in result.circles { is_closed(circle, keepsake) }
+  claim every circle in result.circles {
+    is_closed(circle, keepsake) and is_among(circle, handovers)
+  }
 
   // There's a circle just when some of them feed each other, and none goes unflagged among the
   // rest.
@@ -36,25 +38,115 @@ pub fn find_circles(keepsake: Keepsake, handovers: [Handover]) -> Leftovers {
 
   var circles = List<Circle>(), rest: List<Handover> = handovers
   loop {
-    circle = first_circle(keepsake, rest) else return Leftovers { circles, empty_handed: rest }
-    rest.retain(handover => not circle.uses(handover))
+    invariant are_in_order(rest)
+    invariant every handover in rest { handovers.has(handover) }
+    invariant if circles.is_empty() { identical(rest[..], handovers) } else { has_ring(handovers) }
+    invariant every circle in circles {
+      is_closed(circle, keepsake) and is_among(circle, handovers)
+    }
+
+    invariant every handover in rest { is_outside(circles, handover) }
+    invariant every handover: Handover {
+      circles.count(circle => circle.uses(handover)) + rest.count(it => it == handover)
+        == handovers.count(it => it == handover)
+    }
+
+    ring = first_ring(rest) else return Leftovers { circles, empty_handed: rest }
+    circle = circle_of(ring, keepsake, rest)
+    spec before = rest
+    prove every handover: Handover { before.count(it => it == handover) <= 1 }
+    rest.retain(handover => not ring.has(handover))
+    prove every handover: Handover {
+      rest.count(it => it == handover) + Int(circle.uses(handover))
+        == before.count(it => it == handover)
+    }
+
     circles.push(circle)
   }
 }
 
-fn first_circle(keepsake: Keepsake, handovers: [Handover]) -> Circle? {
-  for start in handovers {
-    if circle_after(start, keepsake, handovers) is some(circle) { return circle }
+fn first_ring(handovers: [Handover]) -> List<Handover>? {
+  proved require are_in_order(handovers)
+  claim if result is some(ring) { not ring.is_empty() and goes_round(ring, handovers) }
+  claim (result is not none) == has_ring(handovers)
+
+  for done, start in handovers {
+    invariant every ring: List<Handover> {
+      if feed_each_other(ring, handovers) {
+        every it in handovers[..done] { not ring.has(it) }
+      }
+    }
+
+    if ring_after(start, handovers) is some(ring) { return ring }
   }
 
   none
 }
 
 // Follows a keepsake on from `start`, until it's kept or comes to a handover for the second time.
-fn circle_after(start: Handover, keepsake: Keepsake, handovers: [Handover]) -> Circle? {
-  var legs = List<Leg>(), got = start
+fn ring_after(start: Handover, handovers: [Handover]) -> List<Handover>? {
+  proved require are_in_order(handovers) and handovers.has(start)
+  claim if result is some(ring) { not ring.is_empty() and goes_round(ring, handovers) }
+  claim if result is none {
+    every ring: List<Handover> { not (feed_each_other(ring, handovers) and ring.has(start)) }
+  }
+
+  var path: List<Handover> = [start], last = start
   loop {
-    gave = handovers[try next_handover(handovers, got.taker(), got.instant)]
+    invariant path.size > 0 and path[path.size - 1] == last
+    invariant every it in path { handovers.has(it) }
+    invariant every i in 1..path.size { leads_to(path[i - 1], path[i], handovers) }
+    invariant every ring: List<Handover> {
+      if feed_each_other(ring, handovers) and ring.has(start) { ring.has(last) }
+    }
+
+    next = try handover_after(last, handovers)
+    if path.find(next) is some(first) {
+      proof a_closed_path_goes_round(path[first..], handovers)
+      return path[first..]
+    }
+
+    path.push(next)
+    last = next
+  }
+}
+
+fn handover_after(one: Handover, handovers: [Handover]) -> Handover? {
+  proved require are_in_order(handovers)
+  claim every next: Handover {
+    (result == next) == (handovers.has(next) and leads_to(one, next, handovers))
+  }
+
+  handovers[try next_handover(handovers, one.taker(), one.instant)]
+}
+
+fn circle_of(ring: [Handover], keepsake: Keepsake, handovers: [Handover]) -> Circle {
+  proved require are_in_order(handovers) and not ring.is_empty() and goes_round(ring, handovers)
+  claim every handover: Handover { result.uses(handover) == ring.has(handover) }
+  claim never panics
+  claim is_closed(result, keepsake)
+  claim is_among(result, handovers)
+  claim every leg in result.legs {
+    every handover in handovers { not carries_past(leg, handover) }
+  }
+
+  var legs = List<Leg>()
+  for done, got in ring {
+    invariant legs.size == done
+    invariant every i, leg in legs {
+      leg.keepsake == keepsake
+        and leg.is_paradox()
+        and leg.begins_with(ring[i])
+        and any gave in ring { leads_to(ring[i], gave, handovers) and leg.ends_with(gave) }
+    }
+
+    invariant every i, leg in legs {
+      every gave in ring {
+        if leads_to(ring[i], gave, handovers) { leg.ends_with(gave) }
+      }
+    }
+
+    gave = handover_after(got, handovers) else panic("a ring goes on for ever")
     legs.push(Leg {
       keepsake,
       holder: got.taker(),
@@ -63,18 +155,88 @@ fn circle_after(start: Handover, keepsake: Keepsake, handovers: [Handover]) -> C
       source: :nowhere(got.giver()),
       ending: :handed_over(gave.taker()),
     })
-
-    if legs.find_where(leg => leg.begins_with(gave)) is some(first) {
-      return Circle { legs: legs[first..] }
-    }
-
-    got = gave
   }
+
+  prove every i, got in ring { legs[i].begins_with(got) }
+  prove every i, got in ring {
+    every gave in ring {
+      if leads_to(got, gave, handovers) { legs[i].ends_with(gave) }
+    }
+  }
+
+  prove every gave in ring {
+    any leg in legs { leg.ends_with(gave) }
+  }
+
+  prove every i, got in ring {
+    every leg in legs {
+      if leg.ends_with(got) { passes(leg, legs[i]) }
+    }
+  }
+
+  Circle { legs }
+}
+
+proof fn a_closed_path_goes_round(path: [Handover], handovers: [Handover]) {
+  require path.size > 0 and leads_to(path[path.size - 1], path[0], handovers)
+  require every it in path { handovers.has(it) }
+  require every i in 1..path.size { leads_to(path[i - 1], path[i], handovers) }
+  claim goes_round(path, handovers)
+
+  prove every i, one in path {
+    leads_to(one, path[if i + 1 < path.size { i + 1 } else { 0 }], handovers)
+  }
+
+  prove every i, one in path {
+    leads_to(path[if i > 0 { i - 1 } else { path.size - 1 }], one, handovers)
+  }
+}
+
+// Where nothing is hidden, a ring only takes a handover of Otto's and a later one of Ada's.
+pub proof fn two_make_a_ring(handovers: [Handover]) {
+  require every it in handovers { it.deed == :gives }
+  claim has_ring(handovers) == any back in handovers {
+    any forth in handovers {
+      back.who == :otto and forth.who == :ada and back.instant <= forth.instant
+    }
+  }
+
+  prove every back in handovers {
+    if back.who == :otto
+        and any forth in handovers { forth.who == :ada and back.instant <= forth.instant } {
+      has_ring(handovers)
+    }
+  } by {
+    if next_handover(handovers, :ada, back.instant) is some(hers)
+        and next_handover(handovers, :otto, handovers[hers].instant) is some(his) {
+      is_a_ring([handovers[his], handovers[hers]], handovers)
+    }
+  }
+}
+
+proof fn is_a_ring(ring: List<Handover>, handovers: [Handover]) {
+  require not ring.is_empty() and feed_each_other(ring, handovers)
+  claim has_ring(handovers)
 }
 
 pub spec fn is_closed(circle: Circle, keepsake: Keepsake) -> Bool {
   not circle.legs.is_empty() and are_linked(circle.legs) and every leg in circle.legs {
-    leg.keepsake == keepsake and leg.is_paradox() and leg.is_handed_over()
+    leg.keepsake == keepsake
+      and leg.is_paradox()
+      and leg.is_handed_over()
+      and every other in circle.legs { other.from != leg.from or other == leg }
+  }
+}
+
+pub spec fn is_among(circle: Circle, handovers: [Handover]) -> Bool {
+  every leg in circle.legs {
+    any handover in handovers { leg.ends_with(handover) }
+  }
+}
+
+spec fn goes_round(ring: [Handover], handovers: [Handover]) -> Bool {
+  feed_each_other(ring, handovers) and every one in ring {
+    any previous in ring { leads_to(previous, one, handovers) }
   }
 }
 

@@ -1,12 +1,13 @@
 import json { Json }
 import ./calendar { Partner }
 import ./gifts { Keepsake }
+import ./holders { position_of }
 import ./journey { Handover, are_in_order }
 import ./meetings { Meeting, find_meetings }
 import ./promises { Promise, came_along, carry, giver_in, set_giver_in }
 import ./route { Lines, Route }
 import ./town { Place }
-import ./visits { Side, Visit, find_stays, find_visits }
+import ./visits { Side, Visit, find_stays, find_visits, is_alone }
 
 must only panic explicitly
 
@@ -41,6 +42,7 @@ pub fn Plan.giver(self, meeting: Meeting, keepsake: Keepsake) -> Partner? {
 pub fn Plan.set_giver(edit self, meeting: Meeting, keepsake: Keepsake, giver: Partner?) {
   claim @giver(meeting, keepsake) == giver
   claim @lines == old @lines
+  claim @at_her_visits == old @at_her_visits and @at_his_visits == old @at_his_visits
 
   // The choices about other keepsakes, and at other meetings, stay as they were.
   claim every other: Meeting {
@@ -56,6 +58,11 @@ pub fn Plan.set_giver(edit self, meeting: Meeting, keepsake: Keepsake, giver: Pa
 
 // The visits that have a card: Ada's, and then Otto's.
 pub fn Plan.visits(self, hiding_place: Place?) -> List<Visit> {
+  claim every visit in result { hiding_place == visit.place and is_alone(visit, @lines) }
+  claim every later in 0..result.size {
+    every earlier in 0..later { result[earlier].stay.middle() != result[later].stay.middle() }
+  }
+
   place = hiding_place else return []
   find_visits(@lines, :ada, place) + find_visits(@lines, :otto, place)
 }
@@ -70,14 +77,26 @@ pub fn Plan.giving_side(self, visit: Visit, keepsake: Keepsake) -> Side? {
 
 // Says whether a keepsake is left or taken at a visit, or with none, that it's neither.
 pub fn Plan.set_giving_side(edit self, visit: Visit, keepsake: Keepsake, giver: Side?) {
+  claim @giving_side(visit, keepsake) == giver
+  claim @lines == old @lines and @promises == old @promises
+
+  // The choices about other keepsakes, and at other visits, stay as they were.
+  claim every other: Visit {
+    every thing: Keepsake {
+      if thing != keepsake or other.who != visit.who or not other.stay.overlaps(visit.stay) {
+        @giving_side(other, thing) == (old self).giving_side(other, thing)
+      }
+    }
+  }
+
   set_giver_in(edit @at_visits_of(visit.who), visit.stay, keepsake, giver)
 }
 
 pub fn Plan.handovers(self, keepsake: Keepsake, hiding_place: Place? = none) -> List<Handover> {
   // Whatever was promised or saved, keepsakes only change hands where their holders' lines meet.
   claim every handover in result {
-    handover.giver().route(@lines).position(handover.instant)
-      == handover.taker().route(@lines).position(handover.instant)
+    position_of(handover.giver(), @lines, handover.instant)
+      == position_of(handover.taker(), @lines, handover.instant)
   }
 
   // They're just what the cards show as chosen, each at the middle of its meeting or its visit.
@@ -103,12 +122,43 @@ pub fn Plan.handovers(self, keepsake: Keepsake, hiding_place: Place? = none) -> 
     handovers.push(Handover { who, instant: meeting.middle() })
   }
 
-  for visit in @visits(hiding_place) {
+  spec given = handovers
+  prove every handover: Handover {
+    given.has(handover)
+      == (handover.deed == :gives and any meeting in @meetings() {
+        meeting.middle() == handover.instant and @giver(meeting, keepsake) == handover.who
+      })
+  }
+
+  visits = @visits(hiding_place)
+  for done, visit in visits {
+    invariant every it in given { handovers.has(it) }
+    invariant every it in handovers {
+      given.has(it)
+        or (it.deed != :gives and any at in visits {
+          @giving_side(at, keepsake) is some(side) and at.handover(side) == it
+        })
+    }
+
+    invariant every i in 0..done {
+      if @giving_side(visits[i], keepsake) is some(side) { handovers.has(visits[i].handover(side)) }
+    }
+
+    invariant every it in handovers {
+      every i in done..visits.size { it.instant != visits[i].stay.middle() }
+    }
+
+    invariant every i, one in handovers {
+      every j, other in handovers { i == j or one.instant != other.instant }
+    }
+
     giver = @giving_side(visit, keepsake) else continue
     handovers.push(visit.handover(giver))
   }
 
+  spec unsorted = handovers
   handovers.sort_by(handover => handover.instant)
+  prove every handover: Handover { handovers.has(handover) == unsorted.has(handover) }
   handovers
 }
 
@@ -133,6 +183,15 @@ pub fn Plan.redrawn(self, who: Partner, route: Route, hiding_place: Place? = non
   claim every meeting in @meetings() {
     if result.meetings().has(meeting) {
       every keepsake: Keepsake { result.giver(meeting, keepsake) == @giver(meeting, keepsake) }
+    }
+  }
+
+  // So does a visit that has a card both before and after.
+  claim every visit in @visits(hiding_place) {
+    if result.visits(hiding_place).has(visit) {
+      every keepsake: Keepsake {
+        result.giving_side(visit, keepsake) == @giving_side(visit, keepsake)
+      }
     }
   }
 
@@ -162,11 +221,25 @@ fn Plan.carried_among_visits(
   place: Place,
   lines: Lines,
 ) -> List<Promise<Side>> {
+  claim every visit in find_visits(@lines, who, place) {
+    if find_visits(lines, who, place).has(visit) {
+      every keepsake: Keepsake {
+        giver_in(result, visit.stay, keepsake) == @giving_side(visit, keepsake)
+      }
+    }
+  }
+
   shown = on_cards(@at_visits_of(who), find_visits(@lines, who, place))
   carried = carry(shown, find_stays(@lines.of(who), place), find_stays(lines.of(who), place))
   on_cards(carried, find_visits(lines, who, place))
 }
 
 fn on_cards(promises: [Promise<Side>], visits: [Visit]) -> List<Promise<Side>> {
+  claim every visit in visits {
+    every keepsake: Keepsake {
+      giver_in(result, visit.stay, keepsake) == giver_in(promises, visit.stay, keepsake)
+    }
+  }
+
   promises.filter(promise => visits.any(visit => visit.stay.includes(promise.instant)))
 }

@@ -1,8 +1,8 @@
 import ./gifts { Errand, Gift }
-import ./holders { Holder }
-import ./journey { Handover, Journey, Leg, are_linked, carries_past, follow, hands_on }
+import ./holders { Holder, position_of }
+import ./journey { Handover, Journey, Leg, are_linked, carries_past, follow, hands_on, passes }
 import ./meetings { Meeting }
-import ./paradox { Leftovers, find_circles, has_ring, is_closed, is_outside }
+import ./paradox { Leftovers, find_circles, has_ring, is_closed, is_outside, two_make_a_ring }
 import ./plan { Plan }
 import ./route { Lines }
 import ./town { Place }
@@ -48,10 +48,37 @@ pub fn fate_of(gift: Gift, plan: Plan, hiding_place: Place? = none) -> Fate {
 
   // It's flagged exactly when some handovers that its journey never reaches feed each other.
   claim result.is_paradox() == has_ring(result.journey.unused)
+  claim if hiding_place is none {
+    result.is_paradox() == any back in result.journey.unused {
+      any forth in result.journey.unused {
+        back.who == :otto and forth.who == :ada and back.instant <= forth.instant
+      }
+    }
+  }
+
+  // No circle is passed off as handovers that don't happen.
+  claim not has_ring(result.leftovers.empty_handed)
+
+  // Nobody parts with it except as the player chose.
+  claim every leg in result.legs() {
+    if leg.is_handed_over() {
+      any handover in plan.handovers(gift.keepsake, hiding_place) { leg.ends_with(handover) }
+    }
+  }
 
   handovers = plan.handovers(gift.keepsake, hiding_place)
   prove every handover: Handover { handovers.count(it => it == handover) <= 1 }
   journey = follow(gift, plan.lines, handovers)
+  prove if hiding_place is none {
+    has_ring(journey.unused) == any back in journey.unused {
+      any forth in journey.unused {
+        back.who == :otto and forth.who == :ada and back.instant <= forth.instant
+      }
+    }
+  } by {
+    two_make_a_ring(journey.unused)
+  }
+
   Fate { gift, leftovers: find_circles(gift.keepsake, journey.unused), journey }
 }
 
@@ -83,6 +110,14 @@ pub fn Fate.legs(self) -> List<Leg> {
 
   claim are_linked(result)
 
+  prove every i in 1..@journey.legs.size { passes(@journey.legs[i - 1], @journey.legs[i]) }
+  prove every i, leg in @journey.legs {
+    if leg.is_handed_over() {
+      i + 1 < @journey.legs.size and passes(leg, @journey.legs[i + 1])
+    }
+  }
+
+  prove are_linked(@journey.legs)
   @journey.legs + @circle_legs()
 }
 
@@ -186,7 +221,104 @@ pub proof fn hands_touch(gift: Gift, plan: Plan, hiding_place: Place?) {
   spec fate = fate_of(gift, plan, hiding_place)
   claim every leg in fate.legs() {
     if leg.ending is :handed_over(taker) {
-      leg.holder.route(plan.lines).position(leg.to) == taker.route(plan.lines).position(leg.to)
+      position_of(leg.holder, plan.lines, leg.to) == position_of(taker, plan.lines, leg.to)
     }
   }
+}
+
+// Nothing is taken that wasn't left earlier by the calendar, even in a circle.
+pub proof fn nothing_is_taken_unless_left(gift: Gift, plan: Plan, place: Place, taking: Handover) {
+  require taking.deed == :takes(place)
+  require fate_of(gift, plan, place).legs() returns _
+
+  spec fate = fate_of(gift, plan, place)
+  claim if fate.outcome(taking) != :empty_handed {
+    any leaving in plan.handovers(gift.keepsake, place) {
+      leaving.deed == :leaves(place)
+        and leaving.instant < taking.instant
+        and feeds(fate, leaving, taking)
+    }
+  }
+
+  spec chosen = plan.handovers(gift.keepsake, place)
+  spec legs = fate.legs()
+  prove every lying in legs {
+    if lying.ends_with(taking) { lying.source != :found and chosen.has(taking) }
+  }
+
+  prove every lying in legs {
+    if lying.ends_with(taking) {
+      any left in legs { passes(left, lying) }
+    }
+  }
+
+  prove every leaving in chosen {
+    if chosen.has(taking) and leaving.instant == taking.instant { leaving == taking }
+  }
+
+  prove every lying in legs {
+    every left in legs {
+      every leaving in chosen {
+        if lying.ends_with(taking) and passes(left, lying) and left.ends_with(leaving) {
+          lying.begins_with(leaving)
+            and leaving.deed == :leaves(place)
+            and leaving.instant < taking.instant
+            and feeds(fate, leaving, taking)
+        }
+      }
+    }
+  }
+}
+
+// No keepsake is doubled: one leaving feeds one taking at most, and so for any other handover.
+pub proof fn nothing_is_taken_twice(fate: Fate, leaving: Handover, one: Handover, other: Handover) {
+  claim if feeds(fate, leaving, one) and feeds(fate, leaving, other) { one == other }
+
+  spec legs = fate.journey.legs
+  prove times_told(fate.journey, fate.leftovers, leaving) <= 1
+  prove every i, leg in legs {
+    if leg.begins_with(leaving) { i > 0 and legs[i - 1].ends_with(leaving) }
+  }
+
+  prove every circle in fate.leftovers.circles {
+    every leg in circle.legs {
+      if leg.begins_with(leaving) { circle.uses(leaving) }
+    }
+  }
+
+  prove every i, first in legs {
+    every j, second in legs {
+      if first.ends_with(leaving) and second.ends_with(leaving) { i == j }
+    }
+  }
+
+  prove every i, first in fate.leftovers.circles {
+    every j, second in fate.leftovers.circles {
+      if first.uses(leaving) and second.uses(leaving) { i == j }
+    }
+  }
+
+  prove every first in legs {
+    every second in legs {
+      if first.begins_with(leaving) and second.begins_with(leaving) { first == second }
+    }
+  }
+
+  prove every first in legs {
+    every circle in fate.leftovers.circles {
+      not (first.begins_with(leaving) and circle.uses(leaving))
+    }
+  }
+
+  prove every first in fate.legs() {
+    every second in fate.legs() {
+      if first.begins_with(leaving) and second.begins_with(leaving) { first == second }
+    }
+  }
+}
+
+// Whether `earlier` happens, and its taker keeps the keepsake until `later`.
+spec fn feeds(fate: Fate, earlier: Handover, later: Handover) -> Bool {
+  (any leg in fate.legs() { leg.ends_with(earlier) })
+    and any leg in fate.legs() { leg.begins_with(earlier) and leg.ends_with(later) }
 }
