@@ -38,23 +38,12 @@ pub fn find_circles(keepsake: Keepsake, handovers: [Handover]) -> Leftovers {
 
   var circles = List<Circle>(), rest: List<Handover> = handovers
   loop {
-    invariant are_in_order(rest)
     invariant every handover in rest { handovers.has(handover) }
     invariant if circles.is_empty() { identical(rest[..], handovers) } else { has_ring(handovers) }
-    invariant every circle in circles {
-      is_closed(circle, keepsake) and is_among(circle, handovers)
-    }
-
-    invariant every handover in rest { is_outside(circles, handover) }
-    invariant every handover: Handover {
-      circles.count(circle => circle.uses(handover)) + rest.count(it => it == handover)
-        == handovers.count(it => it == handover)
-    }
 
     ring = first_ring(rest) else return Leftovers { circles, empty_handed: rest }
     circle = circle_of(ring, keepsake, rest)
     spec before = rest
-    prove every handover: Handover { before.count(it => it == handover) <= 1 }
     rest.retain(handover => not ring.has(handover))
     prove every handover: Handover {
       rest.count(it => it == handover) + Int(circle.uses(handover))
@@ -94,7 +83,6 @@ fn ring_after(start: Handover, handovers: [Handover]) -> List<Handover>? {
   var path: List<Handover> = [start], last = start
   loop {
     invariant path.size > 0 and path[path.size - 1] == last
-    invariant every it in path { handovers.has(it) }
     invariant every i in 1..path.size { leads_to(path[i - 1], path[i], handovers) }
     invariant every ring: List<Handover> {
       if feed_each_other(ring, handovers) and ring.has(start) { ring.has(last) }
@@ -157,21 +145,8 @@ fn circle_of(ring: [Handover], keepsake: Keepsake, handovers: [Handover]) -> Cir
     })
   }
 
-  prove every i, got in ring { legs[i].begins_with(got) }
-  prove every i, got in ring {
-    every gave in ring {
-      if leads_to(got, gave, handovers) { legs[i].ends_with(gave) }
-    }
-  }
-
   prove every gave in ring {
     any leg in legs { leg.ends_with(gave) }
-  }
-
-  prove every i, got in ring {
-    every leg in legs {
-      if leg.ends_with(got) { passes(leg, legs[i]) }
-    }
   }
 
   Circle { legs }
@@ -182,14 +157,6 @@ proof fn a_closed_path_goes_round(path: [Handover], handovers: [Handover]) {
   require every it in path { handovers.has(it) }
   require every i in 1..path.size { leads_to(path[i - 1], path[i], handovers) }
   claim goes_round(path, handovers)
-
-  prove every i, one in path {
-    leads_to(one, path[if i + 1 < path.size { i + 1 } else { 0 }], handovers)
-  }
-
-  prove every i, one in path {
-    leads_to(path[if i > 0 { i - 1 } else { path.size - 1 }], one, handovers)
-  }
 }
 
 // Where nothing is hidden, a ring only takes a handover of Otto's and a later one of Ada's.

@@ -111,11 +111,6 @@ pub fn Fate.legs(self) -> List<Leg> {
   claim are_linked(result)
 
   prove every i in 1..@journey.legs.size { passes(@journey.legs[i - 1], @journey.legs[i]) }
-  prove every i, leg in @journey.legs {
-    if leg.is_handed_over() {
-      i + 1 < @journey.legs.size and passes(leg, @journey.legs[i + 1])
-    }
-  }
 
   prove are_linked(@journey.legs)
   @journey.legs + @circle_legs()
@@ -275,7 +270,6 @@ pub proof fn nothing_is_taken_twice(fate: Fate, leaving: Handover, one: Handover
   claim if feeds(fate, leaving, one) and feeds(fate, leaving, other) { one == other }
 
   spec legs = fate.journey.legs
-  prove times_told(fate.journey, fate.leftovers, leaving) <= 1
   prove every i, leg in legs {
     if leg.begins_with(leaving) { i > 0 and legs[i - 1].ends_with(leaving) }
   }
