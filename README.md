@@ -4,9 +4,10 @@ A puzzle about two lives. Ada lives from Monday to Sunday, and Otto from Sunday 
 
 - **Draw.** Drag a line, or click a marker to send its owner there. The arrow keys work too.
 - **Meet.** Wherever the lines touch, a card asks who gives what. Ada carries things forward in time, and Otto carries them back.
+- **Hide.** In a week apart they may meet once or never, and leave things for each other at a hiding place.
 - **Read and watch.** The diaries are below the chart, with a picture of the town that plays the week as either partner lives it.
 
-There are seven written weeks, and then made-up ones, up to week 9999. Each has a hint and a solution. Your plans are saved in the browser.
+There are seven written weeks, and then made-up ones, up to week 9999. There are also 999 harder weeks apart. Each has a hint and a solution. Your plans are saved in the browser.
 
 It's written in Stet, whose pages are experimental. It has only been tried in Chromium.
 
@@ -34,7 +35,7 @@ The brief in SPEC.md leaves these open, so they were decided here.
 - Each arrow key is a whole change, as a whole drag is. So one that breaks a meeting drops its handovers, and Undo brings them back.
 - Each week has its own Undo, which ends at a reload, or when another tab changes that week. "Start over" and "Draw a solution for me" replace a plan without asking.
 - At any one instant, a diary tells of the meeting, then what was got, what was brought to its occasion, what was given, what couldn't be, and the errands.
-- A week's markers and age limits never change, since people's saved plans are for them.
+- A week's markers, hiding place and limits never change, since people's saved plans are for them.
 - While a made-up week is open, "Go to week" opens any from 8 to the furthest that has been drawn on, which is the one that ∞ opens. Anything else is refused with that range, and the open week stays.
 - A damaged save costs only the plans that can't be read, even if it's cut off or isn't JSON any more. Those weeks start afresh. If the last-opened week can't be read, week 1 opens. Of two plans for one week, the first is kept. Damage that still reads as a plan isn't noticed. A tab that was open before the damage puts back the plans that it still has.
 - A notice names the weeks that were lost, or says that nothing could be read. If the damage may have taken weeks that can't be named, it says that too. It stays until it's dismissed, and a reload brings it back only while the save is still damaged.
@@ -52,58 +53,63 @@ The brief in SPEC.md leaves these open, so they were decided here.
 - If a gift's journey ends in the hiding place, the advice says since when it has lain there. If it ends with the wrong partner, the advice suggests the hiding place, and a meeting only where one is allowed.
 - Of the choices that a gift's journey never reaches, each leads to the next that its holder comes to, whether that's a partner or the hiding place. Any circle of them is a paradox, however long, even if it's Otto's alone. Its choices are then used, and the rest may make further circles. A taking that would carry the keepsake off for good breaks a circle, so none of those choices happens.
 - A diary tells a taking with what was got, a leaving with what was given, and either one that doesn't happen with what couldn't be. A visit has no heart or number, and isn't told if nothing is chosen.
+- Apart 1 is saved as week 10001, and so on. The damage notice calls it Apart 1. A tab that still runs the page from before these weeks can't keep their plans, so it should be reloaded.
 - In every week, a screen that's too narrow for two columns shows the verdict and the goals before the cards.
 
 ## What's proved
 
-These hold for any week, lines and handovers, whenever the function returns. The claims are in site/src/rules, and are about the values that the views are given. No claim says what a view draws.
+These hold for any week, lines and handovers, whenever the function returns. The claims are in site/src/rules, and are about the values that the views are given. No claim says what a view draws. Under "The gifts", a leaving or a taking counts as a handover, to or from the hiding place. Which way each of those goes is shared by the claims and the code, and so is only tested.
 
-**The lines** (route.stet, meetings.stet, plan.stet, moves.stet)
+**The lines** (route.stet, meetings.stet, visits.stet, plan.stet, promises.stet, moves.stet)
 
 - No line goes faster than walking speed. A saved line is checked against that as it's loaded.
 - The two have a meeting exactly when they're in the same spot, and the lines can't cross without one.
-- The handovers are just those that are chosen on the cards, each at the middle of its meeting. Choosing one changes no other.
-- Redrawing a line leaves the other line alone, and any meeting that it doesn't alter keeps its choices. No choice is carried further than to a meeting that overlaps its own, or is within a day of it.
+- A partner's visits with cards are just their unbroken stays at the hiding place at whose middle the other isn't there.
+- The handovers, leavings and takings are just those that are chosen on the cards, each at the middle of its meeting or visit. Choosing one changes no other.
+- Redrawing a line leaves the other line alone, and any meeting that it doesn't alter keeps its choices. So does an unaltered visit that still has its card. No meeting's choice is carried further than to a meeting that overlaps its own, or is within a day of it.
 
 **The gifts** (journey.stet, paradox.stet, story.stet, week.stet)
 
-- A gift's journey starts where its finder fetched it, and goes on only by chosen handovers, each used once, with both partners in the same spot. Nobody carries it past a handover of theirs that's still to be made.
-- It's delivered exactly when the right partner has it at the right place and hour, at an age that's allowed. Its age is all the time that it has been carried.
+- A gift's journey starts where its finder fetched it, and goes on only by chosen handovers, each used once, with its giver and its taker in the same spot. Nobody carries it past a handover of theirs that's still to be made, and it doesn't lie past an unused taking.
+- Nothing is taken that wasn't left earlier by the calendar, and one leaving feeds one taking at most, in a circle too. Nobody leaves or gives a keepsake before getting it in their own time.
+- It's delivered exactly when the right partner has it at the right place and hour, at an age that's allowed. Its age is all the time that it has been carried or has lain hidden.
 - Each chosen handover is made, or is in a circle, or doesn't happen, and its card is told which, however many circles there are. Nobody is found without a keepsake that they carry on past the meeting.
-- A gift is flagged as a paradox exactly when two handovers that its journey never reaches feed each other.
-- The story has a fate for each of the week's gifts. It "makes sense, both ways" exactly when every errand is run, every gift with an origin is fetched and delivered with no copy of it in a circle, and every gift without one is in a circle that takes in its occasion, with its partner there.
+- A gift is flagged as a paradox exactly when some handovers that its journey never reaches feed each other, however many. No circle is left among those that are said not to happen.
+- The story has a fate for each of the week's gifts. It "makes sense, both ways" exactly when the meetings are within its limit, every errand is run, every gift with an origin is fetched and delivered with no copy of it in a circle, and every gift without one is in a circle that takes in its occasion, with its partner there.
 
 **The diaries** (diary.stet, prose.stet)
 
 A diary is a list of passages, and each has a sentence for each of its events, such as a meeting or a handover. The claims are about those events, and stop short of the words that each is put in.
 
 - Ada's diary has all of the week's meetings in the calendar's order, and Otto's has the same ones in exactly the opposite order.
-- Each diary is in its owner's order, and whatever one sentence gives away, an earlier sentence got.
-- Each tells of every keepsake that its owner got or handed over, at that instant, and of no other. What one diary gives, the other gets at the same instant.
-- A passage is flagged exactly when it tells of getting or giving a keepsake that's in a circle.
+- Each diary is in its owner's order, and whatever one sentence gives away or leaves, an earlier sentence got.
+- Each tells of every keepsake that its owner got, took, gave or left, at that instant, and of no other. What one diary gives to the other partner, the other diary gets at the same instant.
+- A passage is flagged exactly when it tells of getting, taking, giving or leaving a keepsake that's in a circle.
 
 **A mistimed handover** (mistiming.stet)
 
 - A later fetch is found for a card exactly when the gift is its giver's to fetch, and their line goes on through its marker. The time is that marker's.
-- A handover that's found to be too early or too late is one that's chosen, at the middle of its meeting, and on the wrong side of that gift's marker. It's said to share a meeting with the marker exactly when it does.
+- A handover or a leaving that's found to be mistimed is one that's chosen, at the middle of its meeting or visit, and on the wrong side of that gift's marker. It's said to share a meeting or a visit with the marker exactly when it does.
 - That every such handover is found, and the words of the cards and the advice, are only tested.
 
 **A damaged save** (progress.stet)
 
 - Of the entries that are found in it, every week with a plan that can be read keeps one of its own, and just the other weeks are counted as lost, less any that the open tab still has. Finding the entries, the notice's words and saving what was kept are only tested.
 
-**Going to a week** (endless.stet)
+**Going to a week** (numbers.stet)
 
-- What's typed is accepted exactly when it's a whole number from 8 to the furthest week, and gives that week. Which week is the furthest, and opening it, are only tested (weeks.tests).
+- What's typed is accepted exactly when it's a whole number from 8 to the furthest week, or among the weeks apart from 1 to the furthest of those, and gives that week. Which week is the furthest, and opening it, are only tested (weeks.tests).
 
 ## What's only tested
 
-- The words of the diaries, that no handover is told twice, and their sentences about occasions, errands and handovers that didn't happen. On 5,000 made-up plans, they're compared with a plain model of the week (model.tests), and read from their words alone to see that nobody gives or brings what they haven't got (prose.tests).
-- Which mistimed handover the advice explains, the times and the way to move that it names, and the cards' words for a handover that doesn't happen. They're compared with the same model on 5,000 plans that have long meetings.
-- That the page shows what the rules give. The diaries, their file, the cards, the verdict, the goals and the chart's lines, hearts and threads are read back on 60 of those plans (readback.tests). Where the threads run, the meetings' numbers, the rest of the advice and the picture of the town have only examples.
+- The words of the diaries, that no handover is told twice, and their sentences about occasions, errands and handovers that didn't happen. On 5,000 made-up plans for the old weeks and 5,000 for weeks apart, they're compared with a plain model of the week (model.tests), and read from their words alone to see that nobody gives or brings what they haven't got (prose.tests).
+- Which mistimed handover the advice explains, the times and the way to move that it names, and the cards' words for a handover that doesn't happen. They're compared with the same model on 5,000 plans that have long meetings, and on those for weeks apart, along with the advice on a gift that's never taken.
+- That the page shows what the rules give. The diaries, their file, the cards, the verdict, the goals and the chart's lines, hearts and threads are read back on 90 of those plans (readback.tests). Where the threads run, the meetings' numbers, the rest of the advice, the hiding place's marks and the picture of the town have only examples.
 - That all 9,999 weeks can be solved, and that each keeps its markers and age limits (chapters.tests, endless.tests). Those tests run as native code, and the page's own copy of the generator is compared with them on week 9999 alone. `stet test --js site/src/rules/endless.tests` compares them all.
+- That all 999 weeks apart can be solved, that none can without hiding or by the cards after clicking its markers, and that each stays the same (apart.tests). The page's own generator is compared on three of them, and `--js` compares them all.
+- That 4,000 plans for weeks 1 to 10 have the diaries, verdicts, advice and threads that they had before there were weeks apart (week.tests).
 - That a plan which the first release saved still loads, and solves its week.
-- That a meeting which is moved, split or merged keeps its handovers, and which meeting gets them (plan.tests).
+- That a meeting which is moved, split or merged keeps its handovers, and which meeting gets them (plan.tests). Visits go through the same code (visits.tests).
 - That a wrong, missing or extra character anywhere in a save of three plans costs no other plan, and that a cut keeps those before it (progress.tests). That the page keeps them through its next save (damage.tests).
 - Clicks, dragging, touch, keys, the focus, undo, playback, saving and two tabs at once.
 
@@ -114,7 +120,7 @@ site/src/rules has the rules, the weeks, the geometry and the reading of a save,
 It uses Stet's look, icons, dialog, toasts, tooltips, shortcuts and extra/undo. These parts might have fitted, and were left:
 
 - extra/zoomable pans when it's dragged, and here a drag draws. On a phone, the chart turns upright instead.
-- widgets/tabs shows one panel at a time, and the diaries are meant to be read side by side. The row of weeks is navigation, and has a button that stands for thousands of them.
+- widgets/tabs shows one panel at a time, and the diaries are meant to be read side by side. The row of weeks is navigation, and has two buttons that stand for thousands of them.
 - widgets/combobox picks from a list, and a made-up week is asked for by a number that may have to be refused.
 - widgets/toasts tells of a damaged save, but not the verdict, which should stay for as long as it's true.
 - extra/panes would let the chart be resized, but it has a fixed shape and already takes all the room.
