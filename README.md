@@ -18,7 +18,7 @@ It's written in Stet, whose pages are experimental. It has only been tried in Ch
 
 ## An open question
 
-- The ticket's first case has the letter "at the market, in nobody's hands" on Thursday noon. But Otto takes it on Friday dawn and carries it back to Tuesday, so on Thursday it's in town twice. The picture shows it lying at the market, where nobody holds it, and also shows Otto at the station with its older self, as it does for any gift that's carried back. Should his be left out?
+- The ticket moves a meeting's handovers to the writer's arrival, and leaves fetches and occasions where they are. But if Ada picks the bouquet after she joins Otto, and gives it to him at that meeting, her diary would then give it away before she has it, which the brief forbids. So that one sentence stays at the meeting's middle, as do two others that would make a diary contradict itself (see "A long meeting in the diaries"). Is the middle the right date for them, or should they follow straight on from the fetch or the occasion?
 
 ## The rules
 
@@ -28,6 +28,7 @@ The brief in SPEC.md leaves these open, so they were decided here.
 - Two people who swap places meet on the road. Time spent together is one meeting, and keepsakes change hands at its middle, once each.
 - A gift is fetched by one named partner, and has to be brought by one named partner. It's used up at its occasion, the first time that it can be, so a lap too many is a paradox.
 - A keepsake grows older whichever way it's carried, and some occasions limit its age. One that goes back and comes forward again can be in someone's hands twice.
+- The picture of the town shows a keepsake everywhere that it is at that time. So a letter may lie in the hiding place while Otto carries its older self back.
 - A handover whose giver hasn't got the keepsake doesn't happen. The card and the diary say so, and it doesn't spoil the week. It never waits for the keepsake, even in a long meeting. If the giver goes on to fetch it, the card says when.
 - If that giver then never parts with it, the advice names that time too, and says which way to move the handover. It does the same for a gift that's handed over during its occasion's meeting, but too late. Where the marker is within the meeting, it names the meeting's middle as well. Advice about a delivery, a paradox, a missed marker or an age comes first.
 - Handovers that only feed each other are a paradox, which spoils the week. The exception is the watch in week 7, which has no origin and needs a circle. It's flagged all the same.
@@ -40,6 +41,17 @@ The brief in SPEC.md leaves these open, so they were decided here.
 - A damaged save costs only the plans that can't be read, even if it's cut off or isn't JSON any more. Those weeks start afresh. If the last-opened week can't be read, week 1 opens. Of two plans for one week, the first is kept. Damage that still reads as a plan isn't noticed. A tab that was open before the damage puts back the plans that it still has.
 - A notice names the weeks that were lost, or says that nothing could be read. If the damage may have taken weeks that can't be named, it says that too. It stays until it's dismissed, and a reload brings it back only while the save is still damaged.
 - The next change, or dismissing the notice, saves what was kept, and sets the damaged text aside under "progress.unread". Until there's room for that copy, nothing is saved, and the page says so.
+
+**A long meeting in the diaries**
+
+- A diary tells each meeting once, when its writer arrives: Ada's at the meeting's first instant by the calendar, and Otto's at its last. "Met" names the place where they are then. The captions, the highlighted passage and the diaries' file have the same dates.
+- What was given and got at the meeting, and what couldn't be given, is told with it, along with any paradox flag. Fetches, occasions, errands and visits keep their own times.
+- Keepsakes still change hands at the middle on the chart, on the cards and in the picture, and their ages are counted from there.
+- No diary contradicts itself, so three sentences stay at the middle, with their flag but no heart. The meeting, its other handovers and the other diary still move. They are:
+  - giving a keepsake that the writer only fetches after arriving;
+  - giving a watch that the writer still has to bring to its occasion, unless they have another to bring;
+  - "I meant to give…, but I didn't have it", if the writer has it on arriving, and goes on to use it up at its occasion.
+- "Now I have it twice" counts what the writer has by that point in the diary.
 
 **Weeks apart**
 
