@@ -1,9 +1,10 @@
 import codec
 import sha256 { Sha256 }
-import ./advice { advice }
+import ./advice { advice, excuse }
+import ./chapters { chapters, chapters_apart }
 import ./layout { pairs }
-import ./prose { transcript }
-import ./samples { lingering_sample, sample }
+import ./prose { passages, transcript }
+import ./samples { Sample, apart_sample, lingering_sample, sample }
 import ./threads { threads }
 
 // The fingerprint was taken before there were weeks apart. People's saved plans are like these.
@@ -20,4 +21,82 @@ test "plans for the old weeks keep their diaries, verdicts, advice and threads" 
   }
 
   expect codec.hex(hash.digest()[..8]) == "0d5966db91ebfdb6"
+}
+
+// These fingerprints were taken while the diaries still told a meeting at its middle. People's
+// saved plans are like these.
+fn fingerprint(describe: fn(Sample, Story) -> Text) -> Text {
+  var hash = Sha256()
+  for seed in 0..2000 {
+    for drawn in [sample(seed), lingering_sample(seed), apart_sample(seed)] {
+      hash.add(describe(drawn, drawn.week.story(drawn.plan)))
+    }
+  }
+
+  codec.hex(hash.digest()[..8])
+}
+
+fn all_but_the_diaries(drawn: Sample, story: Story) -> Text {
+  var text = "{story.makes_sense()}\n"
+  for fate in story.fates {
+    text.add("{fate.journey.age()} {advice(fate, story)}\n")
+    for handover in drawn.plan.handovers(fate.gift.keepsake, story.hiding_place) {
+      outcome = fate.outcome(handover)
+      text.add("{handover.instant} {outcome.name}\n")
+      if outcome == :empty_handed { text.add("{excuse(fate, handover)}\n") }
+    }
+  }
+
+  for thread in threads(story, :wide) { text.add("{pairs(thread.points)}\n") }
+  text
+}
+
+test "plans keep their cards, ages, advice, verdicts and threads" {
+  set_time_limit(2m)
+  expect fingerprint((drawn, story) => all_but_the_diaries(drawn, story)) == "d6fe67f5c7b8d0c7"
+}
+
+fn has_long_meeting(story: Story) -> Bool { story.meetings.any(it => it.first < it.last) }
+
+test "plans with no long meeting keep their diaries" {
+  set_time_limit(2m)
+  expect fingerprint((drawn, story) => {
+    if has_long_meeting(story) { "" } else { transcript(drawn.week.title, story) }
+  }) == "06f88bbe3a8dae73"
+}
+
+test "the written weeks' solutions have no long meeting, and keep their diaries" {
+  var hash = Sha256()
+  for week in chapters + chapters_apart {
+    story = week.story(week.solution)
+    expect not has_long_meeting(story)
+    hash.add(transcript(week.title, story))
+  }
+
+  expect codec.hex(hash.digest()[..8]) == "1da15fffc94cbbf4"
+}
+
+// A diary's sentences, less all that depends on when they're told: their order, where the two met,
+// and how many of a keepsake its writer has by then.
+fn undated_words(story: Story, who: Partner) -> Text {
+  var sentences = List<Text>()
+  for passage in passages(story, who) {
+    for told in "{passage.text} ".split_text(". ") {
+      sentences.push(
+        if told.starts_with("Met ") {
+          "Met{told.cut(',').1 else ""}"
+        } else {
+          "{told.cut_text(", and now I have it").0}"
+        }
+      )
+    }
+  }
+
+  sentences.filter(it => not it.is_empty()).sorted().join("\n")
+}
+
+test "every diary keeps its sentences, whenever they're told" {
+  set_time_limit(2m)
+  expect fingerprint((_, story) => undated_words(story, :ada) + undated_words(story, :otto))
+    == "4d097980bffd417e"
 }
