@@ -89,7 +89,7 @@ pub fn write_diary(story: Story, who: Partner) -> List<Entry> {
   }
 
   claim every entry in result {
-    if entry.meeting is some(it) { it.middle() == entry.instant }
+    if entry.meeting is some(it) { it.arrival(who) == entry.instant }
   }
 
   // Whatever is given away was got in the same entry, or in an earlier one.
@@ -121,7 +121,7 @@ pub fn write_diary(story: Story, who: Partner) -> List<Entry> {
 fn in_calendar_order(story: Story, legs: [Leg], who: Partner) -> List<Entry> {
   claim meetings_in(result) == story.meetings
   claim every entry in result {
-    if entry.meeting is some(it) { it.middle() == entry.instant }
+    if entry.meeting is some(it) { it.arrival(who) == entry.instant }
   }
 
   claim every later in 0..result.size {
@@ -138,7 +138,7 @@ fn in_calendar_order(story: Story, legs: [Leg], who: Partner) -> List<Entry> {
   var entries = List<Entry>(), met = 0
   for instant in 0..=last_instant {
     invariant 0 <= met <= story.meetings.size and meetings_in(entries) == story.meetings[..met]
-    invariant met == story.meetings.size or story.meetings[met].middle() >= instant
+    invariant met == story.meetings.size or story.meetings[met].arrival(who) >= instant
     invariant every entry in entries { entry.instant < instant }
     invariant every leg in legs {
       (if leg.from < instant { has_start(entries, leg) })
@@ -146,7 +146,7 @@ fn in_calendar_order(story: Story, legs: [Leg], who: Partner) -> List<Entry> {
     }
 
     var meeting: Meeting? = none
-    if story.meetings.get(met) is some(next) and next.middle() == instant {
+    if story.meetings.get(met) is some(next) and next.arrival(who) == instant {
       meeting = next
       met += 1
     }

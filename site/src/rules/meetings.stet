@@ -1,4 +1,4 @@
-import ./calendar { Instant, last_instant }
+import ./calendar { Instant, Partner, last_instant }
 import ./route { Route }
 
 must only panic explicitly
@@ -12,6 +12,14 @@ pub fn Meeting.middle(self) -> Instant {
   claim 0 <= (@last - result) - (result - @first) <= 1
 
   (@first + @last) / 2
+}
+
+// The instant at which the meeting begins for one partner, in their own direction of time.
+pub fn Meeting.arrival(self, who: Partner) -> Instant {
+  claim @includes(result)
+  claim every instant in @first..=@last { who.lived(result) <= who.lived(instant) }
+
+  if who == :ada { @first } else { @last }
 }
 
 pub fn Meeting.includes(self, instant: Instant) -> Bool { @first <= instant <= @last }

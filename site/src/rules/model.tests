@@ -32,6 +32,13 @@ fn stops_of(plan: Plan, who: Partner) -> List<Int> {
 
 fn is_at(plan: Plan, spot: Spot) -> Bool { stops_of(plan, spot.who)[spot.hour] == Int(spot.place) }
 
+fn where_is(plan: Plan, who: Partner, instant: Int) -> Text {
+  stops = stops_of(plan, who)
+  (one, other) = (stops[instant / 2], stops[(instant + 1) / 2])
+  if one == other { return "at {Place.all[one].mention}" }
+  "between {Place.all[min(one, other)].mention} and {Place.all[max(one, other)].mention}"
+}
+
 fn are_together(plan: Plan, instant: Int) -> Bool {
   if not 0 <= instant <= 54 { return false }
   (hers, his) = (stops_of(plan, :ada), stops_of(plan, :otto))
@@ -233,8 +240,8 @@ fn model_of(week: Week, plan: Plan) -> Model {
   }
 
   for (first, last) in spans(plan) {
-    model.note(:ada, (first + last) / 2, :meeting, "Met Otto")
-    model.note(:otto, (first + last) / 2, :meeting, "Met Ada")
+    model.note(:ada, first, :meeting, "Met Otto {where_is(plan, :ada, first)}")
+    model.note(:otto, last, :meeting, "Met Ada {where_is(plan, :otto, last)}")
   }
 
   for gift in week.gifts { model.add_gift(gift, plan) }

@@ -4,7 +4,7 @@ import ./diary { Attempt, Entry, Event, meetings_in, write_diary }
 import ./holders { Holder }
 import ./journey { Leg, passes }
 import ./meetings { Meeting }
-import ./phrases { meeting_place, ordinal, the }
+import ./phrases { ordinal, the }
 import ./story { Story }
 import ./town { whereabouts }
 
@@ -56,11 +56,13 @@ pub fn passages(story: Story, who: Partner) -> List<Passage> {
     }
   }
 
-  // A meeting is told at its middle, and has a heart.
+  // A meeting is told when the diary's owner arrives, and has a heart.
   claim every passage in result {
     passage.is_meeting == (any event in passage.events { event is :met(_) })
       and every event in passage.events {
-        if event is :met(meeting) { meeting.middle() == passage.instant }
+        if event is :met(meeting) {
+          passage.instant == if who == :ada { meeting.first } else { meeting.last }
+        }
       }
   }
 
@@ -170,7 +172,8 @@ fn about_meeting(story: Story, who: Partner, meeting: Meeting) -> Text {
     ", and we had {length_name(meeting.last - meeting.first)} together"
   }
 
-  met = "Met {other.title} {meeting_place(meeting, story.lines.ada)}{length}."
+  place = whereabouts(story.lines.of(who).position(meeting.arrival(who)))
+  met = "Met {other.title} {place}{length}."
   if count == 1 {
     return "{met} It was the only time, so hello had to do for goodbye as well."
   }
