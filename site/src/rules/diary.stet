@@ -1,4 +1,5 @@
 import ./calendar { Instant, Partner, last_instant }
+import ./dates { date_given, date_got, date_tried }
 import ./gifts { Errand, Gift, Keepsake }
 import ./holders { Holder }
 import ./journey { Deed, Leg }
@@ -10,7 +11,7 @@ must only panic explicitly
 // Something that a partner meant to do, and couldn't.
 pub data Attempt { deed: Deed, keepsake: Keepsake }
 
-// All that happens to one partner at one instant. Taking counts as getting, and leaving as giving.
+// All that one diary tells at one instant. Taking counts as getting, and leaving as giving.
 pub data Entry {
   instant: Instant,
   meeting: Meeting?,
@@ -99,18 +100,25 @@ pub fn write_diary(story: Story, who: Partner) -> List<Entry> {
     }
   }
 
-  // It has its owner's legs, each at the instants when it begins and ends, and no others.
+  // It has its owner's legs, each at the dates of its beginning and its end, and no others.
   claim every entry in result {
     (every leg in entry.got {
-      story.legs().has(leg) and leg.holder == Holder(who) and leg.from == entry.instant
+      story.legs().has(leg)
+        and leg.holder == Holder(who)
+        and date_got(story, who, leg) == entry.instant
     })
       and every leg in entry.gave {
-        story.legs().has(leg) and leg.holder == Holder(who) and leg.to == entry.instant
+        story.legs().has(leg)
+          and leg.holder == Holder(who)
+          and date_given(story, who, leg) == entry.instant
       }
   }
 
   claim every leg in story.legs() {
-    if leg.holder == Holder(who) { has_start(result, leg) and has_end(result, leg) }
+    if leg.holder == Holder(who) {
+      has_start(result, leg, date_got(story, who, leg))
+        and has_end(result, leg, date_given(story, who, leg))
+    }
   }
 
   entries = in_calendar_order(story, story.legs().filter(leg => leg.holder == Holder(who)), who)
@@ -129,11 +137,16 @@ fn in_calendar_order(story: Story, legs: [Leg], who: Partner) -> List<Entry> {
   }
 
   claim every entry in result {
-    (every leg in entry.got { legs.has(leg) and leg.from == entry.instant })
-      and every leg in entry.gave { legs.has(leg) and leg.to == entry.instant }
+    (every leg in entry.got { legs.has(leg) and date_got(story, who, leg) == entry.instant })
+      and every leg in entry.gave {
+        legs.has(leg) and date_given(story, who, leg) == entry.instant
+      }
   }
 
-  claim every leg in legs { has_start(result, leg) and has_end(result, leg) }
+  claim every leg in legs {
+    has_start(result, leg, date_got(story, who, leg))
+      and has_end(result, leg, date_given(story, who, leg))
+  }
 
   var entries = List<Entry>(), met = 0
   for instant in 0..=last_instant {
@@ -141,8 +154,12 @@ fn in_calendar_order(story: Story, legs: [Leg], who: Partner) -> List<Entry> {
     invariant met == story.meetings.size or story.meetings[met].arrival(who) >= instant
     invariant every entry in entries { entry.instant < instant }
     invariant every leg in legs {
-      (if leg.from < instant { has_start(entries, leg) })
-        and (if leg.to < instant { has_end(entries, leg) })
+      (if date_got(story, who, leg) < instant {
+        has_start(entries, leg, date_got(story, who, leg))
+      })
+        and (if date_given(story, who, leg) < instant {
+          has_end(entries, leg, date_given(story, who, leg))
+        })
     }
 
     var meeting: Meeting? = none
@@ -154,8 +171,8 @@ fn in_calendar_order(story: Story, legs: [Leg], who: Partner) -> List<Entry> {
     entry = Entry {
       instant,
       meeting,
-      got: legs.filter(leg => leg.from == instant),
-      gave: legs.filter(leg => leg.to == instant and leg.ending != :kept),
+      got: legs.filter(leg => date_got(story, who, leg) == instant),
+      gave: legs.filter(leg => date_given(story, who, leg) == instant and leg.ending != :kept),
       could_not: broken_promises(story, who, instant),
       occasions: occasions_at(story, who, instant),
       errands: errands_at(story, who, instant),
@@ -170,7 +187,7 @@ fn in_calendar_order(story: Story, legs: [Leg], who: Partner) -> List<Entry> {
 fn broken_promises(story: Story, who: Partner, instant: Instant) -> List<Attempt> {
   story.fates.flat_map(fate => {
     fate.leftovers.empty_handed
-      .filter(handover => handover.who == who and handover.instant == instant)
+      .filter(handover => handover.who == who and date_tried(story, fate, handover) == instant)
       .map(handover => Attempt { deed: handover.deed, keepsake: fate.gift.keepsake })
   })
 }
@@ -202,10 +219,10 @@ proof fn reversing_reverses_meetings(entries: [Entry]) {
   }
 }
 
-spec fn has_start(entries: [Entry], leg: Leg) -> Bool {
-  any entry in entries { entry.instant == leg.from and entry.got.has(leg) }
+spec fn has_start(entries: [Entry], leg: Leg, date: Instant) -> Bool {
+  any entry in entries { entry.instant == date and entry.got.has(leg) }
 }
 
-spec fn has_end(entries: [Entry], leg: Leg) -> Bool {
-  leg.ending == :kept or any entry in entries { entry.instant == leg.to and entry.gave.has(leg) }
+spec fn has_end(entries: [Entry], leg: Leg, date: Instant) -> Bool {
+  leg.ending == :kept or any entry in entries { entry.instant == date and entry.gave.has(leg) }
 }

@@ -37,14 +37,18 @@ test "no pocket is ever overdrawn, and all that one gives the other gets" (
 ) {
   story = story_of(found_at, calls)
   for who in Partner.all {
-    theirs = write_diary(story, who.other())
+    (mine, theirs) = (write_diary(story, who), write_diary(story, who.other()))
     var held = 0
-    for entry in write_diary(story, who) {
+    for entry in mine {
       held += entry.got.size - entry.gave.size
       expect held >= 0
-      received = theirs.filter(it => it.instant == entry.instant).flat_map(it => it.got)
-      expect entry.gave.count(leg => leg.is_handed_over())
-        == received.count(leg => leg.source != :found)
+
+      // The two may date one handover differently, but within its meeting.
+      span = story.meetings.first_where(it => it.includes(entry.instant))
+        else Meeting { first: entry.instant, last: entry.instant }
+      given = mine.filter(it => span.includes(it.instant)).flat_map(it => it.gave)
+      received = theirs.filter(it => span.includes(it.instant)).flat_map(it => it.got)
+      expect given.count(leg => leg.is_handed_over()) == received.count(leg => leg.source != :found)
     }
   }
 }

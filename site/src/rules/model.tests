@@ -5,7 +5,7 @@ import ./calendar { Partner, instant_name }
 import ./gifts { Gift, Spot }
 import ./plan { Plan }
 import ./prose { passages }
-import ./samples { Sample, apart_sample, lingering_sample, sample }
+import ./samples { Kind, Sample, apart_sample, close_sample, lingering_sample, sample }
 import ./town { Place }
 import ./week { Week }
 
@@ -21,6 +21,7 @@ data Model {
   hiding_place: Place?,
   has_lain_since: Int? = none,
   notes: List<Note> = [],
+  datings: List<Dating> = [],
   circles: Int = 0,
   makes_sense: Bool = true,
   has_passed_occasion: Bool = false,
@@ -233,6 +234,50 @@ fn Model.add_gift(edit self, gift: Gift, plan: Plan) {
   if has_arrived { @bring(gift) } else { @makes_sense = false }
 }
 
+// How many of a gift someone has by the end of an instant, going by that gift's notes.
+fn held_after(notes: [Note], gift: Gift, who: Partner, instant: Int) -> Int {
+  so_far = notes.filter(it => it.who == who and not lives_earlier(who, instant, it.instant))
+  so_far.count(it => it.stage == :getting)
+    - so_far.count(it => it.stage == :giving or (it.stage == :occasion and gift.origin is not none))
+}
+
+// Why a diary tells a sentence about a gift when it does.
+type Dating = in_its_own_time | on_arriving | fetched_since | brought_since | used_up_since
+
+// That reason, and the date. `notes` are the gift's, at the times when things really happen.
+fn dating(note: Note, notes: [Note], gift: Gift, plan: Plan) -> (Dating, Int) {
+  (who, middle) = (note.who, note.instant)
+  if not ["gave", "to give"].any(it => note.words.contains(it)) {
+    return (:in_its_own_time, middle)
+  }
+
+  (first, last) =
+    spans(plan).first_where(span => span.0 <= middle <= span.1) else panic("it's at a meeting")
+  arrival = if who == :ada { first } else { last }
+  meanwhile = notes.filter(it => {
+    it.who == who
+      and lives_earlier(who, arrival, it.instant)
+      and not lives_earlier(who, middle, it.instant)
+  })
+
+  if note.stage == :failing and held_after(notes, gift, who, arrival) > 0 {
+    return (:used_up_since, middle)
+  }
+
+  if note.stage != :giving { return (:on_arriving, arrival) }
+  if not note.words.ends_with(", so") and meanwhile.any(it => it.stage == :getting) {
+    return (:fetched_since, middle)
+  }
+
+  if gift.origin is none
+      and meanwhile.any(it => it.stage == :occasion)
+      and held_after(notes, gift, who, middle) == 0 {
+    return (:brought_since, middle)
+  }
+
+  (:on_arriving, arrival)
+}
+
 fn model_of(week: Week, plan: Plan) -> Model {
   var model = Model { hiding_place: week.hiding_place }
   if week.limit != :unlimited and spans(plan).size > Int(week.limit == :one_meeting) {
@@ -244,7 +289,17 @@ fn model_of(week: Week, plan: Plan) -> Model {
     model.note(:otto, last, :meeting, "Met Ada {where_is(plan, :otto, last)}")
   }
 
-  for gift in week.gifts { model.add_gift(gift, plan) }
+  for gift in week.gifts {
+    start = model.notes.size
+    model.add_gift(gift, plan)
+    notes: List<Note> = model.notes[start..]
+    for index, note in notes {
+      (reason, date) = dating(note, notes, gift, plan)
+      model.notes[start + index].instant = date
+      model.datings.push(reason)
+    }
+  }
+
   for errand in week.errands {
     spot = errand.spot
     if is_at(plan, spot) {
@@ -275,9 +330,9 @@ fn deeds_in_diary(week: Week, plan: Plan, who: Partner) -> List<(Int, Text)> {
 
 test "the diaries and the verdict agree with the plain model" {
   set_time_limit(2m)
-  is_apart = each(false, true)
+  kind = each(Kind.plain, :close, :apart)
   for seed in 0..5000 {
-    drawn = if is_apart { apart_sample(seed) } else { sample(seed) }
+    drawn = kind.sample(seed)
     model = model_of(drawn.week, drawn.plan)
     story = drawn.week.story(drawn.plan)
     circles = story.fates.sum(fate => fate.leftovers.circles.size)
@@ -312,6 +367,17 @@ test "the samples have the awkward cases" {
   expect handed_over.count(leg => leg.from == leg.to) >= 10
   expect handed_over.count(leg => leg.to == 0) >= 10
     and handed_over.count(leg => leg.to == 54) >= 10
+}
+
+test "the close samples have each reason for a sentence's date" {
+  set_time_limit(2m)
+  var datings = List<Dating>()
+  for seed in 0..5000 {
+    drawn = close_sample(seed)
+    datings.extend(model_of(drawn.week, drawn.plan).datings)
+  }
+
+  expect Dating.all.filter(reason => datings.count(it => it == reason) < 10) == []
 }
 
 test "the samples of weeks apart have their own awkward cases" {

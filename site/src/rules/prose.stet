@@ -1,5 +1,6 @@
 // Puts a diary's entries into its owner's words.
 import ./calendar { Instant, Partner, instant_name, length_name }
+import ./dates { date_given, date_got }
 import ./diary { Attempt, Entry, Event, meetings_in, write_diary }
 import ./holders { Holder }
 import ./journey { Leg, passes }
@@ -46,13 +47,13 @@ pub fn passages(story: Story, who: Partner) -> List<Passage> {
     }
   }
 
-  // It tells of every keepsake that its owner got or handed over, at that instant, and of no other.
+  // It tells of every keepsake that its owner got or handed over, at its date, and of no other.
   claim every leg: Leg {
     every instant: Instant {
       is_theirs = story.legs().has(leg) and leg.holder == Holder(who)
-      tells(result, instant, :got(leg)) == (is_theirs and leg.from == instant)
+      tells(result, instant, :got(leg)) == (is_theirs and date_got(story, who, leg) == instant)
         and tells(result, instant, :gave(leg))
-          == (is_theirs and leg.to == instant and leg.is_handed_over())
+          == (is_theirs and date_given(story, who, leg) == instant and leg.is_handed_over())
     }
   }
 
@@ -106,11 +107,13 @@ pub fn passages(story: Story, who: Partner) -> List<Passage> {
   }
 
   prove every leg in story.legs() {
-    if leg.holder == Holder(who) { tells(diary, leg.from, :got(leg)) }
+    if leg.holder == Holder(who) { tells(diary, date_got(story, who, leg), :got(leg)) }
   }
 
   prove every leg in story.legs() {
-    if leg.holder == Holder(who) and leg.is_handed_over() { tells(diary, leg.to, :gave(leg)) }
+    if leg.holder == Holder(who) and leg.is_handed_over() {
+      tells(diary, date_given(story, who, leg), :gave(leg))
+    }
   }
 
   diary
@@ -199,8 +202,11 @@ fn about_getting(story: Story, who: Partner, leg: Leg) -> Text {
     "{capitalized(who.other().they)} gave me {name}"
   }
 
-  held = story.legs()
-    .count(it => it.keepsake == leg.keepsake and it.holder == leg.holder and it.includes(leg.from))
+  // A meeting's gift counts from the arrival, along with the others that are in hand by then.
+  date = date_got(story, who, leg)
+  held = story.legs().count(it => {
+    it.keepsake == leg.keepsake and it.holder == leg.holder and (it == leg or it.includes(date))
+  })
 
   match leg.source {
     :found => "{capitalized(verb)} {name} {whereabouts(story.lines.of(who).position(leg.from))}."
@@ -268,14 +274,19 @@ pub proof fn diaries_agree(story: Story, who: Partner) {
 
   // What one says was given, the other says was got, and the other way round.
   claim every given: Leg {
-    if tells(mine, given.to, :gave(given)) and given.ending is not :handed_over(:hiding_place(_)) {
-      any got in story.legs() { passes(given, got) and tells(theirs, given.to, :got(got)) }
+    if tells(mine, date_given(story, who, given), :gave(given))
+        and given.ending is not :handed_over(:hiding_place(_)) {
+      any got in story.legs() {
+        passes(given, got) and tells(theirs, date_got(story, who.other(), got), :got(got))
+      }
     }
   }
 
   claim every got: Leg {
-    if tells(mine, got.from, :got(got)) and got.giver() is some(:ada | :otto) {
-      any given in story.legs() { passes(given, got) and tells(theirs, got.from, :gave(given)) }
+    if tells(mine, date_got(story, who, got), :got(got)) and got.giver() is some(:ada | :otto) {
+      any given in story.legs() {
+        passes(given, got) and tells(theirs, date_given(story, who.other(), given), :gave(given))
+      }
     }
   }
 }

@@ -1,7 +1,7 @@
 import ./chapters { chapters, chapters_apart }
 import ./gifts { Gift, Keepsake }
 import ./plan { Plan }
-import ./samples { apart_sample, sample }
+import ./samples { Kind }
 import ./week { sketch, with_hiding }
 
 fn texts_of(chapter: Int, who: Partner) -> List<Text> {
@@ -117,9 +117,9 @@ fn contradiction(diary: [Passage], gift: Gift) -> Text? {
 
 test "no diary contradicts itself about what its owner is carrying" {
   set_time_limit(2m)
-  is_apart = each(false, true)
+  kind = each(Kind.plain, :close, :apart)
   for seed in 0..5000 {
-    drawn = if is_apart { apart_sample(seed) } else { sample(seed) }
+    drawn = kind.sample(seed)
     for who in Partner.all {
       diary = passages(drawn.week.story(drawn.plan), who)
       expect (seed, drawn.week.gifts.filter_map(gift => contradiction(diary, gift))) == (seed, [])

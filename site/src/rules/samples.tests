@@ -65,7 +65,33 @@ pub fn lingering_sample(seed: Int) -> Sample {
   drawn
 }
 
-// The same for a week apart. It adds visits, some of them long and some together, and then changes
+// Here one partner follows the other all week, but for a few steps aside and some of their own
+// markers. So most markers fall within long meetings. Week 7 comes up more often, for its watch.
+pub fn close_sample(seed: Int) -> Sample {
+  var rng = random.new(seed)
+  number = if seed % 3 == 0 { 7 } else { 1 + rng.below(10) }
+  week = week_numbered(number)
+  follower = Partner.all[rng.below(2)]
+  leader = week.solution.lines.of(follower.other())
+  var route = copy leader
+  for _ in 0..rng.below(7) {
+    hour = rng.below(last_hour + 1)
+    route = route.pulled(hour, if leader.stops[hour] > 0 { leader.stops[hour] - 1 } else { 1 })
+  }
+
+  for spot in week.spots() {
+    if spot.who == follower and rng.below(2) == 0 { route = route.pulled(spot.hour, Int(spot.place)) }
+  }
+
+  var plan = week.solution.redrawn(follower, route)
+  for meeting in plan.meetings() {
+    for gift in week.gifts { plan.set_giver(meeting, gift.keepsake, Partner.all.get(rng.below(3))) }
+  }
+
+  Sample { number, week, plan }
+}
+
+// A plan for a week apart. It adds visits, some of them long and some together, and then changes
 // some of the choices on every card.
 pub fn apart_sample(seed: Int) -> Sample {
   var rng = random.new(seed)
@@ -106,6 +132,16 @@ pub fn apart_sample(seed: Int) -> Sample {
   }
 
   Sample { number, week, plan }
+}
+
+pub type Kind = plain | close | apart
+
+pub fn Kind.sample(self, seed: Int) -> Sample {
+  match self {
+    :plain => sample(seed)
+    :close => close_sample(seed)
+    :apart => apart_sample(seed)
+  }
 }
 
 fn marker(spot: Spot) -> Text { "{spot.who.title} {where_and_when(spot)}" }
