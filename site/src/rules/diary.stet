@@ -123,7 +123,24 @@ pub fn write_diary(story: Story, who: Partner) -> List<Entry> {
 
   entries = in_calendar_order(story, story.legs().filter(leg => leg.holder == Holder(who)), who)
   proof reversing_reverses_meetings(entries)
-  if who == :ada { entries } else { entries.reversed() }
+  spec by_the_calendar = entries
+  diary = if who == :ada { entries } else { entries.reversed() }
+  prove every entry in diary { by_the_calendar.has(entry) }
+  prove every later in 0..diary.size {
+    every earlier in 0..later {
+      who.lived(diary[earlier].instant) < who.lived(diary[later].instant)
+    }
+  }
+
+  // A leg's beginning is dated no later than its end, so the order of the entries does the rest.
+  prove every entry in diary {
+    every leg in entry.gave {
+      has_start(diary, leg, date_got(story, who, leg))
+        and who.lived(date_got(story, who, leg)) <= who.lived(entry.instant)
+    }
+  }
+
+  diary
 }
 
 fn in_calendar_order(story: Story, legs: [Leg], who: Partner) -> List<Entry> {

@@ -80,12 +80,16 @@ pub fn close_sample(seed: Int) -> Sample {
   }
 
   for spot in week.spots() {
-    if spot.who == follower and rng.below(2) == 0 { route = route.pulled(spot.hour, Int(spot.place)) }
+    if spot.who == follower and rng.below(2) == 0 {
+      route = route.pulled(spot.hour, Int(spot.place))
+    }
   }
 
   var plan = week.solution.redrawn(follower, route)
   for meeting in plan.meetings() {
-    for gift in week.gifts { plan.set_giver(meeting, gift.keepsake, Partner.all.get(rng.below(3))) }
+    for gift in week.gifts {
+      plan.set_giver(meeting, gift.keepsake, Partner.all.get(rng.below(3)))
+    }
   }
 
   Sample { number, week, plan }

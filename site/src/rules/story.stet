@@ -221,6 +221,16 @@ pub proof fn hands_touch(gift: Gift, plan: Plan, hiding_place: Place?) {
   }
 }
 
+// What passes between the two does so at a meeting's middle, by which the diaries find its date.
+pub proof fn gifts_pass_at_meetings(gift: Gift, plan: Plan, hiding_place: Place?) {
+  spec fate = fate_of(gift, plan, hiding_place)
+  claim every leg in fate.legs() {
+    if leg.holder is :ada | :otto and leg.ending is :handed_over(:ada | :otto) {
+      any meeting in plan.meetings() { meeting.middle() == leg.to }
+    }
+  }
+}
+
 // Nothing is taken that wasn't left earlier by the calendar, even in a circle.
 pub proof fn nothing_is_taken_unless_left(gift: Gift, plan: Plan, place: Place, taking: Handover) {
   require taking.deed == :takes(place)
