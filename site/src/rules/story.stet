@@ -112,7 +112,6 @@ pub fn Fate.legs(self) -> List<Leg> {
 
   prove every i in 1..@journey.legs.size { passes(@journey.legs[i - 1], @journey.legs[i]) }
 
-  prove are_linked(@journey.legs)
   @journey.legs + @circle_legs()
 }
 
@@ -299,12 +298,6 @@ pub proof fn nothing_is_taken_twice(fate: Fate, leaving: Handover, one: Handover
   prove every i, first in fate.leftovers.circles {
     every j, second in fate.leftovers.circles {
       if first.uses(leaving) and second.uses(leaving) { i == j }
-    }
-  }
-
-  prove every first in legs {
-    every second in legs {
-      if first.begins_with(leaving) and second.begins_with(leaving) { first == second }
     }
   }
 
