@@ -89,13 +89,15 @@ These hold for any week, lines and handovers, whenever the function returns. The
 - A gift is flagged as a paradox exactly when some handovers that its journey never reaches feed each other, however many. No circle is left among those that are said not to happen.
 - The story has a fate for each of the week's gifts. It "makes sense, both ways" exactly when the meetings are within its limit, every errand is run, every gift with an origin is fetched and delivered with no copy of it in a circle, and every gift without one is in a circle that takes in its occasion, with its partner there.
 
-**The diaries** (diary.stet, prose.stet)
+**The diaries** (diary.stet, dates.stet, prose.stet)
 
 A diary is a list of passages, and each has a sentence for each of its events, such as a meeting or a handover. The claims are about those events, and stop short of the words that each is put in.
 
-- Ada's diary has all of the week's meetings in the calendar's order, and Otto's has the same ones in exactly the opposite order.
+- Ada's diary has all of the week's meetings in the calendar's order, and Otto's has the same ones in exactly the opposite order. Each is told once, with a heart: in hers at its first instant, and in his at its last.
 - Each diary is in its owner's order, and whatever one sentence gives away or leaves, an earlier sentence got.
-- Each tells of every keepsake that its owner got, took, gave or left, at that instant, and of no other. What one diary gives to the other partner, the other diary gets at the same instant.
+- Each tells of every keepsake that its owner got, took, gave or left, and of no other. What one diary gives to the other partner, the other diary gets at the same meeting.
+- A fetch, a taking and a leaving are told at their own times, and a gift from the other partner when the writer arrives at its meeting.
+- A giving is told then too, or else at the meeting's middle. It's at the middle if the writer has yet to fetch the keepsake, and on arriving if they have it by then and it isn't in a circle. Which of the two it is in a circle is only tested.
 - A passage is flagged exactly when it tells of getting, taking, giving or leaving a keepsake that's in a circle.
 
 **A mistimed handover** (mistiming.stet)
@@ -114,12 +116,13 @@ A diary is a list of passages, and each has a sentence for each of its events, s
 
 ## What's only tested
 
-- The words of the diaries, that no handover is told twice, and their sentences about occasions, errands and handovers that didn't happen. On 5,000 made-up plans for the old weeks and 5,000 for weeks apart, they're compared with a plain model of the week (model.tests), and read from their words alone to see that nobody gives or brings what they haven't got (prose.tests).
+- The words of the diaries, that no handover is told twice, and their sentences about occasions, errands and handovers that didn't happen, with those sentences' dates. On 10,000 made-up plans for the old weeks, half of them full of long meetings, and 5,000 for weeks apart, they're compared with a plain model of the week (model.tests), and read from their words alone to see that nobody gives or brings what they haven't got (prose.tests).
 - Which mistimed handover the advice explains, the times and the way to move that it names, and the cards' words for a handover that doesn't happen. They're compared with the same model on 5,000 plans that have long meetings, and on those for weeks apart, along with the advice on a gift that's never taken.
 - That the page shows what the rules give. The diaries, their file, the cards, the verdict, the goals and the chart's lines, hearts and threads are read back on 90 of those plans (readback.tests). Where the threads run, the meetings' numbers, the rest of the advice, the hiding place's marks and the picture of the town have only examples.
 - That all 9,999 weeks can be solved, and that each keeps its markers and age limits (chapters.tests, endless.tests). Those tests run as native code, and the page's own copy of the generator is compared with them on week 9999 alone. `stet test --js site/src/rules/endless.tests` compares them all.
 - That all 999 weeks apart can be solved, that none can without hiding or by the cards after clicking its markers, and that each stays the same (apart.tests). The page's own generator is compared on three of them, and `--js` compares them all.
-- That 4,000 plans for weeks 1 to 10 have the diaries, verdicts, advice and threads that they had before there were weeks apart (week.tests).
+- That 6,000 plans have the cards' outcomes, ages, advice, verdicts and threads that they had while a meeting was told at its middle. Their diaries have the same sentences, but for where the two met and how many of a keepsake are in hand. Those with no long meeting are word for word the same, as are the written weeks' solutions (week.tests).
+- That the captions and the highlighted passage follow a long meeting's dates, on one example (arrivals.tests).
 - That a plan which the first release saved still loads, and solves its week.
 - That a meeting which is moved, split or merged keeps its handovers, and which meeting gets them (plan.tests). Visits go through the same code (visits.tests).
 - That a wrong, missing or extra character anywhere in a save of three plans costs no other plan, and that a cut keeps those before it (progress.tests). That the page keeps them through its next save (damage.tests).
