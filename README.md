@@ -70,49 +70,53 @@ The brief in SPEC.md leaves these open, so they were decided here.
 
 ## What's proved
 
-These hold for any week, lines and handovers, whenever the function returns. The claims are in site/src/rules, and are about the values that the views are given. No claim says what a view draws. Under "The gifts", a leaving or a taking counts as a handover, to or from the hiding place. Which way each of those goes is shared by the claims and the code, and so is only tested.
+These hold for every week and every plan. The claims are in site/src/rules, and cover the answers that the rules give. That an answer always comes, that the page shows it, and the words that it's put in are only tested.
 
 **The lines** (route.stet, meetings.stet, visits.stet, plan.stet, promises.stet, moves.stet)
 
 - No line goes faster than walking speed. A saved line is checked against that as it's loaded.
 - The two have a meeting exactly when they're in the same spot, and the lines can't cross without one.
-- A partner's visits with cards are just their unbroken stays at the hiding place at whose middle the other isn't there.
+- A visit has a card only if its partner is alone at the hiding place at its middle. That every such visit gets its card is only tested.
 - The handovers, leavings and takings are just those that are chosen on the cards, each at the middle of its meeting or visit. Choosing one changes no other.
-- Redrawing a line leaves the other line alone, and any meeting that it doesn't alter keeps its choices. So does an unaltered visit that still has its card. No meeting's choice is carried further than to a meeting that overlaps its own, or is within a day of it.
+- Redrawing a line leaves the other line alone. A meeting that doesn't change keeps its choices, and so does an unchanged visit that still has its card.
+- A meeting's choices only ever move to a meeting that overlaps it, or is within a day of it. It isn't proved that a meeting or a visit which changes keeps its choices, and one that merges with its neighbor can lose them (see REVIEWS.md).
 
 **The gifts** (journey.stet, paradox.stet, story.stet, week.stet)
 
-- A gift's journey starts where its finder fetched it, and goes on only by chosen handovers, each used once, with its giver and its taker in the same spot. Nobody carries it past a handover of theirs that's still to be made, and it doesn't lie past an unused taking.
+Here a leaving counts as a handover to the hiding place, and a taking as one from it. That those two aren't mixed up is only tested.
+
+- A gift's journey starts where it's fetched, and goes on only by chosen handovers. Each is used once at most, with its giver and its taker in the same spot.
+- A chosen handover never goes unused while its giver carries the gift on past it. Nor does a taking, while the gift lies there.
 - Nothing is taken that wasn't left earlier by the calendar, and one leaving feeds one taking at most, in a circle too. Nobody leaves or gives a keepsake before getting it in their own time.
-- It's delivered exactly when the right partner has it at the right place and hour, at an age that's allowed. Its age is all the time that it has been carried or has lain hidden.
-- Each chosen handover is made, or is in a circle, or doesn't happen, and its card is told which, however many circles there are. Nobody is found without a keepsake that they carry on past the meeting.
-- A gift is flagged as a paradox exactly when some handovers that its journey never reaches feed each other, however many. No circle is left among those that are said not to happen.
-- The story has a fate for each of the week's gifts. It "makes sense, both ways" exactly when the meetings are within its limit, every errand is run, every gift with an origin is fetched and delivered with no copy of it in a circle, and every gift without one is in a circle that takes in its occasion, with its partner there.
+- A gift is delivered exactly when the right partner has it at the right place and hour, at an age that's allowed. Its age is all the time that it has been carried or has lain hidden.
+- Each chosen handover has just one outcome: it's made, it's in a circle, or it doesn't happen. It's never said not to happen while its giver carries the keepsake on past it, even in a circle.
+- A gift is flagged as a paradox exactly when some handovers that its journey never reaches form a circle, each leading to the next that its taker comes to. No circle is left among those that are said not to happen.
+- A week "makes sense, both ways" exactly when:
+  - the meetings are within its limit, and every errand is run;
+  - every gift with an origin is fetched and delivered, with no copy of it in a circle;
+  - every gift without one is in a circle that brings it to its occasion, with the right partner.
 
 **The diaries** (diary.stet, dates.stet, prose.stet)
 
-A diary is a list of passages, and each has a sentence for each of its events, such as a meeting or a handover. The claims are about those events, and stop short of the words that each is put in.
-
 - Ada's diary has all of the week's meetings in the calendar's order, and Otto's has the same ones in exactly the opposite order. Each is told once, with a heart: in hers at its first instant, and in his at its last.
 - Each diary is in its owner's order, and whatever one sentence gives away or leaves, an earlier sentence got.
-- Each tells of every keepsake that its owner got, took, gave or left, and of no other. What one diary gives to the other partner, the other diary gets at the same meeting.
+- Each tells all that its owner got, took, gave or left, and makes none of that up. What one diary gives to the other partner, the other diary gets at the same meeting.
 - A fetch, a taking and a leaving are told at their own times, and a gift from the other partner when the writer arrives at its meeting.
-- A giving is told then too, or else at the meeting's middle. It's at the middle if the writer has yet to fetch the keepsake, and on arriving if they have it by then and it isn't in a circle. Which of the two it is in a circle is only tested.
+- A giving is told when the writer arrives, if they have that keepsake by then, and at the meeting's middle if they have yet to fetch it. One in a circle is told at one of those two times, and which is only tested.
 - A passage is flagged exactly when it tells of getting, taking, giving or leaving a keepsake that's in a circle.
 
 **A mistimed handover** (mistiming.stet)
 
-- A later fetch is found for a card exactly when the gift is its giver's to fetch, and their line goes on through its marker. The time is that marker's.
-- A handover or a leaving that's found to be mistimed is one that's chosen, at the middle of its meeting or visit, and on the wrong side of that gift's marker. It's said to share a meeting or a visit with the marker exactly when it does.
-- That every such handover is found, and the words of the cards and the advice, are only tested.
+- When a handover doesn't happen, its card names a time only if the giver goes on to fetch that gift, and then it always does. The time is that of the fetch.
+- If the advice calls a handover or a leaving mistimed, it really is chosen, and comes before the gift is fetched or after its occasion. The advice is also right about whether that marker falls within the same meeting or visit. That it notices every mistimed handover is only tested.
 
 **A damaged save** (progress.stet)
 
-- Of the entries that are found in it, every week with a plan that can be read keeps one of its own, and just the other weeks are counted as lost, less any that the open tab still has. Finding the entries, the notice's words and saving what was kept are only tested.
+- Of the weeks that are found in it, each that has a readable plan keeps a plan that's saved under its number. Just the others are counted as lost, unless the open tab still has them. Noticing the damage, finding the weeks, reading their plans and saving what was kept are only tested.
 
 **Going to a week** (numbers.stet)
 
-- What's typed is accepted exactly when it's a whole number from 8 to the furthest week, or among the weeks apart from 1 to the furthest of those, and gives that week. Which week is the furthest, and opening it, are only tested (weeks.tests).
+- "Go to week" accepts just the whole numbers from 8 to the furthest week, or in the weeks apart from 1 to the furthest of those, and picks the week with that number. Which week is the furthest, and opening it, are only tested (weeks.tests).
 
 ## What's only tested
 
@@ -124,8 +128,8 @@ A diary is a list of passages, and each has a sentence for each of its events, s
 - That 6,000 plans have the cards' outcomes, ages, advice, verdicts and threads that they had while a meeting was told at its middle. Their diaries have the same sentences, but for where the two met and how many of a keepsake are in hand. Those with no long meeting are word for word the same, as are the written weeks' solutions (week.tests).
 - That the captions and the highlighted passage follow a long meeting's dates, on one example (arrivals.tests).
 - That a plan which the first release saved still loads, and solves its week.
-- That a meeting which is moved, split or merged keeps its handovers, and which meeting gets them (plan.tests). Visits go through the same code (visits.tests).
-- That a wrong, missing or extra character anywhere in a save of three plans costs no other plan, and that a cut keeps those before it (progress.tests). That the page keeps them through its next save (damage.tests).
+- That a meeting which is moved or split keeps its handovers, and which meeting gets them (plan.tests). A merge is tested only where the new meeting overlaps both of the old ones. Visits go through the same code (visits.tests).
+- That a wrong, missing or extra character anywhere in one save of three plans costs no other plan, and that a cut keeps those before it (progress.tests). A wrong digit can still cost a second plan, by turning a week's number into that of a week that was saved after it. That the page keeps them through its next save (damage.tests).
 - Clicks, dragging, touch, keys, the focus, undo, playback, saving and two tabs at once.
 
 ## The code
