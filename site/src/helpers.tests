@@ -1,4 +1,4 @@
-// Steps that the page tests share. They work out the wide chart's coordinates by hand.
+// Steps that the page tests share. They work out the chart's coordinates by hand.
 import json
 import test_tabs { BrowserTab, css, open_blank_tab }
 import ./rules/plan { Plan }
@@ -7,6 +7,12 @@ pub fn chart() -> Text { css("#chart") }
 
 pub fn x_of(hour: Int) -> F64 { F64(148 + 29 * hour) }
 pub fn y_of(stop: Int) -> F64 { F64(84 + 50 * stop) }
+
+// On the tall chart, places run across and hours run down.
+pub fn tall_x_of(stop: Int) -> F64 { F64(72 + 47 * stop) }
+pub fn tall_y_of(hour: Int) -> F64 { F64(92 + 30 * hour) }
+
+pub fn is_tall(tab: BrowserTab) -> Bool { tab.count(css("#chart.tall")) == 1 }
 
 pub fn point(tab: BrowserTab, hour: Int, stop: Int) {
   tab.point_at(chart(), x_of(hour), y_of(stop))
@@ -28,9 +34,12 @@ pub fn line_of(tab: BrowserTab, who: Str) -> Text {
   points = drawn.words()
     .list()
     .map(pair => pair.split(',').list().map(it => it.to_float() else panic("a number")))
+  is_upright = is_tall(tab)
   digits = List.filled_by(28, hour => {
-    at = points.first_where(it => it[0] == x_of(hour)) else panic("the line covers every hour")
-    ((at[1] - y_of(0)) / 50.0).abs().to_fixed(0)
+    at = points.first_where(it => if is_upright { it[1] == tall_y_of(hour) } else { it[0] == x_of(hour) })
+      else panic("the line covers every hour")
+    stop = if is_upright { (at[0] - tall_x_of(0)) / 47.0 } else { (at[1] - y_of(0)) / 50.0 }
+    stop.abs().to_fixed(0)
   })
 
   digits.chunks(4).map(day => day.join("")).join(" ")

@@ -1,5 +1,5 @@
 import test_tabs { BrowserTab, css, open_blank_tab }
-import ./helpers { chart }
+import ./helpers { chart, tall_x_of, tall_y_of }
 
 with test_tabs
 
@@ -11,30 +11,26 @@ fn open_phone() -> BrowserTab {
   tab
 }
 
-// On the tall chart, places run across and hours run down.
-fn x_of(stop: Int) -> F64 { F64(72 + 47 * stop) }
-fn y_of(hour: Int) -> F64 { F64(92 + 30 * hour) }
-
 test "on a phone, a tap or a sideways drag draws" {
   tab = open_phone()
-  tab.finger_down(chart(), x_of(1), y_of(13))
+  tab.finger_down(chart(), tall_x_of(1), tall_y_of(13))
   tab.finger_up()
   expect tab.count(css(".marker.origin.done")) == 1
-  tab.finger_down(chart(), x_of(5), y_of(18))
-  tab.finger_move(chart(), x_of(2), y_of(18))
+  tab.finger_down(chart(), tall_x_of(5), tall_y_of(18))
+  tab.finger_move(chart(), tall_x_of(2), tall_y_of(18))
   tab.finger_up()
   expect tab.texts(css(".meeting h3")) == ["Monday midnight", "Friday dusk"]
 }
 
 test "on a phone, scrolling over the chart doesn't draw" {
   tab = open_phone()
-  tab.finger_down(chart(), x_of(0), y_of(8))
-  tab.finger_move(chart(), x_of(0), y_of(2))
+  tab.finger_down(chart(), tall_x_of(0), tall_y_of(8))
+  tab.finger_move(chart(), tall_x_of(0), tall_y_of(2))
   tab.finger_up()
   expect tab.is_disabled("Undo")
 
   // The chart isn't left waiting for that finger.
-  tab.finger_down(chart(), x_of(1), y_of(13))
+  tab.finger_down(chart(), tall_x_of(1), tall_y_of(13))
   tab.finger_up()
   expect tab.count(css(".marker.origin.done")) == 1
 }
@@ -51,8 +47,8 @@ test "the busiest week fits a phone, and the chart turns with the window" {
 
 test "on a phone, a second finger doesn't draw in place of the first" {
   tab = open_phone()
-  tab.finger_down(chart(), x_of(1), y_of(13))
-  tab.finger_down(chart(), x_of(6), y_of(10), finger: 2)
+  tab.finger_down(chart(), tall_x_of(1), tall_y_of(13))
+  tab.finger_down(chart(), tall_x_of(6), tall_y_of(10), finger: 2)
   tab.finger_up(finger: 2)
   expect tab.is_disabled("Undo")
   tab.finger_up()
@@ -67,12 +63,15 @@ test "a second finger never draws, whenever it comes and goes" {
   (comes_at, leaves_first) = (each(0..first_finger.size), each(false, true))
   for index, (stop, hour) in first_finger {
     if index == 0 {
-      tab.finger_down(chart(), x_of(stop), y_of(hour))
+      tab.finger_down(chart(), tall_x_of(stop), tall_y_of(hour))
     } else {
-      tab.finger_move(chart(), x_of(stop), y_of(hour))
+      tab.finger_move(chart(), tall_x_of(stop), tall_y_of(hour))
     }
 
-    if index == comes_at { tab.finger_down(chart(), x_of(6), y_of(10), finger: 2) }
+    if index == comes_at {
+      tab.finger_down(chart(), tall_x_of(6), tall_y_of(10), finger: 2)
+    }
+
     if index == comes_at and leaves_first { tab.finger_up(finger: 2) }
   }
 
