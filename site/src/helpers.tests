@@ -36,8 +36,12 @@ pub fn line_of(tab: BrowserTab, who: Str) -> Text {
     .map(pair => pair.split(',').list().map(it => it.to_float() else panic("a number")))
   is_upright = is_tall(tab)
   digits = List.filled_by(28, hour => {
-    at = points.first_where(it => if is_upright { it[1] == tall_y_of(hour) } else { it[0] == x_of(hour) })
-      else panic("the line covers every hour")
+    at = points.first_where(it => if is_upright {
+      it[1] == tall_y_of(hour)
+    } else {
+      it[0] == x_of(hour)
+    }) else panic("the line covers every hour")
+
     stop = if is_upright { (at[0] - tall_x_of(0)) / 47.0 } else { (at[1] - y_of(0)) / 50.0 }
     stop.abs().to_fixed(0)
   })

@@ -1,26 +1,36 @@
 // Drawing never scrolls the page. A step that's aimed at the chart would scroll it into view first,
 // so these are aimed at the body, which always fills the window.
+import json
+import random
 import test_tabs { BrowserTab, css, open_blank_tab, wait }
 import ./helpers { chart, is_tall, line_of, save_text, tall_x_of, tall_y_of, x_of, y_of }
 import ./rules/layout { Point }
+import ./rules/samples { Kind }
 
 with test_tabs
 
 table Device | width: Int | height: Int | has_touch: Bool {
   phone      | 390        | 750         | true
+  tablet     | 900        | 600         | true
   laptop     | 1366       | 650         | false
+  monitor    | 1200       | 2200        | false
 }
 
 const solved = "It all makes sense, both ways."
 
 fn body() -> Text { css("body") }
 
-fn open_solution(device: Device, week: Int) -> BrowserTab {
+fn open_on(device: Device, save: Str) -> BrowserTab {
   tab = open_blank_tab()
   if device.has_touch { tab.add_touch_screen() }
   tab.resize(device.width, device.height)
-  tab.store(:local, "progress", save_text("{week}", []))
+  tab.store(:local, "progress", save)
   tab.visit("/")
+  tab
+}
+
+fn open_solution(device: Device, week: Int) -> BrowserTab {
+  tab = open_on(device, save_text("{week}", []))
   for label in ["Hint", "Draw a solution for me"] { tab.click(label) }
   tab
 }
@@ -99,4 +109,61 @@ test "in a scrolled window, the mouse and the keys draw the same line, and the c
 
   expect scrolled_by(tab) == 250.0
   expect line_of(tab, "otto") == "4432 2222 2222 3344 4345 6665 4322"
+}
+
+fn open_sample(device: Device, seed: Int) -> BrowserTab {
+  drawn = [Kind.plain, :apart][seed % 2].sample(seed)
+  open_on(device, save_text("{drawn.number}", [(drawn.number, json.encode(drawn.plan))]))
+}
+
+test "no drag moves the chart, whatever part of it shows" {
+  set_time_limit(3m)
+  (device, seed) = (each(Device.all), each(0..3))
+  tab = open_sample(device, seed)
+  var rng = random.new(seed)
+  for _ in 0..6 {
+    // A finger leaves the focus where it is, which may be on a card that it rubs out.
+    choice = css(".desk-meetings li:last-child .gift-0 button:last-child")
+    if tab.count(choice) == 1 { tab.focus(choice) }
+    (hour, stop) = (rng.below(28), rng.below(7))
+    depth = on_screen(tab, hour, stop).y + scrolled_by(tab)
+    scroll_to(tab, depth - F64(5 + rng.below(min(300, device.height - 10))))
+
+    // On the tall chart, a finger only draws if it sets off sideways.
+    goal =
+      on_screen(tab, if is_tall(tab) { hour } else { rng.below(28) }, (stop + 1 + rng.below(6)) % 7)
+    drag(tab, device, on_screen(tab, hour, stop), Point { ..goal, y: max(goal.y, 1.0) }, moves: 3)
+  }
+
+  expect tab.is_enabled("Undo")
+}
+
+test "no arrow key moves the chart, from the top of the page to its very end" {
+  set_time_limit(3m)
+  (device, seed) = (each(Device.all), each(0..2))
+  tab = open_sample(device, seed)
+  tab.focus(chart())
+  var rng = random.new(seed)
+  for quarters in [0, 1, 2, 3, 4, 4, 4] {
+    scroll_to(tab, (tab.bounding_box(body()).height - F64(device.height)) * F64(quarters) / 4.0)
+    before = tab.bounding_box(chart())
+    pull = ["up", "down", "left", "right"][rng.below(2) + 2 * Int(is_tall(tab))]
+    for key in List.filled(3, if is_tall(tab) { "down" } else { "right" }) + List.filled(4, pull) {
+      tab.press(key)
+      expect tab.bounding_box(chart()) == before
+    }
+  }
+
+  expect tab.is_enabled("Undo")
+}
+
+test "a card stays under the finger when its choice brings the verdict in above it" {
+  tab = open_solution(:phone, 1)
+  choice = "Ada gives the bouquet, Friday noon"
+  scroll_to(tab, scrolled_by(tab) + tab.bounding_box(choice).y - 100.0)
+  before = tab.bounding_box(choice).y
+  for is_solved in [false, true] {
+    tab.tap(choice)
+    expect tab.is_visible(solved) == is_solved and (tab.bounding_box(choice).y - before).abs() < 1.0
+  }
 }
