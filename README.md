@@ -34,6 +34,7 @@ The brief in SPEC.md leaves these open, so they were decided here.
 - Handovers that only feed each other are a paradox, which spoils the week. The exception is the watch in week 7, which has no origin and needs a circle. It's flagged all the same.
 - When a line is redrawn, a meeting keeps its handovers if it moves by no more than a day, unless it lands exactly on another. Meetings that move together keep their order. If one splits, its handovers go to the nearest part. If two merge and disagree about a keepsake, the one that moved less wins.
 - Each arrow key is a whole change, as a whole drag is. So one that breaks a meeting drops its handovers, and Undo brings them back.
+- Drawing never scrolls the page, or moves the chart on the screen. So a page that's scrolled to its end keeps its length when a card goes, until it's scrolled back. A click on a heart draws nothing, and scrolls to its card.
 - Each week has its own Undo, which ends at a reload, or when another tab changes that week. "Start over" and "Draw a solution for me" replace a plan without asking.
 - At any one instant, a diary tells of the meeting, then what was got, what was brought to its occasion, what was given, what couldn't be, and the errands.
 - A week's markers, hiding place and limits never change, since people's saved plans are for them.
@@ -130,6 +131,7 @@ Here a leaving counts as a handover to the hiding place, and a taking as one fro
 - That a plan which the first release saved still loads, and solves its week.
 - That a meeting which is moved or split keeps its handovers, and which meeting gets them (plan.tests). A merge is tested only where the new meeting overlaps both of the old ones. Visits go through the same code (visits.tests).
 - That a wrong, missing or extra character anywhere in one save of three plans costs no other plan, and that a cut keeps those before it (progress.tests). A wrong digit can still cost a second plan, by turning a week's number into that of a week that was saved after it. That the page keeps them through its next save (damage.tests).
+- That the chart stays still under drags and keys, on four sizes of screen and at any depth (scrolling.tests). The tests' browser has no scroll bar, so that was only tried by hand.
 - Clicks, dragging, touch, keys, the focus, undo, playback, saving and two tabs at once.
 
 ## The code

@@ -32,7 +32,13 @@
 svg[width="24"]:not(.glyph) { width: 1.15em; height: 1.15em }
 p, h3 { margin: 0 }
 
+/* A scroll bar that came with one more card would make the chart narrower under the pen. */
+html { overflow-y: scroll }
+
 .page { max-width: 88rem; margin: 0 auto; padding: 0 clamp(0.5rem, 2vw, 2rem) 3rem }
+
+/* The keys can draw on a chart that's off the screen, and the page mustn't follow the cards then. */
+.page:has(#chart:focus) { overflow-anchor: none }
 
 .masthead {
   display: flex;

@@ -22,6 +22,7 @@ view Page() {
 
   <div
     class="page"
+    style.min-height="{screen.reach}px"
     on.keydown={if @listener.press(event, commands.commands) is some(order) { commands.run(order) }}
   >
     <header id="top" class="masthead">

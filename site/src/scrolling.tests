@@ -167,3 +167,11 @@ test "a card stays under the finger when its choice brings the verdict in above 
     expect tab.is_visible(solved) == is_solved and (tab.bounding_box(choice).y - before).abs() < 1.0
   }
 }
+
+test "a phone that's turned at the end of the page isn't left with a blank screen" {
+  tab = open_solution(:phone, 6)
+  scroll_to(tab, 9000.0)
+  tab.resize(750, 390)
+  wait(1s)
+  expect 0.0 < tab.bounding_box("Keep the diaries").y < 390.0
+}

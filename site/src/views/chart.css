@@ -9,3 +9,6 @@
 
 /* The tall chart fills a phone, so a finger has to be able to scroll past it. */
 #chart.tall { max-width: 30rem; margin: 0 auto; touch-action: pan-y pinch-zoom }
+
+/* The browser scrolls to keep something on the screen still, and that mustn't be a mark that moves. */
+#chart > :global(*) { overflow-anchor: none }

@@ -25,5 +25,6 @@ form { display: grid; grid-template-columns: auto 4.5rem auto; align-items: cent
 label { font-size: 0.88rem }
 input { width: 100% }
 
-/* It takes the form's width, so the field doesn't move when it appears. */
-form p { grid-column: 1 / -1; contain: inline-size; font-size: 0.8rem }
+/* It takes the form's width, so the field doesn't move when it appears. Drawing can change its
+   words, so it keeps to one line, or the chart would move. */
+form p { grid-column: 1 / -1; contain: inline-size; font-size: 0.8rem; white-space: nowrap }
