@@ -1,5 +1,5 @@
-// Drawing never scrolls the page. A step that's aimed at the chart would scroll it into view first,
-// so these are aimed at the body, which always fills the window.
+// Drawing never scrolls the page, and scrolling never draws. A step that's aimed at the chart would
+// scroll it into view first, so these are aimed at the body, which always fills the window.
 import json
 import random
 import test_tabs { BrowserTab, css, open_blank_tab, wait }
@@ -174,4 +174,26 @@ test "a phone that's turned at the end of the page isn't left with a blank scree
   tab.resize(750, 390)
   wait(1s)
   expect 0.0 < tab.bounding_box("Keep the diaries").y < 390.0
+}
+
+// A test's finger can't flick, so this scrolls as a flick does, by a little in each frame.
+fn glide(tab: BrowserTab, frames: Int, step: F64) {
+  for _ in 0..frames {
+    tab.scroll_by(body(), 0.0, step)
+    wait(16ms)
+  }
+}
+
+test "a touch that stops the gliding page draws nothing, and a tap a second later does" {
+  tab = open_solution(:phone, 1)
+  scroll_to(tab, 0.0)
+  (line, save) = (line_of(tab, "ada"), tab.stored(:local, "progress"))
+  glide(tab, 18, 23.0)
+  spot = Point { x: 350.0, y: 300.0 }
+  drag(tab, :phone, spot, spot, moves: 0)
+  expect (line_of(tab, "ada"), tab.stored(:local, "progress")) == (line, save)
+  expect tab.is_visible(solved)
+  wait(1s)
+  drag(tab, :phone, spot, spot, moves: 0)
+  expect line_of(tab, "ada") == "4433 2222 3456 5432 2332 2222 2222"
 }
