@@ -197,3 +197,54 @@ test "a touch that stops the gliding page draws nothing, and a tap a second late
   drag(tab, :phone, spot, spot, moves: 0)
   expect line_of(tab, "ada") == "4433 2222 3456 5432 2332 2222 2222"
 }
+
+// All that a touch on the chart can change.
+fn state_of(tab: BrowserTab) -> (Text?, Text?, Int) {
+  (
+    tab.stored(:local, "progress"),
+    tab.attribute("Draw Otto", "aria-pressed"),
+    tab.count(css(".meeting:focus")),
+  )
+}
+
+// Where a finger lands on week 1's solution, and where it lifts.
+table Touch    | hour: Int | from: Int | to: Int {
+  tap_on_paper | 18        | 6         | 6
+  tap_on_heart | 17        | 3         | 3
+  tap_on_otto  | 14        | 4         | 4
+  drag         | 18        | 6         | 0
+}
+
+fn touch(tab: BrowserTab, kind: Touch, held_for: Duration) {
+  (from, to) = (on_screen(tab, kind.hour, kind.from), on_screen(tab, kind.hour, kind.to))
+  tab.finger_down(body(), from.x, from.y + scrolled_by(tab))
+  wait(held_for)
+  if from != to { tab.finger_move(body(), to.x, to.y + scrolled_by(tab)) }
+  tab.finger_up()
+}
+
+test "a touch does nothing if it lands on a moving page, however long it stays, and works at rest" {
+  set_time_limit(2m)
+  (device, kind) = (each(Device.phone, :tablet), each(Touch.all))
+  tab = open_solution(device, 1)
+  before = state_of(tab)
+  for (frames, step, held_for) in [(1, 30.0, 0ms), (5, -20.0, 50ms), (25, 1.0, 400ms)] {
+    scroll_to(tab, 300.0)
+    glide(tab, frames, step)
+    top = scrolled_by(tab)
+    touch(tab, kind, held_for)
+    expect (frames, state_of(tab), scrolled_by(tab)) == (frames, before, top)
+  }
+
+  wait(200ms)
+  touch(tab, kind, 0ms)
+  expect state_of(tab) != before
+}
+
+test "the mouse draws straight after its wheel has scrolled" {
+  tab = open_solution(:laptop, 1)
+  scroll_to(tab, 0.0)
+  glide(tab, 3, 20.0)
+  drag(tab, :laptop, on_screen(tab, 26, 0), on_screen(tab, 26, 0), moves: 0)
+  expect line_of(tab, "ada") == "4433 2222 2222 1122 2332 2222 2101"
+}
