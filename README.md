@@ -12,7 +12,7 @@ There are seven written weeks, and then made-up ones, up to week 9999. There are
 It's written in Stet, whose pages are experimental. It has only been tried in Chromium.
 
     stet run --watch    # serves it, and needs Node 22.15 or later
-    stet test
+    stet test           # the page's tests need Chromium, since the page listens for scrolling
     stet prove
     stet release        # writes the site to site/dist
 
@@ -35,6 +35,7 @@ The brief in SPEC.md leaves these open, so they were decided here.
 - When a line is redrawn, a meeting keeps its handovers if it moves by no more than a day, unless it lands exactly on another. Meetings that move together keep their order. If one splits, its handovers go to the nearest part. If two merge and disagree about a keepsake, the one that moved less wins.
 - Each arrow key is a whole change, as a whole drag is. So one that breaks a meeting drops its handovers, and Undo brings them back.
 - Drawing never scrolls the page, or moves the chart on the screen. So a page that's scrolled to its end keeps its length when a card goes, until it's scrolled back. A click on a heart draws nothing, and scrolls to its card.
+- A touch on the chart does nothing but stop the page if it lands while the page glides, however long it then stays or moves. The page glides from its second scroll in a row until it has been still for 0.15 seconds. So a tap that's meant to draw is ignored too if it comes that soon, and a phone that freezes for that long could let a touch through. The mouse always draws.
 - Each week has its own Undo, which ends at a reload, or when another tab changes that week. "Start over" and "Draw a solution for me" replace a plan without asking.
 - At any one instant, a diary tells of the meeting, then what was got, what was brought to its occasion, what was given, what couldn't be, and the errands.
 - A week's markers, hiding place and limits never change, since people's saved plans are for them.
@@ -132,6 +133,7 @@ Here a leaving counts as a handover to the hiding place, and a taking as one fro
 - That a meeting which is moved or split keeps its handovers, and which meeting gets them (plan.tests). A merge is tested only where the new meeting overlaps both of the old ones. Visits go through the same code (visits.tests).
 - That a wrong, missing or extra character anywhere in one save of three plans costs no other plan, and that a cut keeps those before it (progress.tests). A wrong digit can still cost a second plan, by turning a week's number into that of a week that was saved after it. That the page keeps them through its next save (damage.tests).
 - That the chart stays still under drags and keys, on four sizes of screen and at any depth (scrolling.tests). The tests' browser has no scroll bar, so that was only tried by hand.
+- That a touch on a gliding page does nothing (scrolling.tests). Those glides are made of small scrolls. Real flicks, and a page that's pinched larger, were only tried by hand, in Chromium's touch emulation.
 - Clicks, dragging, touch, keys, the focus, undo, playback, saving and two tabs at once.
 
 ## The code

@@ -1,4 +1,4 @@
-import test_tabs { BrowserTab, css, open_blank_tab }
+import test_tabs { BrowserTab, css, open_blank_tab, wait }
 import ./helpers { chart, tall_x_of, tall_y_of }
 
 with test_tabs
@@ -29,7 +29,8 @@ test "on a phone, scrolling over the chart doesn't draw" {
   tab.finger_up()
   expect tab.is_disabled("Undo")
 
-  // The chart isn't left waiting for that finger.
+  // Once the page is at rest, the chart isn't left waiting for that finger.
+  wait(1s)
   tab.finger_down(chart(), tall_x_of(1), tall_y_of(13))
   tab.finger_up()
   expect tab.count(css(".marker.origin.done")) == 1

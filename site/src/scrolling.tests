@@ -198,13 +198,9 @@ test "a touch that stops the gliding page draws nothing, and a tap a second late
   expect line_of(tab, "ada") == "4433 2222 3456 5432 2332 2222 2222"
 }
 
-// All that a touch on the chart can change.
-fn state_of(tab: BrowserTab) -> (Text?, Text?, Int) {
-  (
-    tab.stored(:local, "progress"),
-    tab.attribute("Draw Otto", "aria-pressed"),
-    tab.count(css(".meeting:focus")),
-  )
+// All that a touch on the chart can change. One on a heart scrolls to its card.
+fn state_of(tab: BrowserTab) -> (Text?, Text?, F64) {
+  (tab.stored(:local, "progress"), tab.attribute("Draw Otto", "aria-pressed"), scrolled_by(tab))
 }
 
 // Where a finger lands on week 1's solution, and where it lifts.
@@ -212,7 +208,7 @@ table Touch    | hour: Int | from: Int | to: Int {
   tap_on_paper | 18        | 6         | 6
   tap_on_heart | 17        | 3         | 3
   tap_on_otto  | 14        | 4         | 4
-  drag         | 18        | 6         | 0
+  drag         | 18        | 6         | 4
 }
 
 fn touch(tab: BrowserTab, kind: Touch, held_for: Duration) {
@@ -227,18 +223,19 @@ test "a touch does nothing if it lands on a moving page, however long it stays, 
   set_time_limit(2m)
   (device, kind) = (each(Device.phone, :tablet), each(Touch.all))
   tab = open_solution(device, 1)
-  before = state_of(tab)
-  for (frames, step, held_for) in [(1, 30.0, 0ms), (5, -20.0, 50ms), (25, 1.0, 400ms)] {
+  for (frames, step, held_for) in [(2, 30.0, 0ms), (5, -20.0, 50ms), (25, 1.0, 400ms)] {
     scroll_to(tab, 300.0)
     glide(tab, frames, step)
-    top = scrolled_by(tab)
+    before = state_of(tab)
     touch(tab, kind, held_for)
-    expect (frames, state_of(tab), scrolled_by(tab)) == (frames, before, top)
+    expect (frames, state_of(tab)) == (frames, before)
   }
 
-  wait(200ms)
+  glide(tab, 2, 1.0)
+  wait(150ms)
+  at_rest = state_of(tab)
   touch(tab, kind, 0ms)
-  expect state_of(tab) != before
+  expect state_of(tab) != at_rest
 }
 
 test "the mouse draws straight after its wheel has scrolled" {

@@ -2,6 +2,7 @@ import ../game
 import ../rules/calendar { Hour, Partner, instant_name, last_instant }
 import ../rules/layout { Layout, Point, pairs }
 import ../rules/town { Stop, last_stop, place_at }
+import ../screen
 import ./grid { Grid }
 import ./marks { Glow, Heart, HidingPlace, Line, Markers, Threads }
 
@@ -27,6 +28,9 @@ pub view Chart(layout: Layout) {
   fn press(event: PointerEvent) {
     is_busy = game.stroke is not none or @undecided is not none
     if event.button != 0 or is_busy or not layout.covers(point_of(event)) { return }
+
+    // A finger or a stylus that lands on a gliding page is only there to stop it.
+    if (event.touch or event.pen) and screen.is_gliding { return }
     @pointer = event.id
     @undecided = point_of(event)
     if layout == :wide or not event.touch { start_drawing() }
