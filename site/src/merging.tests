@@ -1,0 +1,48 @@
+// What becomes of the choices on meetings and visits that run into each other.
+import test_tabs { BrowserTab, css }
+import ./helpers { chart, draw, line_of, open_plan, open_saved }
+import ./rules/week { sketch, with_hiding }
+
+with test_tabs
+
+const ada_picks = "2222 2222 2222 2122 2222 2222 2222"
+
+fn cards(tab: BrowserTab) -> List<Text> { tab.texts(css(".desk-meetings h3")) }
+
+// Each choice on the card that has this date, as "Bouquet: Ada gives".
+fn chosen(tab: BrowserTab, date: Str) -> List<Text> {
+  position = cards(tab).find(date) else panic("there's such a card")
+  row = ".desk-meetings li:nth-child({position + 1}) .choice:has([aria-pressed=true])"
+  (keepsakes, deeds) =
+    (tab.texts(css("{row} .keepsake")), tab.texts(css("{row} [aria-pressed=true]")))
+  List.filled_by(deeds.size, index => "{keepsakes[index]}: {deeds[index]}")
+}
+
+test "an arrow key that joins a meeting to the next keeps its handover" {
+  tab = open_plan(1, sketch(ada_picks, "2223 4454 4444 4443 2121 1111 1111", [(1, :ada, :bouquet)]))
+  expect chosen(tab, "Friday dawn") == ["Bouquet: Ada gives"]
+  tab.click("Draw Otto")
+  for _ in 0..16 { tab.press_in(chart(), "right") }
+  tab.press("down")
+  expect line_of(tab, "otto") == "2223 4454 4444 4443 3221 1111 1111"
+  expect chosen(tab, "Friday afternoon") == ["Bouquet: Ada gives"]
+  expect tab.texts(css(".advice")) == ["Delivered, 4 days old."]
+}
+
+test "a drag that joins a crossing to the next meeting keeps both of its handovers" {
+  tab = open_saved(`{"last_opened":8}`)
+  for label in ["Hint", "Draw a solution for me"] { tab.click(label) }
+  draw(tab, [(7, 3), (7, 2)])
+  expect chosen(tab, "Tuesday midnight").sorted() == ["Letter: Otto gives", "Sapling: Otto gives"]
+  expect chosen(tab, "Tuesday morning") == []
+}
+
+test "a stroke that joins a visit to the next keeps its leaving" {
+  lines = sketch("1111 1111 1232 3211 1111 1111 1111", "5555 6555 5555 5554 3455 5555 5555")
+  tab = open_plan(10_001, with_hiding(lines, :market, [(0, :ada, :letter)], [(0, :otto, :letter)]))
+  draw(tab, [(9, 2), (10, 2), (11, 3)])
+  expect line_of(tab, "ada") == "1111 1111 1223 3211 1111 1111 1111"
+  expect cards(tab) == ["Wednesday night", "Friday dawn"]
+  expect chosen(tab, "Wednesday night") == ["Letter: Ada leaves"]
+  expect tab.texts(css(".advice")) == ["Delivered, 4 days 18 hours old."]
+}
