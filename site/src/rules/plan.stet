@@ -4,7 +4,7 @@ import ./gifts { Keepsake }
 import ./holders { position_of }
 import ./journey { Handover, are_in_order }
 import ./meetings { Meeting, find_meetings }
-import ./promises { Promise, came_along, carry, giver_in, set_giver_in }
+import ./promises { Promise, came_along, carry, giver_in, is_not_lost, set_giver_in }
 import ./route { Lines, Route }
 import ./town { Place }
 import ./visits { Side, Visit, find_stays, find_visits, is_alone }
@@ -177,6 +177,13 @@ pub fn Plan.redrawn(self, who: Partner, route: Route, hiding_place: Place? = non
   // No choice is carried far: only to a meeting that overlaps its own, or is within a day of it.
   claim every promise in result.promises {
     came_along(@promises, @meetings(), result.meetings(), promise)
+  }
+
+  // Nor is one lost while there's a new or changed meeting that near to take it.
+  claim every meeting in @meetings() {
+    every keepsake: Keepsake {
+      is_not_lost(@promises, result.promises, @meetings(), result.meetings(), meeting, keepsake)
+    }
   }
 
   // A meeting that the new line leaves alone keeps just the choices that it had.

@@ -69,6 +69,12 @@ pub fn carry<Giver: Equal + Copy>(
   proved require are_separate(earlier) and are_separate(later)
   claim every promise in result { came_along(promises, earlier, later, promise) }
   claim every meeting in earlier {
+    every keepsake: Keepsake {
+      is_not_lost(promises, result, earlier, later, meeting, keepsake)
+    }
+  }
+
+  claim every meeting in earlier {
     if later.has(meeting) {
       every keepsake: Keepsake {
         giver_in(result, meeting, keepsake) == giver_in(promises, meeting, keepsake)
@@ -137,4 +143,21 @@ pub spec fn came_along<Giver: Equal + Copy>(
     giver_in(before, from, promise.keepsake) == promise.giver
       and any to in later { to.middle() == promise.instant and is_near(from, to) }
   }
+}
+
+// If a meeting with a choice changes, and a new or changed one is near it, then one of those still
+// has a choice about that keepsake.
+pub spec fn is_not_lost<Giver: Equal + Copy>(
+  before: [Promise<Giver>],
+  after: [Promise<Giver>],
+  earlier: [Meeting],
+  later: [Meeting],
+  from: Meeting,
+  keepsake: Keepsake,
+) -> Bool {
+  nearby = later.filter(to => not earlier.has(to) and is_near(from, to))
+  later.has(from)
+    or giver_in(before, from, keepsake) is none
+    or nearby.is_empty()
+    or any to in nearby { giver_in(after, to, keepsake) is not none }
 }
