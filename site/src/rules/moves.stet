@@ -42,25 +42,29 @@ fn cost(moves: [Move]) -> (Int, Int, Int) {
 }
 
 // Where a meeting that has no move belongs: with one that overlaps it, which may be itself, or else
-// with a new one within a day of it.
+// with a new one within a day of it, or else with a changed one that's as near.
 pub fn successor(meeting: Meeting, earlier: [Meeting], later: [Meeting]) -> Meeting? {
   claim if later.any(other => other.overlaps(meeting)) {
     result is some(found) and found.overlaps(meeting)
   }
 
-  // It never takes over a different meeting that was already there.
-  claim if result is some(found) {
-    later.has(found) and (found.overlaps(meeting) or not earlier.any(it => it.overlaps(found)))
+  claim if later.any(other => not earlier.has(other) and is_near(meeting, other)) {
+    result is not none
   }
 
-  claim if result is some(found) { is_near(meeting, found) }
+  // It never takes over a different meeting that hasn't changed.
+  claim if result is some(found) {
+    later.has(found) and is_near(meeting, found) and (found.overlaps(meeting) or not earlier.has(found))
+  }
 
   candidates = later.filter(other => {
-    is_new = not earlier.any(it => it.overlaps(other))
-    other.overlaps(meeting) or (is_new and is_near(meeting, other))
+    other.overlaps(meeting) or (not earlier.has(other) and is_near(meeting, other))
   })
 
-  candidates.min_by(other => (not other.overlaps(meeting), distance(other, meeting)))
+  candidates.min_by(other => {
+    is_new = not earlier.any(it => it.overlaps(other))
+    (not other.overlaps(meeting), not is_new, distance(other, meeting))
+  })
 }
 
 pub fn is_near(one: Meeting, other: Meeting) -> Bool {

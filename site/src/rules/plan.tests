@@ -39,6 +39,13 @@ test "a promise doesn't jump to a meeting that was already there" {
   expect with_ring_given_at_first([10, 12]).redrawn(:otto, visiting([12])).promises.is_empty()
 }
 
+test "a promise that's left over goes to a new meeting before a changed one" {
+  var plan = far_apart.redrawn(:otto, visiting([6, 10, 12]))
+  plan.set_giver(plan.meetings()[1], :ring, :ada)
+  expect ring_instants(plan.redrawn(:otto, visiting([7, 12, 13]))) == [14]
+  expect ring_instants(plan.redrawn(:otto, visiting([6, 12, 13]))) == [25]
+}
+
 test "two meetings that merge keep one promise about each keepsake" {
   var plan = with_ring_given_at_first([10, 12])
   plan.set_giver(plan.meetings()[1], :ring, :otto)

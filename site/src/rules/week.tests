@@ -37,7 +37,7 @@ fn all_but_the_diaries(drawn: Sample, story: Story) -> Text {
 
 test "plans keep their cards, ages, advice, verdicts and threads" {
   set_time_limit(2m)
-  expect fingerprint((drawn, story) => all_but_the_diaries(drawn, story)) == "d6fe67f5c7b8d0c7"
+  expect fingerprint((drawn, story) => all_but_the_diaries(drawn, story)) == "013b8cd713098547"
 }
 
 fn has_long_meeting(story: Story) -> Bool { story.meetings.any(it => it.first < it.last) }
@@ -46,7 +46,7 @@ test "plans with no long meeting keep their diaries" {
   set_time_limit(2m)
   expect fingerprint((drawn, story) => {
     if has_long_meeting(story) { "" } else { transcript(drawn.week.title, story) }
-  }) == "06f88bbe3a8dae73"
+  }) == "1daa6fee000ceb34"
 }
 
 test "the written weeks' solutions have no long meeting, and keep their diaries" {
@@ -82,5 +82,5 @@ fn undated_words(story: Story, who: Partner) -> Text {
 test "every diary keeps its sentences, whenever they're told" {
   set_time_limit(2m)
   expect fingerprint((_, story) => undated_words(story, :ada) + undated_words(story, :otto))
-    == "4d097980bffd417e"
+    == "d85c6502b08ec802"
 }
