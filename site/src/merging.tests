@@ -46,3 +46,13 @@ test "a stroke that joins a visit to the next keeps its leaving" {
   expect chosen(tab, "Wednesday night") == ["Letter: Ada leaves"]
   expect tab.texts(css(".advice")) == ["Delivered, 4 days 18 hours old."]
 }
+
+test "of three meetings that merge, the one that moved least decides, whichever was clicked last" {
+  tab = open_plan(1, sketch(ada_picks, "3333 4454 4444 4443 3223 2323 3333"))
+  (hers, his) = ("Ada gives the bouquet, Friday afternoon", "Otto gives the bouquet, Saturday dusk")
+  for label in each([hers, his], [his, hers]) { tab.click(label) }
+  tab.click("Draw Otto")
+  draw(tab, [(18, 2), (22, 2)])
+  expect cards(tab) == ["Friday night"] and chosen(tab, "Friday night") == ["Bouquet: Ada gives"]
+  expect tab.is_visible("It all makes sense, both ways.")
+}
