@@ -250,3 +250,31 @@ fn on_cards(promises: [Promise<Side>], visits: [Visit]) -> List<Promise<Side>> {
 
   promises.filter(promise => visits.any(visit => visit.stay.includes(promise.instant)))
 }
+
+// What a redrawn line does to the choices depends on the cards and the lines alone, and not on the
+// order of the clicks, or on anything else that a save holds.
+pub proof fn only_the_cards_count(
+  one: Plan,
+  other: Plan,
+  who: Partner,
+  route: Route,
+  hiding_place: Place?,
+) {
+  require look_alike(one, other, hiding_place)
+  require one.redrawn(who, route, hiding_place) returns _
+  require other.redrawn(who, route, hiding_place) returns _
+  claim look_alike(
+    one.redrawn(who, route, hiding_place),
+    other.redrawn(who, route, hiding_place),
+    hiding_place,
+  )
+}
+
+spec fn look_alike(one: Plan, other: Plan, hiding_place: Place?) -> Bool {
+  one.lines == other.lines and every keepsake: Keepsake {
+    (every it in one.meetings() { one.giver(it, keepsake) == other.giver(it, keepsake) })
+      and every it in one.visits(hiding_place) {
+        one.giving_side(it, keepsake) == other.giving_side(it, keepsake)
+      }
+  }
+}

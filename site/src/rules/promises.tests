@@ -91,3 +91,48 @@ test "a choice goes to a new or changed card nearby, unless there's none or one 
   // Otherwise a change to the lines could leave this with nothing to find.
   expect joined >= 100
 }
+
+data Click { card: Meeting, keepsake: Keepsake, choice: Int }
+
+const keepsakes: List<Keepsake> = [:ring, :key]
+
+fn random_clicks(cards: [Meeting], edit rng: Rng) -> List<Click> {
+  var clicks = List<Click>()
+  for card in cards {
+    for keepsake in keepsakes {
+      if rng.below(3) > 0 { clicks.push(Click { card, keepsake, choice: rng.below(2) }) }
+    }
+  }
+
+  rng.shuffle(edit clicks)
+  clicks
+}
+
+test "each keepsake follows the card that moved least, or the earlier, in any order of clicks" {
+  set_time_limit(2m)
+  row = each(Row.all)
+  var rng = random.new(4), crowds = 0, ties = 0
+  for round in 0..3000 {
+    redrawn = redrawing(edit rng)
+    clicks = random_clicks(row.cards(redrawn.blank), edit rng)
+    var plan = copy redrawn.blank
+    for click in clicks {
+      row.choose(edit plan, click.card, click.keepsake, click.choice)
+    }
+
+    after = redrawn.of(plan)
+    destinations = Map.of(row.cards(plan), card => (card, heirs(redrawn, row, card)))
+    for card in row.cards(after) {
+      for keepsake in keepsakes {
+        rivals = clicks
+          .filter(it => it.keepsake == keepsake and destinations[it.card].has(card))
+          .sorted_by(it => (gap(it.card, card), it.card.first))
+        expect (round, row.choice(after, card, keepsake)) == (round, rivals.first()?.choice)
+        crowds += Int(rivals.size > 2)
+        ties += Int(rivals.size > 1 and gap(rivals[0].card, card) == gap(rivals[1].card, card))
+      }
+    }
+  }
+
+  expect crowds >= 10 and ties >= 10
+}
