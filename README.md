@@ -33,7 +33,8 @@ The brief in SPEC.md leaves these open, so they were decided here.
 - If that giver then never parts with it, the advice names that time too, and says which way to move the handover. It does the same for a gift that's handed over during its occasion's meeting, but too late. Where the marker is within the meeting, it names the meeting's middle as well. Advice about a delivery, a paradox, a missed marker or an age comes first.
 - Handovers that only feed each other are a paradox, which spoils the week. The exception is the watch in week 7, which has no origin and needs a circle. It's flagged all the same.
 - When a line is redrawn, a meeting that doesn't change keeps just its own handovers. One that changes passes them to a new or changed meeting that overlaps it or is within a day of it, middle to middle, and loses them if there's none. One that lands exactly on another counts as gone.
-- Meetings that move together keep their order. If one splits, its handovers go to the nearest part. One that's left over joins the nearest that overlaps it, or else the nearest new one, or else the nearest changed one. If two merge and disagree about a keepsake, the one that moved less wins.
+- Meetings that move together keep their order. If one splits, its handovers go to the nearest part. One that's left over joins the nearest that overlaps it, or else the nearest new one, or else the nearest changed one.
+- However many meetings merge, each keepsake follows the one whose middle moved least, of those that have a choice for it. On a tie, it follows the earlier by the calendar. The order of the clicks never counts.
 - Each arrow key is a whole change, as a whole drag is. So one that breaks a meeting may drop its handovers, and Undo brings them back.
 - Drawing never scrolls the page, or moves the chart on the screen. So a page that's scrolled to its end keeps its length when a card goes, until it's scrolled back. A click on a heart draws nothing, and scrolls to its card.
 - A touch on the chart does nothing but stop the page if it lands while the page glides, however long it then stays or moves. The page glides from its second scroll in a row until it has been still for 0.15 seconds. So a tap that's meant to draw is ignored too if it comes that soon, and a phone that freezes for that long could let a touch through. The mouse always draws.

@@ -1,14 +1,53 @@
 // Works out what has become of each meeting when a line is redrawn.
 import ./calendar { instants_a_day }
-import ./meetings { Meeting }
+import ./meetings { Meeting, are_separate }
 
 must only panic explicitly
 
 pub data Move { from: Meeting, to: Meeting }
 
+pub fn Move.length(self) -> Int {
+  claim result == (@to.middle() - @from.middle()).abs()
+
+  distance(@from, @to)
+}
+
+// What has become of each earlier meeting, unless it's gone. Several may have become the same one.
+pub fn find_moves(earlier: [Meeting], later: [Meeting]) -> List<Move> {
+  proved require are_separate(earlier) and are_separate(later)
+  claim every move in result {
+    earlier.has(move.from) and later.has(move.to) and is_near(move.from, move.to)
+  }
+
+  claim every one in result {
+    every other in result { one.from != other.from or one == other }
+  }
+
+  // A meeting that doesn't change stays itself, and no other joins it.
+  claim every move in result {
+    if later.has(move.from) or earlier.has(move.to) { move.from == move.to }
+  }
+
+  // One is only gone if no new or changed meeting is near it.
+  claim every from in earlier {
+    if later.has(from) or any to in later { not earlier.has(to) and is_near(from, to) } {
+      any move in result { move.from == from }
+    }
+  }
+
+  pairs = pair_off(earlier, later)
+  var moves = List<Move>()
+  for from in earlier {
+    to = pairs.first_where(it => it.from == from)?.to else successor(from, earlier, later) else continue
+    moves.push(Move { from, to })
+  }
+
+  moves
+}
+
 // Pairs the meetings that have changed with what they've changed into, one to one and in order.
 // Sending each to its nearest wouldn't do, since two that move together may have the same nearest.
-pub fn find_moves(earlier: [Meeting], later: [Meeting]) -> List<Move> {
+fn pair_off(earlier: [Meeting], later: [Meeting]) -> List<Move> {
   claim every move in result {
     not later.has(move.from) and later.has(move.to) and not earlier.has(move.to)
   }
@@ -37,13 +76,13 @@ fn cost(moves: [Move]) -> (Int, Int, Int) {
   (
     -moves.size,
     moves.count(move => not move.to.overlaps(move.from)),
-    moves.sum(move => distance(move.from, move.to)),
+    moves.sum(move => move.length()),
   )
 }
 
-// Where a meeting that has no move belongs: with one that overlaps it, which may be itself, or else
+// Where a meeting that isn't paired belongs: with one that overlaps it, which may be itself, or else
 // with a new one within a day of it, or else with a changed one that's as near.
-pub fn successor(meeting: Meeting, earlier: [Meeting], later: [Meeting]) -> Meeting? {
+fn successor(meeting: Meeting, earlier: [Meeting], later: [Meeting]) -> Meeting? {
   claim if later.any(other => other.overlaps(meeting)) {
     result is some(found) and found.overlaps(meeting)
   }

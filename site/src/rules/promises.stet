@@ -3,7 +3,7 @@ import json { Json }
 import ./calendar { Instant }
 import ./gifts { Keepsake }
 import ./meetings { Meeting, are_separate }
-import ./moves { find_moves, is_near, successor }
+import ./moves { Move, find_moves, is_near }
 
 must only panic explicitly
 
@@ -82,55 +82,54 @@ pub fn carry<Giver: Equal + Copy>(
     }
   }
 
-  var carried = List<Promise<Giver>>()
-  moves = find_moves(earlier, later)
-  for done, promise in promises {
-    invariant every it in carried { came_along(promises, earlier, later, it) }
-    invariant every kept in earlier {
-      every keepsake: Keepsake {
-        if later.has(kept) {
-          giver_in(carried, kept, keepsake)
-            == if promises[..done].any(it => it.is_about(kept, keepsake)) {
-              giver_in(promises, kept, keepsake)
-            } else {
-              none
-            }
-        }
-      }
-    }
-
-    meeting = earlier.first_where(it => it.includes(promise.instant)) else continue
-    own_move = moves.first_where(move => move.from == meeting)
-    moved = own_move?.to else successor(meeting, earlier, later) else continue
-
-    // Of meetings that merge, the one that's paired with the result has the last word. A save that
-    // was edited by hand may promise one keepsake twice, so go by what the cards show.
-    paired = moves.first_where(move => move.to == moved)?.from else meeting
-    giver = giver_in(promises, paired, promise.keepsake)
-      else giver_in(promises, meeting, promise.keepsake)
-
-    // A meeting that's left alone takes its own promises, and nobody else's.
-    prove if later.has(meeting) { moved == meeting and paired == meeting }
-    prove every kept in earlier {
-      if later.has(kept) and kept != meeting {
-        not kept.overlaps(moved) and not kept.includes(promise.instant)
-      }
-    }
-
-    prove earlier.has(meeting) and later.has(moved) and is_near(meeting, moved)
-
-    spec before = carried
-    set_giver_in(edit carried, moved, promise.keepsake, giver)
-    prove every kept in earlier {
-      every keepsake: Keepsake {
-        if later.has(kept) and not promise.is_about(kept, keepsake) {
-          giver_in(carried, kept, keepsake) == giver_in(before, kept, keepsake)
-        }
-      }
+  claim every meeting in later {
+    every keepsake: Keepsake {
+      giver_in(result, meeting, keepsake)
+        == inherited(promises, find_moves(earlier, later), meeting, keepsake)
     }
   }
 
+  // Going by the promises keeps their order, so a line that's drawn where it was changes nothing.
+  var carried = List<Promise<Giver>>()
+  moves = find_moves(earlier, later)
+  for promise in promises {
+    move = moves.first_where(it => it.from.includes(promise.instant)) else continue
+    giver = inherited(promises, moves, move.to, promise.keepsake)
+    set_giver_in(edit carried, move.to, promise.keepsake, giver)
+  }
+
   carried
+}
+
+// Who gives a keepsake at a meeting, going by the cards of those that have become it.
+fn inherited<Giver: Equal + Copy>(
+  promises: [Promise<Giver>],
+  moves: [Move],
+  meeting: Meeting,
+  keepsake: Keepsake,
+) -> Giver? {
+  claim (result is none) == every move in moves {
+    move.to != meeting or giver_in(promises, move.from, keepsake) is none
+  }
+
+  // Of those that have a choice, it follows the one whose middle moved least, or else the earlier.
+  claim if result is some(giver) {
+    any winner in moves {
+      winner.to == meeting
+        and giver_in(promises, winner.from, keepsake) == giver
+        and every rival in moves {
+          if rival.to == meeting and giver_in(promises, rival.from, keepsake) is not none {
+            winner.length() < rival.length()
+              or (winner.length() == rival.length() and winner.from.first <= rival.from.first)
+          }
+        }
+    }
+  }
+
+  rivals =
+    moves.filter(it => it.to == meeting and giver_in(promises, it.from, keepsake) is not none)
+  winner = try rivals.min_by(it => (it.length(), it.from.first))
+  giver_in(promises, winner.from, keepsake)
 }
 
 pub spec fn came_along<Giver: Equal + Copy>(

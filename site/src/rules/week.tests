@@ -37,7 +37,7 @@ fn all_but_the_diaries(drawn: Sample, story: Story) -> Text {
 
 test "plans keep their cards, ages, advice, verdicts and threads" {
   set_time_limit(2m)
-  expect fingerprint((drawn, story) => all_but_the_diaries(drawn, story)) == "013b8cd713098547"
+  expect fingerprint((drawn, story) => all_but_the_diaries(drawn, story)) == "77ead41addd92aad"
 }
 
 fn has_long_meeting(story: Story) -> Bool { story.meetings.any(it => it.first < it.last) }
@@ -82,5 +82,5 @@ fn undated_words(story: Story, who: Partner) -> Text {
 test "every diary keeps its sentences, whenever they're told" {
   set_time_limit(2m)
   expect fingerprint((_, story) => undated_words(story, :ada) + undated_words(story, :otto))
-    == "d85c6502b08ec802"
+    == "55d8f0331cc8bba8"
 }
