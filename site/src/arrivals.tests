@@ -189,3 +189,39 @@ test "Ada doesn't have the cheese twice before she has bought it" {
   expect hers[1].starts_with("Monday dusk: Met") and hers[1].ends_with("He gave me the cheese.")
   expect hers[2] == "Tuesday dawn: Bought the cheese at the market."
 }
+
+const at_the_library = "2222 2222 2222 2222 2222 2222 2222"
+
+fn give_the_newspaper(ada: Str, otto: Str) -> BrowserTab {
+  open_plan(2, sketch(ada, otto, [(0, :otto, :newspaper)]))
+}
+
+test "a newspaper that comes too late for the quiz is got after the quiz" {
+  tab = give_the_newspaper(at_the_library, "5555 5554 3222 2222 3455 5555 5555")
+  expect diary(tab, "ada")[1..3] == [
+    "Wednesday noon: Met Otto at the library, and we had 1 day 12 hours together. It was the only time, so hello had to do for goodbye as well.",
+    "Thursday dawn: He gave me the newspaper.",
+  ]
+  expect dates(tab, "ada", hearts) == ["Wednesday noon"]
+  [met] = diary(tab, "otto", hearts) else panic("they meet once")
+  expect met.starts_with("Thursday midnight: Met Ada")
+    and met.ends_with("I gave her the newspaper.")
+}
+
+test "a newspaper is got after the quiz even if the meeting begins at the quiz's own hour" {
+  tab = give_the_newspaper(
+    "2222 2221 0122 2222 2222 2222 2222",
+    "6665 4444 4322 2222 2345 5555 5555",
+  )
+  expect dates(tab, "ada", hearts) == ["Wednesday dusk"]
+  expect diary(tab, "ada").filter(it => it.contains("gave me"))
+    == ["Thursday noon: He gave me the newspaper."]
+}
+
+test "a newspaper that changes hands at the quiz's own hour is in time, and is got on arriving" {
+  tab = give_the_newspaper(at_the_library, "5555 5432 2222 2234 5555 5555 5555")
+  [_, met, quiz, _] = diary(tab, "ada") else panic("there are four passages")
+  expect met.starts_with("Tuesday midnight: Met Otto")
+    and met.ends_with("He gave me the newspaper.")
+  expect quiz == "Wednesday dusk: Brought the newspaper to the library, for the quiz."
+}
