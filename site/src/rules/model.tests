@@ -242,7 +242,13 @@ fn held_after(notes: [Note], gift: Gift, who: Partner, instant: Int) -> Int {
 }
 
 // Why a diary tells a sentence about a gift when it does.
-type Dating = in_its_own_time | on_arriving | fetched_since | brought_since | used_up_since
+type Dating =
+  | in_its_own_time
+  | on_arriving
+  | fetched_since
+  | brought_since
+  | used_up_since
+  | missed_since
 
 // That reason, and the date. `notes` are the gift's, at the times when things really happen.
 fn dating(note: Note, notes: [Note], gift: Gift, plan: Plan) -> (Dating, Int) {
@@ -262,6 +268,16 @@ fn dating(note: Note, notes: [Note], gift: Gift, plan: Plan) -> (Dating, Int) {
 
   if note.stage == :failing and held_after(notes, gift, who, arrival) > 0 {
     return (:used_up_since, middle)
+  }
+
+  due = 2 * Int(gift.occasion.hour)
+  if note.stage == :getting
+      and gift.occasion.who == who
+      and is_at(plan, gift.occasion)
+      and not lives_earlier(who, due, arrival)
+      and lives_earlier(who, due, middle)
+      and not notes.any(it => it.stage == :occasion) {
+    return (:missed_since, middle)
   }
 
   if note.stage != :giving { return (:on_arriving, arrival) }

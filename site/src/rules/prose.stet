@@ -6,7 +6,7 @@ import ./holders { Holder }
 import ./journey { Leg, passes }
 import ./meetings { Meeting }
 import ./phrases { ordinal, the }
-import ./story { Story }
+import ./story { Fate, Story }
 import ./town { whereabouts }
 
 pub data Passage {
@@ -288,6 +288,24 @@ pub proof fn diaries_agree(story: Story, who: Partner) {
         passes(given, got) and tells(theirs, date_given(story, who.other(), given), :gave(given))
       }
     }
+  }
+}
+
+// If someone is at an occasion without its gift, and only gets it afterward, then neither diary has
+// them get it by then.
+pub proof fn late_gifts_are_told_late(story: Story, fate: Fate, leg: Leg, date: Instant) {
+  spec who = fate.gift.occasion.who
+  spec due = who.lived(2 * fate.gift.occasion.hour)
+  require story.fates.has(fate) and leg.keepsake == fate.gift.keepsake
+  require fate.gift.occasion.is_reached(story.lines) and not fate.has_arrived(story.lines)
+  require passages(story, who) returns _ and passages(story, who.other()) returns _
+
+  claim if due < who.lived(leg.from) and tells(passages(story, who), date, :got(leg)) {
+    due < who.lived(date)
+  }
+
+  claim if due < who.lived(leg.to) and tells(passages(story, who.other()), date, :gave(leg)) {
+    due < who.lived(date)
   }
 }
 
