@@ -16,10 +16,6 @@ It's written in Stet, whose pages are experimental. It has only been tried in Ch
     stet prove
     stet release        # writes the site to site/dist
 
-## An open question
-
-- The ticket moves a meeting's handovers to the writer's arrival, and leaves fetches and occasions where they are. But if Ada picks the bouquet after she joins Otto, and gives it to him at that meeting, her diary would then give it away before she has it, which the brief forbids. So that one sentence stays at the meeting's middle, as do two others that would make a diary contradict itself (see "A long meeting in the diaries"). Is the middle the right date for them, or should they follow straight on from the fetch or the occasion?
-
 ## The rules
 
 The brief in SPEC.md leaves these open, so they were decided here.
@@ -51,10 +47,11 @@ The brief in SPEC.md leaves these open, so they were decided here.
 - A diary tells each meeting once, when its writer arrives: Ada's at the meeting's first instant by the calendar, and Otto's at its last. "Met" names the place where they are then. The captions, the highlighted passage and the diaries' file have the same dates.
 - What was given and got at the meeting, and what couldn't be given, is told with it, along with any paradox flag. Fetches, occasions, errands and visits keep their own times.
 - Keepsakes still change hands at the middle on the chart, on the cards and in the picture, and their ages are counted from there.
-- No diary contradicts itself, so three sentences stay at the middle, with their flag but no heart. The meeting, its other handovers and the other diary still move. They are:
+- No diary contradicts itself, or has a late gift come in time. So four sentences are told at the middle, with their flag but no heart. The meeting, its other handovers and the other diary keep their dates. They are:
   - giving a keepsake that the writer only fetches after arriving;
   - giving a watch that the writer still has to bring to its occasion, unless they have another to bring;
-  - "I meant to give…, but I didn't have it", if the writer has it on arriving, and goes on to use it up at its occasion.
+  - "I meant to give…, but I didn't have it", if the writer has it on arriving, and goes on to use it up at its occasion;
+  - getting a keepsake, if the writer is at its occasion on arriving, or after that but before the middle, and should bring it there but doesn't.
 - "Now I have it twice" counts what the writer has by that point in the diary.
 
 **Weeks apart**

@@ -225,3 +225,12 @@ test "a newspaper that changes hands at the quiz's own hour is in time, and is g
     and met.ends_with("He gave me the newspaper.")
   expect quiz == "Wednesday dusk: Brought the newspaper to the library, for the quiz."
 }
+
+test "a watch that comes too late for the eclipse takes its flag to the middle" {
+  tab = open_plan(7, sketch(at_the_lighthouse, "1111 1111 1111 0000 0111 1011 1111", [
+    (0, :otto, :watch), (1, :ada, :watch),
+  ]))
+  expect dates(tab, "ada", hearts) == ["Thursday dawn", "Saturday noon"]
+  expect dates(tab, "ada", flags) == ["Thursday dusk", "Saturday noon"]
+  expect dates(tab, "otto", flags) == ["Saturday noon", "Friday dawn"]
+}

@@ -1,5 +1,5 @@
 // When a diary tells of a keepsake. It changes hands at a meeting's middle, but that's told with
-// the meeting, when the writer arrives, unless the diary would then contradict itself.
+// the meeting, when the writer arrives, unless the diary would then contradict itself or mislead.
 import ./calendar { Instant, Partner }
 import ./holders { Holder }
 import ./journey { Handover, Leg }
@@ -19,16 +19,34 @@ fn arrival_for(story: Story, who: Partner, middle: Instant) -> Instant {
 }
 
 pub fn date_got(story: Story, who: Partner, leg: Leg) -> Instant {
-  // A gift from the other partner is told on arriving, and a fetch or a taking at its own time.
+  // A gift from the other partner is told on arriving, or at the middle if it's missed in between.
+  // A fetch or a taking is told at its own time.
   claim if leg.giver() is some(:ada | :otto) {
     every it in story.meetings {
-      if it.middle() == leg.from { result == it.arrival(who) }
+      if it.middle() == leg.from {
+        result == if is_missed_since(story, who, leg, it.arrival(who)) { leg.from } else { it.arrival(who) }
+      }
     }
   } else {
     result == leg.from
   }
 
-  if leg.giver() is some(:ada | :otto) { arrival_for(story, who, leg.from) } else { leg.from }
+  if leg.giver() is not some(:ada | :otto) { return leg.from }
+  arrival = arrival_for(story, who, leg.from)
+  if is_missed_since(story, who, leg, arrival) { leg.from } else { arrival }
+}
+
+// Whether `who` is at the keepsake's occasion and doesn't bring it, at `instant` or after that, but
+// before the leg begins.
+fn is_missed_since(story: Story, who: Partner, leg: Leg, instant: Instant) -> Bool {
+  story.fates.any(fate => {
+    occasion = fate.gift.occasion
+    fate.gift.keepsake == leg.keepsake
+      and occasion.who == who
+      and who.lived(instant) <= who.lived(occasion.instant()) < who.lived(leg.from)
+      and occasion.is_reached(story.lines)
+      and not fate.has_arrived(story.lines)
+  })
 }
 
 // The date of a leg's end. A giving waits for the middle if the keepsake has yet to be fetched, or

@@ -296,6 +296,7 @@ pub proof fn diaries_agree(story: Story, who: Partner) {
 pub proof fn late_gifts_are_told_late(story: Story, fate: Fate, leg: Leg, date: Instant) {
   spec who = fate.gift.occasion.who
   spec due = who.lived(2 * fate.gift.occasion.hour)
+
   require story.fates.has(fate) and leg.keepsake == fate.gift.keepsake
   require fate.gift.occasion.is_reached(story.lines) and not fate.has_arrived(story.lines)
   require passages(story, who) returns _ and passages(story, who.other()) returns _
