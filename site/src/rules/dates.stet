@@ -24,7 +24,12 @@ pub fn date_got(story: Story, who: Partner, leg: Leg) -> Instant {
   claim if leg.giver() is some(:ada | :otto) {
     every it in story.meetings {
       if it.middle() == leg.from {
-        result == if is_missed_since(story, who, leg, it.arrival(who)) { leg.from } else { it.arrival(who) }
+        result
+          == if is_missed_since(story, who, leg, it.arrival(who)) {
+            leg.from
+          } else {
+            it.arrival(who)
+          }
       }
     }
   } else {

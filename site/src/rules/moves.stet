@@ -38,7 +38,9 @@ pub fn find_moves(earlier: [Meeting], later: [Meeting]) -> List<Move> {
   pairs = pair_off(earlier, later)
   var moves = List<Move>()
   for from in earlier {
-    to = pairs.first_where(it => it.from == from)?.to else successor(from, earlier, later) else continue
+    to = pairs.first_where(it => it.from == from)?.to
+      else successor(from, earlier, later)
+      else continue
     moves.push(Move { from, to })
   }
 
@@ -80,8 +82,8 @@ fn cost(moves: [Move]) -> (Int, Int, Int) {
   )
 }
 
-// Where a meeting that isn't paired belongs: with one that overlaps it, which may be itself, or else
-// with a new one within a day of it, or else with a changed one that's as near.
+// Where a meeting that isn't paired belongs: with one that overlaps it, which may be itself, or
+// else with a new one within a day of it, or else with a changed one that's as near.
 fn successor(meeting: Meeting, earlier: [Meeting], later: [Meeting]) -> Meeting? {
   claim if later.any(other => other.overlaps(meeting)) {
     result is some(found) and found.overlaps(meeting)
@@ -93,7 +95,9 @@ fn successor(meeting: Meeting, earlier: [Meeting], later: [Meeting]) -> Meeting?
 
   // It never takes over a different meeting that hasn't changed.
   claim if result is some(found) {
-    later.has(found) and is_near(meeting, found) and (found.overlaps(meeting) or not earlier.has(found))
+    later.has(found)
+      and is_near(meeting, found)
+      and (found.overlaps(meeting) or not earlier.has(found))
   }
 
   candidates = later.filter(other => {

@@ -4,7 +4,10 @@ import ./gifts { Keepsake }
 import ./holders { position_of }
 import ./journey { Handover, are_in_order }
 import ./meetings { Meeting, find_meetings }
-import ./promises { Promise, came_along, carry, giver_in, is_not_lost, set_giver_in }
+import ./promises {
+  Promise, came_along, carry, carry_goes_by_the_cards, giver_in, is_not_lost, set_giver_in,
+  show_the_same,
+}
 import ./route { Lines, Route }
 import ./town { Place }
 import ./visits { Side, Visit, find_stays, find_visits, is_alone }
@@ -248,6 +251,10 @@ fn on_cards(promises: [Promise<Side>], visits: [Visit]) -> List<Promise<Side>> {
     }
   }
 
+  claim every promise in result {
+    any visit in visits { visit.stay.includes(promise.instant) }
+  }
+
   promises.filter(promise => visits.any(visit => visit.stay.includes(promise.instant)))
 }
 
@@ -268,6 +275,58 @@ pub proof fn only_the_cards_count(
     other.redrawn(who, route, hiding_place),
     hiding_place,
   )
+
+  spec after = one.redrawn(who, route, hiding_place)
+  prove identical(one.lines, other.lines)
+  prove identical(after.lines, other.redrawn(who, route, hiding_place).lines)
+  carry_goes_by_the_cards(one.promises, other.promises, one.meetings(), after.meetings())
+  prove show_the_same(
+    after.promises,
+    other.redrawn(who, route, hiding_place).promises,
+    after.meetings(),
+  )
+  if hiding_place is some(place) {
+    visits_go_by_the_cards(one, other, :ada, place, after.lines)
+    visits_go_by_the_cards(one, other, :otto, place, after.lines)
+  }
+}
+
+proof fn visits_go_by_the_cards(one: Plan, other: Plan, who: Partner, place: Place, lines: Lines) {
+  require identical(one.lines, other.lines)
+  require every visit in find_visits(one.lines, who, place) {
+    every keepsake: Keepsake {
+      one.giving_side(visit, keepsake) == other.giving_side(visit, keepsake)
+    }
+  }
+
+  require one.carried_among_visits(who, place, lines) returns _
+  require other.carried_among_visits(who, place, lines) returns _
+  claim every visit in find_visits(lines, who, place) {
+    every keepsake: Keepsake {
+      giver_in(one.carried_among_visits(who, place, lines), visit.stay, keepsake)
+        == giver_in(other.carried_among_visits(who, place, lines), visit.stay, keepsake)
+    }
+  }
+
+  spec visits = find_visits(one.lines, who, place)
+  spec stays = find_stays(one.lines.of(who), place)
+  spec ones = on_cards(one.at_visits_of(who), visits)
+  spec others = on_cards(other.at_visits_of(who), visits)
+
+  // A stay that has no card has no choices in either plan.
+  prove every stay in stays {
+    every visit in visits { visit.stay == stay or not visit.stay.overlaps(stay) }
+  }
+
+  prove every stay in stays {
+    if not visits.any(it => it.stay == stay) {
+      every keepsake: Keepsake {
+        giver_in(ones, stay, keepsake) is none and giver_in(others, stay, keepsake) is none
+      }
+    }
+  }
+
+  carry_goes_by_the_cards(ones, others, stays, find_stays(lines.of(who), place))
 }
 
 spec fn look_alike(one: Plan, other: Plan, hiding_place: Place?) -> Bool {

@@ -92,7 +92,21 @@ pub fn carry<Giver: Equal + Copy>(
   // Going by the promises keeps their order, so a line that's drawn where it was changes nothing.
   var carried = List<Promise<Giver>>()
   moves = find_moves(earlier, later)
-  for promise in promises {
+  for done, promise in promises {
+    invariant every it in carried { came_along(promises, earlier, later, it) }
+    invariant every meeting in later {
+      every keepsake: Keepsake {
+        giver_in(carried, meeting, keepsake) is none
+          or giver_in(carried, meeting, keepsake) == inherited(promises, moves, meeting, keepsake)
+      }
+    }
+
+    invariant every it in promises[..done] {
+      every move in moves {
+        if move.from.includes(it.instant) { giver_in(carried, move.to, it.keepsake) is not none }
+      }
+    }
+
     move = moves.first_where(it => it.from.includes(promise.instant)) else continue
     giver = inherited(promises, moves, move.to, promise.keepsake)
     set_giver_in(edit carried, move.to, promise.keepsake, giver)
@@ -130,6 +144,29 @@ fn inherited<Giver: Equal + Copy>(
     moves.filter(it => it.to == meeting and giver_in(promises, it.from, keepsake) is not none)
   winner = try rivals.min_by(it => (it.length(), it.from.first))
   giver_in(promises, winner.from, keepsake)
+}
+
+pub proof fn carry_goes_by_the_cards<Giver: Equal + Copy>(
+  one: [Promise<Giver>],
+  other: [Promise<Giver>],
+  earlier: [Meeting],
+  later: [Meeting],
+) {
+  require are_separate(earlier) and are_separate(later) and show_the_same(one, other, earlier)
+  require carry(one, earlier, later) returns _ and carry(other, earlier, later) returns _
+  claim show_the_same(carry(one, earlier, later), carry(other, earlier, later), later)
+}
+
+pub spec fn show_the_same<Giver: Equal + Copy>(
+  one: [Promise<Giver>],
+  other: [Promise<Giver>],
+  meetings: [Meeting],
+) -> Bool {
+  every meeting in meetings {
+    every keepsake: Keepsake {
+      giver_in(one, meeting, keepsake) == giver_in(other, meeting, keepsake)
+    }
+  }
 }
 
 pub spec fn came_along<Giver: Equal + Copy>(

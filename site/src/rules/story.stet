@@ -127,7 +127,7 @@ pub fn Fate.has_arrived(self, lines: Lines) -> Bool {
   }
 
   if @gift.origin is not none { return @journey.is_delivered() }
-  @circle_legs().any(leg => leg.attends(@gift, lines))
+  @leftovers.circles.any(circle => circle.legs.any(leg => leg.attends(@gift, lines)))
 }
 
 pub fn Fate.is_settled(self, lines: Lines) -> Bool {
