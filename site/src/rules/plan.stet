@@ -241,6 +241,16 @@ fn Plan.carried_among_visits(
 
   shown = on_cards(@at_visits_of(who), find_visits(@lines, who, place))
   carried = carry(shown, find_stays(@lines.of(who), place), find_stays(lines.of(who), place))
+  prove every visit in find_visits(@lines, who, place) {
+    if find_visits(lines, who, place).has(visit) {
+      find_stays(@lines.of(who), place).has(visit.stay)
+        and find_stays(lines.of(who), place).has(visit.stay)
+        and every keepsake: Keepsake {
+          giver_in(carried, visit.stay, keepsake) == giver_in(shown, visit.stay, keepsake)
+        }
+    }
+  }
+
   on_cards(carried, find_visits(lines, who, place))
 }
 
