@@ -37,7 +37,9 @@ pub fn find_moves(earlier: [Meeting], later: [Meeting]) -> List<Move> {
 
   pairs = pair_off(earlier, later)
   var moves = List<Move>()
-  for from in earlier {
+  for done, from in earlier {
+    invariant every move in moves { earlier[..done].has(move.from) }
+
     to = pairs.first_where(it => it.from == from)?.to
       else successor(from, earlier, later)
       else continue

@@ -328,14 +328,6 @@ proof fn visits_go_by_the_cards(one: Plan, other: Plan, who: Partner, place: Pla
     every visit in visits { visit.stay == stay or not visit.stay.overlaps(stay) }
   }
 
-  prove every stay in stays {
-    if not visits.any(it => it.stay == stay) {
-      every keepsake: Keepsake {
-        giver_in(ones, stay, keepsake) is none and giver_in(others, stay, keepsake) is none
-      }
-    }
-  }
-
   carry_goes_by_the_cards(ones, others, stays, find_stays(lines.of(who), place))
 }
 
