@@ -80,7 +80,8 @@ These hold for every week and every plan. The claims are in site/src/rules, and 
 - A visit has a card only if its partner is alone at the hiding place at its middle. That every such visit gets its card is only tested.
 - The handovers, leavings and takings are just those that are chosen on the cards, each at the middle of its meeting or visit. Choosing one changes no other.
 - Redrawing a line leaves the other line alone. A meeting that doesn't change keeps its choices, and so does an unchanged visit that still has its card.
-- A meeting's choices only ever move to a meeting that overlaps it, or is within a day of it. It isn't proved that a meeting or a visit which changes keeps its choices, and one that merges with its neighbor can lose them (see REVIEWS.md).
+- A meeting's choices only ever move to a meeting that overlaps it, or is within a day of it. If any new or changed meeting is that near, one of those gets them, and each keepsake there follows the meeting that moved least, or else the earlier. Which of the near ones gets them is only tested. Visits go through the same proved code, but passing them to it, and dropping just the choices that have no card, are only tested.
+- Two plans with the same lines and the same cards have the same cards after the same redrawing, for visits too.
 
 **The gifts** (journey.stet, paradox.stet, story.stet, week.stet)
 
@@ -102,7 +103,8 @@ Here a leaving counts as a handover to the hiding place, and a taking as one fro
 - Ada's diary has all of the week's meetings in the calendar's order, and Otto's has the same ones in exactly the opposite order. Each is told once, with a heart: in hers at its first instant, and in his at its last.
 - Each diary is in its owner's order, and whatever one sentence gives away or leaves, an earlier sentence got.
 - Each tells all that its owner got, took, gave or left, and makes none of that up. What one diary gives to the other partner, the other diary gets at the same meeting.
-- A fetch, a taking and a leaving are told at their own times, and a gift from the other partner when the writer arrives at its meeting.
+- A fetch, a taking and a leaving are told at their own times, and a gift from the other partner when the writer arrives at its meeting, or at the middle. That it's on arriving in all but the one case that the rules give is only tested.
+- If someone is at an occasion and doesn't bring its gift, then neither diary has them get by then what they only get afterward.
 - A giving is told when the writer arrives, if they have that keepsake by then, and at the meeting's middle if they have yet to fetch it. One in a circle is told at one of those two times, and which is only tested.
 - A passage is flagged exactly when it tells of getting, taking, giving or leaving a keepsake that's in a circle.
 
@@ -121,7 +123,7 @@ Here a leaving counts as a handover to the hiding place, and a taking as one fro
 
 ## What's only tested
 
-- The words of the diaries, that no handover is told twice, and their sentences about occasions, errands and handovers that didn't happen, with those sentences' dates. On 10,000 made-up plans for the old weeks, half of them full of long meetings, and 5,000 for weeks apart, they're compared with a plain model of the week (model.tests), and read from their words alone to see that nobody gives or brings what they haven't got (prose.tests).
+- The words of the diaries, that no handover is told twice, and their sentences about occasions, errands and handovers that didn't happen, with those sentences' dates and those of late gifts. On 10,000 made-up plans for the old weeks, half of them full of long meetings, and 5,000 for weeks apart, they're compared with a plain model of the week (model.tests), and read from their words alone to see that nobody gives or brings what they haven't got (prose.tests).
 - Which mistimed handover the advice explains, the times and the way to move that it names, and the cards' words for a handover that doesn't happen. They're compared with the same model on 5,000 plans that have long meetings, and on those for weeks apart, along with the advice on a gift that's never taken.
 - That the page shows what the rules give. The diaries, their file, the cards, the verdict, the goals and the chart's lines, hearts and threads are read back on 90 of those plans (readback.tests). Where the threads run, the meetings' numbers, the rest of the advice, the hiding place's marks and the picture of the town have only examples.
 - That all 9,999 weeks can be solved, and that each keeps its markers and age limits (chapters.tests, endless.tests). Those tests run as native code, and the page's own copy of the generator is compared with them on week 9999 alone. `stet test --js site/src/rules/endless.tests` compares them all.
@@ -129,7 +131,7 @@ Here a leaving counts as a handover to the hiding place, and a taking as one fro
 - That 6,000 plans have the cards' outcomes, ages, advice, verdicts and threads that they had while a meeting was told at its middle. Their diaries have the same sentences, but for where the two met and how many of a keepsake are in hand. Those with no long meeting are word for word the same, as are the written weeks' solutions (week.tests).
 - That the captions and the highlighted passage follow a long meeting's dates, on one example (arrivals.tests).
 - That a plan which the first release saved still loads, and solves its week.
-- That a meeting which is moved or split keeps its handovers, and which meeting gets them (plan.tests). A merge is tested only where the new meeting overlaps both of the old ones. Visits go through the same code (visits.tests).
+- That a meeting which is moved or split keeps its handovers, and which meeting gets them (plan.tests, visits.tests). What's kept and who wins a merge are also read from the cards of 6,000 made-up strokes, for meetings and for visits (promises.tests).
 - That a wrong, missing or extra character anywhere in one save of three plans costs no other plan, and that a cut keeps those before it (progress.tests). A wrong digit can still cost a second plan, by turning a week's number into that of a week that was saved after it. That the page keeps them through its next save (damage.tests).
 - That the chart stays still under drags and keys, on four sizes of screen and at any depth (scrolling.tests). The tests' browser has no scroll bar, so that was only tried by hand.
 - That a touch on a gliding page does nothing (scrolling.tests). Those glides are made of small scrolls. Real flicks, and a page that's pinched larger, were only tried by hand, in Chromium's touch emulation.

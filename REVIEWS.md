@@ -1,5 +1,7 @@
 # Reviews
 
+The four bugs below have since been fixed, and so has the first review's first point for the owner. The other points still stand.
+
 ## 2027-01-09, at 20ffc8b
 
 One bug was found. A line is a digit for each hour from Monday dawn, from 0 for the lighthouse to 6 for the pier.
