@@ -1,5 +1,7 @@
 import test_tabs { BrowserTab, css, open_tab }
-import ./helpers { chart, draw, draw_first_week, line_of, open_plan, point, x_of, y_of }
+import ./helpers {
+  chart, draw, draw_first_week, draw_solution, line_of, open_plan, point, x_of, y_of,
+}
 import ./rules/week { sketch }
 
 with test_tabs
@@ -148,8 +150,7 @@ test "the advice leads a newcomer through the first week" {
 
 test "a hint leads to a solution, which can be undone" {
   tab = open_tab("/")
-  tab.click("Hint")
-  tab.click("Draw a solution for me")
+  draw_solution(tab)
   expect tab.is_visible(solved)
   tab.click("Undo")
   expect not tab.is_visible(solved) and line_of(tab, "ada") == ada_at_first

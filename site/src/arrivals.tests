@@ -1,6 +1,6 @@
 // A diary tells a long meeting when its writer arrives. These open saved plans on the page.
 import test_tabs { BrowserTab, becomes_true, css }
-import ./helpers { open_plan, open_saved }
+import ./helpers { draw_solution, open_fresh, open_plan }
 import ./rules/week { sketch }
 
 with test_tabs
@@ -64,8 +64,8 @@ test "the captions, the highlight and the file follow the diaries, but the pictu
 }
 
 test "an occasion at the arrival shares its passage, and errands and visits keep their times" {
-  tab = open_saved(`{"last_opened":10500}`)
-  for label in ["Hint", "Draw a solution for me"] { tab.click(label) }
+  tab = open_fresh(10_500)
+  draw_solution(tab)
   [met] = diary(tab, "ada", hearts) else panic("they meet once")
   expect met.starts_with("Tuesday dusk: Met Otto at the café")
     and met.ends_with("He gave me the fish.")

@@ -1,7 +1,7 @@
 // A save that's been damaged costs only the plans that can't be read.
 import json
 import test_tabs { BrowserTab, css, open_tab, wait }
-import ./helpers { chart, draw, line_of, open_saved, save_text }
+import ./helpers { chart, draw, draw_solution, line_of, open_page, save_text }
 import ./rules/chapters { chapters }
 
 with test_tabs
@@ -24,7 +24,7 @@ const week_two_lost = "Your plan for week 2 couldn't be read, so it starts afres
 const all_lost = "Nothing could be read of your saved plans, so every week starts afresh."
 
 test "one damaged plan costs only its own week" {
-  tab = open_saved(with_week_two_damaged())
+  tab = open_page(with_week_two_damaged())
   expect hearts(tab) == ["1", "3"] and tab.is_visible("It all makes sense, both ways.")
   expect notices(tab) == [week_two_lost]
   tab.click("Week 2")
@@ -39,13 +39,13 @@ test "one damaged plan costs only its own week" {
 }
 
 test "if the last-opened week can't be read, week 1 opens with its plan" {
-  tab = open_saved(save_text(`"soon"`, [(1, solution(1))]))
+  tab = open_page(save_text(`"soon"`, [(1, solution(1))]))
   expect tab.texts(css(".premise small")) == ["Week 1"]
   expect hearts(tab) == ["1"] and notices(tab).is_empty()
 }
 
 test "if nothing can be read, the notice says so" {
-  tab = open_saved(save_text("1", [(1, solution(1))]).first_bytes(10))
+  tab = open_page(save_text("1", [(1, solution(1))]).first_bytes(10))
   expect tab.texts(css(".premise small")) == ["Week 1"] and tab.is_disabled("Start over")
   expect notices(tab) == [all_lost]
 }
@@ -91,7 +91,7 @@ test "whatever is damaged, and whenever, the other plans outlast the next save" 
   }
 
   text = save_text(if is_last_opened_lost { "0" } else { "5" }, plans)
-  tab = if arrival == :before_opening { open_saved(text) } else { open_saved(save_text("5", [])) }
+  tab = if arrival == :before_opening { open_page(text) } else { open_page(save_text("5", [])) }
   if arrival != :before_opening {
     tab.store(:local, "progress", text, is_heard: arrival == :heard)
   }
@@ -120,7 +120,7 @@ test "whatever is damaged, and whenever, the other plans outlast the next save" 
 }
 
 test "a notice comes back after a reload, unless it was dismissed" {
-  tab = open_saved(each(with_week_two_damaged(), "junk"))
+  tab = open_page(each(with_week_two_damaged(), "junk"))
   tab.reload()
   expect notices(tab).size == 1
   tab.click(each("OK", "Dismiss"))
@@ -129,7 +129,7 @@ test "a notice comes back after a reload, unless it was dismissed" {
 }
 
 test "a tab that was open before the damage puts the lost plan back" {
-  tab = open_saved(save_text("1", [(2, solution(2))]))
+  tab = open_page(save_text("1", [(2, solution(2))]))
   tab.store(:local, "progress", with_week_two_damaged(), is_heard: each(true, false))
   tab.click("Week 4")
   expect notices(tab).is_empty()
@@ -138,19 +138,22 @@ test "a tab that was open before the damage puts the lost plan back" {
 }
 
 test "two tabs that both found the damage keep each other's work" {
-  (first, second) = (open_saved(with_week_two_damaged()), open_tab("/"))
-  for label in ["Week 4", "Hint", "Draw a solution for me"] { first.click(label) }
+  (first, second) = (open_page(with_week_two_damaged()), open_tab("/"))
+  first.click("Week 4")
+  draw_solution(first)
   expect notices(second) == [week_two_lost]
-  for label in ["OK", "Week 5", "Hint", "Draw a solution for me"] { second.click(label) }
+  for label in ["OK", "Week 5"] { second.click(label) }
+  draw_solution(second)
   first.click("OK")
   first.reload()
   expect hearts(first) == ["1", "3", "4", "5"]
 }
 
 test "while the storage is full, the damaged text stays, and the game goes on from what was kept" {
-  tab = open_saved(with_week_two_damaged())
+  tab = open_page(with_week_two_damaged())
   tab.set_storage_full(true)
-  for label in ["OK", "Start over", "Week 2", "Hint", "Draw a solution for me"] { tab.click(label) }
+  for label in ["OK", "Start over", "Week 2"] { tab.click(label) }
+  draw_solution(tab)
   expect hearts(tab) == ["2", "3"] and notices(tab).is_empty()
   expect tab.stored(:local, "progress") == with_week_two_damaged()
   tab.set_storage_full(false)

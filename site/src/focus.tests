@@ -1,6 +1,6 @@
 // The focus decides what the next key does, and the browser scrolls to wherever it goes.
 import test_tabs { BrowserTab, css, open_tab }
-import ./helpers { chart, draw_first_week, line_of, point }
+import ./helpers { chart, draw_first_week, draw_solution, line_of, point }
 
 with test_tabs
 
@@ -25,7 +25,7 @@ test "pressing Enter twice on Hint doesn't draw the solution" {
 test "the chart stays under the pen when a stroke spoils a solved week" {
   tab = open_tab("/")
   tab.resize(900, 600)
-  for label in ["Hint", "Draw a solution for me"] { tab.click(label) }
+  draw_solution(tab)
   point(tab, 13, 1)
   before = tab.bounding_box(chart())
   tab.pointer_down()

@@ -1,12 +1,11 @@
-import test_tabs { css, open_blank_tab, open_tab }
-import ./helpers { draw, line_of, open_saved }
+import test_tabs { css, open_tab }
+import ./helpers { draw, draw_solution, line_of, open_fresh, open_page }
 
 with test_tabs
 
 test "each week keeps its own plan, through a reload" {
   tab = open_tab("/")
-  tab.click("Hint")
-  tab.click("Draw a solution for me")
+  draw_solution(tab)
   tab.click("Next week")
   expect tab.texts(css(".premise h2")) == ["Week 2 Saturday's newspaper"]
   expect tab.is_disabled("Undo") and tab.is_visible("Hint")
@@ -24,8 +23,7 @@ test "every written week can be played through" {
   tab = open_tab("/")
   for number in 1..=7 {
     tab.click("Week {number}")
-    tab.click("Hint")
-    tab.click("Draw a solution for me")
+    draw_solution(tab)
   }
 
   expect tab.count(css("nav .solved")) == 7
@@ -48,13 +46,7 @@ test "a saved line is loaded only if it can be walked" {
   (last_stop, expected) =
     each((1, "0000 0000 0000 0000 0000 0000 0001"), (6, "4433 2222 2222 2222 2222 2222 2222"))
   route = `{"stops":[` + "0,".repeat(27) + "{last_stop}]}"
-  tab = open_blank_tab()
-  tab.store(
-    :local,
-    "progress",
-    `{"plans":[[1,{"lines":{"ada":` + route + `,"otto":` + route + "}}]]}",
-  )
-  tab.visit("/")
+  tab = open_page(`{"plans":[[1,{"lines":{"ada":` + route + `,"otto":` + route + "}}]]}")
   expect line_of(tab, "ada") == expected
 }
 
@@ -71,8 +63,7 @@ test "the endless weeks go on from the furthest that was played" {
   tab = open_tab("/")
   tab.click("Endless weeks")
   expect tab.texts(css(".premise small")) == ["Week 8"]
-  tab.click("Hint")
-  tab.click("Draw a solution for me")
+  draw_solution(tab)
   tab.click("Next week")
   draw(tab, [(0, 0)])
   tab.click("Week 2")
@@ -91,7 +82,7 @@ const saved_week_six = `{"last_opened":6,"plans":[[6,{"lines":{`
   + `{"keepsake":"fish","giver":"ada","instant":52}]}]]}`
 
 test "a plan that the first release saved still solves its week" {
-  tab = open_saved(saved_week_six)
+  tab = open_page(saved_week_six)
   expect tab.texts(css(".premise h2")) == ["Week 6 A busy week"]
   expect tab.texts(css(".advice")) == [
     "Delivered, 1 day 12 hours old.",
@@ -103,7 +94,7 @@ test "a plan that the first release saved still solves its week" {
 
 // The rules' tests run as native code, and the page makes its weeks in JavaScript.
 test "the page makes up the same last week as the rules do, and offers none after it" {
-  tab = open_saved(`{"last_opened":9999}`)
+  tab = open_fresh(9999)
   expect tab.texts(css(".step")) == [
     "Otto gets it at the café, Thursday dusk",
     "Ada needs it at the café, Saturday dawn",
@@ -115,6 +106,6 @@ test "the page makes up the same last week as the rules do, and offers none afte
     "Ada has to wind a clock at the market, Monday dawn",
     "Otto has to look for a lost glove at the café, Monday dawn",
   ]
-  for label in ["Hint", "Draw a solution for me"] { tab.click(label) }
+  draw_solution(tab)
   expect tab.is_visible("Watch it") and not tab.is_visible("Next week")
 }

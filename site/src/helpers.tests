@@ -49,6 +49,12 @@ pub fn line_of(tab: BrowserTab, who: Str) -> Text {
   digits.chunks(4).map(day => day.join("")).join(" ")
 }
 
+// Has the page solve the open week, whose hint has to be closed.
+pub fn draw_solution(tab: BrowserTab) {
+  tab.click("Hint")
+  tab.click("Draw a solution for me")
+}
+
 // Takes both lines of the first week through their markers, and makes them meet on Friday dusk.
 pub fn draw_first_week(tab: BrowserTab) {
   draw(tab, [(13, 1)])
@@ -56,16 +62,28 @@ pub fn draw_first_week(tab: BrowserTab) {
   draw(tab, [(18, 5), (18, 2)])
 }
 
-// Opens the page in a browser that has saved this text.
-pub fn open_saved(progress: Str) -> BrowserTab {
+pub data Screen { width: Int, height: Int, has_touch: Bool }
+
+// Opens the page in a browser that has saved this text, and that has this screen.
+pub fn open_page(save: Str? = none, screen: Screen? = none) -> BrowserTab {
   tab = open_blank_tab()
-  tab.store(:local, "progress", progress)
+  if screen is some(it) {
+    if it.has_touch { tab.add_touch_screen() }
+    tab.resize(it.width, it.height)
+  }
+
+  if save is some(text) { tab.store(:local, "progress", text) }
   tab.visit("/")
   tab
 }
 
-pub fn open_plan(week: Int, plan: Plan) -> BrowserTab {
-  open_saved(save_text("{week}", [(week, json.encode(plan))]))
+// Opens a week that has never been drawn on.
+pub fn open_fresh(week: Int, screen: Screen? = none) -> BrowserTab {
+  open_page(`{"last_opened":` + "{week}}", screen)
+}
+
+pub fn open_plan(week: Int, plan: Plan, screen: Screen? = none) -> BrowserTab {
+  open_page(save_text("{week}", [(week, json.encode(plan))]), screen)
 }
 
 // The text of a save, from the text of its last-opened week and of each week's plan.

@@ -1,6 +1,6 @@
 // The weeks apart, played on the page.
 import test_tabs { BrowserTab, css }
-import ./helpers { chart, draw, line_of, open_plan, open_saved }
+import ./helpers { chart, draw, draw_solution, line_of, open_fresh, open_plan }
 import ./rules/numbers { week_numbered }
 import ./rules/phrases { where_and_when }
 import ./rules/week { sketch }
@@ -184,13 +184,13 @@ test "a cheese goes by a meeting and two visits, which are one paradox if it's n
 // The rules' tests run as native code, and the page makes its weeks in JavaScript.
 test "the page makes up the same weeks apart as the rules do, solves them, and stops at 999" {
   number = each(10_004, 10_500, 10_999)
-  tab = open_saved(`{"last_opened":` + "{number}}")
+  tab = open_fresh(number)
   goals = tab.texts(css(".step"))
   for spot in week_numbered(number).spots() {
     expect goals.any(it => it.starts_with(spot.who.title) and it.ends_with(where_and_when(spot)))
   }
 
-  for label in ["Hint", "Draw a solution for me"] { tab.click(label) }
+  draw_solution(tab)
   expect is_solved(tab) and tab.count(css(".limit.done")) == 1
   chosen = tab.texts(css(".visit [aria-pressed=true]"))
   expect chosen.any(it => it.ends_with("leaves")) and chosen.any(it => it.ends_with("takes"))

@@ -1,6 +1,6 @@
 // What becomes of the choices on meetings and visits that run into each other.
 import test_tabs { BrowserTab, css }
-import ./helpers { chart, draw, line_of, open_plan, open_saved }
+import ./helpers { chart, draw, draw_solution, line_of, open_fresh, open_plan }
 import ./rules/week { sketch, with_hiding }
 
 with test_tabs
@@ -30,8 +30,8 @@ test "an arrow key that joins a meeting to the next keeps its handover" {
 }
 
 test "a drag that joins a crossing to the next meeting keeps both of its handovers" {
-  tab = open_saved(`{"last_opened":8}`)
-  for label in ["Hint", "Draw a solution for me"] { tab.click(label) }
+  tab = open_fresh(8)
+  draw_solution(tab)
   draw(tab, [(7, 3), (7, 2)])
   expect chosen(tab, "Tuesday midnight").sorted() == ["Letter: Otto gives", "Sapling: Otto gives"]
   expect chosen(tab, "Tuesday morning") == []

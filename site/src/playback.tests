@@ -1,10 +1,11 @@
 import test_tabs { becomes_true, css, open_tab, wait }
+import ./helpers { draw_solution }
 
 with test_tabs
 
 test "the town shows where they are, and who is carrying what" {
   tab = open_tab("/")
-  for label in ["Hint", "Draw a solution for me"] { tab.click(label) }
+  draw_solution(tab)
   tab.type("Time of the week", "27")
   expect tab.name_of(css("#street"))
     == "On Thursday afternoon, Ada is between the chapel and the library and Otto is at the café."
@@ -46,10 +47,8 @@ test "a pause holds the time, and playing goes on from there" {
 test "a solved week can be watched, and the next week stops it" {
   tab = open_tab("/")
   tab.set_frame_rate(5)
-  for label in ["Hint", "Draw a solution for me", "Live it as Otto", "Watch it"] {
-    tab.click(label)
-  }
-
+  draw_solution(tab)
+  for label in ["Live it as Otto", "Watch it"] { tab.click(label) }
   expect tab.has_text(css(".subtitle"), "Began my week at the café")
   expect becomes_true(5s, () => tab.value("Time of the week") == "2")
   tab.click("Next week")
@@ -60,7 +59,7 @@ test "a solved week can be watched, and the next week stops it" {
 test "Watch it, while the week is already playing, starts again with the diary's first words" {
   tab = open_tab("/")
   tab.set_frame_rate(5)
-  for label in ["Hint", "Draw a solution for me"] { tab.click(label) }
+  draw_solution(tab)
   tab.type("Time of the week", "40")
   tab.click("Live it as Ada")
   wait(1200ms)
@@ -74,7 +73,7 @@ test "whatever was playing, a fresh start stops to read each passage" {
   set_time_limit(2m)
   tab = open_tab("/")
   tab.set_frame_rate(5)
-  for label in ["Hint", "Draw a solution for me"] { tab.click(label) }
+  draw_solution(tab)
   playing = each("Live it as Ada", "Live it as Otto")
   tab.click(playing)
 

@@ -1,18 +1,12 @@
-import test_tabs { BrowserTab, css, open_blank_tab, wait }
-import ./helpers { chart, tall_x_of, tall_y_of }
+import test_tabs { css, wait }
+import ./helpers { Screen, chart, draw_solution, open_page, tall_x_of, tall_y_of }
 
 with test_tabs
 
-fn open_phone() -> BrowserTab {
-  tab = open_blank_tab()
-  tab.add_touch_screen()
-  tab.resize(390, 800)
-  tab.visit("/")
-  tab
-}
+const phone = Screen { width: 390, height: 800, has_touch: true }
 
 test "on a phone, a tap or a sideways drag draws" {
-  tab = open_phone()
+  tab = open_page(screen: phone)
   tab.finger_down(chart(), tall_x_of(1), tall_y_of(13))
   tab.finger_up()
   expect tab.count(css(".marker.origin.done")) == 1
@@ -23,7 +17,7 @@ test "on a phone, a tap or a sideways drag draws" {
 }
 
 test "on a phone, scrolling over the chart doesn't draw" {
-  tab = open_phone()
+  tab = open_page(screen: phone)
   tab.finger_down(chart(), tall_x_of(0), tall_y_of(8))
   tab.finger_move(chart(), tall_x_of(0), tall_y_of(2))
   tab.finger_up()
@@ -37,8 +31,9 @@ test "on a phone, scrolling over the chart doesn't draw" {
 }
 
 test "the busiest week fits a phone, and the chart turns with the window" {
-  tab = open_phone()
-  for label in ["Week 6", "Hint", "Draw a solution for me"] { tab.click(label) }
+  tab = open_page(screen: phone)
+  tab.click("Week 6")
+  draw_solution(tab)
   expect not tab.overflows_horizontally(css("html"))
   expect tab.attribute(chart(), "viewBox") == "0 0 380 946"
   tab.resize(800, 390)
@@ -47,7 +42,7 @@ test "the busiest week fits a phone, and the chart turns with the window" {
 }
 
 test "on a phone, a second finger doesn't draw in place of the first" {
-  tab = open_phone()
+  tab = open_page(screen: phone)
   tab.finger_down(chart(), tall_x_of(1), tall_y_of(13))
   tab.finger_down(chart(), tall_x_of(6), tall_y_of(10), finger: 2)
   tab.finger_up(finger: 2)
@@ -58,7 +53,7 @@ test "on a phone, a second finger doesn't draw in place of the first" {
 
 test "a second finger never draws, whenever it comes and goes" {
   set_time_limit(2m)
-  tab = open_phone()
+  tab = open_page(screen: phone)
   gestures: List<List<(Int, Int)>> = [[(1, 13)], [(2, 13), (1, 13)]]
   first_finger = gestures[each(0..2)]
   (comes_at, leaves_first) = (each(0..first_finger.size), each(false, true))
@@ -86,11 +81,9 @@ test "a second finger never draws, whenever it comes and goes" {
 }
 
 test "on a phone, the verdict and the goals come between the chart and the cards" {
-  tab = open_phone()
-  for label in [each("Week 6", "Weeks apart"), "Hint", "Draw a solution for me"] {
-    tab.click(label)
-  }
-
+  tab = open_page(screen: phone)
+  tab.click(each("Week 6", "Weeks apart"))
+  draw_solution(tab)
   tops = ["#chart", ".verdict", "[aria-label=Goals]", ".desk-meetings"].map(
     it => tab.bounding_box(css(it)).y
   )

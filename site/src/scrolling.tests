@@ -1,37 +1,30 @@
 // Drawing never scrolls the page, and scrolling never draws. A step that's aimed at the chart would
 // scroll it into view first, so these are aimed at the body, which always fills the window.
-import json
 import random
-import test_tabs { BrowserTab, css, open_blank_tab, wait }
-import ./helpers { chart, is_tall, line_of, save_text, tall_x_of, tall_y_of, x_of, y_of }
+import test_tabs { BrowserTab, css, wait }
+import ./helpers {
+  Screen, chart, draw_solution, is_tall, line_of, open_fresh, open_plan, tall_x_of, tall_y_of, x_of,
+  y_of,
+}
 import ./rules/layout { Point }
 import ./rules/samples { Kind }
 
 with test_tabs
 
-table Device | width: Int | height: Int | has_touch: Bool {
-  phone      | 390        | 750         | true
-  tablet     | 900        | 600         | true
-  laptop     | 1366       | 650         | false
-  monitor    | 1200       | 2200        | false
+table Device | screen: Screen {
+  phone      | Screen { width: 390, height: 750, has_touch: true }
+  tablet     | Screen { width: 900, height: 600, has_touch: true }
+  laptop     | Screen { width: 1366, height: 650, has_touch: false }
+  monitor    | Screen { width: 1200, height: 2200, has_touch: false }
 }
 
 const solved = "It all makes sense, both ways."
 
 fn body() -> Text { css("body") }
 
-fn open_on(device: Device, save: Str) -> BrowserTab {
-  tab = open_blank_tab()
-  if device.has_touch { tab.add_touch_screen() }
-  tab.resize(device.width, device.height)
-  tab.store(:local, "progress", save)
-  tab.visit("/")
-  tab
-}
-
 fn open_solution(device: Device, week: Int) -> BrowserTab {
-  tab = open_on(device, save_text("{week}", []))
-  for label in ["Hint", "Draw a solution for me"] { tab.click(label) }
+  tab = open_fresh(week, device.screen)
+  draw_solution(tab)
   tab
 }
 
@@ -59,7 +52,7 @@ fn on_screen(tab: BrowserTab, hour: Int, stop: Int) -> Point {
 // moves, it's a tap or a click.
 fn drag(tab: BrowserTab, device: Device, from: Point, to: Point, moves: Int = 12) {
   before = tab.bounding_box(chart())
-  if device.has_touch {
+  if device.screen.has_touch {
     tab.finger_down(body(), from.x, from.y + scrolled_by(tab))
   } else {
     tab.point_at(body(), from.x, from.y + scrolled_by(tab))
@@ -70,10 +63,10 @@ fn drag(tab: BrowserTab, device: Device, from: Point, to: Point, moves: Int = 12
     expect tab.bounding_box(chart()) == before
     share = F64(move) / F64(moves)
     (x, y) = (from.x + (to.x - from.x) * share, from.y + (to.y - from.y) * share + scrolled_by(tab))
-    if device.has_touch { tab.finger_move(body(), x, y) } else { tab.point_at(body(), x, y) }
+    if device.screen.has_touch { tab.finger_move(body(), x, y) } else { tab.point_at(body(), x, y) }
   }
 
-  if device.has_touch { tab.finger_up() } else { tab.pointer_up() }
+  if device.screen.has_touch { tab.finger_up() } else { tab.pointer_up() }
   expect tab.bounding_box(chart()) == before
 }
 
@@ -113,7 +106,7 @@ test "in a scrolled window, the mouse and the keys draw the same line, and the c
 
 fn open_sample(device: Device, seed: Int) -> BrowserTab {
   drawn = [Kind.plain, :apart][seed % 2].sample(seed)
-  open_on(device, save_text("{drawn.number}", [(drawn.number, json.encode(drawn.plan))]))
+  open_plan(drawn.number, drawn.plan, device.screen)
 }
 
 test "no drag moves the chart, whatever part of it shows" {
@@ -127,7 +120,7 @@ test "no drag moves the chart, whatever part of it shows" {
     if tab.count(choice) == 1 { tab.focus(choice) }
     (hour, stop) = (rng.below(28), rng.below(7))
     depth = on_screen(tab, hour, stop).y + scrolled_by(tab)
-    scroll_to(tab, depth - F64(5 + rng.below(min(300, device.height - 10))))
+    scroll_to(tab, depth - F64(5 + rng.below(min(300, device.screen.height - 10))))
 
     // On the tall chart, a finger only draws if it sets off sideways.
     goal =
@@ -145,7 +138,10 @@ test "no arrow key moves the chart, from the top of the page to its very end" {
   tab.focus(chart())
   var rng = random.new(seed)
   for quarters in [0, 1, 2, 3, 4, 4, 4] {
-    scroll_to(tab, (tab.bounding_box(body()).height - F64(device.height)) * F64(quarters) / 4.0)
+    scroll_to(
+      tab,
+      (tab.bounding_box(body()).height - F64(device.screen.height)) * F64(quarters) / 4.0,
+    )
     before = tab.bounding_box(chart())
     pull = ["up", "down", "left", "right"][rng.below(2) + 2 * Int(is_tall(tab))]
     for key in List.filled(3, if is_tall(tab) { "down" } else { "right" }) + List.filled(4, pull) {

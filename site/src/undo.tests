@@ -1,6 +1,6 @@
 // "Start over" and "Draw a solution for me" replace a plan without asking, so they rely on Undo.
 import test_tabs { BrowserTab, css, open_tab }
-import ./helpers { chart, line_of, open_plan }
+import ./helpers { chart, draw_solution, line_of, open_plan }
 import ./rules/week { sketch }
 
 with test_tabs
@@ -10,10 +10,8 @@ const pulled_once = "5433 2222 2222 2222 2222 2222 2222"
 test "a plan that was replaced can be got back after a look at the next week" {
   tab = open_tab("/")
   tab.press_in(chart(), "down")
-  for label in ["Hint", "Draw a solution for me", "Next week", "Week 1, solved"] {
-    tab.click(label)
-  }
-
+  draw_solution(tab)
+  for label in ["Next week", "Week 1, solved"] { tab.click(label) }
   tab.press("ctrl+z")
   expect line_of(tab, "ada") == pulled_once
 }

@@ -1,8 +1,8 @@
 // Any endless week or week apart up to the furthest that's been drawn on can be opened by its
 // number.
 import json
-import test_tabs { BrowserTab, css, open_blank_tab }
-import ./helpers { chart, draw, line_of, open_saved, save_text }
+import test_tabs { BrowserTab, css }
+import ./helpers { Screen, chart, draw, draw_solution, line_of, open_page, save_text }
 import ./rules/numbers { WeekNumber, week_numbered }
 
 with test_tabs
@@ -16,7 +16,7 @@ fn solutions(weeks: [WeekNumber]) -> List<(Int, Text)> {
 
 // Opens week 1 in a browser that has solved these weeks, and presses ∞.
 fn open_endless(played: [WeekNumber]) -> BrowserTab {
-  tab = open_saved(save_text("1", solutions(played)))
+  tab = open_page(save_text("1", solutions(played)))
   tab.click("Endless weeks")
   tab
 }
@@ -99,11 +99,8 @@ test "a week that has only been looked at isn't the furthest" {
 }
 
 test "on a phone, a week is opened by tapping Go" {
-  tab = open_blank_tab()
-  tab.add_touch_screen()
-  tab.resize(320, 700)
-  tab.store(:local, "progress", save_text("9999", solutions([9999])))
-  tab.visit("/")
+  small_phone = Screen { width: 320, height: 700, has_touch: true }
+  tab = open_page(save_text("9999", solutions([9999])), small_phone)
   tab.tap("Go")
   expect refusal(tab) == "Choose a week from 8 to 9999."
   expect not tab.overflows_horizontally(css("html"))
@@ -124,11 +121,12 @@ test "drawing takes the keys back from the field" {
 test "the weeks apart have their own button, range and plans, beside a save from before them" {
   set_time_limit(2m)
   week_40 = `{"lines":` + json.encode(week_numbered(40).solution.lines) + `,"promises":[]}`
-  tab = open_saved(save_text("1", solutions([1]) + [(40, week_40)]))
+  tab = open_page(save_text("1", solutions([1]) + [(40, week_40)]))
   tab.click("Weeks apart")
   expect open_week(tab) == "Apart 1"
   expect tab.name_of(css("nav [aria-current=true]")) == "Weeks apart"
-  for label in ["Hint", "Draw a solution for me", "Next week"] { tab.click(label) }
+  draw_solution(tab)
+  tab.click("Next week")
   tab.press_in(chart(), "down")
   tab.reload()
   expect open_week(tab) == "Apart 2" and line_of(tab, "ada") == "2111 1111 1111 1111 1111 1111 1111"
@@ -151,7 +149,7 @@ test "the weeks apart have their own button, range and plans, beside a save from
   // Ada's line in Apart 2 is made too fast.
   saved = tab.stored(:local, "progress") else panic("it's saved")
   tab.close()
-  again = open_saved(saved.replace("[2,1,1,1,1,1,1,1,1,", "[6,1,1,1,1,1,1,1,1,"))
+  again = open_page(saved.replace("[2,1,1,1,1,1,1,1,1,", "[6,1,1,1,1,1,1,1,1,"))
   expect again.has_text(
     css(".toast"),
     "Your plan for Apart 2 couldn't be read, so it starts afresh.",
