@@ -1,6 +1,7 @@
 import test_tabs { BrowserTab, css, open_tab }
 import ./helpers {
-  chart, draw, draw_first_week, draw_solution, line_of, open_plan, point, x_of, y_of,
+  advice_shown, chart, diary_dates, diary_words, draw, draw_first_week, draw_solution, is_solved,
+  line_of, open_plan, outcomes, point, with_flags, with_hearts, x_of, y_of,
 }
 import ./rules/week { sketch }
 
@@ -72,7 +73,7 @@ test "a keepsake changes hands only if its giver has it" {
   expect tab.texts(css(".counts")) == ["her 1st, his 2nd", "her 2nd, his 1st"]
   tab.click("Ada gives the bouquet, Monday midnight")
   tab.click("Ada gives the bouquet, Friday dusk")
-  expect tab.texts(css(".outcome"))
+  expect outcomes(tab)
     == ["Ada can't: she only gets it on Thursday noon.", "Otto takes it back in time."]
   thread = tab.attribute(css(".thread"), "points") else panic("the thread is drawn")
   expect thread.starts_with("525,125 ")
@@ -101,12 +102,12 @@ test "a second circle is flagged like the first, wherever the page shows one" {
     ]),
   )
   paradox = "Paradox: this bouquet has no origin."
-  expect tab.texts(css(".outcome"))
+  expect outcomes(tab)
     == [paradox, paradox, paradox, paradox, "Ada can't: she doesn't have it then."]
   expect tab.count(css(".thread.paradox")) == 2
-  expect tab.texts(css(".diary.ada li:has(mark) .when"))
+  expect diary_dates(tab, "ada", with_flags)
     == ["Tuesday dawn", "Wednesday noon", "Friday dawn", "Saturday dawn"]
-  expect tab.texts(css(".diary.otto li:has(mark) .when"))
+  expect diary_dates(tab, "otto", with_flags)
     == ["Saturday dawn", "Friday dawn", "Wednesday noon", "Tuesday dawn"]
 
   // On Friday dusk each of them has the second circle's bouquet, and on Thursday dawn neither has
@@ -122,38 +123,35 @@ test "a handover survives a stroke that breaks its meeting and mends it" {
   draw_first_week(tab)
   tab.click("Ada gives the bouquet, Friday dusk")
   draw(tab, [(20, 4), (20, 6), (20, 2)])
-  expect tab.texts(css(".outcome")) == ["Otto takes it back in time."]
+  expect outcomes(tab) == ["Otto takes it back in time."]
   expect tab.texts(css(".whereabouts"))[1] == "at the library"
 }
 
-const solved = "It all makes sense, both ways."
-
 test "the advice leads a newcomer through the first week" {
   tab = open_tab("/")
-  advice = css(".advice")
   expect tab.texts(css(".step"))
     == ["Ada gets it at the chapel, Thursday noon", "Otto needs it at the station, Tuesday dusk"]
-  expect tab.texts(advice) == ["Draw Ada's line through the marker at the chapel, Thursday noon."]
+  expect advice_shown(tab) == ["Draw Ada's line through the marker at the chapel, Thursday noon."]
   draw(tab, [(13, 1)])
-  expect tab.texts(advice) == ["Draw Otto's line through the marker at the station, Tuesday dusk."]
+  expect advice_shown(tab) == ["Draw Otto's line through the marker at the station, Tuesday dusk."]
   draw(tab, [(6, 5)])
-  expect tab.texts(advice)
+  expect advice_shown(tab)
     == ["Ada still has it when her week ends. Have her give it to Otto at a meeting."]
   draw(tab, [(18, 5), (18, 2)])
-  expect not tab.is_visible(solved) and tab.count(css(".tick[aria-label=Done]")) == 1
+  expect not is_solved(tab) and tab.count(css(".tick[aria-label=Done]")) == 1
   tab.click("Ada gives the bouquet, Friday dusk")
 
   // It goes forward for five steps of six hours, and back for twelve.
-  expect tab.texts(advice) == ["Delivered, 4 days 6 hours old."]
-  expect tab.is_visible(solved) and tab.count(css(".tick[aria-label=Done]")) == 2
+  expect advice_shown(tab) == ["Delivered, 4 days 6 hours old."]
+  expect is_solved(tab) and tab.count(css(".tick[aria-label=Done]")) == 2
 }
 
 test "a hint leads to a solution, which can be undone" {
   tab = open_tab("/")
   draw_solution(tab)
-  expect tab.is_visible(solved)
+  expect is_solved(tab)
   tab.click("Undo")
-  expect not tab.is_visible(solved) and line_of(tab, "ada") == ada_at_first
+  expect not is_solved(tab) and line_of(tab, "ada") == ada_at_first
 }
 
 test "the two diaries tell the same week in opposite orders" {
@@ -161,18 +159,18 @@ test "the two diaries tell the same week in opposite orders" {
   draw_first_week(tab)
   tab.click("Otto gives the bouquet, Monday midnight")
   tab.click("Ada gives the bouquet, Friday dusk")
-  expect tab.texts(css(".diary.ada .when"))
+  expect diary_dates(tab, "ada")
     == ["Monday dawn", "Monday midnight", "Thursday noon", "Friday dusk", "Sunday midnight"]
-  expect tab.texts(css(".diary.ada li p")) == [
+  expect diary_words(tab, "ada") == [
     "Began my week at the café, with all of it ahead of me.",
     "Met Otto at the market. For me it was our first meeting, and for him our last. He held my hand for much too long.",
     "Picked the bouquet at the chapel.",
     "Met Otto at the library. For me it was our last meeting, and for him our first. I held on for as long as I could. I gave him the bouquet.",
     "Ended my week at the library. Otto is just beginning, and has it all to come.",
   ]
-  expect tab.texts(css(".diary.otto .when"))
+  expect diary_dates(tab, "otto")
     == ["Sunday midnight", "Friday dusk", "Tuesday dusk", "Monday midnight", "Monday dawn"]
-  expect tab.texts(css(".diary.otto li p")) == [
+  expect diary_words(tab, "otto") == [
     "Began my week at the station, with all of it ahead of me.",
     "Met Ada at the library. For me it was our first meeting, and for her our last. She held my hand for much too long. She gave me the bouquet.",
     "Brought the bouquet to the station, for a homecoming.",
@@ -187,7 +185,7 @@ test "a keepsake that's given as it's found is told in that order" {
   tab = open_plan(1, sketch(at_the_chapel, "2222 2222 2222 2122 2222 2222 2222", [
     (0, :ada, :bouquet),
   ]))
-  expect tab.texts(css(".diary.ada li p"))[1]
+  expect diary_words(tab, "ada")[1]
     .ends_with("Picked the bouquet at the chapel. I gave him the bouquet.")
 }
 
@@ -195,9 +193,9 @@ test "meetings at the very ends of the week are in both diaries" {
   tab = open_plan(1, sketch(at_the_chapel, "1222 2222 2222 2222 2222 2222 2221", [
     (0, :otto, :bouquet), (1, :ada, :bouquet),
   ]))
-  expect tab.texts(css(".diary.ada .when:has(svg)")) == ["Monday dawn", "Sunday midnight"]
-  expect tab.texts(css(".diary.otto .when:has(svg)")) == ["Sunday midnight", "Monday dawn"]
-  expect tab.texts(css(".diary.otto li p")) == [
+  expect diary_dates(tab, "ada", with_hearts) == ["Monday dawn", "Sunday midnight"]
+  expect diary_dates(tab, "otto", with_hearts) == ["Sunday midnight", "Monday dawn"]
+  expect diary_words(tab, "otto") == [
     "Began my week at the chapel, with all of it ahead of me.",
     "Met Ada at the chapel. For me it was our first meeting, and for her our last. She held my hand for much too long. She gave me the bouquet.",
     "Met Ada at the chapel. For me it was our last meeting, and for her our first. I held on for as long as I could. I gave her the bouquet.",
@@ -214,7 +212,7 @@ test "the cards, the hearts and the diaries all number five meetings from opposi
   expect tab.texts(css(".count.ada")) == ["1", "2", "3", "4", "5"]
   expect tab.texts(css(".count.otto")) == ["5", "4", "3", "2", "1"]
   for (who, them) in [("ada", "him"), ("otto", "her")] {
-    meetings = tab.texts(css(".diary.{who} li:has(svg) p"))
+    meetings = diary_words(tab, who, with_hearts)
     expect meetings.map(text => "{text.split_text(". ").list()[1]}") == [
       "For me it was our first meeting, and for {them} our last",
       "For me it was our 2nd meeting, and for {them} our 4th",

@@ -1,24 +1,12 @@
 // A diary tells a long meeting when its writer arrives. These open saved plans on the page.
 import test_tabs { BrowserTab, becomes_true, css }
-import ./helpers { draw_solution, open_fresh, open_plan }
+import ./helpers {
+  advice_shown, diary, diary_dates, draw_solution, is_solved, open_fresh, open_plan, with_flags,
+  with_hearts,
+}
 import ./rules/week { sketch }
 
 with test_tabs
-
-// Each passage, as "date: words". `only` picks some of them out.
-fn diary(tab: BrowserTab, who: Str, only: Str = "") -> List<Text> {
-  passage = ".diary.{who} li{only}"
-  words = tab.texts(css("{passage} p"))
-  dates = tab.texts(css("{passage} .when"))
-  List.filled_by(dates.size, index => "{dates[index]}: {words[index]}")
-}
-
-fn dates(tab: BrowserTab, who: Str, only: Str = "") -> List<Text> {
-  tab.texts(css(".diary.{who} li{only} .when"))
-}
-
-const hearts = ":has(svg)"
-const flags = ":has(mark)"
 
 fn give_the_bouquet() -> BrowserTab {
   open_plan(1, sketch("4433 2222 2222 2112 3344 4322 2222", "2223 4454 4444 4444 3344 5555 5555", [
@@ -31,15 +19,15 @@ const his_words = "Met Ada at the café, and we had 18 hours together. For me it
 
 test "each diary has the meeting and its bouquet where and when its writer arrives" {
   tab = give_the_bouquet()
-  expect diary(tab, "ada", hearts)[1] == "Friday dawn: {her_words}"
-  expect diary(tab, "otto", hearts)[0] == "Friday midnight: {his_words}"
-  expect dates(tab, "ada")
+  expect diary(tab, "ada", with_hearts)[1] == "Friday dawn: {her_words}"
+  expect diary(tab, "otto", with_hearts)[0] == "Friday midnight: {his_words}"
+  expect diary_dates(tab, "ada")
     == ["Monday dawn", "Monday midnight", "Thursday noon", "Friday dawn", "Sunday midnight"]
-  expect dates(tab, "otto")
+  expect diary_dates(tab, "otto")
     == ["Sunday midnight", "Friday midnight", "Tuesday dusk", "Monday midnight", "Monday dawn"]
   expect tab.texts(css(".meeting h3")) == ["Monday midnight", "Friday afternoon"]
-  expect tab.texts(css(".advice")) == ["Delivered, 4 days old."]
-  expect tab.is_visible("It all makes sense, both ways.")
+  expect advice_shown(tab) == ["Delivered, 4 days old."]
+  expect is_solved(tab)
 }
 
 test "the captions, the highlight and the file follow the diaries, but the picture doesn't" {
@@ -66,14 +54,14 @@ test "the captions, the highlight and the file follow the diaries, but the pictu
 test "an occasion at the arrival shares its passage, and errands and visits keep their times" {
   tab = open_fresh(10_500)
   draw_solution(tab)
-  [met] = diary(tab, "ada", hearts) else panic("they meet once")
+  [met] = diary(tab, "ada", with_hearts) else panic("they meet once")
   expect met.starts_with("Tuesday dusk: Met Otto at the café")
     and met.ends_with("He gave me the fish.")
   hers = diary(tab, "ada")
   expect hers[..(hers.find(met) else panic("it's there"))].any(
     it => it.starts_with("Tuesday noon: Went to the market")
   )
-  expect diary(tab, "otto", hearts) == [
+  expect diary(tab, "otto", with_hearts) == [
     "Wednesday dusk: Met Ada at the café, and we had 1 day together. It was the only time, so hello had to do for goodbye as well. Brought the ring to the café, for an apology. I gave her the fish.",
   ]
   his = diary(tab, "otto")
@@ -94,15 +82,15 @@ test "an errand at a meeting's middle has a passage to itself" {
     and met.ends_with("He gave me the newspaper.")
   expect errand == "Wednesday dawn: Went to the lighthouse to put out the lamp."
   expect quiz == "Wednesday dusk: Brought the newspaper to the library, for the quiz."
-  expect diary(tab, "otto", hearts)[0].starts_with("Thursday dawn: Met Ada at the library")
-  expect tab.texts(css(".advice")) == ["Delivered, 3 days old."]
+  expect diary(tab, "otto", with_hearts)[0].starts_with("Thursday dawn: Met Ada at the library")
+  expect advice_shown(tab) == ["Delivered, 3 days old."]
 }
 
 test "a meeting that lasts all week comes straight after each opening" {
   at_the_market = "3333 3333 3333 3333 3333 3333 3333"
   tab = open_plan(1, sketch(at_the_market, at_the_market, [(0, :otto, :bouquet)]))
-  expect dates(tab, "ada") == ["Monday dawn", "Monday dawn", "Sunday midnight"]
-  expect dates(tab, "otto") == ["Sunday midnight", "Sunday midnight", "Monday dawn"]
+  expect diary_dates(tab, "ada") == ["Monday dawn", "Monday dawn", "Sunday midnight"]
+  expect diary_dates(tab, "otto") == ["Sunday midnight", "Sunday midnight", "Monday dawn"]
   for who in ["ada", "otto"] {
     expect diary(tab, who)[0].contains(": Began my week") and diary(tab, who)[1].contains(": Met ")
   }
@@ -118,9 +106,9 @@ test "a paradox's flags move with its meetings" {
       (0, :otto, :bouquet), (1, :ada, :bouquet),
     ]),
   )
-  for only in [hearts, flags] {
-    expect dates(tab, "ada", only) == ["Tuesday dawn", "Friday dawn"]
-    expect dates(tab, "otto", only) == ["Saturday dawn", "Tuesday dusk"]
+  for only in [with_hearts, with_flags] {
+    expect diary_dates(tab, "ada", only) == ["Tuesday dawn", "Friday dawn"]
+    expect diary_dates(tab, "otto", only) == ["Saturday dawn", "Tuesday dusk"]
   }
 }
 
@@ -136,10 +124,10 @@ test "a bouquet that's picked during the meeting isn't given before it's picked"
     "Thursday noon: Picked the bouquet at the chapel.",
     "Thursday dusk: I gave him the bouquet.",
   ]
-  expect dates(tab, "ada", hearts) == ["Thursday dawn"]
-  [met] = diary(tab, "otto", hearts) else panic("they meet once")
+  expect diary_dates(tab, "ada", with_hearts) == ["Thursday dawn"]
+  [met] = diary(tab, "otto", with_hearts) else panic("they meet once")
   expect met.starts_with("Friday dawn: Met Ada") and met.ends_with("She gave me the bouquet.")
-  expect tab.is_visible("It all makes sense, both ways.")
+  expect is_solved(tab)
 }
 
 const at_the_lighthouse = "0000 0000 0000 0000 0000 0000 0000"
@@ -148,8 +136,8 @@ test "a watch isn't given back before it has timed the eclipse" {
   tab = open_plan(7, sketch(at_the_lighthouse, "1111 0111 1111 0000 0111 1111 1111", [
     (0, :otto, :watch), (1, :ada, :watch),
   ]))
-  expect dates(tab, "ada", hearts) == ["Tuesday dawn", "Thursday dawn"]
-  expect dates(tab, "ada", flags) == ["Tuesday dawn", "Thursday dusk"]
+  expect diary_dates(tab, "ada", with_hearts) == ["Tuesday dawn", "Thursday dawn"]
+  expect diary_dates(tab, "ada", with_flags) == ["Tuesday dawn", "Thursday dusk"]
   expect diary(tab, "ada")[3..5] == [
     "Thursday noon: Brought the watch to the lighthouse, to time the eclipse.",
     "Thursday dusk: I gave him the watch, so that he would have it to give to me. Paradox",
@@ -160,7 +148,7 @@ test "with a second watch for the eclipse, the first is given on arriving" {
   tab = open_plan(7, sketch(at_the_lighthouse, "1101 0111 1111 0000 0110 1111 1111", [
     (0, :otto, :watch), (1, :otto, :watch), (2, :ada, :watch), (3, :ada, :watch),
   ]))
-  expect dates(tab, "ada", flags)
+  expect diary_dates(tab, "ada", with_flags)
     == ["Monday dusk", "Tuesday dawn", "Thursday dawn", "Friday midnight"]
 }
 
@@ -171,7 +159,7 @@ test "nobody says that they didn't have a newspaper while they're still carrying
       (0, :otto, :newspaper), (1, :ada, :newspaper),
     ]),
   )
-  expect dates(tab, "ada", hearts) == ["Monday dawn", "Wednesday noon"]
+  expect diary_dates(tab, "ada", with_hearts) == ["Monday dawn", "Wednesday noon"]
   expect diary(tab, "ada")[3..5] == [
     "Wednesday dusk: Brought the newspaper to the library, for the quiz.",
     "Wednesday midnight: I meant to give him the newspaper, but I didn't have it.",
@@ -202,8 +190,8 @@ test "a newspaper that comes too late for the quiz is got after the quiz" {
     "Wednesday noon: Met Otto at the library, and we had 1 day 12 hours together. It was the only time, so hello had to do for goodbye as well.",
     "Thursday dawn: He gave me the newspaper.",
   ]
-  expect dates(tab, "ada", hearts) == ["Wednesday noon"]
-  [met] = diary(tab, "otto", hearts) else panic("they meet once")
+  expect diary_dates(tab, "ada", with_hearts) == ["Wednesday noon"]
+  [met] = diary(tab, "otto", with_hearts) else panic("they meet once")
   expect met.starts_with("Thursday midnight: Met Ada")
     and met.ends_with("I gave her the newspaper.")
 }
@@ -213,7 +201,7 @@ test "a newspaper is got after the quiz even if the meeting begins at the quiz's
     "2222 2221 0122 2222 2222 2222 2222",
     "6665 4444 4322 2222 2345 5555 5555",
   )
-  expect dates(tab, "ada", hearts) == ["Wednesday dusk"]
+  expect diary_dates(tab, "ada", with_hearts) == ["Wednesday dusk"]
   expect diary(tab, "ada").filter(it => it.contains("gave me"))
     == ["Thursday noon: He gave me the newspaper."]
 }
@@ -230,7 +218,7 @@ test "a watch that comes too late for the eclipse takes its flag to the middle" 
   tab = open_plan(7, sketch(at_the_lighthouse, "1111 1111 1111 0000 0111 1011 1111", [
     (0, :otto, :watch), (1, :ada, :watch),
   ]))
-  expect dates(tab, "ada", hearts) == ["Thursday dawn", "Saturday noon"]
-  expect dates(tab, "ada", flags) == ["Thursday dusk", "Saturday noon"]
-  expect dates(tab, "otto", flags) == ["Saturday noon", "Friday dawn"]
+  expect diary_dates(tab, "ada", with_hearts) == ["Thursday dawn", "Saturday noon"]
+  expect diary_dates(tab, "ada", with_flags) == ["Thursday dusk", "Saturday noon"]
+  expect diary_dates(tab, "otto", with_flags) == ["Saturday noon", "Friday dawn"]
 }

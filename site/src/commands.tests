@@ -1,5 +1,5 @@
 import test_tabs { css, open_tab, role }
-import ./helpers { chart, line_of, point }
+import ./helpers { chart, is_solved, line_of, point }
 
 with test_tabs
 
@@ -18,9 +18,9 @@ test "the first week can be solved with keys alone" {
   for _ in 0..3 { tab.press("down") }
   expect line_of(tab, "ada") == "4433 2222 2222 2122 2222 2345 4322"
   tab.press_in("Ada gives the bouquet, Saturday midnight", "enter")
-  expect tab.is_visible("It all makes sense, both ways.")
+  expect is_solved(tab)
   tab.press("ctrl+z")
-  expect not tab.is_visible("It all makes sense, both ways.")
+  expect not is_solved(tab)
 }
 
 test "the arrows stop at the edge of town" {

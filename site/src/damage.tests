@@ -1,7 +1,9 @@
 // A save that's been damaged costs only the plans that can't be read.
 import json
 import test_tabs { BrowserTab, css, open_tab, wait }
-import ./helpers { chart, draw, draw_solution, line_of, open_page, save_text }
+import ./helpers {
+  chart, draw, draw_solution, is_solved, line_of, open_page, save_text, week_shown,
+}
 import ./rules/chapters { chapters }
 
 with test_tabs
@@ -25,7 +27,7 @@ const all_lost = "Nothing could be read of your saved plans, so every week start
 
 test "one damaged plan costs only its own week" {
   tab = open_page(with_week_two_damaged())
-  expect hearts(tab) == ["1", "3"] and tab.is_visible("It all makes sense, both ways.")
+  expect hearts(tab) == ["1", "3"] and is_solved(tab)
   expect notices(tab) == [week_two_lost]
   tab.click("Week 2")
   expect tab.is_disabled("Start over")
@@ -40,13 +42,13 @@ test "one damaged plan costs only its own week" {
 
 test "if the last-opened week can't be read, week 1 opens with its plan" {
   tab = open_page(save_text(`"soon"`, [(1, solution(1))]))
-  expect tab.texts(css(".premise small")) == ["Week 1"]
+  expect week_shown(tab) == "Week 1"
   expect hearts(tab) == ["1"] and notices(tab).is_empty()
 }
 
 test "if nothing can be read, the notice says so" {
   tab = open_page(save_text("1", [(1, solution(1))]).first_bytes(10))
-  expect tab.texts(css(".premise small")) == ["Week 1"] and tab.is_disabled("Start over")
+  expect week_shown(tab) == "Week 1" and tab.is_disabled("Start over")
   expect notices(tab) == [all_lost]
 }
 
@@ -98,7 +100,7 @@ test "whatever is damaged, and whenever, the other plans outlast the next save" 
 
   if arrival != :unheard { expect hearts(tab) == kept and weeks_named(tab) == lost }
   opens_first_week = is_last_opened_lost and arrival == :before_opening
-  expect tab.texts(css(".premise small")) == [if opens_first_week { "Week 1" } else { "Week 5" }]
+  expect week_shown(tab) == if opens_first_week { "Week 1" } else { "Week 5" }
 
   if next_save == :dismiss and tab.is_visible("OK") {
     tab.click("OK")

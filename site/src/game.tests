@@ -1,5 +1,7 @@
 import test_tabs { css, open_tab }
-import ./helpers { draw, draw_solution, line_of, open_fresh, open_page }
+import ./helpers {
+  advice_shown, draw, draw_solution, is_solved, line_of, open_fresh, open_page, week_shown,
+}
 
 with test_tabs
 
@@ -16,7 +18,7 @@ test "each week keeps its own plan, through a reload" {
     == ["Ada has to put out the lamp at the lighthouse, Wednesday dawn"]
   expect tab.texts(css("nav .solved")) == ["1"]
   tab.click("Week 1, solved")
-  expect tab.is_visible("It all makes sense, both ways.")
+  expect is_solved(tab)
 }
 
 test "every written week can be played through" {
@@ -27,7 +29,7 @@ test "every written week can be played through" {
   }
 
   expect tab.count(css("nav .solved")) == 7
-  expect tab.texts(css(".advice")) == ["A paradox, and right on time.", "Delivered, 9 days old."]
+  expect advice_shown(tab) == ["A paradox, and right on time.", "Delivered, 9 days old."]
 }
 
 test "Undo can't overwrite what another tab has drawn" {
@@ -62,13 +64,13 @@ test "the game goes on when nothing can be saved" {
 test "the endless weeks go on from the furthest that was played" {
   tab = open_tab("/")
   tab.click("Endless weeks")
-  expect tab.texts(css(".premise small")) == ["Week 8"]
+  expect week_shown(tab) == "Week 8"
   draw_solution(tab)
   tab.click("Next week")
   draw(tab, [(0, 0)])
   tab.click("Week 2")
   tab.click("Endless weeks")
-  expect tab.texts(css(".premise small")) == ["Week 9"]
+  expect week_shown(tab) == "Week 9"
 }
 
 // This is the text that the first release saved. People have ones like it, so it has to keep
@@ -84,12 +86,12 @@ const saved_week_six = `{"last_opened":6,"plans":[[6,{"lines":{`
 test "a plan that the first release saved still solves its week" {
   tab = open_page(saved_week_six)
   expect tab.texts(css(".premise h2")) == ["Week 6 A busy week"]
-  expect tab.texts(css(".advice")) == [
+  expect advice_shown(tab) == [
     "Delivered, 1 day 12 hours old.",
     "Delivered, 4 days old.",
     "Delivered, 3 days 18 hours old.",
   ]
-  expect tab.is_visible("It all makes sense, both ways.")
+  expect is_solved(tab)
 }
 
 // The rules' tests run as native code, and the page makes its weeks in JavaScript.

@@ -1,4 +1,5 @@
-// Steps that the page tests share. They work out the chart's coordinates by hand.
+// The steps and the readings that the page tests share. They work out the chart's coordinates by
+// hand.
 import json
 import test_tabs { BrowserTab, css, open_blank_tab }
 import ./rules/plan { Plan }
@@ -90,4 +91,44 @@ pub fn open_plan(week: Int, plan: Plan, screen: Screen? = none) -> BrowserTab {
 pub fn save_text(last_opened: Str, plans: [(Int, Text)]) -> Text {
   entries = plans.map(((week, plan)) => "[{week},{plan}]").join(",")
   `{"last_opened":` + last_opened + `,"plans":[` + entries + "]}"
+}
+
+pub fn week_shown(tab: BrowserTab) -> Text { tab.texts(css(".premise small")).join("") }
+
+pub fn is_solved(tab: BrowserTab) -> Bool { tab.is_visible("It all makes sense, both ways.") }
+
+// The advice on each gift, in the goals' order.
+pub fn advice_shown(tab: BrowserTab) -> List<Text> { tab.texts(css(".advice")) }
+
+// The dates of the meetings' cards and the visits'.
+pub fn card_dates(tab: BrowserTab) -> List<Text> { tab.texts(css(".desk-meetings h3")) }
+
+// Each choice on the card that has this date, as "Bouquet: Ada gives".
+pub fn chosen(tab: BrowserTab, date: Str) -> List<Text> {
+  position = card_dates(tab).find(date) else panic("there's such a card")
+  row = ".desk-meetings li:nth-child({position + 1}) .choice:has([aria-pressed=true])"
+  (keepsakes, deeds) =
+    (tab.texts(css("{row} .keepsake")), tab.texts(css("{row} [aria-pressed=true]")))
+  List.filled_by(deeds.size, index => "{keepsakes[index]}: {deeds[index]}")
+}
+
+// What the cards say has come of each choice.
+pub fn outcomes(tab: BrowserTab) -> List<Text> { tab.texts(css(".outcome")) }
+
+// Each of these picks out some of a diary's passages, when it's passed as `only`.
+pub const with_hearts = ":has(svg)"
+pub const with_flags = ":has(mark)"
+
+pub fn diary_dates(tab: BrowserTab, who: Str, only: Str = "") -> List<Text> {
+  tab.texts(css(".diary.{who} li{only} .when"))
+}
+
+pub fn diary_words(tab: BrowserTab, who: Str, only: Str = "") -> List<Text> {
+  tab.texts(css(".diary.{who} li{only} p"))
+}
+
+// Each passage, as "date: words".
+pub fn diary(tab: BrowserTab, who: Str, only: Str = "") -> List<Text> {
+  (dates, words) = (diary_dates(tab, who, only), diary_words(tab, who, only))
+  List.filled_by(dates.size, index => "{dates[index]}: {words[index]}")
 }

@@ -1,17 +1,14 @@
 // The weeks apart, played on the page.
 import test_tabs { BrowserTab, css }
-import ./helpers { chart, draw, draw_solution, line_of, open_fresh, open_plan }
+import ./helpers {
+  advice_shown, card_dates, chart, diary_dates, diary_words, draw, draw_solution, is_solved,
+  line_of, open_fresh, open_plan, outcomes, with_flags,
+}
 import ./rules/numbers { week_numbered }
 import ./rules/phrases { where_and_when }
 import ./rules/week { sketch }
 
 with test_tabs
-
-fn is_solved(tab: BrowserTab) -> Bool { tab.is_visible("It all makes sense, both ways.") }
-fn cards(tab: BrowserTab) -> List<Text> { tab.texts(css(".desk-meetings h3")) }
-fn outcomes(tab: BrowserTab) -> List<Text> { tab.texts(css(".outcome")) }
-fn advice(tab: BrowserTab) -> List<Text> { tab.texts(css(".advice")) }
-fn diary(tab: BrowserTab, who: Str) -> List<Text> { tab.texts(css(".diary.{who} li p")) }
 
 fn play(apart: Int, ada: Str, otto: Str, choices: [Str]) -> BrowserTab {
   tab = open_plan(10_000 + apart, sketch(ada, otto))
@@ -31,16 +28,16 @@ fn send_the_letter() -> BrowserTab {
 
 test "a letter is left and taken, and they never meet" {
   tab = send_the_letter()
-  expect cards(tab) == ["Wednesday dusk", "Friday dawn"]
+  expect card_dates(tab) == ["Wednesday dusk", "Friday dawn"]
   expect outcomes(tab) == ["It lies hidden, toward Sunday.", "Otto takes it back in time."]
-  expect advice(tab) == ["Delivered, 4 days 18 hours old."] and is_solved(tab)
+  expect advice_shown(tab) == ["Delivered, 4 days 18 hours old."] and is_solved(tab)
   expect tab.texts(css(".limit.done")) == ["They must never meet"]
-  expect diary(tab, "ada")[1..] == [
+  expect diary_words(tab, "ada")[1..] == [
     "Wrote the letter at the library.",
     "Left the letter hidden at the market.",
     "Ended my week at the chapel. I keep feeling that I missed someone.",
   ]
-  expect diary(tab, "otto")[1..] == [
+  expect diary_words(tab, "otto")[1..] == [
     "Took the letter from its hiding place at the market.",
     "Brought the letter to the pier, to read by the sea.",
     "Ended my week at the station. I keep feeling that I missed someone.",
@@ -87,8 +84,8 @@ test "a taking goes along with its visit, by the pen or by the keys" {
   }
 
   expect line_of(tab, "otto") == "5555 6555 5555 5554 3345 5555 5555"
-  expect cards(tab) == ["Wednesday dusk", "Friday morning"]
-  expect advice(tab) == ["Delivered, 5 days old."]
+  expect card_dates(tab) == ["Wednesday dusk", "Friday morning"]
+  expect advice_shown(tab) == ["Delivered, 5 days old."]
 }
 
 test "a letter isn't there before it's left, and then lies there for good" {
@@ -97,8 +94,10 @@ test "a letter isn't there before it's left, and then lies there for good" {
     "Otto takes the letter, Tuesday midnight",
   ])
   expect outcomes(tab) == ["Otto can't: it isn't there then.", "It lies hidden, toward Sunday."]
-  expect diary(tab, "otto")[1] == "I meant to take the letter from the market, but it wasn't there."
-  expect advice(tab) == ["It has lain at the market since Wednesday dusk, and nobody comes for it."]
+  expect diary_words(tab, "otto")[1]
+    == "I meant to take the letter from the market, but it wasn't there."
+  expect advice_shown(tab)
+    == ["It has lain at the market since Wednesday dusk, and nobody comes for it."]
   expect not tab.has_text(css(".book"), "still carrying")
   expect tab.count(css(".paradox, mark")) == 0 and not is_solved(tab)
 }
@@ -110,15 +109,17 @@ test "a letter that's left before it's written is explained" {
   ])
   expect outcomes(tab)
     == ["Ada can't: she only gets it on Wednesday noon.", "Otto can't: it isn't there then."]
-  expect diary(tab, "ada")[1] == "I meant to leave the letter at the market, but I didn't have it."
-  expect advice(tab) == ["Ada only gets it on Wednesday noon. Move the visit toward Sunday."]
+  expect diary_words(tab, "ada")[1]
+    == "I meant to leave the letter at the market, but I didn't have it."
+  expect advice_shown(tab) == ["Ada only gets it on Wednesday noon. Move the visit toward Sunday."]
 }
 
 test "a meeting too many spoils the week, though its handover happens" {
   tab = play(1, ada_calls, "5555 6555 5434 5555 5555 5555 5555", [
     "Ada gives the letter, Wednesday dusk",
   ])
-  expect cards(tab) == ["Wednesday dusk"] and advice(tab) == ["Delivered, 1 day 18 hours old."]
+  expect card_dates(tab) == ["Wednesday dusk"]
+    and advice_shown(tab) == ["Delivered, 1 day 18 hours old."]
   expect tab.texts(css(".limit:not(.done)")) == ["They must never meet, but have 1 meeting"]
   expect not is_solved(tab)
 }
@@ -134,8 +135,8 @@ fn send_the_umbrella() -> BrowserTab {
 
 test "Otto leaves an umbrella for himself, unless Ada takes it first" {
   tab = send_the_umbrella()
-  expect advice(tab) == ["Delivered, 7 days 6 hours old.", "Delivered, 1 day 6 hours old."]
-  expect diary(tab, "otto").filter(text => text.contains("umbrella")) == [
+  expect advice_shown(tab) == ["Delivered, 7 days 6 hours old.", "Delivered, 1 day 6 hours old."]
+  expect diary_words(tab, "otto").filter(text => text.contains("umbrella")) == [
     "Took the umbrella from its hiding place at the market.",
     "Brought the umbrella to the station, for a wet platform.",
     "Found the umbrella at the pier.",
@@ -143,7 +144,7 @@ test "Otto leaves an umbrella for himself, unless Ada takes it first" {
   ]
   expect tab.count(css(".paradox, mark")) == 0 and is_solved(tab)
   tab.click("Ada takes the umbrella, Thursday noon")
-  expect diary(tab, "ada")[1].starts_with("Took the umbrella")
+  expect diary_words(tab, "ada")[1].starts_with("Took the umbrella")
   expect outcomes(tab).last() == "Otto can't: it isn't there then." and not is_solved(tab)
 }
 
@@ -151,15 +152,15 @@ test "a circle that's Otto's alone is flagged on his cards and in his diary" {
   tab = send_the_umbrella()
   for day in ["Monday dusk", "Thursday dawn"] { tab.click("Otto leaves the umbrella, {day}") }
   expect tab.texts(css(".visit:has(.paradox) h3")) == ["Thursday dawn", "Sunday dawn"]
-  expect tab.texts(css(".diary.otto li:has(mark) p")) == [
+  expect diary_words(tab, "otto", with_flags) == [
     "Took the umbrella from its hiding place at the market, though nobody ever found that one. Paradox",
     "Left the umbrella hidden at the market, so that it would be there to take. Left the cake hidden at the market. Paradox",
   ]
   expect tab.count(css(".diary.ada mark")) == 0
   expect tab.has_text(css(".diary.otto"), "still carrying the umbrella.")
-  expect advice(tab)[0]
+  expect advice_shown(tab)[0]
     == "Paradox: it's only left because it was taken, and nobody ever found that one."
-  expect advice(tab)[1] == "Delivered, 1 day 6 hours old." and not is_solved(tab)
+  expect advice_shown(tab)[1] == "Delivered, 1 day 6 hours old." and not is_solved(tab)
 }
 
 test "a cheese goes by a meeting and two visits, which are one paradox if it's never bought" {
@@ -170,15 +171,15 @@ test "a cheese goes by a meeting and two visits, which are one paradox if it's n
     "Ada takes the key, Tuesday dawn",
     "Ada gives the cheese, Friday midnight",
   ])
-  expect advice(tab) == ["Delivered, 12 days 6 hours old.", "Delivered, 5 days 12 hours old."]
+  expect advice_shown(tab) == ["Delivered, 12 days 6 hours old.", "Delivered, 5 days 12 hours old."]
   expect tab.texts(css(".limit.done")) == ["They may meet once at most"] and is_solved(tab)
-  expect cards(tab) == ["Monday midnight", "Tuesday dawn", "Friday midnight", "Saturday dawn"]
-  expect not tab.texts(css(".diary.otto .when")).has("Saturday dawn")
+  expect card_dates(tab) == ["Monday midnight", "Tuesday dawn", "Friday midnight", "Saturday dawn"]
+  expect not diary_dates(tab, "otto").has("Saturday dawn")
   draw(tab, [(8, 3), (8, 2)])
   expect line_of(tab, "ada") == "5555 4322 2333 3333 3333 2111 1111"
   expect tab.count(css(".outcome.paradox")) == 3 and tab.count(css(".thread.paradox")) == 1
   expect tab.has_text(css(".diary.ada"), "I gave him the cheese, so that he would have it to hide.")
-  expect advice(tab)[1] == "Delivered, 5 days 12 hours old." and not is_solved(tab)
+  expect advice_shown(tab)[1] == "Delivered, 5 days 12 hours old." and not is_solved(tab)
 }
 
 // The rules' tests run as native code, and the page makes its weeks in JavaScript.

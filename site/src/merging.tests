@@ -1,22 +1,14 @@
 // What becomes of the choices on meetings and visits that run into each other.
 import test_tabs { BrowserTab, css }
-import ./helpers { chart, draw, draw_solution, line_of, open_fresh, open_plan }
+import ./helpers {
+  advice_shown, card_dates, chart, chosen, draw, draw_solution, is_solved, line_of, open_fresh,
+  open_plan,
+}
 import ./rules/week { sketch, with_hiding }
 
 with test_tabs
 
 const ada_picks = "2222 2222 2222 2122 2222 2222 2222"
-
-fn cards(tab: BrowserTab) -> List<Text> { tab.texts(css(".desk-meetings h3")) }
-
-// Each choice on the card that has this date, as "Bouquet: Ada gives".
-fn chosen(tab: BrowserTab, date: Str) -> List<Text> {
-  position = cards(tab).find(date) else panic("there's such a card")
-  row = ".desk-meetings li:nth-child({position + 1}) .choice:has([aria-pressed=true])"
-  (keepsakes, deeds) =
-    (tab.texts(css("{row} .keepsake")), tab.texts(css("{row} [aria-pressed=true]")))
-  List.filled_by(deeds.size, index => "{keepsakes[index]}: {deeds[index]}")
-}
 
 test "an arrow key that joins a meeting to the next keeps its handover" {
   tab = open_plan(1, sketch(ada_picks, "2223 4454 4444 4443 2121 1111 1111", [(1, :ada, :bouquet)]))
@@ -26,7 +18,7 @@ test "an arrow key that joins a meeting to the next keeps its handover" {
   tab.press("down")
   expect line_of(tab, "otto") == "2223 4454 4444 4443 3221 1111 1111"
   expect chosen(tab, "Friday afternoon") == ["Bouquet: Ada gives"]
-  expect tab.texts(css(".advice")) == ["Delivered, 4 days old."]
+  expect advice_shown(tab) == ["Delivered, 4 days old."]
 }
 
 test "a drag that joins a crossing to the next meeting keeps both of its handovers" {
@@ -42,9 +34,9 @@ test "a stroke that joins a visit to the next keeps its leaving" {
   tab = open_plan(10_001, with_hiding(lines, :market, [(0, :ada, :letter)], [(0, :otto, :letter)]))
   draw(tab, [(9, 2), (10, 2), (11, 3)])
   expect line_of(tab, "ada") == "1111 1111 1223 3211 1111 1111 1111"
-  expect cards(tab) == ["Wednesday night", "Friday dawn"]
+  expect card_dates(tab) == ["Wednesday night", "Friday dawn"]
   expect chosen(tab, "Wednesday night") == ["Letter: Ada leaves"]
-  expect tab.texts(css(".advice")) == ["Delivered, 4 days 18 hours old."]
+  expect advice_shown(tab) == ["Delivered, 4 days 18 hours old."]
 }
 
 test "of three meetings that merge, the one that moved least decides, whichever was clicked last" {
@@ -53,6 +45,7 @@ test "of three meetings that merge, the one that moved least decides, whichever 
   for label in each([hers, his], [his, hers]) { tab.click(label) }
   tab.click("Draw Otto")
   draw(tab, [(18, 2), (22, 2)])
-  expect cards(tab) == ["Friday night"] and chosen(tab, "Friday night") == ["Bouquet: Ada gives"]
-  expect tab.is_visible("It all makes sense, both ways.")
+  expect card_dates(tab) == ["Friday night"]
+    and chosen(tab, "Friday night") == ["Bouquet: Ada gives"]
+  expect is_solved(tab)
 }

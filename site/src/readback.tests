@@ -1,7 +1,9 @@
 // No claim says what a view draws. These open the page on many plans, and read back from it what
 // the rules are proved to give.
 import test_tabs { BrowserTab, css }
-import ./helpers { line_of, open_plan }
+import ./helpers {
+  advice_shown, card_dates, diary_dates, diary_words, is_solved, line_of, open_plan, with_hearts,
+}
 import ./rules/advice { advice }
 import ./rules/calendar { Partner, instant_name }
 import ./rules/journey { Handover }
@@ -41,11 +43,10 @@ fn read_diaries(tab: BrowserTab, drawn: Sample) {
   var file = "{drawn.week.title}\n"
   for who in Partner.all {
     diary = passages(drawn.week.story(drawn.plan), who)
-    page = ".diary.{who.name}"
-    expect tab.texts(css("{page} .when")) == diary.map(it => instant_name(it.instant))
-    expect tab.texts(css("{page} li p"))
+    expect diary_dates(tab, who.name) == diary.map(it => instant_name(it.instant))
+    expect diary_words(tab, who.name)
       == diary.map(it => it.text + if it.is_paradox { " Paradox" } else { "" })
-    expect tab.texts(css("{page} .when:has(svg)"))
+    expect diary_dates(tab, who.name, with_hearts)
       == diary.filter(it => it.is_meeting).map(it => instant_name(it.instant))
     file.add("\n{who.title}'s diary\n")
     for it in diary {
@@ -86,7 +87,7 @@ fn read_cards(tab: BrowserTab, drawn: Sample) {
 fn read_visits(tab: BrowserTab, drawn: Sample) {
   story = drawn.week.story(drawn.plan)
   middles = (story.meetings + story.visits.map(it => it.stay)).map(it => it.middle()).sorted()
-  expect tab.texts(css(".desk-meetings h3")) == middles.map(it => instant_name(it))
+  expect card_dates(tab) == middles.map(it => instant_name(it))
   for visit in story.visits {
     card = ".visit:nth-child({middles.count(it => it <= visit.stay.middle())})"
     var outcomes = List<Text>()
@@ -112,9 +113,9 @@ fn read_visits(tab: BrowserTab, drawn: Sample) {
 // The verdict, the goals and the markers follow the story.
 fn read_goals(tab: BrowserTab, drawn: Sample) {
   (story, lines) = (drawn.week.story(drawn.plan), drawn.plan.lines)
-  expect tab.is_visible("It all makes sense, both ways.") == story.makes_sense()
+  expect is_solved(tab) == story.makes_sense()
   expect tab.count(css("nav .solved")) == Int(story.makes_sense() and drawn.number <= 7)
-  expect tab.texts(css(".advice")) == story.fates.map(fate => advice(fate, story))
+  expect advice_shown(tab) == story.fates.map(fate => advice(fate, story))
   for gift, fate in story.fates {
     expect tab.count(css(".goal.gift-{gift}.done")) == Int(fate.is_settled(lines))
     expect tab.count(css(".goal.gift-{gift}.paradox")) == Int(fate.is_paradox())

@@ -3,8 +3,8 @@
 import random
 import test_tabs { BrowserTab, css, wait }
 import ./helpers {
-  Screen, chart, draw_solution, is_tall, line_of, open_fresh, open_plan, tall_x_of, tall_y_of, x_of,
-  y_of,
+  Screen, chart, draw_solution, is_solved, is_tall, line_of, open_fresh, open_plan, tall_x_of,
+  tall_y_of, x_of, y_of,
 }
 import ./rules/layout { Point }
 import ./rules/samples { Kind }
@@ -17,8 +17,6 @@ table Device | screen: Screen {
   laptop     | Screen { width: 1366, height: 650, has_touch: false }
   monitor    | Screen { width: 1200, height: 2200, has_touch: false }
 }
-
-const solved = "It all makes sense, both ways."
 
 fn body() -> Text { css("body") }
 
@@ -76,7 +74,7 @@ test "on a scrolled phone, a sideways drag or a tap draws the same line, and the
   (stop, moves) = each((3, 12), (6, 0))
   drag(tab, :phone, on_screen(tab, 17, stop), on_screen(tab, 17, 6), moves: moves)
   expect scrolled_by(tab) == 500.0
-  expect line_of(tab, "ada") == "3333 3332 2222 2234 5654 4566 6666" and tab.is_visible(solved)
+  expect line_of(tab, "ada") == "3333 3332 2222 2234 5654 4566 6666" and is_solved(tab)
 }
 
 test "on a scrolled phone, a short drag keeps all four handovers" {
@@ -158,9 +156,9 @@ test "a card stays under the finger when its choice brings the verdict in above 
   choice = "Ada gives the bouquet, Friday noon"
   scroll_to(tab, scrolled_by(tab) + tab.bounding_box(choice).y - 100.0)
   before = tab.bounding_box(choice).y
-  for is_solved in [false, true] {
+  for is_chosen in [false, true] {
     tab.tap(choice)
-    expect tab.is_visible(solved) == is_solved and (tab.bounding_box(choice).y - before).abs() < 1.0
+    expect is_solved(tab) == is_chosen and (tab.bounding_box(choice).y - before).abs() < 1.0
   }
 }
 
@@ -188,7 +186,7 @@ test "a touch that stops the gliding page draws nothing, and a tap a second late
   spot = Point { x: 350.0, y: 300.0 }
   drag(tab, :phone, spot, spot, moves: 0)
   expect (line_of(tab, "ada"), tab.stored(:local, "progress")) == (line, save)
-  expect tab.is_visible(solved)
+  expect is_solved(tab)
   wait(1s)
   drag(tab, :phone, spot, spot, moves: 0)
   expect line_of(tab, "ada") == "4433 2222 3456 5432 2332 2222 2222"

@@ -2,13 +2,14 @@
 // number.
 import json
 import test_tabs { BrowserTab, css }
-import ./helpers { Screen, chart, draw, draw_solution, line_of, open_page, save_text }
+import ./helpers {
+  Screen, chart, draw, draw_solution, is_solved, line_of, open_page, save_text, week_shown,
+}
 import ./rules/numbers { WeekNumber, week_numbered }
 
 with test_tabs
 
 const field = "Go to week"
-const solved = "It all makes sense, both ways."
 
 fn solutions(weeks: [WeekNumber]) -> List<(Int, Text)> {
   weeks.map(week => (Int(week), json.encode(week_numbered(week).solution)))
@@ -26,28 +27,27 @@ fn ask_for(tab: BrowserTab, week: Str) {
   tab.press_in(field, "enter")
 }
 
-fn open_week(tab: BrowserTab) -> Text { tab.texts(css(".premise small")).join("") }
 fn refusal(tab: BrowserTab) -> Text { tab.texts(css("#week-refusal")).join("") }
 
 test "an earlier made-up week opens in one step, and every plan stays as it was left" {
   tab = open_endless([9, 40])
-  expect open_week(tab) == "Week 40"
+  expect week_shown(tab) == "Week 40"
   tab.press_in(chart(), "down")
   left = line_of(tab, "ada")
   ask_for(tab, "9")
-  expect open_week(tab) == "Week 9" and tab.is_visible(solved)
+  expect week_shown(tab) == "Week 9" and is_solved(tab)
   tab.reload()
-  expect open_week(tab) == "Week 9" and tab.is_visible(solved)
+  expect week_shown(tab) == "Week 9" and is_solved(tab)
   ask_for(tab, "20")
-  expect open_week(tab) == "Week 20" and tab.is_disabled("Start over")
+  expect week_shown(tab) == "Week 20" and tab.is_disabled("Start over")
   ask_for(tab, "40")
-  expect open_week(tab) == "Week 40" and line_of(tab, "ada") == left
+  expect week_shown(tab) == "Week 40" and line_of(tab, "ada") == left
 }
 
 test "anything else is refused with the range, and the open week stays" {
   tab = open_endless([9, 40])
   ask_for(tab, each("7", "41", "9.5", "nine", ""))
-  expect open_week(tab) == "Week 40" and refusal(tab) == "Choose a week from 8 to 40."
+  expect week_shown(tab) == "Week 40" and refusal(tab) == "Choose a week from 8 to 40."
 }
 
 type Played = List<WeekNumber> where it.size <= 3
@@ -65,8 +65,8 @@ test "whatever has been played, just the weeks from 8 to the furthest open, and 
     ask_for(tab, "{wanted}")
     is_allowed = 8 <= wanted <= furthest
     if is_allowed { expected = wanted }
-    expect open_week(tab) == "Week {expected}"
-    expect tab.is_visible(solved) == played.any(week => week == expected)
+    expect week_shown(tab) == "Week {expected}"
+    expect is_solved(tab) == played.any(week => week == expected)
     range = if furthest == 8 {
       "Only week 8 can be chosen so far."
     } else {
@@ -82,10 +82,10 @@ test "whatever has been played, just the weeks from 8 to the furthest open, and 
 test "the field is there only in a made-up week, and keeps the focus for another number" {
   tab = open_endless([9, 40])
   ask_for(tab, " 9 ")
-  expect open_week(tab) == "Week 9" and tab.is_focused(field) and tab.value(field) == ""
+  expect week_shown(tab) == "Week 9" and tab.is_focused(field) and tab.value(field) == ""
   ask_for(tab, "41")
   tab.click("Next week")
-  expect open_week(tab) == "Week 10" and refusal(tab) == ""
+  expect week_shown(tab) == "Week 10" and refusal(tab) == ""
   tab.click("Week 7")
   expect not tab.is_visible(field)
 }
@@ -95,7 +95,7 @@ test "a week that has only been looked at isn't the furthest" {
   tab.click("Next week")
   ask_for(tab, "8")
   ask_for(tab, "10")
-  expect open_week(tab) == "Week 8" and refusal(tab) == "Choose a week from 8 to 9."
+  expect week_shown(tab) == "Week 8" and refusal(tab) == "Choose a week from 8 to 9."
 }
 
 test "on a phone, a week is opened by tapping Go" {
@@ -106,7 +106,7 @@ test "on a phone, a week is opened by tapping Go" {
   expect not tab.overflows_horizontally(css("html"))
   tab.type(field, "39")
   tab.tap("Go")
-  expect open_week(tab) == "Week 39"
+  expect week_shown(tab) == "Week 39"
 }
 
 test "drawing takes the keys back from the field" {
@@ -123,26 +123,27 @@ test "the weeks apart have their own button, range and plans, beside a save from
   week_40 = `{"lines":` + json.encode(week_numbered(40).solution.lines) + `,"promises":[]}`
   tab = open_page(save_text("1", solutions([1]) + [(40, week_40)]))
   tab.click("Weeks apart")
-  expect open_week(tab) == "Apart 1"
+  expect week_shown(tab) == "Apart 1"
   expect tab.name_of(css("nav [aria-current=true]")) == "Weeks apart"
   draw_solution(tab)
   tab.click("Next week")
   tab.press_in(chart(), "down")
   tab.reload()
-  expect open_week(tab) == "Apart 2" and line_of(tab, "ada") == "2111 1111 1111 1111 1111 1111 1111"
+  expect week_shown(tab) == "Apart 2"
+    and line_of(tab, "ada") == "2111 1111 1111 1111 1111 1111 1111"
   ask_for(tab, "1")
-  expect open_week(tab) == "Apart 1" and tab.is_visible(solved)
+  expect week_shown(tab) == "Apart 1" and is_solved(tab)
   for typed in ["3", "0", "40", "10001", "-9960", "9223372036854775807"] {
     ask_for(tab, typed)
-    expect open_week(tab) == "Apart 1" and refusal(tab) == "Choose a week from 1 to 2."
+    expect week_shown(tab) == "Apart 1" and refusal(tab) == "Choose a week from 1 to 2."
   }
 
   tab.click("Weeks apart")
-  expect open_week(tab) == "Apart 2"
+  expect week_shown(tab) == "Apart 2"
   tab.click("Endless weeks")
-  expect open_week(tab) == "Week 40"
+  expect week_shown(tab) == "Week 40"
   tab.click("Week 1, solved")
-  expect tab.is_visible(solved) and tab.count(css(".visit")) == 0
+  expect is_solved(tab) and tab.count(css(".visit")) == 0
   tab.click("Week 2")
   expect tab.is_disabled("Start over") and tab.count(css(".visit")) == 0
 
@@ -155,7 +156,7 @@ test "the weeks apart have their own button, range and plans, beside a save from
     "Your plan for Apart 2 couldn't be read, so it starts afresh.",
   )
   again.click("Weeks apart")
-  expect open_week(again) == "Apart 1" and again.is_visible(solved)
+  expect week_shown(again) == "Apart 1" and is_solved(again)
   again.click("Endless weeks")
-  expect open_week(again) == "Week 40" and again.is_visible("Week 1, solved")
+  expect week_shown(again) == "Week 40" and again.is_visible("Week 1, solved")
 }
