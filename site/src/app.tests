@@ -1,7 +1,7 @@
 import test_tabs { BrowserTab, css, open_tab }
 import ./helpers {
-  advice_shown, chart, diary_dates, diary_words, draw, draw_first_week, draw_solution, is_solved,
-  line_of, open_plan, outcomes, point, with_flags, with_hearts, x_of, y_of,
+  advice_shown, card_dates, chart, diary_dates, diary_words, draw, draw_first_week, draw_solution,
+  is_solved, line_of, open_plan, outcomes, point, week_shown, with_flags, with_hearts, x_of, y_of,
 }
 import ./rules/week { sketch }
 
@@ -227,6 +227,7 @@ test "the diaries can be kept as a file" {
   tab = open_tab("/")
   draw(tab, [(13, 1)])
   tab.click("Keep the diaries")
+  expect tab.downloads().map(file => file.name) == ["two-diaries.txt"]
   lines = tab.downloads()[0].text().lines().map(line => "{line}")
   expect lines[0] == "Flowers for last Tuesday" and lines.has("Otto's diary")
   expect lines[6].starts_with(
@@ -331,4 +332,27 @@ test "a click on a heart that's next to a marker moves neither line" {
   )
   click_at(tab, x_of(12) + 17.0, y_of(1) + 22.0)
   expect tab.is_disabled("Undo") and tab.is_focused(css(".meeting"))
+}
+
+test "a week with no cards says how to get one" {
+  tab = open_tab("/")
+  tab.click("Week 4")
+  expect card_dates(tab).is_empty()
+  expect tab.is_visible("They never meet. Drag one line until it touches the other.")
+  tab.click("Weeks apart")
+  expect week_shown(tab) == "Apart 1" and card_dates(tab).is_empty()
+  expect tab.is_visible(
+    "Nobody calls at the market. Drag a line there to leave something, or to take it."
+  )
+}
+
+test "a fish that Otto gets too late needs Ada, and he ends his week carrying it" {
+  tab = open_plan(
+    6,
+    sketch("3344 5544 4433 3333 2100 1122 2233", "5543 2100 0000 1123 4566 6555 4434"),
+  )
+  expect advice_shown(tab)[2]
+    == "By the time Otto has it, Sunday noon is behind him. Only Ada can carry it forward."
+  expect diary_words(tab, "otto").last()
+    == "Ended my week at the station, still carrying the key and the fish. Ada is just beginning, and has it all to come."
 }

@@ -222,3 +222,19 @@ test "a watch that comes too late for the eclipse takes its flag to the middle" 
   expect diary_dates(tab, "ada", with_flags) == ["Thursday dusk", "Saturday noon"]
   expect diary_dates(tab, "otto", with_flags) == ["Saturday noon", "Friday dawn"]
 }
+
+test "a letter that Otto needs as he arrives is got at the middle, and Ada's date stays" {
+  tab = open_plan(
+    10,
+    sketch("2234 4322 2222 2222 2222 2222 2222", "4434 4444 4444 4444 4444 4444 4444", [
+      (0, :ada, :letter),
+    ]),
+  )
+  expect tab.is_visible("Otto needs it at the café, Tuesday dawn")
+  expect diary_dates(tab, "otto", with_hearts) == ["Tuesday dawn"]
+  expect diary(tab, "otto").filter(it => it.starts_with("Monday midnight"))
+    == ["Monday midnight: She gave me the letter."]
+  [met] = diary(tab, "ada", with_hearts) else panic("they meet once")
+  expect met.starts_with("Monday dusk: Met Otto")
+    and met.ends_with("Wrote the letter at the market. I gave him the letter.")
+}

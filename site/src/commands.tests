@@ -47,3 +47,9 @@ test "the help opens and closes" {
   tab.click("Back to the week")
   expect tab.count(role(:dialog)) == 0
 }
+
+test "the key ? opens the help from the chart" {
+  tab = open_tab("/")
+  tab.press_in(chart(), "?")
+  expect tab.name_of(role(:dialog)) == "How to play"
+}

@@ -114,6 +114,23 @@ test "a letter that's left before it's written is explained" {
   expect advice_shown(tab) == ["Ada only gets it on Wednesday noon. Move the visit toward Sunday."]
 }
 
+test "a key that's found in Otto's second half of a long visit can't be left at its middle" {
+  tab = play(5, "1111 1111 1111 1111 1111 1111 0111", "5555 5555 5555 4333 4555 5555 5555", [
+    "Otto leaves the key, Thursday dusk",
+  ])
+  expect card_dates(tab) == ["Thursday dusk"]
+  expect tab.texts(css(".visitor, .whereabouts"))
+    == ["Otto's visit", "at the market, halfway through 12 hours there"]
+  expect outcomes(tab) == ["Otto can't: he only gets it on Thursday noon."]
+  key = tab.texts(css(".goal h3")).find_where(it => it.starts_with("Key")) else panic("it's a gift")
+  expect advice_shown(tab)[key]
+    == "Things are left halfway through a visit, on Thursday dusk, but Otto only gets it on Thursday noon. Move the visit toward Monday."
+  tab.click("Hint")
+  expect tab.texts(css("#hint")) == [
+    "One way has Ada call at the market on Tuesday dawn and Friday dusk, and Otto on Monday noon and Thursday noon.",
+  ]
+}
+
 test "a meeting too many spoils the week, though its handover happens" {
   tab = play(1, ada_calls, "5555 6555 5434 5555 5555 5555 5555", [
     "Ada gives the letter, Wednesday dusk",

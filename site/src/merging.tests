@@ -49,3 +49,31 @@ test "of three meetings that merge, the one that moved least decides, whichever 
     and chosen(tab, "Friday night") == ["Bouquet: Ada gives"]
   expect is_solved(tab)
 }
+
+test "moving Ada onto Otto's visit and back drops just his choices, and Undo brings them back" {
+  tab = open_fresh(10_003)
+  draw_solution(tab)
+  lines = (line_of(tab, "ada"), line_of(tab, "otto"))
+  draw(tab, [(3, 5), (3, 4)])
+  expect tab.texts(css(".limit")) == ["They may meet once at most, but have 2 meetings"]
+  tab.click("Draw Ada")
+  draw(tab, [(3, 5)])
+  expect (line_of(tab, "ada"), line_of(tab, "otto")) == lines
+  expect chosen(tab, "Tuesday dawn") == ["Cheese: Ada takes", "Key: Ada takes"]
+  expect chosen(tab, "Friday midnight") == ["Cheese: Ada gives"]
+  expect chosen(tab, "Monday midnight") == [] and not is_solved(tab)
+  for _ in 0..2 { tab.click("Undo") }
+  expect chosen(tab, "Monday midnight") == ["Cheese: Otto leaves", "Key: Otto leaves"]
+  expect is_solved(tab)
+}
+
+test "of two meetings that move equally far as they merge, the earlier decides" {
+  tab = open_plan(1, sketch(ada_picks, "3333 4454 4444 4443 2323 3333 3333"))
+  tab.click("Ada gives the bouquet, Friday dawn")
+  tab.click("Otto gives the bouquet, Friday dusk")
+  tab.click("Draw Otto")
+  for _ in 0..17 { tab.press_in(chart(), "right") }
+  tab.press("up")
+  expect card_dates(tab) == ["Friday noon"] and chosen(tab, "Friday noon") == ["Bouquet: Ada gives"]
+  expect advice_shown(tab) == ["Delivered, 3 days 18 hours old."]
+}
