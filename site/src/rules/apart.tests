@@ -1,8 +1,6 @@
-import codec
-import sha256 { Sha256 }
+import ./helpers { fingerprint, markers_of }
 import ./journey { follow }
 import ./layout { Layout }
-import ./samples { markers_of }
 import ./story { fate_of }
 import ./stroke { Stroke }
 
@@ -78,11 +76,13 @@ test "every week apart can be solved, but not without hiding, or by clicks and c
 // If this fails, a week has changed under the plans that were saved for it.
 test "every week apart keeps its markers, its hiding place and its limits" {
   set_time_limit(3m)
-  var hash = Sha256()
+  var puzzles = List<Text>()
   for number in 1..=999 {
     week = week_apart(number)
-    hash.add("{week.hiding_place?.name else ""} {week.limit.name}\n{markers_of(week).join("\n")}\n")
+    puzzles.push(
+      "{week.hiding_place?.name else ""} {week.limit.name}\n{markers_of(week).join("\n")}\n"
+    )
   }
 
-  expect codec.hex(hash.digest()[..8]) == "e5449f09a3703476"
+  expect fingerprint(puzzles) == "e5449f09a3703476"
 }

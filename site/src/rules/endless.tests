@@ -1,8 +1,6 @@
-import codec
-import sha256 { Sha256 }
 import ./chapters { chapters }
+import ./helpers { fingerprint, markers_of }
 import ./numbers { WeekNumber, week_numbered }
-import ./samples { markers_of }
 
 fn check(number: WeekNumber) {
   week = week_numbered(number)
@@ -38,12 +36,6 @@ test "a number always gives the same week" {
   expect week_numbered(8).hint.ends_with("then Wednesday dawn, then Friday morning.")
 }
 
-fn fingerprint(numbers: [WeekNumber]) -> Text {
-  var hash = Sha256()
-  for number in numbers { hash.add("{number}\n{puzzle(number).join("\n")}\n") }
-  codec.hex(hash.digest()[..8])
-}
-
 test "the first made-up week and the last keep their markers" {
   expect puzzle(8) == [
     "sapling: Otto at the library, Friday dusk > Ada at the pier, Saturday dusk. At least 7 days old",
@@ -61,11 +53,15 @@ test "the first made-up week and the last keep their markers" {
   ]
 }
 
+fn fingerprint_of_weeks(numbers: [WeekNumber]) -> Text {
+  fingerprint(numbers.map(number => "{number}\n{puzzle(number).join("\n")}\n"))
+}
+
 // If one of these fails, a week has changed under the plans that were saved for it. The generator
 // plays its weeks as it makes them, so a change to the rules can do that too, and so can one to
 // Stet's `random`. Only paste in a new fingerprint if those plans may stop working.
 test "every written week keeps its markers and age limits" {
-  expect List.filled_by(chapters.size, index => fingerprint([index + 1])) == [
+  expect List.filled_by(chapters.size, index => fingerprint_of_weeks([index + 1])) == [
     "ed54541fa058ef4e", "01aa9e44ea3cea6b", "b9c6ae1c4b185d89", "eb4e54a8a7633801",
     "27ffdb20400220ba", "05d8e94ff9c42da4", "7068de12e7d0e0a6",
   ]
@@ -79,5 +75,6 @@ test "every made-up week keeps its markers and age limits" {
     "3c321ac390bb5f30", "7c6b4882eb398076",
   ]
   index = each(0..10)
-  expect fingerprint(thousand(index).filter(number => number > chapters.size)) == pinned[index]
+  expect fingerprint_of_weeks(thousand(index).filter(number => number > chapters.size))
+    == pinned[index]
 }

@@ -1,4 +1,5 @@
 import ./gifts { AgeLimit, Spot }
+import ./helpers { by_ada, by_otto, leaves, takes }
 import ./route { Route }
 
 const together = Lines { ada: Route.staying_at(3), otto: Route.staying_at(3) }
@@ -12,17 +13,6 @@ fn ring_for(who: Partner, age_limit: AgeLimit = :unlimited) -> Gift {
     purpose: "",
     age_limit,
   }
-}
-
-fn by_ada(instant: Instant) -> Handover { Handover { who: :ada, instant } }
-fn by_otto(instant: Instant) -> Handover { Handover { who: :otto, instant } }
-
-fn leaves(who: Partner, instant: Instant) -> Handover {
-  Handover { who, deed: :leaves(:market), instant }
-}
-
-fn takes(who: Partner, instant: Instant) -> Handover {
-  Handover { who, deed: :takes(:market), instant }
 }
 
 table name_of(holder: Holder) -> Str {

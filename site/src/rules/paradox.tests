@@ -1,15 +1,4 @@
-import ./calendar { Instant, Partner }
-
-fn by_ada(instant: Instant) -> Handover { Handover { who: :ada, instant } }
-fn by_otto(instant: Instant) -> Handover { Handover { who: :otto, instant } }
-
-fn leaves(who: Partner, instant: Instant) -> Handover {
-  Handover { who, deed: :leaves(:market), instant }
-}
-
-fn takes(who: Partner, instant: Instant) -> Handover {
-  Handover { who, deed: :takes(:market), instant }
-}
+import ./helpers { by_ada, by_otto, leaves, takes }
 
 // The instants of each circle's handovers.
 fn instants(found: Leftovers) -> List<List<Int>> {

@@ -1,10 +1,7 @@
 // Made-up plans, for the tests that try many.
 import random
-import ./advice { age_rule }
 import ./calendar { Hour, Partner, last_hour }
-import ./gifts { Spot }
 import ./numbers { week_numbered }
-import ./phrases { where_and_when }
 import ./plan { Plan }
 import ./visits { Side }
 import ./week { Week }
@@ -146,16 +143,4 @@ pub fn Kind.sample(self, seed: Int) -> Sample {
     :close => close_sample(seed)
     :apart => apart_sample(seed)
   }
-}
-
-fn marker(spot: Spot) -> Text { "{spot.who.title} {where_and_when(spot)}" }
-
-// A week's markers and age limits, in words.
-pub fn markers_of(week: Week) -> List<Text> {
-  gifts = week.gifts.map(gift => {
-    from = gift.origin.map(origin => marker(origin)) else "nowhere"
-    "{gift.keepsake.name}: {from} > {marker(gift.occasion)}. {age_rule(gift.age_limit) else "Any age"}"
-  })
-
-  gifts + week.errands.map(errand => marker(errand.spot))
 }

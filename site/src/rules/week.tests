@@ -1,7 +1,6 @@
-import codec
-import sha256 { Sha256 }
 import ./advice { advice, excuse }
 import ./chapters { chapters, chapters_apart }
+import ./helpers { fingerprint }
 import ./layout { pairs }
 import ./prose { passages, transcript }
 import ./samples { Sample, apart_sample, lingering_sample, sample }
@@ -9,15 +8,15 @@ import ./threads { threads }
 
 // These fingerprints were taken while the diaries still told a meeting at its middle. People's
 // saved plans are like these.
-fn fingerprint(describe: fn(Sample, Story) -> Text) -> Text {
-  var hash = Sha256()
+fn fingerprint_of_samples(describe: fn(Sample, Story) -> Text) -> Text {
+  var texts = List<Text>()
   for seed in 0..2000 {
     for drawn in [sample(seed), lingering_sample(seed), apart_sample(seed)] {
-      hash.add(describe(drawn, drawn.week.story(drawn.plan)))
+      texts.push(describe(drawn, drawn.week.story(drawn.plan)))
     }
   }
 
-  codec.hex(hash.digest()[..8])
+  fingerprint(texts)
 }
 
 fn all_but_the_diaries(drawn: Sample, story: Story) -> Text {
@@ -37,27 +36,28 @@ fn all_but_the_diaries(drawn: Sample, story: Story) -> Text {
 
 test "plans keep their cards, ages, advice, verdicts and threads" {
   set_time_limit(2m)
-  expect fingerprint((drawn, story) => all_but_the_diaries(drawn, story)) == "77ead41addd92aad"
+  expect fingerprint_of_samples((drawn, story) => all_but_the_diaries(drawn, story))
+    == "77ead41addd92aad"
 }
 
 fn has_long_meeting(story: Story) -> Bool { story.meetings.any(it => it.first < it.last) }
 
 test "plans with no long meeting keep their diaries" {
   set_time_limit(2m)
-  expect fingerprint((drawn, story) => {
+  expect fingerprint_of_samples((drawn, story) => {
     if has_long_meeting(story) { "" } else { transcript(drawn.week.title, story) }
   }) == "1daa6fee000ceb34"
 }
 
 test "the written weeks' solutions have no long meeting, and keep their diaries" {
-  var hash = Sha256()
+  var texts = List<Text>()
   for week in chapters + chapters_apart {
     story = week.story(week.solution)
     expect not has_long_meeting(story)
-    hash.add(transcript(week.title, story))
+    texts.push(transcript(week.title, story))
   }
 
-  expect codec.hex(hash.digest()[..8]) == "1da15fffc94cbbf4"
+  expect fingerprint(texts) == "1da15fffc94cbbf4"
 }
 
 // A diary's sentences, less all that depends on when they're told: their order, where the two met,
@@ -81,6 +81,7 @@ fn undated_words(story: Story, who: Partner) -> Text {
 
 test "every diary keeps its sentences, whenever they're told" {
   set_time_limit(2m)
-  expect fingerprint((_, story) => undated_words(story, :ada) + undated_words(story, :otto))
-    == "55d8f0331cc8bba8"
+  expect fingerprint_of_samples(
+    (_, story) => undated_words(story, :ada) + undated_words(story, :otto)
+  ) == "55d8f0331cc8bba8"
 }
