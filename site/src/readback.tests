@@ -9,7 +9,7 @@ import ./rules/calendar { Partner, instant_name }
 import ./rules/journey { Handover }
 import ./rules/model { modeled_excuse }
 import ./rules/prose { passages }
-import ./rules/samples { Sample, apart_sample, sample }
+import ./rules/samples { Kind, Sample }
 
 const plans_to_try = 60
 const plans_apart = 30
@@ -17,7 +17,8 @@ const plans_apart = 30
 test "the page shows what the rules give" with test_tabs {
   set_time_limit(5m)
   seed = each(0..plans_to_try + plans_apart)
-  drawn = if seed < plans_to_try { sample(seed) } else { apart_sample(seed) }
+  kind: Kind = if seed < plans_to_try { :plain } else { :apart }
+  drawn = kind.sample(seed)
   tab = open_plan(drawn.number, drawn.plan)
   read_diaries(tab, drawn)
   read_cards(tab, drawn)
@@ -27,11 +28,7 @@ test "the page shows what the rules give" with test_tabs {
 }
 
 test "those plans have a solved week, a second circle, and handovers at both ends of the week" {
-  stories = List.filled_by(plans_to_try, seed => {
-    drawn = sample(seed)
-    drawn.week.story(drawn.plan)
-  })
-
+  stories = List.filled_by(plans_to_try, seed => Kind.plain.sample(seed).story())
   expect stories.any(story => story.makes_sense())
   expect stories.any(story => story.fates.any(fate => fate.leftovers.circles.size > 1))
   handed_over = stories.flat_map(story => story.legs()).filter(leg => leg.is_handed_over())
@@ -42,7 +39,7 @@ test "those plans have a solved week, a second circle, and handovers at both end
 fn read_diaries(tab: BrowserTab, drawn: Sample) {
   var file = "{drawn.week.title}\n"
   for who in Partner.all {
-    diary = passages(drawn.week.story(drawn.plan), who)
+    diary = passages(drawn.story(), who)
     expect diary_dates(tab, who.name) == diary.map(it => instant_name(it.instant))
     expect diary_words(tab, who.name)
       == diary.map(it => it.text + if it.is_paradox { " Paradox" } else { "" })
@@ -62,7 +59,7 @@ fn read_diaries(tab: BrowserTab, drawn: Sample) {
 
 // Each card shows what was chosen, and what came of it.
 fn read_cards(tab: BrowserTab, drawn: Sample) {
-  story = drawn.week.story(drawn.plan)
+  story = drawn.story()
   expect tab.texts(css(".meeting h3")) == story.meetings.map(it => instant_name(it.middle()))
   for index, meeting in story.meetings {
     var outcomes = List<Text>()
@@ -85,7 +82,7 @@ fn read_cards(tab: BrowserTab, drawn: Sample) {
 
 // So does each visit's, and they come in the calendar's order among the meetings'.
 fn read_visits(tab: BrowserTab, drawn: Sample) {
-  story = drawn.week.story(drawn.plan)
+  story = drawn.story()
   middles = (story.meetings + story.visits.map(it => it.stay)).map(it => it.middle()).sorted()
   expect card_dates(tab) == middles.map(it => instant_name(it))
   for visit in story.visits {
@@ -112,7 +109,7 @@ fn read_visits(tab: BrowserTab, drawn: Sample) {
 
 // The verdict, the goals and the markers follow the story.
 fn read_goals(tab: BrowserTab, drawn: Sample) {
-  (story, lines) = (drawn.week.story(drawn.plan), drawn.plan.lines)
+  (story, lines) = (drawn.story(), drawn.plan.lines)
   expect is_solved(tab) == story.makes_sense()
   expect tab.count(css("nav .solved")) == Int(story.makes_sense() and drawn.number <= 7)
   expect advice_shown(tab) == story.fates.map(fate => advice(fate, story))
@@ -133,7 +130,7 @@ fn read_goals(tab: BrowserTab, drawn: Sample) {
 
 // The chart has both lines, every meeting and every circle.
 fn read_chart(tab: BrowserTab, drawn: Sample) {
-  story = drawn.week.story(drawn.plan)
+  story = drawn.story()
   for who in Partner.all {
     expect line_of(tab, who.name).replace(" ", "")
       == drawn.plan.lines.of(who).stops.map(stop => "{stop}").join("")

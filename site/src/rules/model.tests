@@ -5,7 +5,7 @@ import ./calendar { Partner, instant_name }
 import ./gifts { Gift, Spot }
 import ./plan { Plan }
 import ./prose { passages }
-import ./samples { Kind, Sample, apart_sample, close_sample, lingering_sample, sample }
+import ./samples { Kind, Sample }
 import ./town { Place }
 import ./week { Week }
 
@@ -350,7 +350,7 @@ test "the diaries and the verdict agree with the plain model" {
   for seed in 0..5000 {
     drawn = kind.sample(seed)
     model = model_of(drawn.week, drawn.plan)
-    story = drawn.week.story(drawn.plan)
+    story = drawn.story()
     circles = story.fates.sum(fate => fate.leftovers.circles.size)
     expect (seed, story.makes_sense(), circles) == (seed, model.makes_sense, model.circles)
     for who in Partner.all {
@@ -369,11 +369,7 @@ test "the diaries and the verdict agree with the plain model" {
 
 // Otherwise a change to the samples could leave the tests that use them with nothing to find.
 test "the samples have the awkward cases" {
-  stories = List.filled_by(1000, seed => {
-    drawn = sample(seed)
-    drawn.week.story(drawn.plan)
-  })
-
+  stories = List.filled_by(1000, seed => Kind.plain.sample(seed).story())
   fates = stories.flat_map(story => story.fates)
   legs = stories.flat_map(story => story.legs())
   expect stories.count(story => story.makes_sense()) >= 10
@@ -389,7 +385,7 @@ test "the close samples have each reason for a sentence's date" {
   set_time_limit(2m)
   var datings = List<Dating>()
   for seed in 0..5000 {
-    drawn = close_sample(seed)
+    drawn = Kind.close.sample(seed)
     datings.extend(model_of(drawn.week, drawn.plan).datings)
   }
 
@@ -398,11 +394,7 @@ test "the close samples have each reason for a sentence's date" {
 
 test "the samples of weeks apart have their own awkward cases" {
   set_time_limit(2m)
-  stories = List.filled_by(5000, seed => {
-    drawn = apart_sample(seed)
-    drawn.week.story(drawn.plan)
-  })
-
+  stories = List.filled_by(5000, seed => Kind.apart.sample(seed).story())
   fates = stories.flat_map(story => story.fates)
   circles = fates.flat_map(fate => fate.leftovers.circles)
   expect stories.count(story => story.makes_sense()) >= 10
@@ -518,10 +510,10 @@ fn times_named(words: Str) -> List<Int> {
 test "the advice explains a mistimed handover just where the plain model finds one" {
   set_time_limit(2m)
   var seen = Map<(Lesson, Text), Int>()
-  is_apart = each(false, true)
+  kind = each(Kind.lingering, :apart)
   for seed in 0..5000 {
-    drawn = if is_apart { apart_sample(seed) } else { lingering_sample(seed) }
-    story = drawn.week.story(drawn.plan)
+    drawn = kind.sample(seed)
+    story = drawn.story()
     for fate in story.fates {
       words = advice(fate, story)
       (lesson, times, way) = modeled_advice(fate.gift, drawn)
@@ -537,18 +529,18 @@ test "the advice explains a mistimed handover just where the plain model finds o
 
   // Each of the three mistimings came up, for each partner. A week apart has few meetings to be
   // late in, but has gifts that are never taken.
-  if is_apart { seen.retain((kind, _) => kind.0 != :too_late) }
-  expect seen.size == (if is_apart { 7 } else { 8 })
+  if kind == :apart { seen.retain((found, _) => found.0 != :too_late) }
+  expect seen.size == (if kind == :apart { 7 } else { 8 })
   expect seen.all((_, count) => count >= 10)
 }
 
 test "a card says when its giver gets the gift, just where the plain model does" {
   set_time_limit(2m)
   var excuses = List<Text>()
-  is_apart = each(false, true)
+  kind = each(Kind.lingering, :apart)
   for seed in 0..5000 {
-    drawn = if is_apart { apart_sample(seed) } else { lingering_sample(seed) }
-    for fate in drawn.week.story(drawn.plan).fates {
+    drawn = kind.sample(seed)
+    for fate in drawn.story().fates {
       for handover in fate.leftovers.empty_handed {
         words = excuse(fate, handover)
         expect (seed, words) == (seed, modeled_excuse(fate.gift, drawn, handover.instant))
@@ -557,5 +549,7 @@ test "a card says when its giver gets the gift, just where the plain model does"
     }
   }
 
-  for kind in ["only gets it", "fetches it"] { expect excuses.count(it => it.contains(kind)) >= 10 }
+  for phrase in ["only gets it", "fetches it"] {
+    expect excuses.count(it => it.contains(phrase)) >= 10
+  }
 }

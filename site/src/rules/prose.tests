@@ -121,7 +121,7 @@ test "no diary contradicts itself about what its owner is carrying" {
   for seed in 0..5000 {
     drawn = kind.sample(seed)
     for who in Partner.all {
-      diary = passages(drawn.week.story(drawn.plan), who)
+      diary = passages(drawn.story(), who)
       expect (seed, drawn.week.gifts.filter_map(gift => contradiction(diary, gift))) == (seed, [])
     }
   }

@@ -3,14 +3,28 @@ import random
 import ./calendar { Hour, Partner, last_hour }
 import ./numbers { week_numbered }
 import ./plan { Plan }
+import ./story { Story }
 import ./visits { Side }
 import ./week { Week }
 
 pub data Sample { number: Int, week: Week, plan: Plan }
 
+pub fn Sample.story(self) -> Story { @week.story(@plan) }
+
+pub type Kind = plain | lingering | close | apart
+
+pub fn Kind.sample(self, seed: Int) -> Sample {
+  match self {
+    :plain => plain_sample(seed)
+    :lingering => lingering_sample(seed)
+    :close => close_sample(seed)
+    :apart => apart_sample(seed)
+  }
+}
+
 // Lines that are drawn at random seldom pass a marker. So this begins with a week's solution, adds
 // meetings, some of them at its markers and at the ends of the week, and changes some handovers.
-pub fn sample(seed: Int) -> Sample {
+fn plain_sample(seed: Int) -> Sample {
   var rng = random.new(seed)
   number = 1 + rng.below(10)
   week = week_numbered(number)
@@ -43,8 +57,8 @@ pub fn sample(seed: Int) -> Sample {
 }
 
 // Those meetings are short. Here one partner also keeps the other company around a gift's marker.
-pub fn lingering_sample(seed: Int) -> Sample {
-  var rng = random.new(seed), drawn = sample(seed)
+fn lingering_sample(seed: Int) -> Sample {
+  var rng = random.new(seed), drawn = plain_sample(seed)
   gift = drawn.week.gifts[rng.below(drawn.week.gifts.size)]
   spot = if rng.below(2) == 0 { gift.origin else gift.occasion } else { gift.occasion }
   var route = copy drawn.plan.lines.of(spot.who.other())
@@ -64,7 +78,7 @@ pub fn lingering_sample(seed: Int) -> Sample {
 
 // Here one partner follows the other all week, but for a few steps aside and some of their own
 // markers. So most markers fall within long meetings. Week 7 comes up more often, for its watch.
-pub fn close_sample(seed: Int) -> Sample {
+fn close_sample(seed: Int) -> Sample {
   var rng = random.new(seed)
   number = if seed % 3 == 0 { 7 } else { 1 + rng.below(10) }
   week = week_numbered(number)
@@ -94,7 +108,7 @@ pub fn close_sample(seed: Int) -> Sample {
 
 // A plan for a week apart. It adds visits, some of them long and some together, and then changes
 // some of the choices on every card.
-pub fn apart_sample(seed: Int) -> Sample {
+fn apart_sample(seed: Int) -> Sample {
   var rng = random.new(seed)
   number = 10_001 + rng.below(if seed % 2 == 0 { 3 } else { 999 })
   week = week_numbered(number)
@@ -133,14 +147,4 @@ pub fn apart_sample(seed: Int) -> Sample {
   }
 
   Sample { number, week, plan }
-}
-
-pub type Kind = plain | close | apart
-
-pub fn Kind.sample(self, seed: Int) -> Sample {
-  match self {
-    :plain => sample(seed)
-    :close => close_sample(seed)
-    :apart => apart_sample(seed)
-  }
 }

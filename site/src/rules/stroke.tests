@@ -1,4 +1,4 @@
-import ./samples { Sample, sample }
+import ./samples { Kind, Sample }
 
 const apart = Plan { lines: Lines { ada: Route.staying_at(2), otto: Route.staying_at(5) } }
 
@@ -65,7 +65,7 @@ test "a drag that comes back to where it began is followed all the way" {
 test "a press on any part of a mark is a press on that mark" {
   (layout, pen) = (each(Layout.all), each(Partner.all))
   for seed in 0..300 {
-    Sample { week, plan, .. } = sample(seed)
+    Sample { week, plan, .. } = Kind.plain.sample(seed)
     (spots, lines) = (week.spots(), plan.lines)
 
     // The views draw a badge 1.7 instants before its owner's week begins.

@@ -1,18 +1,23 @@
+// Pins what thousands of plans come to, since people's saved plans are like them. If a test here
+// fails, either such a plan now has another answer, or the samples have changed. They're made by
+// redrawing lines, so a change to how choices are carried changes them too. Before you paste in a
+// new fingerprint for that reason, check that the old code gives it for the new samples.
 import ./advice { advice, excuse }
+import ./calendar { Partner }
 import ./chapters { chapters, chapters_apart }
 import ./helpers { fingerprint }
 import ./layout { pairs }
 import ./prose { passages, transcript }
-import ./samples { Sample, apart_sample, lingering_sample, sample }
+import ./samples { Kind, Sample }
+import ./story { Story }
 import ./threads { threads }
 
-// These fingerprints were taken while the diaries still told a meeting at its middle. People's
-// saved plans are like these.
 fn fingerprint_of_samples(describe: fn(Sample, Story) -> Text) -> Text {
   var texts = List<Text>()
   for seed in 0..2000 {
-    for drawn in [sample(seed), lingering_sample(seed), apart_sample(seed)] {
-      texts.push(describe(drawn, drawn.week.story(drawn.plan)))
+    for kind in [Kind.plain, :lingering, :apart] {
+      drawn = kind.sample(seed)
+      texts.push(describe(drawn, drawn.story()))
     }
   }
 
