@@ -7,7 +7,7 @@ import ./helpers {
 import ./rules/advice { advice }
 import ./rules/calendar { Partner, instant_name }
 import ./rules/journey { Handover }
-import ./rules/model { modeled_excuse }
+import ./rules/model/advice_model { modeled_excuse }
 import ./rules/prose { passages }
 import ./rules/samples { Kind, Sample }
 

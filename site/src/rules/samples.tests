@@ -1,6 +1,8 @@
 // Made-up plans, for the tests that try many.
 import random
 import ./calendar { Hour, Partner, last_hour }
+import ./model/diary_model { Dating, dating }
+import ./model/week_model { model_of }
 import ./numbers { week_numbered }
 import ./plan { Plan }
 import ./story { Story }
@@ -147,4 +149,47 @@ fn apart_sample(seed: Int) -> Sample {
   }
 
   Sample { number, week, plan }
+}
+
+// Otherwise a change to the samples could leave the tests that use them with nothing to find.
+test "the samples have the awkward cases" {
+  stories = List.filled_by(1000, seed => Kind.plain.sample(seed).story())
+  fates = stories.flat_map(story => story.fates)
+  legs = stories.flat_map(story => story.legs())
+  expect stories.count(story => story.makes_sense()) >= 10
+  expect fates.count(fate => fate.leftovers.circles.size > 1) >= 10
+  expect fates.count(fate => fate.journey.legs.size > 3) >= 10
+  handed_over = legs.filter(leg => leg.is_handed_over())
+  expect handed_over.count(leg => leg.from == leg.to) >= 10
+  expect handed_over.count(leg => leg.to == 0) >= 10
+    and handed_over.count(leg => leg.to == 54) >= 10
+}
+
+test "the close samples have each reason for a sentence's date" {
+  set_time_limit(2m)
+  var datings = List<Dating>()
+  for seed in 0..5000 {
+    drawn = Kind.close.sample(seed)
+    for it in model_of(drawn).gifts {
+      datings.extend(it.notes.map(note => dating(note, it.notes, it.gift, drawn.plan).0))
+    }
+  }
+
+  expect Dating.all.filter(reason => datings.count(it => it == reason) < 10) == []
+}
+
+test "the samples of weeks apart have their own awkward cases" {
+  set_time_limit(2m)
+  stories = List.filled_by(5000, seed => Kind.apart.sample(seed).story())
+  fates = stories.flat_map(story => story.fates)
+  circles = fates.flat_map(fate => fate.leftovers.circles)
+  expect stories.count(story => story.makes_sense()) >= 10
+  expect stories.count(
+    it => not it.is_within_limit() and it.fates.all(fate => fate.is_settled(it.lines))
+  ) >= 10
+  expect fates.count(fate => fate.leftovers.circles.size > 1) >= 10
+  expect fates.count(fate => fate.journey.legs.count(leg => leg.holder is :hiding_place(_)) > 1)
+    >= 10
+  expect circles.count(circle => circle.legs.size > 3) >= 10
+  expect circles.count(circle => circle.legs.all(leg => leg.holder != :ada)) >= 10
 }
