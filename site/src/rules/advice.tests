@@ -35,7 +35,7 @@ test "a gift that's too young" {
 
 test "a gift that's too old" {
   solution = chapters[3].solution
-  dawdling = solution.redrawn(:ada, solution.lines.ada.pulled(14, 4))
+  dawdling = solution.redrawn(:ada, solution.lines.ada.pulled(14, 4), chapters[3].hiding_place)
   expect advice_on(3, dawdling) == "It gets there 1 day 6 hours old. Find it a shorter way."
 }
 

@@ -118,7 +118,7 @@ fn hint_for(solution: Plan, place: Place) -> Text {
 }
 
 fn is_hard(week: Week) -> Bool {
-  offered = all_choices(with_markers_clicked(week), week.hiding_place)
+  offered = all_choices(Plan { lines: with_markers_clicked(week) }, week.hiding_place)
   week.gifts.any(gift => must_be_hidden(gift, week.limit))
     and week.gifts.any(gift => not might_arrive(gift, copy offered))
 }
@@ -132,19 +132,20 @@ fn must_be_hidden(gift: Gift, limit: MeetingLimit) -> Bool {
   limit != :unlimited and who.lived(gift.occasion.instant()) < who.lived(origin.instant())
 }
 
-// The markers are clicked in the order that the goals list them.
-fn with_markers_clicked(week: Week) -> Plan {
-  var markers = List<Spot>(), plan = copy week.start
+// The lines once the markers have been clicked, in the order that the goals list them.
+fn with_markers_clicked(week: Week) -> Lines {
+  var markers = List<Spot>(), lines = copy week.start.lines
   for gift in week.gifts {
     if gift.origin is some(origin) { markers.push(origin) }
     markers.push(gift.occasion)
   }
 
   for spot in markers + week.errands.map(errand => errand.spot) {
-    plan = plan.redrawn(spot.who, plan.lines.of(spot.who).pulled(spot.hour, Int(spot.place)))
+    edit route = if spot.who == :ada { lines.ada } else { lines.otto }
+    route = route.pulled(spot.hour, Int(spot.place))
   }
 
-  plan
+  lines
 }
 
 // All that a plan's cards offer for any one keepsake.

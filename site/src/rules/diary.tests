@@ -9,14 +9,20 @@ import ./story { tell }
 fn story_of(found_at: Hour, calls: [(Hour, Partner?)]) -> Story {
   var plan = Plan { lines: Lines { ada: Route.staying_at(2), otto: Route.staying_at(3) } }
   for (hour, giver) in calls {
-    plan = plan.redrawn(:otto, plan.lines.otto.pulled(hour, 2))
+    plan = plan.redrawn(:otto, plan.lines.otto.pulled(hour, 2), hiding_place: none)
     meeting = plan.meetings().first_where(it => it.includes(2 * hour)) else panic("they meet")
     plan.set_giver(meeting, :ring, giver)
   }
 
   origin = Spot { who: :ada, hour: found_at, place: :library }
   occasion = Spot { who: :otto, hour: 2, place: :market }
-  tell([Gift { keepsake: :ring, origin, occasion, purpose: "" }], [], plan)
+  tell(
+    [Gift { keepsake: :ring, origin, occasion, purpose: "" }],
+    [],
+    plan,
+    hiding_place: none,
+    limit: :unlimited,
+  )
 }
 
 test "each diary has its own partner's doings, in their own order" {

@@ -3,6 +3,7 @@
 import random { Rng }
 import ./calendar { Partner, hours_a_day, instant_name, instants_a_day, last_hour }
 import ./gifts { AgeLimit, Errand, Gift, Keepsake, Spot }
+import ./journey { follow }
 import ./plan { Plan }
 import ./route { Lines, Route }
 import ./story { fate_of }
@@ -102,7 +103,7 @@ fn add_gift(
     origin = free_spot(week, either(edit rng), edit rng) else continue
     occasion = free_spot(week, either(edit rng), edit rng) else continue
     gift = Gift { keepsake, origin, occasion, purpose }
-    if crowds(origin, occasion) or fate_of(gift, week.solution).journey.is_delivered() { continue }
+    if crowds(origin, occasion) or arrives_by_itself(gift, week.solution.lines) { continue }
 
     plan = guess(week, gift, edit rng)
     journey = fate_of(gift, plan, week.hiding_place).journey
@@ -114,6 +115,10 @@ fn add_gift(
   }
 
   false
+}
+
+fn arrives_by_itself(gift: Gift, lines: Lines) -> Bool {
+  follow(gift, lines, handovers: []).is_delivered()
 }
 
 fn hand_over_at_random(week: Week, gift: Gift, edit rng: Rng) -> Plan {

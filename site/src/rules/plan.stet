@@ -95,7 +95,7 @@ pub fn Plan.set_giving_side(edit self, visit: Visit, keepsake: Keepsake, giver: 
   set_giver_in(edit @at_visits_of(visit.who), visit.stay, keepsake, giver)
 }
 
-pub fn Plan.handovers(self, keepsake: Keepsake, hiding_place: Place? = none) -> List<Handover> {
+pub fn Plan.handovers(self, keepsake: Keepsake, hiding_place: Place?) -> List<Handover> {
   // Whatever was promised or saved, keepsakes only change hands where their holders' lines meet.
   claim every handover in result {
     position_of(handover.giver(), @lines, handover.instant)
@@ -167,7 +167,7 @@ pub fn Plan.handovers(self, keepsake: Keepsake, hiding_place: Place? = none) -> 
 
 // The plan with one line replaced. Promises go along with a meeting or a visit that has only moved
 // a little, and are dropped with one that's gone.
-pub fn Plan.redrawn(self, who: Partner, route: Route, hiding_place: Place? = none) -> Plan {
+pub fn Plan.redrawn(self, who: Partner, route: Route, hiding_place: Place?) -> Plan {
   claim result.lines.of(who) == route and result.lines.of(who.other()) == @lines.of(who.other())
 
   // Drawing never promises a keepsake on someone's behalf.

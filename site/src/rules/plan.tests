@@ -1,5 +1,9 @@
 const far_apart = Plan { lines: Lines { ada: Route.staying_at(2), otto: Route.staying_at(3) } }
 
+// These tests are about meetings, so their week has no hiding place.
+fn Plan.with_otto_on(self, route: Route) -> Plan { @redrawn(:otto, route, hiding_place: none) }
+fn Plan.ring_handovers(self) -> List<Handover> { @handovers(:ring, hiding_place: none) }
+
 // Otto steps over to Ada at each of these hours.
 fn visiting(hours: [Int]) -> Route {
   var route = Route.staying_at(3)
@@ -8,76 +12,76 @@ fn visiting(hours: [Int]) -> Route {
 }
 
 fn with_ring_given_at_first(hours: [Int]) -> Plan {
-  var plan = far_apart.redrawn(:otto, visiting(hours))
+  var plan = far_apart.with_otto_on(visiting(hours))
   plan.set_giver(plan.meetings()[0], :ring, :ada)
   plan
 }
 
-fn ring_instants(plan: Plan) -> List<Int> { plan.handovers(:ring).map(it => Int(it.instant)) }
+fn ring_instants(plan: Plan) -> List<Int> { plan.ring_handovers().map(it => Int(it.instant)) }
 
 test "a handover is made in the middle of its meeting, and only of its own keepsake" {
   plan = with_ring_given_at_first([4, 5, 6, 20])
-  expect plan.handovers(:ring) == [Handover { who: :ada, instant: 10 }]
-  expect plan.handovers(:key).is_empty()
+  expect plan.ring_handovers() == [Handover { who: :ada, instant: 10 }]
+  expect plan.handovers(:key, hiding_place: none).is_empty()
 }
 
 test "a promise follows a meeting that grows, or moves by up to a day" {
   plan = with_ring_given_at_first([10])
-  expect ring_instants(plan.redrawn(:otto, visiting([10, 11, 12]))) == [22]
-  expect ring_instants(plan.redrawn(:otto, visiting([14]))) == [28]
-  expect plan.redrawn(:otto, visiting([15])).promises.is_empty()
+  expect ring_instants(plan.with_otto_on(visiting([10, 11, 12]))) == [22]
+  expect ring_instants(plan.with_otto_on(visiting([14]))) == [28]
+  expect plan.with_otto_on(visiting([15])).promises.is_empty()
 }
 
 test "a promise goes to the nearest of the meetings that take its own one's place" {
-  expect ring_instants(with_ring_given_at_first([10]).redrawn(:otto, visiting([7, 12]))) == [24]
-  expect ring_instants(with_ring_given_at_first([10]).redrawn(:otto, visiting([8, 13]))) == [16]
+  expect ring_instants(with_ring_given_at_first([10]).with_otto_on(visiting([7, 12]))) == [24]
+  expect ring_instants(with_ring_given_at_first([10]).with_otto_on(visiting([8, 13]))) == [16]
   long = with_ring_given_at_first([8, 9, 10, 11, 12])
-  expect ring_instants(long.redrawn(:otto, visiting([8, 11, 12]))) == [23]
+  expect ring_instants(long.with_otto_on(visiting([8, 11, 12]))) == [23]
 }
 
 test "a promise doesn't jump to a meeting that was already there" {
-  expect with_ring_given_at_first([10, 12]).redrawn(:otto, visiting([12])).promises.is_empty()
+  expect with_ring_given_at_first([10, 12]).with_otto_on(visiting([12])).promises.is_empty()
 }
 
 test "a promise that's left over goes to a new meeting before a changed one" {
-  var plan = far_apart.redrawn(:otto, visiting([6, 10, 12]))
+  var plan = far_apart.with_otto_on(visiting([6, 10, 12]))
   plan.set_giver(plan.meetings()[1], :ring, :ada)
-  expect ring_instants(plan.redrawn(:otto, visiting([7, 12, 13]))) == [14]
-  expect ring_instants(plan.redrawn(:otto, visiting([6, 12, 13]))) == [25]
+  expect ring_instants(plan.with_otto_on(visiting([7, 12, 13]))) == [14]
+  expect ring_instants(plan.with_otto_on(visiting([6, 12, 13]))) == [25]
 }
 
 test "two meetings that merge keep one promise about each keepsake" {
   var plan = with_ring_given_at_first([10, 12])
   plan.set_giver(plan.meetings()[1], :ring, :otto)
-  expect plan.redrawn(:otto, visiting([10, 11, 12])).promises.size == 1
-  expect plan.redrawn(:otto, visiting([9, 10, 11, 12])).handovers(:ring)[0].giver() == :ada
-  expect plan.redrawn(:otto, visiting([10, 11, 12, 13])).handovers(:ring)[0].giver() == :otto
+  expect plan.with_otto_on(visiting([10, 11, 12])).promises.size == 1
+  expect plan.with_otto_on(visiting([9, 10, 11, 12])).ring_handovers()[0].giver() == :ada
+  expect plan.with_otto_on(visiting([10, 11, 12, 13])).ring_handovers()[0].giver() == :otto
 }
 
 test "drawing a line just where it was changes nothing" {
   plan = with_ring_given_at_first([4, 5, 9])
-  expect plan.redrawn(:ada, plan.lines.ada) == plan
+  expect plan.redrawn(:ada, plan.lines.ada, hiding_place: none) == plan
 }
 
 test "of two saved promises that disagree, drawing keeps the one that the card showed" {
   var plan = with_ring_given_at_first([4, 5])
   plan.promises.push(Promise { keepsake: :ring, giver: :otto, instant: 10 })
-  expect plan.handovers(:ring) == [Handover { who: :ada, instant: 9 }]
-  expect plan.redrawn(:otto, visiting([4, 5, 20])).handovers(:ring) == plan.handovers(:ring)
+  expect plan.ring_handovers() == [Handover { who: :ada, instant: 9 }]
+  expect plan.with_otto_on(visiting([4, 5, 20])).ring_handovers() == plan.ring_handovers()
 }
 
 test "two meetings that move together each keep their own handover" {
   var plan = with_ring_given_at_first([10, 12])
   plan.set_giver(plan.meetings()[1], :ring, :otto)
-  expect plan.redrawn(:otto, visiting([11, 13])).handovers(:ring)
+  expect plan.with_otto_on(visiting([11, 13])).ring_handovers()
     == [Handover { who: :ada, instant: 22 }, Handover { who: :otto, instant: 26 }]
 }
 
 test "a meeting that's rubbed out doesn't change the giver at one that has only moved" {
-  var plan = far_apart.redrawn(:otto, visiting([10, 12]))
+  var plan = far_apart.with_otto_on(visiting([10, 12]))
   plan.set_giver(plan.meetings()[1], :ring, :otto)
   plan.set_giver(plan.meetings()[0], :ring, :ada)
-  expect plan.redrawn(:otto, visiting([13])).handovers(:ring)
+  expect plan.with_otto_on(visiting([13])).ring_handovers()
     == [Handover { who: :otto, instant: 26 }]
 }
 
@@ -88,7 +92,7 @@ fn staying(hours: [Int], length: Int) -> Route {
 
 // The first three meetings have a keepsake each, and neighbors disagree about the ring.
 fn with_a_choice_at_each(route: Route) -> Plan {
-  var plan = far_apart.redrawn(:otto, route)
+  var plan = far_apart.with_otto_on(route)
   for index, meeting in plan.meetings()[..3] {
     plan.set_giver(meeting, Keepsake.all[3 + index], :ada)
     plan.set_giver(meeting, :ring, Partner.all[index % 2])
@@ -118,7 +122,7 @@ test "meetings keep their own handovers, however each of them moves within a day
 
     // The same stroke may make a new meeting too, far from the others.
     for route in [staying(moved, length), staying(moved, length).pulled(27, 2)] {
-      expect (moved, plan.redrawn(:otto, route)) == (moved, with_a_choice_at_each(route))
+      expect (moved, plan.with_otto_on(route)) == (moved, with_a_choice_at_each(route))
     }
   }
 }

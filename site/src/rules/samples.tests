@@ -43,7 +43,7 @@ fn plain_sample(seed: Int) -> Sample {
       route = route.pulled(hour + 1, if wanted > 0 { wanted - 1 } else { 1 })
     }
 
-    plan = plan.redrawn(who, route)
+    plan = plan.redrawn(who, route, week.hiding_place)
   }
 
   choices: List<Partner?> = [none, :ada, :otto]
@@ -68,7 +68,7 @@ fn lingering_sample(seed: Int) -> Sample {
     route = route.pulled(hour, drawn.plan.lines.of(spot.who).stops[hour])
   }
 
-  drawn.plan = drawn.plan.redrawn(spot.who.other(), route)
+  drawn.plan = drawn.plan.redrawn(spot.who.other(), route, drawn.week.hiding_place)
   for meeting in drawn.plan.meetings() {
     if meeting.includes(spot.instant()) {
       drawn.plan.set_giver(meeting, gift.keepsake, Partner.all[rng.below(2)])
@@ -98,7 +98,7 @@ fn close_sample(seed: Int) -> Sample {
     }
   }
 
-  var plan = week.solution.redrawn(follower, route)
+  var plan = week.solution.redrawn(follower, route, week.hiding_place)
   for meeting in plan.meetings() {
     for gift in week.gifts {
       plan.set_giver(meeting, gift.keepsake, Partner.all.get(rng.below(3)))

@@ -36,7 +36,7 @@ spec fn times_told(journey: Journey, leftovers: Leftovers, handover: Handover) -
     + leftovers.empty_handed.count(it => it == handover)
 }
 
-pub fn fate_of(gift: Gift, plan: Plan, hiding_place: Place? = none) -> Fate {
+pub fn fate_of(gift: Gift, plan: Plan, hiding_place: Place?) -> Fate {
   claim result.gift == gift
   claim result.journey == follow(gift, plan.lines, plan.handovers(gift.keepsake, hiding_place))
 
@@ -154,8 +154,8 @@ pub fn tell(
   gifts: [Gift],
   errands: [Errand],
   plan: Plan,
-  hiding_place: Place? = none,
-  limit: MeetingLimit = :unlimited,
+  hiding_place: Place?,
+  limit: MeetingLimit,
 ) -> Story {
   claim result.lines == plan.lines and result.meetings == plan.meetings()
   claim result.hiding_place == hiding_place and result.visits == plan.visits(hiding_place)

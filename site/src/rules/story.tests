@@ -10,6 +10,10 @@ fn plan_with(givers: [Partner?]) -> Plan {
   plan
 }
 
+fn story_of(gifts: [Gift], plan: Plan, errands: [Errand] = []) -> Story {
+  tell(gifts, errands, plan, hiding_place: none, limit: :unlimited)
+}
+
 const ring = Gift {
   keepsake: :ring,
   origin: Spot { who: :ada, hour: 20, place: :library },
@@ -18,43 +22,43 @@ const ring = Gift {
 }
 
 test "a gift that goes by way of its origin makes sense" {
-  story = tell([ring], [], plan_with([:otto, none, :ada]))
+  story = story_of([ring], plan_with([:otto, none, :ada]))
   expect story.makes_sense() and not story.fates[0].is_paradox()
 }
 
 test "a circle through the occasion is a paradox, and doesn't count" {
-  story = tell([ring], [], plan_with([:otto, :ada, none]))
+  story = story_of([ring], plan_with([:otto, :ada, none]))
   expect story.fates[0].is_paradox() and not story.makes_sense()
 }
 
 test "a circle spoils the week even if the real gift arrives" {
   early = Gift { ..ring, origin: Spot { who: :ada, hour: 1, place: :library } }
-  story = tell([early], [], plan_with([none, :otto, :ada]))
+  story = story_of([early], plan_with([none, :otto, :ada]))
   expect story.fates[0].has_arrived(story.lines) and not story.makes_sense()
 }
 
 test "a gift with no origin needs a circle that takes in its occasion, and is still flagged" {
   from_nowhere = Gift { ..ring, origin: none }
-  story = tell([from_nowhere], [], plan_with([:otto, :ada, none]))
+  story = story_of([from_nowhere], plan_with([:otto, :ada, none]))
   expect story.makes_sense() and story.fates[0].is_paradox()
-  expect not tell([from_nowhere], [], plan_with([none, :otto, :ada])).makes_sense()
+  expect not story_of([from_nowhere], plan_with([none, :otto, :ada])).makes_sense()
 }
 
 test "a missed errand spoils the week" {
   errand = Errand { spot: Spot { who: :otto, hour: 0, place: :pier }, task: "" }
-  expect not tell([ring], [errand], plan_with([:otto, none, :ada])).makes_sense()
+  expect not story_of([ring], plan_with([:otto, none, :ada]), errands: [errand]).makes_sense()
 }
 
 test "a week makes sense only if all of its gifts do" {
   key = Gift { ..ring, keepsake: :key }
   plan = plan_with([:otto, none, :ada])
-  expect not tell([ring, key], [], plan).makes_sense()
-  expect not tell([key, ring], [], plan).makes_sense()
+  expect not story_of([ring, key], plan).makes_sense()
+  expect not story_of([key, ring], plan).makes_sense()
 }
 
 test "a gift is used up at its first chance, so a lap too many is a paradox" {
   early = Gift { ..ring, origin: Spot { who: :ada, hour: 6, place: :library } }
-  story = tell([early], [], plan_with([:otto, none, :ada]))
+  story = story_of([early], plan_with([:otto, none, :ada]))
   expect story.fates[0].journey.is_delivered() and story.fates[0].journey.legs.size == 1
   expect story.fates[0].is_paradox() and not story.makes_sense()
 }
@@ -62,8 +66,10 @@ test "a gift is used up at its first chance, so a lap too many is a paradox" {
 test "a meeting over the limit spoils the week" {
   var plan = Plan { lines: Lines { ada: Route.staying_at(2), otto: Route.staying_at(3) } }
   for meetings in 0..3 {
-    expect tell([], [], plan, limit: :no_meetings).makes_sense() == (meetings == 0)
-    expect tell([], [], plan, limit: :one_meeting).makes_sense() == (meetings <= 1)
-    plan = plan.redrawn(:otto, plan.lines.otto.pulled(4 * meetings, 2))
+    expect tell([], [], plan, hiding_place: none, limit: :no_meetings).makes_sense()
+      == (meetings == 0)
+    expect tell([], [], plan, hiding_place: none, limit: :one_meeting).makes_sense()
+      == (meetings <= 1)
+    plan = plan.redrawn(:otto, plan.lines.otto.pulled(4 * meetings, 2), hiding_place: none)
   }
 }

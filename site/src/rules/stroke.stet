@@ -42,7 +42,7 @@ pub fn Stroke.new(
   pen: Partner,
   layout: Layout,
   point: Point,
-  hiding_place: Place? = none,
+  hiding_place: Place?,
 ) -> Stroke {
   badge = Partner.all.first_where(who => {
     layout.badge(base.lines.of(who), who).distance_to(point) <= badge_reach

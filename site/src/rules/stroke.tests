@@ -3,7 +3,7 @@ import ./samples { Kind, Sample }
 const apart = Plan { lines: Lines { ada: Route.staying_at(2), otto: Route.staying_at(5) } }
 
 fn press(hour: Hour, stop: Stop, spots: [Spot] = []) -> Stroke {
-  Stroke(apart, spots, :ada, :wide, Layout.wide.point(F64(2 * hour), F64(2 * stop)))
+  drawn(apart, spots, :ada, :wide, [Layout.wide.point(F64(2 * hour), F64(2 * stop))])
 }
 
 test "a press on a line takes hold of it, and one on bare paper brings the pen's line" {
@@ -29,9 +29,9 @@ test "going back to the start rubs a stroke out" (tips: List<(Hour, Stop)>) {
   expect stroke.plan() == apart
 }
 
-// Presses at the first of these points, and lets go at the last.
+// Presses at the first of these points, and lets go at the last, in a week with no hiding place.
 fn drawn(base: Plan, spots: [Spot], pen: Partner, layout: Layout, points: [Point]) -> Stroke {
-  var stroke = Stroke(base, spots, pen, layout, points[0])
+  var stroke = Stroke(base, spots, pen, layout, points[0], hiding_place: none)
   for point in points[1..] { stroke.drag_to(layout, point) }
   stroke
 }
@@ -95,7 +95,11 @@ test "a press on any part of a mark is a press on that mark" {
     for spot in spots {
       center = layout.point(F64(spot.instant()), F64(2 * Int(spot.place)))
       corners = around(center, 18.0).chunks(2).map(pair => pair[0])
-      sent = plan.redrawn(spot.who, lines.of(spot.who).pulled(spot.hour, Int(spot.place)))
+      sent = plan.redrawn(
+        spot.who,
+        lines.of(spot.who).pulled(spot.hour, Int(spot.place)),
+        week.hiding_place,
+      )
       for point in around(center, 13.0) + corners {
         if badges.any(badge => badge.distance_to(point) <= 11.0) { continue }
         expect drawn(plan, spots, pen, layout, [point]).plan() == sent
