@@ -101,7 +101,7 @@ fn timing_advice(mistiming: Mistiming) -> Text {
 
   remedy =
     "{marker.who.title} {deed} on {instant_name(marker.instant())}. Move the {choice} toward {way}."
-  if not mistiming.is_in_meeting { return remedy }
+  if not mistiming.is_marker_in_span { return remedy }
   "{rule}, on {instant_name(handover)}, but {remedy}"
 }
 

@@ -5,6 +5,7 @@ import ./holders { Holder }
 import ./journey { Handover }
 import ./meetings { Meeting, find_meetings }
 import ./plan { Plan }
+import ./spans { Span }
 import ./story { Fate, fate_of }
 import ./town { Place }
 import ./visits { Visit }
@@ -25,9 +26,9 @@ pub fn later_fetch(fate: Fate, handover: Handover) -> Instant? {
 // A handover is too early for the gift's origin, or too late for its occasion.
 pub type Fault = too_early | too_late
 
-// `is_in_meeting` says whether the handover's meeting, or its visit, takes in the marker that it
-// misses.
-pub data Mistiming { fault: Fault, handover: Handover, marker: Spot, is_in_meeting: Bool }
+// `marker` is the one that the handover misses. It may still fall within the span of the handover's
+// meeting or visit.
+pub data Mistiming { fault: Fault, handover: Handover, marker: Spot, is_marker_in_span: Bool }
 
 pub fn find_mistiming(fate: Fate, meetings: [Meeting], visits: [Visit]) -> Mistiming? {
   given_too_early(fate, meetings, visits) else given_too_late(fate, meetings)
@@ -44,7 +45,7 @@ fn given_too_early(fate: Fate, meetings: [Meeting], visits: [Visit]) -> Mistimin
     fault: :too_early,
     handover,
     marker: origin,
-    is_in_meeting: meetings.any(it => takes_in(it, handover.instant, origin))
+    is_marker_in_span: meetings.any(it => takes_in(it, handover.instant, origin))
       or visits.any(it => takes_in(it.stay, handover.instant, origin)),
   }
 }
@@ -60,11 +61,11 @@ fn given_too_late(fate: Fate, meetings: [Meeting]) -> Mistiming? {
   })
 
   handover = Handover { who: who.other(), instant: leg.to }
-  Mistiming { fault: :too_late, handover, marker: occasion, is_in_meeting: true }
+  Mistiming { fault: :too_late, handover, marker: occasion, is_marker_in_span: true }
 }
 
-fn takes_in(meeting: Meeting, handover: Instant, marker: Spot) -> Bool {
-  meeting.middle() == handover and meeting.includes(marker.instant())
+fn takes_in(span: Span, handover: Instant, marker: Spot) -> Bool {
+  span.middle() == handover and span.includes(marker.instant())
 }
 
 // A card is given a time exactly when its giver's line goes on through the gift's origin, and it's
@@ -106,15 +107,14 @@ pub proof fn mistiming_is_on_the_chart(gift: Gift, plan: Plan, hiding_place: Pla
   }
 
   claim if found is some(it) {
-    it.is_in_meeting
+    it.is_marker_in_span
       == ((any meeting in plan.meetings() { spans_both(meeting, it) })
         or any visit in plan.visits(hiding_place) { spans_both(visit.stay, it) })
   }
 }
 
-spec fn spans_both(meeting: Meeting, found: Mistiming) -> Bool {
-  meeting.middle() == found.handover.instant
-    and meeting.first <= 2 * found.marker.hour <= meeting.last
+spec fn spans_both(span: Span, found: Mistiming) -> Bool {
+  span.middle() == found.handover.instant and span.first <= 2 * found.marker.hour <= span.last
 }
 
 spec fn comes_before(handover: Handover, marker: Spot) -> Bool {

@@ -1,91 +1,92 @@
-// What's chosen on the cards of a list of meetings.
+// What's chosen on a row of cards. Each card is known by its span, so a row may be the meetings, or
+// one partner's visits.
 import json { Json }
 import ./calendar { Instant }
 import ./gifts { Keepsake }
-import ./meetings { Meeting, are_separate }
 import ./moves { Move, find_moves, is_near }
+import ./spans { Span, are_separate }
 
 must only panic explicitly
 
-// At the meeting that includes `instant`, `giver` means to hand over `keepsake`.
+// At the span that includes `instant`, `giver` means to hand over `keepsake`.
 pub data Promise<Giver> { keepsake: Keepsake, giver: Giver, instant: Instant }
 pub Promise<Giver: Json> is Json
 
-fn Promise.is_about(self, meeting: Meeting, keepsake: Keepsake) -> Bool {
-  @keepsake == keepsake and meeting.includes(@instant)
+fn Promise.is_about(self, span: Span, keepsake: Keepsake) -> Bool {
+  @keepsake == keepsake and span.includes(@instant)
 }
 
 pub fn giver_in<Giver: Equal + Copy>(
   promises: [Promise<Giver>],
-  meeting: Meeting,
+  span: Span,
   keepsake: Keepsake,
 ) -> Giver? {
   claim if result is some(who) {
     any it in promises {
-      it.giver == who and it.keepsake == keepsake and meeting.first <= it.instant <= meeting.last
+      it.giver == who and it.keepsake == keepsake and span.first <= it.instant <= span.last
     }
   } else {
     every it in promises {
-      it.keepsake != keepsake or it.instant < meeting.first or meeting.last < it.instant
+      it.keepsake != keepsake or it.instant < span.first or span.last < it.instant
     }
   }
 
-  promises.first_where(promise => promise.is_about(meeting, keepsake))?.giver
+  promises.first_where(promise => promise.is_about(span, keepsake))?.giver
 }
 
-// Says who gives a keepsake at a meeting, or with none, that nobody does.
+// Says who gives a keepsake at a span, or with none, that nobody does.
 pub fn set_giver_in<Giver: Equal + Copy>(
   edit promises: List<Promise<Giver>>,
-  meeting: Meeting,
+  span: Span,
   keepsake: Keepsake,
   giver: Giver?,
 ) {
   from giver
 
-  claim giver_in(promises, meeting, keepsake) == giver
+  claim giver_in(promises, span, keepsake) == giver
 
-  // The choices about other keepsakes, and at other meetings, stay as they were.
-  claim every other: Meeting {
+  // The choices about other keepsakes, and at other spans, stay as they were.
+  claim every other: Span {
     every thing: Keepsake {
-      if thing != keepsake or other.last < meeting.first or meeting.last < other.first {
+      if thing != keepsake or other.last < span.first or span.last < other.first {
         giver_in(promises, other, thing) == giver_in(old promises, other, thing)
       }
     }
   }
 
-  promises.retain(promise => not promise.is_about(meeting, keepsake))
+  promises.retain(promise => not promise.is_about(span, keepsake))
   if giver is some(who) {
-    promises.push(Promise { keepsake, giver: who, instant: meeting.middle() })
+    promises.push(Promise { keepsake, giver: who, instant: span.middle() })
   }
 }
 
-// The promises once the meetings have changed from `earlier` to `later`. They go along with a
-// meeting that has only moved a little, and are dropped with one that's gone.
+// The promises once the spans have changed from `earlier` to `later`. They go along with a
+// span that has only moved a little, and are dropped with one that's gone.
 pub fn carry<Giver: Equal + Copy>(
   promises: [Promise<Giver>],
-  earlier: [Meeting],
-  later: [Meeting],
+  earlier: [Span],
+  later: [Span],
 ) -> List<Promise<Giver>> {
   proved require are_separate(earlier) and are_separate(later)
   claim every promise in result { came_along(promises, earlier, later, promise) }
-  claim every meeting in earlier {
+  claim every span in earlier {
     every keepsake: Keepsake {
-      is_not_lost(promises, result, earlier, later, meeting, keepsake)
+      is_not_lost(promises, result, earlier, later, span, keepsake)
     }
   }
 
-  claim every meeting in earlier {
-    if later.has(meeting) {
+  claim every span in earlier {
+    if later.has(span) {
       every keepsake: Keepsake {
-        giver_in(result, meeting, keepsake) == giver_in(promises, meeting, keepsake)
+        giver_in(result, span, keepsake) == giver_in(promises, span, keepsake)
       }
     }
   }
 
-  claim every meeting in later {
+  claim every span in later {
     every keepsake: Keepsake {
-      giver_in(result, meeting, keepsake)
-        == inherited(promises, find_moves(earlier, later), meeting, keepsake)
+      giver_in(result, span, keepsake)
+        == inherited(promises, find_moves(earlier, later), span, keepsake)
     }
   }
 
@@ -94,10 +95,10 @@ pub fn carry<Giver: Equal + Copy>(
   moves = find_moves(earlier, later)
   for done, promise in promises {
     invariant every it in carried { came_along(promises, earlier, later, it) }
-    invariant every meeting in later {
+    invariant every span in later {
       every keepsake: Keepsake {
-        giver_in(carried, meeting, keepsake) is none
-          or giver_in(carried, meeting, keepsake) == inherited(promises, moves, meeting, keepsake)
+        giver_in(carried, span, keepsake) is none
+          or giver_in(carried, span, keepsake) == inherited(promises, moves, span, keepsake)
       }
     }
 
@@ -115,24 +116,24 @@ pub fn carry<Giver: Equal + Copy>(
   carried
 }
 
-// Who gives a keepsake at a meeting, going by the cards of those that have become it.
+// Who gives a keepsake at a span, going by the cards of those that have become it.
 fn inherited<Giver: Equal + Copy>(
   promises: [Promise<Giver>],
   moves: [Move],
-  meeting: Meeting,
+  span: Span,
   keepsake: Keepsake,
 ) -> Giver? {
   claim (result is none) == every move in moves {
-    move.to != meeting or giver_in(promises, move.from, keepsake) is none
+    move.to != span or giver_in(promises, move.from, keepsake) is none
   }
 
   // Of those that have a choice, it follows the one whose middle moved least, or else the earlier.
   claim if result is some(giver) {
     any winner in moves {
-      winner.to == meeting
+      winner.to == span
         and giver_in(promises, winner.from, keepsake) == giver
         and every rival in moves {
-          if rival.to == meeting and giver_in(promises, rival.from, keepsake) is not none {
+          if rival.to == span and giver_in(promises, rival.from, keepsake) is not none {
             winner.length() < rival.length()
               or (winner.length() == rival.length() and winner.from.first <= rival.from.first)
           }
@@ -140,8 +141,7 @@ fn inherited<Giver: Equal + Copy>(
     }
   }
 
-  rivals =
-    moves.filter(it => it.to == meeting and giver_in(promises, it.from, keepsake) is not none)
+  rivals = moves.filter(it => it.to == span and giver_in(promises, it.from, keepsake) is not none)
   winner = try rivals.min_by(it => (it.length(), it.from.first))
   giver_in(promises, winner.from, keepsake)
 }
@@ -149,8 +149,8 @@ fn inherited<Giver: Equal + Copy>(
 pub proof fn carry_goes_by_the_cards<Giver: Equal + Copy>(
   one: [Promise<Giver>],
   other: [Promise<Giver>],
-  earlier: [Meeting],
-  later: [Meeting],
+  earlier: [Span],
+  later: [Span],
 ) {
   require are_separate(earlier) and are_separate(later) and show_the_same(one, other, earlier)
   require carry(one, earlier, later) returns _ and carry(other, earlier, later) returns _
@@ -160,19 +160,19 @@ pub proof fn carry_goes_by_the_cards<Giver: Equal + Copy>(
 pub spec fn show_the_same<Giver: Equal + Copy>(
   one: [Promise<Giver>],
   other: [Promise<Giver>],
-  meetings: [Meeting],
+  spans: [Span],
 ) -> Bool {
-  every meeting in meetings {
+  every span in spans {
     every keepsake: Keepsake {
-      giver_in(one, meeting, keepsake) == giver_in(other, meeting, keepsake)
+      giver_in(one, span, keepsake) == giver_in(other, span, keepsake)
     }
   }
 }
 
 pub spec fn came_along<Giver: Equal + Copy>(
   before: [Promise<Giver>],
-  earlier: [Meeting],
-  later: [Meeting],
+  earlier: [Span],
+  later: [Span],
   promise: Promise<Giver>,
 ) -> Bool {
   any from in earlier {
@@ -181,14 +181,14 @@ pub spec fn came_along<Giver: Equal + Copy>(
   }
 }
 
-// If a meeting with a choice changes, and a new or changed one is near it, then one of those still
+// If a span with a choice changes, and a new or changed one is near it, then one of those still
 // has a choice about that keepsake.
 pub spec fn is_not_lost<Giver: Equal + Copy>(
   before: [Promise<Giver>],
   after: [Promise<Giver>],
-  earlier: [Meeting],
-  later: [Meeting],
-  from: Meeting,
+  earlier: [Span],
+  later: [Span],
+  from: Span,
   keepsake: Keepsake,
 ) -> Bool {
   nearby = later.filter(to => not earlier.has(to) and is_near(from, to))

@@ -12,22 +12,22 @@ table Row    | visitor: Partner? {
   his_visits | :otto
 }
 
-fn Row.stretches(self, plan: Plan) -> List<Meeting> {
+fn Row.spans(self, plan: Plan) -> List<Span> {
   find_stays(plan.lines.of(@visitor else return plan.meetings()), :market)
 }
 
-fn Row.cards(self, plan: Plan) -> List<Meeting> {
+fn Row.cards(self, plan: Plan) -> List<Span> {
   who = @visitor else return plan.meetings()
   plan.visits(:market).filter(it => it.who == who).map(it => it.stay)
 }
 
 // A choice is the position of its button on the card.
-fn Row.choose(self, edit plan: Plan, card: Meeting, keepsake: Keepsake, choice: Int) {
+fn Row.choose(self, edit plan: Plan, card: Span, keepsake: Keepsake, choice: Int) {
   who = @visitor else return plan.set_giver(card, keepsake, Partner.all[choice])
   plan.set_giving_side(Visit { who, place: :market, stay: card }, keepsake, Side.all[choice])
 }
 
-fn Row.choice(self, plan: Plan, card: Meeting, keepsake: Keepsake) -> Int? {
+fn Row.choice(self, plan: Plan, card: Span, keepsake: Keepsake) -> Int? {
   who = @visitor else return plan.giver(card, keepsake).map(it => Int(it))
   plan.giving_side(Visit { who, place: :market, stay: card }, keepsake).map(it => Int(it))
 }
@@ -54,14 +54,14 @@ fn redrawing(edit rng: Rng) -> Redrawing {
 }
 
 // The cards that a choice ends up on, if it's the only one that was made.
-fn heirs(redrawn: Redrawing, row: Row, card: Meeting) -> List<Meeting> {
+fn heirs(redrawn: Redrawing, row: Row, card: Span) -> List<Span> {
   var plan = copy redrawn.blank
   row.choose(edit plan, card, :ring, 1)
   after = redrawn.of(plan)
   row.cards(after).filter(it => row.choice(after, it, :ring) == 1)
 }
 
-fn gap(one: Meeting, other: Meeting) -> Int {
+fn gap(one: Span, other: Span) -> Int {
   ((one.first + one.last) / 2 - (other.first + other.last) / 2).abs()
 }
 
@@ -71,12 +71,12 @@ test "a choice goes to a new or changed card nearby, unless there's none or one 
   var rng = random.new(3), joined = 0
   for round in 0..3000 {
     redrawn = redrawing(edit rng)
-    (before, after) = (row.stretches(redrawn.blank), redrawn.of(redrawn.blank))
+    (before, after) = (row.spans(redrawn.blank), redrawn.of(redrawn.blank))
     for card in row.cards(redrawn.blank) {
-      open = if row.stretches(after).has(card) {
+      open = if row.spans(after).has(card) {
         [card].list()
       } else {
-        row.stretches(after)
+        row.spans(after)
           .filter(it => not before.has(it) and (it.overlaps(card) or gap(it, card) <= 8))
       }
 
@@ -92,11 +92,11 @@ test "a choice goes to a new or changed card nearby, unless there's none or one 
   expect joined >= 100
 }
 
-data Click { card: Meeting, keepsake: Keepsake, choice: Int }
+data Click { card: Span, keepsake: Keepsake, choice: Int }
 
 const keepsakes: List<Keepsake> = [:ring, :key]
 
-fn random_clicks(cards: [Meeting], edit rng: Rng) -> List<Click> {
+fn random_clicks(cards: [Span], edit rng: Rng) -> List<Click> {
   var clicks = List<Click>()
   for card in cards {
     for keepsake in keepsakes {

@@ -1,14 +1,15 @@
-// A visit is kept as a meeting between a partner and the hiding place, whose line is straight.
+// A visit is a partner's unbroken stay at the hiding place.
 import json { Json }
 import ./calendar { Partner, last_instant }
 import ./journey { Handover }
-import ./meetings { Meeting, find_meetings }
+import ./meetings { find_meetings }
 import ./route { Lines, Route }
+import ./spans { Span }
 import ./town { Place }
 
 must only panic explicitly
 
-pub data Visit { who: Partner, place: Place, stay: Meeting }
+pub data Visit { who: Partner, place: Place, stay: Span }
 
 // The two sides of a visit. A leaving is given by the visitor, and a taking by the place.
 pub type Side = visitor | place
@@ -23,7 +24,7 @@ pub fn Visit.handover(self, giver: Side) -> Handover {
 }
 
 // Every unbroken stay at a place, however short, in the calendar's order.
-pub fn find_stays(route: Route, place: Place) -> List<Meeting> {
+pub fn find_stays(route: Route, place: Place) -> List<Span> {
   claim every instant in 0..=last_instant {
     (route.position(instant) == 2 * Int(place))
       == any stay in result { stay.first <= instant <= stay.last }
@@ -33,6 +34,7 @@ pub fn find_stays(route: Route, place: Place) -> List<Meeting> {
     every earlier in 0..later { result[earlier].last + 1 < result[later].first }
   }
 
+  // It's as if the partner met someone who never leaves that place.
   find_meetings(route, Route.staying_at(Int(place)))
 }
 
