@@ -190,7 +190,7 @@ fn in_calendar_order(story: Story, legs: [Leg], who: Partner) -> List<Entry> {
       meeting,
       got: legs.filter(leg => date_got(story, who, leg) == instant),
       gave: legs.filter(leg => date_given(story, who, leg) == instant and leg.ending != :kept),
-      could_not: broken_promises(story, who, instant),
+      could_not: attempts_at(story, who, instant),
       occasions: occasions_at(story, who, instant),
       errands: errands_at(story, who, instant),
     }
@@ -201,7 +201,7 @@ fn in_calendar_order(story: Story, legs: [Leg], who: Partner) -> List<Entry> {
   entries
 }
 
-fn broken_promises(story: Story, who: Partner, instant: Instant) -> List<Attempt> {
+fn attempts_at(story: Story, who: Partner, instant: Instant) -> List<Attempt> {
   story.fates.flat_map(fate => {
     fate.leftovers.empty_handed
       .filter(handover => handover.who == who and date_tried(story, fate, handover) == instant)

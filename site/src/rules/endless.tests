@@ -10,7 +10,7 @@ fn check(number: WeekNumber) {
   spots = week.spots()
   expect Set.of(spots.map(spot => (spot.hour, spot.place.name))).size == spots.size
 
-  // A promise names only a keepsake, so two gifts of one kind would share their handovers.
+  // A choice names only a keepsake, so two gifts of one kind would share their handovers.
   expect Set.of(week.gifts.map(gift => gift.keepsake.name)).size == week.gifts.size
 }
 

@@ -1,13 +1,13 @@
 import json { Json }
 import ./calendar { Partner }
+import ./choices {
+  Choice, came_along, carry, carry_goes_by_the_cards, giver_in, is_not_lost, set_giver_in,
+  show_the_same,
+}
 import ./gifts { Keepsake }
 import ./holders { position_of }
 import ./journey { Handover, are_in_order }
 import ./meetings { Meeting, find_meetings }
-import ./promises {
-  Promise, came_along, carry, carry_goes_by_the_cards, giver_in, is_not_lost, set_giver_in,
-  show_the_same,
-}
 import ./route { Lines, Route }
 import ./town { Place }
 import ./visits { Side, Visit, find_stays, find_visits, is_alone }
@@ -17,28 +17,32 @@ must only panic explicitly
 // All that the player decides. Everything else is worked out from it.
 pub data Plan {
   lines: Lines,
-  promises: List<Promise<Partner>> = [],
-  at_her_visits: List<Promise<Side>> = [],
-  at_his_visits: List<Promise<Side>> = [],
+  at_meetings: List<Choice<Partner>> = [],
+  at_her_visits: List<Choice<Side>> = [],
+  at_his_visits: List<Choice<Side>> = [],
 }
 
 // A plan with no visits takes no more room for them, since thousands nearly fill the storage.
-pub Plan is Json { omits_defaults = true }
+// People's saves call the choices at meetings "promises".
+pub Plan is Json {
+  omits_defaults = true
+  at_meetings as "promises"
+}
 
 pub fn Plan.meetings(self) -> List<Meeting> { find_meetings(@lines.ada, @lines.otto) }
 
 pub fn Plan.giver(self, meeting: Meeting, keepsake: Keepsake) -> Partner? {
   claim if result is some(who) {
-    any it in @promises {
+    any it in @at_meetings {
       it.giver == who and it.keepsake == keepsake and meeting.first <= it.instant <= meeting.last
     }
   } else {
-    every it in @promises {
+    every it in @at_meetings {
       it.keepsake != keepsake or it.instant < meeting.first or meeting.last < it.instant
     }
   }
 
-  giver_in(@promises, meeting, keepsake)
+  giver_in(@at_meetings, meeting, keepsake)
 }
 
 // Says who gives a keepsake at a meeting, or with none, that nobody does.
@@ -56,7 +60,7 @@ pub fn Plan.set_giver(edit self, meeting: Meeting, keepsake: Keepsake, giver: Pa
     }
   }
 
-  set_giver_in(edit @promises, meeting, keepsake, giver)
+  set_giver_in(edit @at_meetings, meeting, keepsake, giver)
 }
 
 // The visits that have a card: Ada's, and then Otto's.
@@ -70,7 +74,7 @@ pub fn Plan.visits(self, hiding_place: Place?) -> List<Visit> {
   find_visits(@lines, :ada, place) + find_visits(@lines, :otto, place)
 }
 
-fn Plan.at_visits_of(self, who: Partner) -> edit List<Promise<Side>> {
+fn Plan.at_visits_of(self, who: Partner) -> edit List<Choice<Side>> {
   if who == :ada { @at_her_visits } else { @at_his_visits }
 }
 
@@ -81,7 +85,7 @@ pub fn Plan.giving_side(self, visit: Visit, keepsake: Keepsake) -> Side? {
 // Says whether a keepsake is left or taken at a visit, or with none, that it's neither.
 pub fn Plan.set_giving_side(edit self, visit: Visit, keepsake: Keepsake, giver: Side?) {
   claim @giving_side(visit, keepsake) == giver
-  claim @lines == old @lines and @promises == old @promises
+  claim @lines == old @lines and @at_meetings == old @at_meetings
 
   // The choices about other keepsakes, and at other visits, stay as they were.
   claim every other: Visit {
@@ -96,7 +100,7 @@ pub fn Plan.set_giving_side(edit self, visit: Visit, keepsake: Keepsake, giver: 
 }
 
 pub fn Plan.handovers(self, keepsake: Keepsake, hiding_place: Place?) -> List<Handover> {
-  // Whatever was promised or saved, keepsakes only change hands where their holders' lines meet.
+  // Whatever was chosen or saved, keepsakes only change hands where their holders' lines meet.
   claim every handover in result {
     position_of(handover.giver(), @lines, handover.instant)
       == position_of(handover.taker(), @lines, handover.instant)
@@ -165,27 +169,32 @@ pub fn Plan.handovers(self, keepsake: Keepsake, hiding_place: Place?) -> List<Ha
   handovers
 }
 
-// The plan with one line replaced. Promises go along with a meeting or a visit that has only moved
+// The plan with one line replaced. Choices go along with a meeting or a visit that has only moved
 // a little, and are dropped with one that's gone.
 pub fn Plan.redrawn(self, who: Partner, route: Route, hiding_place: Place?) -> Plan {
   claim result.lines.of(who) == route and result.lines.of(who.other()) == @lines.of(who.other())
 
   // Drawing never promises a keepsake on someone's behalf.
-  claim every promise in result.promises {
-    any it in @promises {
-      it.keepsake == promise.keepsake and it.giver == promise.giver
-    }
+  claim every choice in result.at_meetings {
+    any it in @at_meetings { it.keepsake == choice.keepsake and it.giver == choice.giver }
   }
 
   // No choice is carried far: only to a meeting that overlaps its own, or is within a day of it.
-  claim every promise in result.promises {
-    came_along(@promises, @meetings(), result.meetings(), promise)
+  claim every choice in result.at_meetings {
+    came_along(@at_meetings, @meetings(), result.meetings(), choice)
   }
 
   // Nor is one lost while there's a new or changed meeting that near to take it.
   claim every meeting in @meetings() {
     every keepsake: Keepsake {
-      is_not_lost(@promises, result.promises, @meetings(), result.meetings(), meeting, keepsake)
+      is_not_lost(
+        @at_meetings,
+        result.at_meetings,
+        @meetings(),
+        result.meetings(),
+        meeting,
+        keepsake,
+      )
     }
   }
 
@@ -212,7 +221,7 @@ pub fn Plan.redrawn(self, who: Partner, route: Route, hiding_place: Place?) -> P
   }
 
   var plan = Plan {
-    promises: carry(@promises, @meetings(), find_meetings(lines.ada, lines.otto)),
+    at_meetings: carry(@at_meetings, @meetings(), find_meetings(lines.ada, lines.otto)),
     lines,
   }
 
@@ -225,12 +234,7 @@ pub fn Plan.redrawn(self, who: Partner, route: Route, hiding_place: Place?) -> P
 }
 
 // A visit with no card is still paired with what it becomes, so its neighbors' choices don't jump.
-fn Plan.carried_among_visits(
-  self,
-  who: Partner,
-  place: Place,
-  lines: Lines,
-) -> List<Promise<Side>> {
+fn Plan.carried_among_visits(self, who: Partner, place: Place, lines: Lines) -> List<Choice<Side>> {
   claim every visit in find_visits(@lines, who, place) {
     if find_visits(lines, who, place).has(visit) {
       every keepsake: Keepsake {
@@ -254,18 +258,18 @@ fn Plan.carried_among_visits(
   on_cards(carried, find_visits(lines, who, place))
 }
 
-fn on_cards(promises: [Promise<Side>], visits: [Visit]) -> List<Promise<Side>> {
+fn on_cards(choices: [Choice<Side>], visits: [Visit]) -> List<Choice<Side>> {
   claim every visit in visits {
     every keepsake: Keepsake {
-      giver_in(result, visit.stay, keepsake) == giver_in(promises, visit.stay, keepsake)
+      giver_in(result, visit.stay, keepsake) == giver_in(choices, visit.stay, keepsake)
     }
   }
 
-  claim every promise in result {
-    any visit in visits { visit.stay.includes(promise.instant) }
+  claim every choice in result {
+    any visit in visits { visit.stay.includes(choice.instant) }
   }
 
-  promises.filter(promise => visits.any(visit => visit.stay.includes(promise.instant)))
+  choices.filter(choice => visits.any(visit => visit.stay.includes(choice.instant)))
 }
 
 // What a redrawn line does to the choices depends on the cards and the lines alone, and not on the
@@ -289,10 +293,10 @@ pub proof fn only_the_cards_count(
   spec after = one.redrawn(who, route, hiding_place)
   prove identical(one.lines, other.lines)
   prove identical(after.lines, other.redrawn(who, route, hiding_place).lines)
-  carry_goes_by_the_cards(one.promises, other.promises, one.meetings(), after.meetings())
+  carry_goes_by_the_cards(one.at_meetings, other.at_meetings, one.meetings(), after.meetings())
   prove show_the_same(
-    after.promises,
-    other.redrawn(who, route, hiding_place).promises,
+    after.at_meetings,
+    other.redrawn(who, route, hiding_place).at_meetings,
     after.meetings(),
   )
   if hiding_place is some(place) {

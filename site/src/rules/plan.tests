@@ -25,35 +25,35 @@ test "a handover is made in the middle of its meeting, and only of its own keeps
   expect plan.handovers(:key, hiding_place: none).is_empty()
 }
 
-test "a promise follows a meeting that grows, or moves by up to a day" {
+test "a choice follows a meeting that grows, or moves by up to a day" {
   plan = with_ring_given_at_first([10])
   expect ring_instants(plan.with_otto_on(visiting([10, 11, 12]))) == [22]
   expect ring_instants(plan.with_otto_on(visiting([14]))) == [28]
-  expect plan.with_otto_on(visiting([15])).promises.is_empty()
+  expect plan.with_otto_on(visiting([15])).at_meetings.is_empty()
 }
 
-test "a promise goes to the nearest of the meetings that take its own one's place" {
+test "a choice goes to the nearest of the meetings that take its own one's place" {
   expect ring_instants(with_ring_given_at_first([10]).with_otto_on(visiting([7, 12]))) == [24]
   expect ring_instants(with_ring_given_at_first([10]).with_otto_on(visiting([8, 13]))) == [16]
   long = with_ring_given_at_first([8, 9, 10, 11, 12])
   expect ring_instants(long.with_otto_on(visiting([8, 11, 12]))) == [23]
 }
 
-test "a promise doesn't jump to a meeting that was already there" {
-  expect with_ring_given_at_first([10, 12]).with_otto_on(visiting([12])).promises.is_empty()
+test "a choice doesn't jump to a meeting that was already there" {
+  expect with_ring_given_at_first([10, 12]).with_otto_on(visiting([12])).at_meetings.is_empty()
 }
 
-test "a promise that's left over goes to a new meeting before a changed one" {
+test "a choice that's left over goes to a new meeting before a changed one" {
   var plan = far_apart.with_otto_on(visiting([6, 10, 12]))
   plan.set_giver(plan.meetings()[1], :ring, :ada)
   expect ring_instants(plan.with_otto_on(visiting([7, 12, 13]))) == [14]
   expect ring_instants(plan.with_otto_on(visiting([6, 12, 13]))) == [25]
 }
 
-test "two meetings that merge keep one promise about each keepsake" {
+test "two meetings that merge keep one choice about each keepsake" {
   var plan = with_ring_given_at_first([10, 12])
   plan.set_giver(plan.meetings()[1], :ring, :otto)
-  expect plan.with_otto_on(visiting([10, 11, 12])).promises.size == 1
+  expect plan.with_otto_on(visiting([10, 11, 12])).at_meetings.size == 1
   expect plan.with_otto_on(visiting([9, 10, 11, 12])).ring_handovers()[0].giver() == :ada
   expect plan.with_otto_on(visiting([10, 11, 12, 13])).ring_handovers()[0].giver() == :otto
 }
@@ -63,9 +63,9 @@ test "drawing a line just where it was changes nothing" {
   expect plan.redrawn(:ada, plan.lines.ada, hiding_place: none) == plan
 }
 
-test "of two saved promises that disagree, drawing keeps the one that the card showed" {
+test "of two saved choices that disagree, drawing keeps the one that the card showed" {
   var plan = with_ring_given_at_first([4, 5])
-  plan.promises.push(Promise { keepsake: :ring, giver: :otto, instant: 10 })
+  plan.at_meetings.push(Choice { keepsake: :ring, giver: :otto, instant: 10 })
   expect plan.ring_handovers() == [Handover { who: :ada, instant: 9 }]
   expect plan.with_otto_on(visiting([4, 5, 20])).ring_handovers() == plan.ring_handovers()
 }

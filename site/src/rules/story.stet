@@ -87,7 +87,7 @@ pub fn Fate.is_paradox(self) -> Bool { not @leftovers.circles.is_empty() }
 pub type Outcome = made | paradox | empty_handed
 
 pub fn Fate.outcome(self, handover: Handover) -> Outcome {
-  // A card agrees with the legs and the broken promises, from which the diaries are written.
+  // A card agrees with the legs and the failed handovers, from which the diaries are written.
   claim (result == :made) == any leg in @legs() { not leg.is_paradox() and leg.ends_with(handover) }
   claim (result == :paradox) == any leg in @legs() { leg.is_paradox() and leg.ends_with(handover) }
   claim if times_told(@journey, @leftovers, handover) == 1 {

@@ -17,7 +17,7 @@ const badge_reach = 11.0
 const slip = 8.0
 
 // One movement of the pen. It's always drawn afresh on the plan that it began with, so going back
-// over it rubs it out, and a meeting that's broken on the way doesn't lose its promises.
+// over it rubs it out, and a meeting that's broken on the way doesn't lose its choices.
 pub type Stroke {
   pub readonly who: Partner,
   pub readonly tip: (Hour, Stop),

@@ -1,5 +1,5 @@
+import ./choices { Choice }
 import ./plan { Plan }
-import ./promises { Promise }
 import ./week { sketch }
 
 const market: Place? = :market
@@ -54,13 +54,13 @@ test "a choice doesn't jump to a visit that was already there, or to the other p
 test "a visit that loses its card loses its choices, even if its neighbor gains one" {
   plan = plan_with([10, 12], [2, 12])
   joined = plan.redrawn(:otto, calling(4, [2, 10]), market)
-  expect chosen(joined) == ["Otto takes 4"] and joined.promises.is_empty()
+  expect chosen(joined) == ["Otto takes 4"] and joined.at_meetings.is_empty()
   expect chosen(joined.redrawn(:otto, plan.lines.otto, market)) == ["Otto takes 4"]
 }
 
 test "a saved choice that no card showed doesn't come to life when a line is drawn" {
   var plan = plan_with([4, 12], [12, 20])
-  plan.at_her_visits.push(Promise { keepsake: :ring, giver: :place, instant: 24 })
+  plan.at_her_visits.push(Choice { keepsake: :ring, giver: :place, instant: 24 })
   expect chosen(plan) == ["Ada leaves 8", "Otto takes 40"]
   expect chosen(plan.redrawn(:otto, calling(4, [20]), market)) == chosen(plan)
 }

@@ -67,12 +67,12 @@ pub fn Week.spots(self) -> List<Spot> {
     + @errands.map(errand => errand.spot)
 }
 
-// Builds a plan that's written out in the source. Each promise names its meeting by its position
+// Builds a plan that's written out in the source. Each choice names its meeting by its position
 // in the calendar's order.
-pub fn sketch(ada: Str, otto: Str, promises: [(Size, Partner, Keepsake)] = []) -> Plan {
+pub fn sketch(ada: Str, otto: Str, choices: [(Size, Partner, Keepsake)] = []) -> Plan {
   var plan = Plan { lines: Lines { ada: walkable(ada), otto: walkable(otto) } }
   meetings = plan.meetings()
-  for (index, giver, keepsake) in promises { plan.set_giver(meetings[index], keepsake, giver) }
+  for (index, giver, keepsake) in choices { plan.set_giver(meetings[index], keepsake, giver) }
   plan
 }
 

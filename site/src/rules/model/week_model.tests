@@ -1,5 +1,5 @@
 // A slow, plain model of a week, written from the rules in README.md. It reads the stops, the
-// promises and the markers, and calls none of the code that it checks.
+// choices and the markers, and calls none of the code that it checks.
 import ../calendar { Partner }
 import ../gifts { Gift, Spot }
 import ../plan { Plan }
@@ -11,8 +11,8 @@ pub type Stage = meeting | getting | occasion | giving | failing | errand
 
 pub data Note { who: Partner, instant: Int, stage: Stage, words: Text }
 
-// Here none stands for the hiding place.
-pub data Choice { from: Partner?, to: Partner? }
+// A choice, as who has the gift before it and who after. Here none stands for the hiding place.
+pub data Transfer { from: Partner?, to: Partner? }
 
 // What becomes of one gift. Its notes have the times when things really happen.
 pub data GiftModel {
@@ -68,28 +68,28 @@ pub fn stays(plan: Plan, who: Partner, hiding_place: Place?) -> List<(Int, Int)>
 }
 
 // What's chosen for a gift at each instant.
-pub fn choices_for(gift: Gift, plan: Plan, hiding_place: Place?) -> List<Choice?> {
-  var choices = List.filled(55, List<Choice>().first())
+pub fn choices_for(gift: Gift, plan: Plan, hiding_place: Place?) -> List<Transfer?> {
+  var choices = List.filled(55, List<Transfer>().first())
   for (first, last) in spans(plan) {
-    promise = plan.promises.first_where(
+    saved = plan.at_meetings.first_where(
       it => it.keepsake == gift.keepsake and first <= it.instant <= last
     ) else continue
-    choices[(first + last) / 2] = Choice {
-      from: promise.giver,
-      to: if promise.giver == :ada { Partner.otto } else { Partner.ada },
+    choices[(first + last) / 2] = Transfer {
+      from: saved.giver,
+      to: if saved.giver == :ada { Partner.otto } else { Partner.ada },
     }
   }
 
   for who in Partner.all {
-    promises = if who == :ada { plan.at_her_visits } else { plan.at_his_visits }
+    at_visits = if who == :ada { plan.at_her_visits } else { plan.at_his_visits }
     for (first, last) in stays(plan, who, hiding_place) {
-      promise = promises.first_where(
+      saved = at_visits.first_where(
         it => it.keepsake == gift.keepsake and first <= it.instant <= last
       ) else continue
-      choices[(first + last) / 2] = if promise.giver == :visitor {
-        Choice { from: who, to: none }
+      choices[(first + last) / 2] = if saved.giver == :visitor {
+        Transfer { from: who, to: none }
       } else {
-        Choice { from: none, to: who }
+        Transfer { from: none, to: who }
       }
     }
   }
@@ -98,7 +98,7 @@ pub fn choices_for(gift: Gift, plan: Plan, hiding_place: Place?) -> List<Choice?
 }
 
 // The instants of the circle that the choice at `start` is in, if it's in one.
-fn circle_through(start: Int, choices: [Choice?]) -> List<Int>? {
+fn circle_through(start: Int, choices: [Transfer?]) -> List<Int>? {
   var circle = List<Int>(), now = start
   while not circle.has(now) {
     circle.push(now)
@@ -134,7 +134,7 @@ fn GiftModel.hand_over(edit self, giver: Partner, instant: Int, is_paradox: Bool
   )
 }
 
-fn GiftModel.make(edit self, choice: Choice, instant: Int, is_paradox: Bool) {
+fn GiftModel.make(edit self, choice: Transfer, instant: Int, is_paradox: Bool) {
   name = @gift.keepsake.name
   place = "{@hiding_place?.mention else ""}{if is_paradox { "," } else { "" }}"
   match (choice.from, choice.to) {
@@ -152,7 +152,7 @@ fn GiftModel.bring(edit self) {
 }
 
 // Moves a gift one instant at a time, using up the handovers that it comes to. Says if it arrives.
-fn GiftModel.walk(edit self, plan: Plan, edit choices: List<Choice?>) -> Bool {
+fn GiftModel.walk(edit self, plan: Plan, edit choices: List<Transfer?>) -> Bool {
   origin = @gift.origin else return false
   if not is_at(plan, origin) { return false }
   var holder: Partner? = origin.who, now = 2 * Int(origin.hour), age = 0, since = 0

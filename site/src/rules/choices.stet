@@ -9,76 +9,74 @@ import ./spans { Span, are_separate }
 must only panic explicitly
 
 // At the span that includes `instant`, `giver` means to hand over `keepsake`.
-pub data Promise<Giver> { keepsake: Keepsake, giver: Giver, instant: Instant }
-pub Promise<Giver: Json> is Json
+pub data Choice<Giver> { keepsake: Keepsake, giver: Giver, instant: Instant }
+pub Choice<Giver: Json> is Json
 
-fn Promise.is_about(self, span: Span, keepsake: Keepsake) -> Bool {
+fn Choice.is_about(self, span: Span, keepsake: Keepsake) -> Bool {
   @keepsake == keepsake and span.includes(@instant)
 }
 
 pub fn giver_in<Giver: Equal + Copy>(
-  promises: [Promise<Giver>],
+  choices: [Choice<Giver>],
   span: Span,
   keepsake: Keepsake,
 ) -> Giver? {
   claim if result is some(who) {
-    any it in promises {
+    any it in choices {
       it.giver == who and it.keepsake == keepsake and span.first <= it.instant <= span.last
     }
   } else {
-    every it in promises {
+    every it in choices {
       it.keepsake != keepsake or it.instant < span.first or span.last < it.instant
     }
   }
 
-  promises.first_where(promise => promise.is_about(span, keepsake))?.giver
+  choices.first_where(choice => choice.is_about(span, keepsake))?.giver
 }
 
 // Says who gives a keepsake at a span, or with none, that nobody does.
 pub fn set_giver_in<Giver: Equal + Copy>(
-  edit promises: List<Promise<Giver>>,
+  edit choices: List<Choice<Giver>>,
   span: Span,
   keepsake: Keepsake,
   giver: Giver?,
 ) {
   from giver
 
-  claim giver_in(promises, span, keepsake) == giver
+  claim giver_in(choices, span, keepsake) == giver
 
   // The choices about other keepsakes, and at other spans, stay as they were.
   claim every other: Span {
     every thing: Keepsake {
       if thing != keepsake or other.last < span.first or span.last < other.first {
-        giver_in(promises, other, thing) == giver_in(old promises, other, thing)
+        giver_in(choices, other, thing) == giver_in(old choices, other, thing)
       }
     }
   }
 
-  promises.retain(promise => not promise.is_about(span, keepsake))
+  choices.retain(choice => not choice.is_about(span, keepsake))
   if giver is some(who) {
-    promises.push(Promise { keepsake, giver: who, instant: span.middle() })
+    choices.push(Choice { keepsake, giver: who, instant: span.middle() })
   }
 }
 
-// The promises once the spans have changed from `earlier` to `later`. They go along with a
+// The choices once the spans have changed from `earlier` to `later`. They go along with a
 // span that has only moved a little, and are dropped with one that's gone.
 pub fn carry<Giver: Equal + Copy>(
-  promises: [Promise<Giver>],
+  choices: [Choice<Giver>],
   earlier: [Span],
   later: [Span],
-) -> List<Promise<Giver>> {
+) -> List<Choice<Giver>> {
   proved require are_separate(earlier) and are_separate(later)
-  claim every promise in result { came_along(promises, earlier, later, promise) }
+  claim every choice in result { came_along(choices, earlier, later, choice) }
   claim every span in earlier {
-    every keepsake: Keepsake {
-      is_not_lost(promises, result, earlier, later, span, keepsake)
-    }
+    every keepsake: Keepsake { is_not_lost(choices, result, earlier, later, span, keepsake) }
   }
 
   claim every span in earlier {
     if later.has(span) {
       every keepsake: Keepsake {
-        giver_in(result, span, keepsake) == giver_in(promises, span, keepsake)
+        giver_in(result, span, keepsake) == giver_in(choices, span, keepsake)
       }
     }
   }
@@ -86,31 +84,31 @@ pub fn carry<Giver: Equal + Copy>(
   claim every span in later {
     every keepsake: Keepsake {
       giver_in(result, span, keepsake)
-        == inherited(promises, find_moves(earlier, later), span, keepsake)
+        == inherited(choices, find_moves(earlier, later), span, keepsake)
     }
   }
 
-  // Going by the promises keeps their order, so a line that's drawn where it was changes nothing.
-  var carried = List<Promise<Giver>>()
+  // Going by the choices keeps their order, so a line that's drawn where it was changes nothing.
+  var carried = List<Choice<Giver>>()
   moves = find_moves(earlier, later)
-  for done, promise in promises {
-    invariant every it in carried { came_along(promises, earlier, later, it) }
+  for done, choice in choices {
+    invariant every it in carried { came_along(choices, earlier, later, it) }
     invariant every span in later {
       every keepsake: Keepsake {
         giver_in(carried, span, keepsake) is none
-          or giver_in(carried, span, keepsake) == inherited(promises, moves, span, keepsake)
+          or giver_in(carried, span, keepsake) == inherited(choices, moves, span, keepsake)
       }
     }
 
-    invariant every it in promises[..done] {
+    invariant every it in choices[..done] {
       every move in moves {
         if move.from.includes(it.instant) { giver_in(carried, move.to, it.keepsake) is not none }
       }
     }
 
-    move = moves.first_where(it => it.from.includes(promise.instant)) else continue
-    giver = inherited(promises, moves, move.to, promise.keepsake)
-    set_giver_in(edit carried, move.to, promise.keepsake, giver)
+    move = moves.first_where(it => it.from.includes(choice.instant)) else continue
+    giver = inherited(choices, moves, move.to, choice.keepsake)
+    set_giver_in(edit carried, move.to, choice.keepsake, giver)
   }
 
   carried
@@ -118,22 +116,22 @@ pub fn carry<Giver: Equal + Copy>(
 
 // Who gives a keepsake at a span, going by the cards of those that have become it.
 fn inherited<Giver: Equal + Copy>(
-  promises: [Promise<Giver>],
+  choices: [Choice<Giver>],
   moves: [Move],
   span: Span,
   keepsake: Keepsake,
 ) -> Giver? {
   claim (result is none) == every move in moves {
-    move.to != span or giver_in(promises, move.from, keepsake) is none
+    move.to != span or giver_in(choices, move.from, keepsake) is none
   }
 
   // Of those that have a choice, it follows the one whose middle moved least, or else the earlier.
   claim if result is some(giver) {
     any winner in moves {
       winner.to == span
-        and giver_in(promises, winner.from, keepsake) == giver
+        and giver_in(choices, winner.from, keepsake) == giver
         and every rival in moves {
-          if rival.to == span and giver_in(promises, rival.from, keepsake) is not none {
+          if rival.to == span and giver_in(choices, rival.from, keepsake) is not none {
             winner.length() < rival.length()
               or (winner.length() == rival.length() and winner.from.first <= rival.from.first)
           }
@@ -141,14 +139,14 @@ fn inherited<Giver: Equal + Copy>(
     }
   }
 
-  rivals = moves.filter(it => it.to == span and giver_in(promises, it.from, keepsake) is not none)
+  rivals = moves.filter(it => it.to == span and giver_in(choices, it.from, keepsake) is not none)
   winner = try rivals.min_by(it => (it.length(), it.from.first))
-  giver_in(promises, winner.from, keepsake)
+  giver_in(choices, winner.from, keepsake)
 }
 
 pub proof fn carry_goes_by_the_cards<Giver: Equal + Copy>(
-  one: [Promise<Giver>],
-  other: [Promise<Giver>],
+  one: [Choice<Giver>],
+  other: [Choice<Giver>],
   earlier: [Span],
   later: [Span],
 ) {
@@ -158,8 +156,8 @@ pub proof fn carry_goes_by_the_cards<Giver: Equal + Copy>(
 }
 
 pub spec fn show_the_same<Giver: Equal + Copy>(
-  one: [Promise<Giver>],
-  other: [Promise<Giver>],
+  one: [Choice<Giver>],
+  other: [Choice<Giver>],
   spans: [Span],
 ) -> Bool {
   every span in spans {
@@ -170,22 +168,22 @@ pub spec fn show_the_same<Giver: Equal + Copy>(
 }
 
 pub spec fn came_along<Giver: Equal + Copy>(
-  before: [Promise<Giver>],
+  before: [Choice<Giver>],
   earlier: [Span],
   later: [Span],
-  promise: Promise<Giver>,
+  choice: Choice<Giver>,
 ) -> Bool {
   any from in earlier {
-    giver_in(before, from, promise.keepsake) == promise.giver
-      and any to in later { to.middle() == promise.instant and is_near(from, to) }
+    giver_in(before, from, choice.keepsake) == choice.giver
+      and any to in later { to.middle() == choice.instant and is_near(from, to) }
   }
 }
 
 // If a span with a choice changes, and a new or changed one is near it, then one of those still
 // has a choice about that keepsake.
 pub spec fn is_not_lost<Giver: Equal + Copy>(
-  before: [Promise<Giver>],
-  after: [Promise<Giver>],
+  before: [Choice<Giver>],
+  after: [Choice<Giver>],
   earlier: [Span],
   later: [Span],
   from: Span,
