@@ -222,11 +222,6 @@ fn errands_at(story: Story, who: Partner, instant: Instant) -> List<Errand> {
   })
 }
 
-// Both diaries list the same meetings, in exactly opposite order.
-pub proof fn diaries_mirror(story: Story) {
-  claim meetings_in(write_diary(story, :otto)) == meetings_in(write_diary(story, :ada)).reversed()
-}
-
 proof fn reversing_reverses_meetings(entries: [Entry]) {
   claim meetings_in(entries.reversed()) == meetings_in(entries).reversed()
 

@@ -29,8 +29,8 @@ pub fn Handover.taker(self) -> Holder {
 pub type Source = found | received(Holder) | nowhere(Holder)
 pub type Ending = handed_over(Holder) | delivered | kept
 
-// One holder's turn with a keepsake. Nobody can part with it before they got it, in their own
-// direction of time.
+// One holder's turn with a keepsake. The `where` is the brief's second rule: nobody can part with
+// it before they got it, in their own direction of time.
 pub data Leg {
   keepsake: Keepsake,
   holder: Holder,

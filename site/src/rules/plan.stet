@@ -174,12 +174,8 @@ pub fn Plan.handovers(self, keepsake: Keepsake, hiding_place: Place?) -> List<Ha
 pub fn Plan.redrawn(self, who: Partner, route: Route, hiding_place: Place?) -> Plan {
   claim result.lines.of(who) == route and result.lines.of(who.other()) == @lines.of(who.other())
 
-  // Drawing never promises a keepsake on someone's behalf.
-  claim every choice in result.at_meetings {
-    any it in @at_meetings { it.keepsake == choice.keepsake and it.giver == choice.giver }
-  }
-
-  // No choice is carried far: only to a meeting that overlaps its own, or is within a day of it.
+  // No choice is made up, or carried far. Each comes from a meeting that overlaps its new one, or
+  // is within a day of it.
   claim every choice in result.at_meetings {
     came_along(@at_meetings, @meetings(), result.meetings(), choice)
   }

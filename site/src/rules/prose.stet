@@ -37,7 +37,7 @@ pub fn passages(story: Story, who: Partner) -> List<Passage> {
     }
   }
 
-  // Whatever a sentence gives away, an earlier sentence got.
+  // The brief's second rule, as it's read: whatever a sentence gives away, an earlier sentence got.
   claim every page, passage in result {
     every at, event in passage.events {
       if event is :gave(leg) {
@@ -270,6 +270,8 @@ pub proof fn diaries_agree(story: Story, who: Partner) {
 
   spec mine = passages(story, who)
   spec theirs = passages(story, who.other())
+
+  // The brief's first rule: both diaries list the same meetings, in exactly opposite order.
   claim meetings_told(mine) == meetings_told(theirs).reversed()
 
   // What one says was given, the other says was got, and the other way round.

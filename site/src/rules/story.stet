@@ -46,7 +46,8 @@ pub fn fate_of(gift: Gift, plan: Plan, hiding_place: Place?) -> Fate {
       == plan.handovers(gift.keepsake, hiding_place).has(handover)
   }
 
-  // It's flagged exactly when some handovers that its journey never reaches feed each other.
+  // The brief's third rule: it's flagged as a paradox exactly when some handovers that its journey
+  // never reaches feed each other.
   claim result.is_paradox() == has_ring(result.journey.unused)
   claim if hiding_place is none {
     result.is_paradox() == any back in result.journey.unused {
