@@ -1,0 +1,59 @@
+// Reads and changes what's chosen on a plan's cards.
+part of plan
+
+pub fn Plan.giver(self, meeting: Meeting, keepsake: Keepsake) -> Partner? {
+  claim if result is some(who) {
+    any it in @at_meetings {
+      it.giver == who and it.keepsake == keepsake and meeting.first <= it.instant <= meeting.last
+    }
+  } else {
+    every it in @at_meetings {
+      it.keepsake != keepsake or it.instant < meeting.first or meeting.last < it.instant
+    }
+  }
+
+  giver_in(@at_meetings, meeting, keepsake)
+}
+
+// Says who gives a keepsake at a meeting, or with none, that nobody does.
+pub fn Plan.set_giver(edit self, meeting: Meeting, keepsake: Keepsake, giver: Partner?) {
+  claim @giver(meeting, keepsake) == giver
+  claim @lines == old @lines
+  claim @at_her_visits == old @at_her_visits and @at_his_visits == old @at_his_visits
+
+  // The choices about other keepsakes, and at other meetings, stay as they were.
+  claim every other: Meeting {
+    every thing: Keepsake {
+      if thing != keepsake or other.last < meeting.first or meeting.last < other.first {
+        @giver(other, thing) == (old self).giver(other, thing)
+      }
+    }
+  }
+
+  set_giver_in(edit @at_meetings, meeting, keepsake, giver)
+}
+
+fn Plan.at_visits_of(self, who: Partner) -> edit List<Choice<Side>> {
+  if who == :ada { @at_her_visits } else { @at_his_visits }
+}
+
+pub fn Plan.giving_side(self, visit: Visit, keepsake: Keepsake) -> Side? {
+  giver_in(@at_visits_of(visit.who), visit.stay, keepsake)
+}
+
+// Says whether a keepsake is left or taken at a visit, or with none, that it's neither.
+pub fn Plan.set_giving_side(edit self, visit: Visit, keepsake: Keepsake, giver: Side?) {
+  claim @giving_side(visit, keepsake) == giver
+  claim @lines == old @lines and @at_meetings == old @at_meetings
+
+  // The choices about other keepsakes, and at other visits, stay as they were.
+  claim every other: Visit {
+    every thing: Keepsake {
+      if thing != keepsake or other.who != visit.who or not other.stay.overlaps(visit.stay) {
+        @giving_side(other, thing) == (old self).giving_side(other, thing)
+      }
+    }
+  }
+
+  set_giver_in(edit @at_visits_of(visit.who), visit.stay, keepsake, giver)
+}
