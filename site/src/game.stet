@@ -5,14 +5,13 @@ import widgets/toasts
 import ./rules/calendar { Hour, Partner }
 import ./rules/chapters { chapters }
 import ./rules/gifts { Keepsake }
+import ./rules/journey { Handover }
 import ./rules/layout { Layout, Point }
-import ./rules/meetings { Meeting }
 import ./rules/numbers { Series, WeekNumber, week_numbered }
-import ./rules/plan { Plan }
+import ./rules/plan { Card, Plan }
 import ./rules/progress { Progress, read_whole, salvage }
 import ./rules/stroke { Stroke }
 import ./rules/town { Stop }
-import ./rules/visits { Side, Visit }
 
 // What this tab can undo and redo in one week, and the plan that it left there.
 data Edits { history: undo.History<Plan>, left: Plan }
@@ -133,16 +132,9 @@ pub fn start_over() { change_to(@week.start) }
 
 pub fn show_solution() { change_to(@week.solution) }
 
-pub fn toggle_giver(meeting: Meeting, keepsake: Keepsake, who: Partner) {
+pub fn toggle_choice(card: Card, keepsake: Keepsake, offer: Handover) {
   var next = copy @shown_plan
-  next.set_giver(meeting, keepsake, if next.giver(meeting, keepsake) == who { none } else { who })
-  change_to(next)
-}
-
-pub fn toggle_giving_side(visit: Visit, keepsake: Keepsake, side: Side) {
-  var next = copy @shown_plan
-  is_chosen = next.giving_side(visit, keepsake) == side
-  next.set_giving_side(visit, keepsake, if is_chosen { none } else { side })
+  next.toggle(card, keepsake, offer)
   change_to(next)
 }
 

@@ -7,7 +7,7 @@ import ./gifts { Gift, Spot }
 import ./holders { Holder }
 import ./journey { Handover, is_ahead, next_handover }
 import ./meetings { find_meetings }
-import ./plan { Plan }
+import ./plan { Plan, cards_for }
 import ./route { Lines, Route }
 import ./story { MeetingLimit }
 import ./town { Place, Stop, last_stop }
@@ -80,7 +80,7 @@ fn wander_apart(place: Place, limit: MeetingLimit, edit rng: Rng) -> Plan {
 fn send_at_random(week: Week, gift: Gift, edit rng: Rng) -> Plan {
   var plan = copy week.solution
   origin = gift.origin else return plan
-  offered = all_choices(plan, week.hiding_place)
+  offered = all_offers(plan, week.hiding_place)
   var holder = Holder(origin.who), from = origin.instant(), way = List<Handover>()
   for _ in 0..2 + rng.below(4) {
     step =
@@ -118,7 +118,7 @@ fn hint_for(solution: Plan, place: Place) -> Text {
 }
 
 fn is_hard(week: Week) -> Bool {
-  offered = all_choices(Plan { lines: with_markers_clicked(week) }, week.hiding_place)
+  offered = all_offers(Plan { lines: with_markers_clicked(week) }, week.hiding_place)
   week.gifts.any(gift => must_be_hidden(gift, week.limit))
     and week.gifts.any(gift => not might_arrive(gift, copy offered))
 }
@@ -149,9 +149,8 @@ fn with_markers_clicked(week: Week) -> Lines {
 }
 
 // All that a plan's cards offer for any one keepsake.
-fn all_choices(plan: Plan, hiding_place: Place?) -> List<Handover> {
-  plan.meetings().flat_map(it => Partner.all.map(who => Handover { who, instant: it.middle() }))
-    + plan.visits(hiding_place).flat_map(visit => Side.all.map(giver => visit.handover(giver)))
+fn all_offers(plan: Plan, hiding_place: Place?) -> List<Handover> {
+  cards_for(plan.meetings(), plan.visits(hiding_place)).flat_map(card => card.offers())
 }
 
 // Whether any chain of these choices gets a gift to the partner who needs it in time, at any age.

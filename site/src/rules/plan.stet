@@ -9,6 +9,7 @@ import ./holders { position_of }
 import ./journey { Handover, are_in_order }
 import ./meetings { Meeting, find_meetings }
 import ./route { Lines, Route }
+import ./spans { Span }
 import ./town { Place }
 import ./visits { Side, Visit, find_stays, find_visits, is_alone }
 

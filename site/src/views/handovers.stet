@@ -3,30 +3,18 @@
 import icons { Icon }
 import ../game
 import ../rules/advice { excuse }
-import ../rules/calendar { Partner, instant_name, length_name }
-import ../rules/journey { Handover }
+import ../rules/calendar { instant_name, length_name }
+import ../rules/journey { Deed, Handover }
 import ../rules/meetings { Meeting }
 import ../rules/phrases { meeting_place, ordinal, the }
-import ../rules/story { Fate, Story }
-import ../rules/visits { Side, Visit }
+import ../rules/plan { Card, cards_for }
+import ../rules/story { Fate }
+import ../rules/visits { Visit }
 import ./symbols { hiding_icon, keepsake_icon }
-
-type Card = meeting(Meeting, index: Int) | visit(Visit)
-
-table instant_of(card: Card) -> Int {
-  :meeting(meeting, _) => meeting.middle()
-  :visit(visit)        => visit.stay.middle()
-}
-
-fn cards_of(story: Story) -> List<Card> {
-  var cards = story.visits.map(visit => Card.visit(visit))
-  for index, meeting in story.meetings { cards.push(:meeting(meeting, index)) }
-  cards.sorted_by(instant_of)
-}
 
 pub view Cards() {
   hiding_place = game.story.hiding_place
-  cards = cards_of(game.story)
+  cards = cards_for(game.story.meetings, game.story.visits).sorted_by(it => it.span().middle())
 
   <section aria-label={if hiding_place is none { "Meetings" } else { "Meetings and visits" }}>
     if cards.is_empty() {
@@ -41,7 +29,7 @@ pub view Cards() {
     <ol>
       for position, card in cards key position {
         match card {
-          :meeting(meeting, index) => <MeetingCard meeting={meeting} index={index}/>
+          :meeting(meeting) => <MeetingCard meeting={meeting}/>
           :visit(visit) => <VisitCard visit={visit}/>
         }
       }
@@ -49,8 +37,9 @@ pub view Cards() {
   </section>
 }
 
-view MeetingCard(meeting: Meeting, index: Int) {
+view MeetingCard(meeting: Meeting) {
   story = game.story
+  index = story.meetings.count(other => other.last < meeting.first)
 
   <li id="meeting-{index}" class="meeting sheet" tabindex="-1">
     <header>
@@ -67,30 +56,10 @@ view MeetingCard(meeting: Meeting, index: Int) {
         ", halfway through {length_name(meeting.last - meeting.first)} together"
       }
     </p>
-    for gift, fate in story.fates key gift { <Choice meeting={meeting} fate={fate} gift={gift}/> }
-  </li>
-}
-
-view Choice(meeting: Meeting, fate: Fate, gift: Int) {
-  keepsake = fate.gift.keepsake
-  giver = game.shown_plan.giver(meeting, keepsake)
-
-  <div class="choice gift-{gift}">
-    <span class="keepsake"><Icon name={keepsake_icon(keepsake)}/>{keepsake.title}</span>
-    for who in Partner.all {
-      <button
-        class="small {who.name}"
-        aria-label="{who.title} gives {the(keepsake)}, {instant_name(meeting.middle())}"
-        aria-pressed={giver == who}
-        on.click={game.toggle_giver(meeting, keepsake, who)}
-      >
-        "{who.title} gives"
-      </button>
+    for gift, fate in story.fates key gift {
+      <ChoiceRow card={:meeting(meeting)} fate={fate} gift={gift}/>
     }
-  </div>
-  if giver is some(who) {
-    <Outcome fate={fate} handover={Handover { who, instant: meeting.middle() }}/>
-  }
+  </li>
 }
 
 view VisitCard(visit: Visit) {
@@ -108,30 +77,37 @@ view VisitCard(visit: Visit) {
       }
     </p>
     for gift, fate in game.story.fates key gift {
-      <VisitChoice visit={visit} fate={fate} gift={gift}/>
+      <ChoiceRow card={:visit(visit)} fate={fate} gift={gift}/>
     }
   </li>
 }
 
-view VisitChoice(visit: Visit, fate: Fate, gift: Int) {
+// One keepsake's two buttons on a card, and what comes of the one that's pressed.
+view ChoiceRow(card: Card, fate: Fate, gift: Int) {
   keepsake = fate.gift.keepsake
-  giver = game.shown_plan.giving_side(visit, keepsake)
+  chosen = game.shown_plan.chosen(card, keepsake)
 
   <div class="choice gift-{gift}">
     <span class="keepsake"><Icon name={keepsake_icon(keepsake)}/>{keepsake.title}</span>
-    for side in Side.all {
-      deed = "{visit.who.title} {if side == :visitor { "leaves" } else { "takes" }}"
+    for position, offer in card.offers() key position {
+      label = "{offer.who.title} {verb_for(offer.deed)}"
       <button
-        class="small"
-        aria-label="{deed} {the(keepsake)}, {instant_name(visit.stay.middle())}"
-        aria-pressed={giver == side}
-        on.click={game.toggle_giving_side(visit, keepsake, side)}
+        class="small {offer.who.name}"
+        aria-label="{label} {the(keepsake)}, {instant_name(offer.instant)}"
+        aria-pressed={chosen == offer}
+        on.click={game.toggle_choice(card, keepsake, offer)}
       >
-        {deed}
+        {label}
       </button>
     }
   </div>
-  if giver is some(side) { <Outcome fate={fate} handover={visit.handover(side)}/> }
+  if chosen is some(handover) { <Outcome fate={fate} handover={handover}/> }
+}
+
+table verb_for(deed: Deed) -> Str {
+  :gives     => "gives"
+  :leaves(_) => "leaves"
+  :takes(_)  => "takes"
 }
 
 view Outcome(fate: Fate, handover: Handover) {

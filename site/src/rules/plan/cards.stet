@@ -1,6 +1,54 @@
 // Reads and changes what's chosen on a plan's cards.
 part of plan
 
+// A card offers two handovers for each keepsake, and the player chooses one or neither.
+pub type Card = meeting(Meeting) | visit(Visit)
+
+pub fn cards_for(meetings: [Meeting], visits: [Visit]) -> List<Card> {
+  meetings.map(meeting => Card.meeting(meeting)) + visits.map(visit => Card.visit(visit))
+}
+
+pub fn Card.span(self) -> Span {
+  match self {
+    :meeting(meeting) => meeting
+    :visit(visit) => visit.stay
+  }
+}
+
+pub fn Card.offers(self) -> List<Handover> {
+  match self {
+    :meeting(meeting) => Partner.all.map(who => Handover { who, instant: meeting.middle() })
+    :visit(visit) => Side.all.map(side => visit.handover(side))
+  }
+}
+
+pub fn Plan.chosen(self, card: Card, keepsake: Keepsake) -> Handover? {
+  match card {
+    :meeting(meeting) => Handover { who: try @giver(meeting, keepsake), instant: meeting.middle() }
+    :visit(visit) => visit.handover(try @giving_side(visit, keepsake))
+  }
+}
+
+// Chooses one of a card's offers, or takes it back if it was already chosen.
+pub fn Plan.toggle(edit self, card: Card, keepsake: Keepsake, offer: Handover) {
+  require card.offers().has(offer)
+  claim if (old self).chosen(card, keepsake) == offer {
+    @chosen(card, keepsake) is none
+  } else {
+    @chosen(card, keepsake) == offer
+  }
+
+  is_wanted = @chosen(card, keepsake) != offer
+  match card {
+    :meeting(meeting) => @set_giver(meeting, keepsake, if is_wanted { offer.who } else { none })
+    :visit(visit) => {
+      side: Side = if offer.deed is :takes(_) { :place } else { :visitor }
+      @set_giving_side(visit, keepsake, if is_wanted { side } else { none })
+    }
+  }
+}
+
+// A plan keeps a choice as its giver: a partner at a meeting, and a side at a visit.
 pub fn Plan.giver(self, meeting: Meeting, keepsake: Keepsake) -> Partner? {
   claim if result is some(who) {
     any it in @at_meetings {
