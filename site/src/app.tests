@@ -127,6 +127,7 @@ test "a handover survives a stroke that breaks its meeting and mends it" {
   expect tab.texts(css(".whereabouts"))[1] == "at the library"
 }
 
+// README.md gives these steps as its example.
 test "the advice leads a newcomer through the first week" {
   tab = open_tab("/")
   expect tab.texts(css(".step"))
@@ -137,9 +138,12 @@ test "the advice leads a newcomer through the first week" {
   draw(tab, [(6, 5)])
   expect advice_shown(tab)
     == ["Ada still has it when her week ends. Have her give it to Otto at a meeting."]
+  expect card_dates(tab) == ["Monday midnight"]
   draw(tab, [(18, 5), (18, 2)])
+  expect card_dates(tab) == ["Monday midnight", "Friday dusk"] and tab.count(css(".heart")) == 2
   expect not is_solved(tab) and tab.count(css(".tick[aria-label=Done]")) == 1
   tab.click("Ada gives the bouquet, Friday dusk")
+  expect outcomes(tab) == ["Otto takes it back in time."]
 
   // It goes forward for five steps of six hours, and back for twelve.
   expect advice_shown(tab) == ["Delivered, 4 days 6 hours old."]
